@@ -1,0 +1,3 @@
+# retime
+
+A full-screen terminal editor for the timing of subtitles.

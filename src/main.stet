@@ -1,0 +1,52 @@
+// retime FILE
+//
+// Edits the timing of a subtitle file, on the whole terminal.
+import cli
+import io
+import screen_io { ScreenIo }
+import terminal
+import extra/term_ui as ui
+import ./app { App }
+import ./document
+import ./track { Track }
+import ./view
+
+// Edits the timing of the subtitles in FILE.
+data Options { file: cli.File }
+
+Options is cli.Cli { file as "FILE" }
+
+// How long the program has to finish after a signal such as SIGTERM.
+const time_to_stop = 5s
+
+// Takes over the terminal, runs the view until it ends, and then puts the terminal back.
+fn run_on_screen(edit app: App) -> ui.Ending {
+  options = ui.Options { uses_mouse: false, uses_alt: false }
+  (ending, received) = terminal.full_screen(time_to_stop, screen => with ScreenIo = screen.io() {
+    ui.run(edit app, options, (edit draft, edit provider) => with ui.View = edit provider {
+      view.show(edit draft)
+    })
+  })
+
+  // If a signal stopped the program, it exits by that signal once main has returned.
+  if received is some(signal) { Signals.exit_with_signal(signal) }
+  ending
+}
+
+fn main() -> u8 {
+  options = cli.read<Options>("retime") catch e { return cli.report(e) }
+  bytes = io.read(options.file.path()) catch e { return io.report(1, "retime: {e}") }
+  opened = document.parse(bytes) catch e {
+    return io.report(1, "retime: can't open {options.file}: {e}")
+  }
+
+  var app = App(options.file.text(), Track(opened.cues))
+  ending = run_on_screen(edit app) catch e {
+    return io.report(1, "retime: can't use the terminal: {e}")
+  }
+
+  match ending {
+    :quit => 0
+    :interrupted => 130  // as a shell reports Ctrl-C
+  }
+}

@@ -1,0 +1,43 @@
+// Times in a film, and how they're written.
+
+pub const second = 1000
+pub const minute = 60 * second
+pub const hour = 60 * minute
+
+// Hours have up to six digits, which is enough for a live stream that counts from 1970.
+pub const max_time = 1_000_000 * hour - 1
+
+// Milliseconds from the start of the film.
+pub type Time = Int where 0 <= it <= max_time
+
+// Reads 1:02:03.450, 2:03,45 or 123. The first field may pass 59, and digits after the thousandths
+// are ignored.
+pub fn parse(text: Str) -> Time? {
+  (whole, fraction) = text.cut_in(ascii_set(".,"))
+  fields = whole.split(':').list()
+  if fields.size > 3 { return none }
+
+  var seconds: Time = 0
+  for position, field in fields {
+    number = try Time.of(try field.parse_digits(10))
+    if position > 0 and number >= 60 { return none }
+    seconds = try Time.of(seconds * 60 + number)
+  }
+
+  Time.of(seconds * second + try parse_fraction(fraction else "0"))
+}
+
+fn parse_fraction(digits: Str) -> Time? {
+  if not is_number(digits) { return none }
+  Time.of(try digits.first_bytes(3).pad_end(3, '0').parse_digits(10))
+}
+
+pub fn is_number(text: Str) -> Bool { not text.is_empty() and text.bytes.all(b => b.is_digit()) }
+
+// Writes a time in full, as in 01:02:03.450.
+pub fn format(time: Time, decimal_mark: Str = ".") -> Text {
+  hours = (time / hour).zero_pad(2)
+  minutes = (time / minute % 60).zero_pad(2)
+  seconds = (time / second % 60).zero_pad(2)
+  "{hours}:{minutes}:{seconds}{decimal_mark}{(time % second).zero_pad(3)}"
+}

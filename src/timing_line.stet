@@ -1,0 +1,57 @@
+// The line that gives a cue's times, such as `00:00:01,000 --> 00:00:02,500`.
+import ./timecode { Time }
+
+pub data TimingLine { start: Time, end: Time }
+
+const separators = ascii_set(":,.")
+const time_characters = ascii_set("0123456789:,.")
+
+// True if the line is meant to give times, even if it's damaged. A damaged one has to be reported,
+// or its cue would pass for the text of the one before. Dialogue such as "10:30 --> 11:00" isn't
+// one.
+pub fn is_timing(line: Str) -> Bool {
+  parts = line.split_text("->")
+  for i in 1..parts.size {
+    left = parts[i - 1].trim_end_chars("-").trim_end()
+    has_start = is_time_shaped(left[left.trim_end_chars(time_characters).size..])
+    has_end = is_time_shaped(leading_time(parts[i].trim_start()))
+    is_full_arrow = parts[i - 1].ends_with("-")
+    if (has_start and has_end) or (is_full_arrow and (has_start or has_end)) { return true }
+  }
+
+  false
+}
+
+fn is_time_shaped(text: Str) -> Bool {
+  inner = text.trim_chars(separators)
+  inner.has(':') and inner.bytes.count(byte => separators.has(byte)) >= 2
+}
+
+fn leading_time(text: Str) -> Str { text[..text.skip(0, time_characters)] }
+
+pub fn parse(line: Str) -> TimingLine? {
+  (left, right) = line.cut_text("-->")
+  rest = (try right).trim_start()
+  end = leading_time(rest)
+  settings = rest[end.size..]
+  if settings.get(0) is some(byte) and not byte.is_space() { return none }
+  TimingLine { start: try timecode.parse(left.trim()), end: try timecode.parse(end) }
+}
+
+test "times are told from dialogue" {
+  expect is_timing(
+    each("00:00:01,000 --> 00:00:02,000", "00:01.000-->00:02.000", "0:0:1 --> 0:0:2")
+  )
+  expect not is_timing(each("", "Paris --> Rome", "10:30 --> 11:00.", "1,000.5 --> 2,000.5"))
+}
+
+test "a damaged line is noticed, and doesn't parse" {
+  line = each(
+    "00:00:01,000 -> 00:00:02,000",
+    "00:00:01:000 --> 00:00:02:000",
+    "-00:00:01,000 --> 00:00:02,000",
+    "00:00:01,000 --> 00:00:02,0O0",
+    "00:00:01,000 -->",
+  )
+  expect is_timing(line) and parse(line) is none
+}

@@ -1,0 +1,23 @@
+// What the screen shows.
+import extra/term_ui as ui
+import extra/tui { Style }
+import ./app { App }
+import ./cue_list
+import ./keys
+
+const muted = Style { dim: true }
+
+// This runs several times for each key, so the state may change only inside a handler.
+pub fn show(edit app: App) {
+  ui.intercept_keys(event => keys.handle(edit app, event))
+  title_bar(app)
+  ui.canvas((edit frame) => cue_list.draw(edit frame, app))
+  ui.label("↑↓ move  q quit", style: muted)
+}
+
+fn title_bar(app: App) {
+  ui.row(gap: 2, padding: (1, 0), style: Style { reverse: true }, () => {
+    ui.label(app.name, style: Style { bold: true }, width: :fill)
+    ui.label("{app.selected + 1}/{app.track.cues.size}")
+  })
+}
