@@ -1,5 +1,6 @@
 // A subtitle file, in SubRip's format.
 import ./cue { Cue }
+import ./encoding
 import ./timecode
 import ./timing_line
 
@@ -10,7 +11,7 @@ pub type ReadError = not_unicode | no_subtitles | bad_timing(line_number: Int)
 ReadError is Shown {
   fn text(self) -> LogLine {
     match self {
-      :not_unicode => "it isn't in UTF-8, so convert it first, as with iconv"
+      :not_unicode => "it isn't in UTF-8 or UTF-16, so convert it first, as with iconv"
       :no_subtitles => "it has no subtitles"
       :bad_timing(line) => "line {line} should be like 00:00:01,000 --> 00:00:02,500"
     }
@@ -20,7 +21,7 @@ ReadError is Shown {
 pub fn parse(bytes: [u8]) -> Document {
   claim if succeeds { result.cues.size > 0 }
 
-  text = bytes.utf8() else fail ReadError.not_unicode
+  (text, _) = encoding.decode(bytes) else fail ReadError.not_unicode
   lines = text.lines()
 
   // Cues are found by their times and not by blank lines, which real files often lack or repeat.
