@@ -1,12 +1,30 @@
 // One subtitle, which the file formats call a cue.
 import ./timecode { Time }
 
+// How the file wrote a cue, apart from its text. It's kept so that saving changes only what was
+// edited.
+pub data Source {
+  start: Text = "",
+  end: Text = "",
+  settings: Text = "",  // what followed the times on their line, such as a position
+}
+
 // `end` may be at or before `start`, since a file with that mistake has to open to be mended. The
 // parts that own text are Frozen because the list of cues is copied for every key.
-pub data Cue { start: Time, end: Time, text: Frozen<Text> }
+pub data Cue { start: Time, end: Time, text: Frozen<Text>, source: Frozen<Source> }
 
-pub fn Cue.new(start: Time, end: Time, text: Str) -> Cue {
-  Cue { start, end, text: Frozen.of(copy text) }
+pub fn Cue.new(start: Time, end: Time, text: Str, take source: Source = Source {}) -> Cue {
+  Cue { start, end, text: Frozen.of(copy text), source: Frozen.of(source) }
 }
 
 pub fn Cue.duration(self) -> Int { @end - @start }
+
+// True if a viewer couldn't tell the two lists apart.
+pub fn have_same_content(a: [Cue], b: [Cue]) -> Bool {
+  if a.size != b.size { return false }
+  for i, cue in a {
+    if cue.start != b[i].start or cue.end != b[i].end or cue.text != b[i].text { return false }
+  }
+
+  true
+}

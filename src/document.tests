@@ -19,3 +19,74 @@ test "a file that can't be read says why" {
   expect parse("1\n00:00:01,000 --> soon\nHello\n") fails :bad_timing(2)
   expect parse(concat(["0:0:1 --> 0:0:2\ncaf", [0xe9]])) fails :not_unicode
 }
+
+fn saved_again(file: [u8]) -> List<u8> {
+  opened = parse(file)
+  opened.layout.write(opened.cues)
+}
+
+const odd_file = """
+  Translated by Ana
+
+  501
+  0:0:1,5 --> 00:00:02.0009  X1:10 X2:20
+  <font color="red">مرحبا</font>\u{20}
+
+  Cafe\u{301}
+
+  503
+  00:00:04,000 --> 00:00:03,000
+
+  00:00:05,000 --> 00:00:06,000
+  1984
+  """
+
+test "a file that isn't edited is saved byte for byte" {
+  encoding = Encoding { charset: each(encoding.Charset.all), line_ending: each("\n", "\r\n") }
+  file = encoding.encode(odd_file + each("", "\n", "\n \n\n"))
+  expect saved_again(file) == file
+}
+
+test "only the time that changed is written anew" {
+  var opened = parse(odd_file)
+  opened.cues[0].start = 1400
+  expect opened.layout.write(opened.cues) == odd_file.replace("0:0:1,5", "00:00:01,400").bytes
+}
+
+test "cues are numbered from 1 when their count changes" {
+  opened = parse(odd_file)
+  expect parse(opened.layout.write(opened.cues[1..])).layout.labels == ["1", "2"]
+}
+
+table Line  | text: Str {
+  blank     | ""
+  space     | " "
+  one       | "1"
+  two       | "2"
+  year      | "1984"
+  times     | "00:00:01,000 --> 00:00:02,000"
+  odd_times | "0:03.5-->0:0:1 align:left"
+  arrow     | "here --> there"
+  words     | "नमस्ते 你好"
+}
+
+fn words_in(file: [u8]) -> List<Text> {
+  file.utf8_lossy().replace("-->", " --> ").words().map(word => copy word)
+}
+
+test "however a file's lines are jumbled, saving keeps every word and time" (lines: List<Line>) {
+  file = lines.map(line => line.text).join("\n")
+  if lines.has(:times) or lines.has(:odd_times) {
+    expect words_in(saved_again(file)) == words_in(file)
+  } else {
+    expect parse(file) fails :no_subtitles
+  }
+}
+
+test "a damaged file is refused, or else can be saved" (position: u16, new_byte: u8?) {
+  var file = copy odd_file.bytes
+  at = Int(position) % file.size
+  if new_byte is some(byte) { file[at] = byte } else { file.truncate(at) }
+  opened = parse(file) catch _ { return }
+  expect parse(opened.layout.write(opened.cues)).cues == opened.cues
+}

@@ -1,7 +1,8 @@
 // The line that gives a cue's times, such as `00:00:01,000 --> 00:00:02,500`.
+import ./cue { Cue, Source }
 import ./timecode { Time }
 
-pub data TimingLine { start: Time, end: Time }
+pub data TimingLine { start: Time, end: Time, source: Source }
 
 const separators = ascii_set(":,.")
 const time_characters = ascii_set("0123456789:,.")
@@ -35,7 +36,20 @@ pub fn parse(line: Str) -> TimingLine? {
   end = leading_time(rest)
   settings = rest[end.size..]
   if settings.get(0) is some(byte) and not byte.is_space() { return none }
-  TimingLine { start: try timecode.parse(left.trim()), end: try timecode.parse(end) }
+  source = Source { start: left.trim(), end, settings }
+  TimingLine { start: try timecode.parse(source.start), end: try timecode.parse(end), source }
+}
+
+pub fn format(cue: Cue, decimal_mark: Str) -> Text {
+  start = spell(cue.start, cue.source.start, decimal_mark)
+  end = spell(cue.end, cue.source.end, decimal_mark)
+  "{start} --> {end}{cue.source.settings}"
+}
+
+// Players disagree about odd spellings such as 0:0:1,5, so a time that hasn't changed keeps its
+// own.
+fn spell(time: Time, original: Str, decimal_mark: Str) -> Text {
+  if timecode.parse(original) == time { original } else { timecode.format(time, decimal_mark) }
 }
 
 test "times are told from dialogue" {
