@@ -4,6 +4,8 @@ import ./timecode { Time }
 // How the file wrote a cue, apart from its text. It's kept so that saving changes only what was
 // edited.
 pub data Source {
+  notes: Text = "",       // WebVTT's comments above the cue
+  identifier: Text = "",  // WebVTT's name for the cue, which a style may refer to
   start: Text = "",
   end: Text = "",
   settings: Text = "",  // what followed the times on their line, such as a position

@@ -1,14 +1,20 @@
-// A subtitle file, in SubRip's format.
-import ./cue { Cue }
+// A subtitle file, in SubRip's format or WebVTT's.
+import ./cue { Cue, Source }
 import ./encoding { Encoding }
 import ./timing_line
 
+table Format | decimal_mark: Str {
+  subrip     | ","
+  webvtt     | "."
+}
+
 // All that a file has apart from its cues.
 pub type Layout {
+  format: Format,
   encoding: Encoding,
-  head: Text,          // what's above the first cue
-  labels: List<Text>,  // the number above each cue's times, which is empty if it has none
-  tail: Text,          // what's after the last cue's text
+  head: Text,           // what's above the first cue, such as WebVTT's header and styles
+  numbers: List<Text>,  // SubRip's number for each cue, which is empty if it had none
+  tail: Text,           // what's after the last cue's text
 }
 
 pub data Document { layout: Layout, cues: List<Cue> }
@@ -29,6 +35,7 @@ pub fn parse(bytes: [u8]) -> Document {
   claim if succeeds { result.cues.size > 0 }
 
   (text, file_encoding) = encoding.decode(bytes) else fail ReadError.not_unicode
+  format: Format = if text.trim_start().starts_with("WEBVTT") { :webvtt } else { :subrip }
   lines = text.split('\n').list()
 
   // Cues are found by their times and not by blank lines, which real files often lack or repeat.
@@ -39,39 +46,61 @@ pub fn parse(bytes: [u8]) -> Document {
 
   first_row = timing_rows.first() else fail ReadError.no_subtitles
 
-  (head, first_label) = cut_label(lines[..first_row], none)
-  var cues = List<Cue>(), labels: List<Text> = [first_label], tail = ""
+  (head, first_label) = format.cut_label(lines[..first_row], none)
+  var cues = List<Cue>(), labels: List<Text> = [first_label], notes = "", tail = ""
   for position, row in timing_rows {
     timing = timing_line.parse(lines[row]) else fail ReadError.bad_timing(row + 1)
+    identifier = if format is :webvtt { labels[position] } else { "" }
+    source = Source { ..timing.source, notes, identifier }
+
     var body = lines[row + 1..]
     if timing_rows.get(position + 1) is some(next_row) {
-      (above_label, label) = cut_label(lines[row + 1..next_row], labels[position])
+      (above_label, label) = format.cut_label(lines[row + 1..next_row], labels[position])
       body = above_label
       labels.push(label)
-    } else {
-      for line in body[without_blank_end(body).size..] { tail.add("\n{line}") }
     }
 
-    cues.push(Cue(timing.start, timing.end, paragraph(body), timing.source))
+    text_rows = format.text_rows(body)
+    cues.push(Cue(timing.start, timing.end, format.cue_text(body[..text_rows]), source))
+    notes = paragraph(body[text_rows..])
+    if position == timing_rows.size - 1 {
+      for line in body[text_rows..] { tail.add("\n{line}") }
+    }
   }
 
-  Document { layout: Layout { encoding: file_encoding, head: paragraph(head), labels, tail }, cues }
+  layout = Layout { format, encoding: file_encoding, head: paragraph(head), numbers: labels, tail }
+  Document { layout, cues }
 }
 
-// Takes a cue's number off the end of the lines above its times. With no blank line above it, a
-// number could be dialogue such as "1984", so then it has to be the one after `previous`.
-fn cut_label(lines: [Str], previous: Str?) -> ([Str], Str) {
+// Takes a cue's number or identifier off the end of the lines above its times. `previous` is that
+// of the cue before, if there is one.
+fn Format.cut_label(self, lines: [Str], previous: Str?) -> ([Str], Str) {
   from lines
 
   last = lines.last() else return (lines, "")
   above = lines[..lines.size - 1]
-  number = number_in(last) else return (lines, "")
-  follows_blank = if above.last() is some(line) { line.is_blank() } else { previous is none }
-  if follows_blank or number_in(previous else "0") == number - 1 {
-    (above, last)
-  } else {
-    (lines, "")
+  is_label = match self {
+    :webvtt => above.last() == "" and not last.is_blank()
+    :subrip => {
+      // With no blank line above it, a number could be dialogue such as "1984".
+      follows_blank = if above.last() is some(line) { line.is_blank() } else { previous is none }
+      number_in(last) is some(number)
+        and (follows_blank or number_in(previous else "0") == number - 1)
+    }
   }
+
+  if is_label { (above, last) } else { (lines, "") }
+}
+
+// Returns how many of the lines below a cue's times are its text. In WebVTT an empty line ends it.
+fn Format.text_rows(self, lines: [Str]) -> Size {
+  end = if self is :webvtt { lines.find("") else lines.size } else { lines.size }
+  without_blank_end(lines[..end]).size
+}
+
+// In WebVTT, a first line that has only a space is part of the text, and moves the rest down.
+fn Format.cue_text(self, lines: [Str]) -> Text {
+  if self is :webvtt { lines.join("\n") } else { paragraph(lines) }
 }
 
 // Files that were joined together have a byte-order mark before a number.
@@ -96,9 +125,14 @@ pub fn Layout.write(self, cues: [Cue]) -> List<u8> {
   var blocks = List<Text>()
   if not @head.is_empty() { blocks.push(@head) }
   for position, cue in cues {
-    // The file's own numbers stand until there are more cues or fewer.
-    label = if cues.size == @labels.size { @labels[position] } else { "{position + 1}" }
-    lines: List<Text> = [label, timing_line.format(cue, ","), cue.text.value]
+    if not cue.source.notes.is_empty() { blocks.push(cue.source.notes) }
+    label = match @format {
+      :webvtt => cue.source.identifier
+      // The file's own numbers stand until there are more cues or fewer.
+      :subrip => if cues.size == @numbers.size { @numbers[position] } else { "{position + 1}" }
+    }
+
+    lines: List<Text> = [label, timing_line.format(cue, @format.decimal_mark), cue.text.value]
     blocks.push(lines.filter(line => not line.is_empty()).join("\n"))
   }
 

@@ -41,9 +41,43 @@ const odd_file = """
   1984
   """
 
+const web_file = """
+  WEBVTT - Episode 1
+  Language: ko
+
+  STYLE
+  ::cue(#intro) \{ color: lime }
+
+  intro
+  00:01.000 --> 00:02.000 align:start line:0
+  <v Mina>안녕하세요
+
+  NOTE check this
+  with the director
+
+  NOTE a pun
+
+  01:00:03.000 --> 01:00:04.000
+  \u{20}
+  Q&amp;A
+
+  NOTE the end
+  """
+
+test "WebVTT's comments and identifiers aren't taken for text" {
+  expect times_and_texts(web_file)
+    == [(1000, 2000, "<v Mina>안녕하세요"), (3_603_000, 3_604_000, " \nQ&amp;A")]
+}
+
+test "a changed time in WebVTT has a point, and keeps its settings" {
+  var opened = parse(web_file)
+  opened.cues[0].end = 2500
+  expect opened.layout.write(opened.cues) == web_file.replace("00:02.000", "00:00:02.500").bytes
+}
+
 test "a file that isn't edited is saved byte for byte" {
   encoding = Encoding { charset: each(encoding.Charset.all), line_ending: each("\n", "\r\n") }
-  file = encoding.encode(odd_file + each("", "\n", "\n \n\n"))
+  file = encoding.encode(each(odd_file, web_file) + each("", "\n", "\n \n\n"))
   expect saved_again(file) == file
 }
 
@@ -55,7 +89,7 @@ test "only the time that changed is written anew" {
 
 test "cues are numbered from 1 when their count changes" {
   opened = parse(odd_file)
-  expect parse(opened.layout.write(opened.cues[1..])).layout.labels == ["1", "2"]
+  expect parse(opened.layout.write(opened.cues[1..])).layout.numbers == ["1", "2"]
 }
 
 table Line  | text: Str {
@@ -75,7 +109,7 @@ fn words_in(file: [u8]) -> List<Text> {
 }
 
 test "however a file's lines are jumbled, saving keeps every word and time" (lines: List<Line>) {
-  file = lines.map(line => line.text).join("\n")
+  file = each("", "WEBVTT\n") + lines.map(line => line.text).join("\n")
   if lines.has(:times) or lines.has(:odd_times) {
     expect words_in(saved_again(file)) == words_in(file)
   } else {
@@ -84,7 +118,7 @@ test "however a file's lines are jumbled, saving keeps every word and time" (lin
 }
 
 test "a damaged file is refused, or else can be saved" (position: u16, new_byte: u8?) {
-  var file = copy odd_file.bytes
+  var file = copy each(odd_file, web_file).bytes
   at = Int(position) % file.size
   if new_byte is some(byte) { file[at] = byte } else { file.truncate(at) }
   opened = parse(file) catch _ { return }
