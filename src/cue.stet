@@ -21,6 +21,12 @@ pub fn Cue.new(start: Time, end: Time, text: Str, take source: Source = Source {
 
 pub fn Cue.duration(self) -> Int { @end - @start }
 
+pub type Edge = start | end
+
+pub fn Cue.time_of(self, edge: Edge) -> Time {
+  if edge is :start { @start } else { @end }
+}
+
 // True if a viewer couldn't tell the two lists apart.
 pub fn have_same_content(a: [Cue], b: [Cue]) -> Bool {
   if a.size != b.size { return false }

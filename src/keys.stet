@@ -8,6 +8,7 @@ const page_size = 10
 // Returns true if the event was one of the editor's keys.
 pub fn handle(edit app: App, event: tui.Event) -> Bool {
   :key(key, :plain) = event else return false
+  app.notice = none
   handle_browsing(edit app, key)
 }
 
@@ -19,6 +20,11 @@ fn handle_browsing(edit app: App, key: Key) -> Bool {
     :page_up => app.move_by(-page_size)
     :end => app.move_by(app.track.cues.size)
     :home => app.move_by(-app.track.cues.size)
+    :char('[') => app.nudge(:start, :earlier)
+    :char(']') => app.nudge(:start, :later)
+    :char(',') => app.nudge(:end, :earlier)
+    :char('.') => app.nudge(:end, :later)
+    :char('t') => app.change_step()
     :char('q') => ui.quit()
     else => return false
   }

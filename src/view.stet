@@ -12,12 +12,21 @@ pub fn show(edit app: App) {
   ui.intercept_keys(event => keys.handle(edit app, event))
   title_bar(app)
   ui.canvas((edit frame) => cue_list.draw(edit frame, app))
-  ui.label("↑↓ move  q quit", style: muted)
+  status_line(app)
 }
 
 fn title_bar(app: App) {
   ui.row(gap: 2, padding: (1, 0), style: Style { reverse: true }, () => {
     ui.label(app.name, style: Style { bold: true }, width: :fill)
+    ui.label("step {app.step.label}")
     ui.label("{app.selected + 1}/{app.track.cues.size}")
   })
+}
+
+fn status_line(app: App) {
+  if app.notice is some(notice) {
+    ui.text(notice.text, style: Style { color: if notice.is_problem { :red } else { :green } })
+  } else {
+    ui.label("↑↓ move  [ ] start  , . end  q quit", style: muted)
+  }
 }

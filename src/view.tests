@@ -46,3 +46,17 @@ test "a long list scrolls to the selection" {
   var editor = Editor(List.filled_by(500, i => Cue(i * 1000, i * 1000 + 900, "Line {i + 1}")))
   expect editor.press(end).contains("Line 500")
 }
+
+test "edges are nudged by the chosen step" {
+  var editor = sample()
+  expect editor.press("]]..[,.").contains("00:00:01.100  00:00:03.200")
+  expect editor.press("t.").contains("00:00:01.100  00:00:04.200")
+  expect editor.press("t[t[").contains("00:00:01.089  00:00:04.200")
+  expect editor.press("").contains("step 10 ms")
+}
+
+test "a refused edit says why, until the next key" {
+  var editor = sample()
+  expect editor.press("t]]").contains("no time on the screen")
+  expect not editor.press("j").contains("no time on the screen")
+}
