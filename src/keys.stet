@@ -7,9 +7,29 @@ const page_size = 10
 
 // Returns true if the event was one of the editor's keys.
 pub fn handle(edit app: App, event: tui.Event) -> Bool {
-  :key(key, :plain) = event else return false
+  key: Key = match event {
+    :key(pressed, :plain) => pressed
+    :key(:char('s'), :ctrl) if app.mode is :browsing => :char('w')
+    // Left to the library, Ctrl-C would quit without asking about unsaved work.
+    :key(:char('c'), :ctrl) => if app.mode is :browsing { :char('q') } else { :escape }
+    else => return false
+  }
+
   app.notice = none
-  handle_browsing(edit app, key)
+  if key is :escape {
+    app.mode = :browsing
+    return true
+  }
+
+  is_handled = match app.mode {
+    :browsing => handle_browsing(edit app, key)
+    :confirming_quit => handle_quit_question(edit app, key)
+    :confirming_overwrite(then_quit) => handle_overwrite_question(edit app, key, then_quit)
+    :finished => true
+  }
+
+  if app.mode is :finished { ui.quit() }
+  is_handled
 }
 
 fn handle_browsing(edit app: App, key: Key) -> Bool {
@@ -25,7 +45,28 @@ fn handle_browsing(edit app: App, key: Key) -> Bool {
     :char(',') => app.nudge(:end, :earlier)
     :char('.') => app.nudge(:end, :later)
     :char('t') => app.change_step()
-    :char('q') => ui.quit()
+    :char('w') => app.save()
+    :char('q') => app.quit()
+    else => return false
+  }
+
+  true
+}
+
+fn handle_quit_question(edit app: App, key: Key) -> Bool {
+  match key {
+    :char('y') => app.save(then_quit: true)
+    :char('n') => app.mode = :finished
+    else => return false
+  }
+
+  true
+}
+
+fn handle_overwrite_question(edit app: App, key: Key, then_quit: Bool) -> Bool {
+  match key {
+    :char('y') => app.save(overwrite: true, then_quit: then_quit)
+    :char('n') => app.mode = :browsing
     else => return false
   }
 

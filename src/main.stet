@@ -1,4 +1,4 @@
-// retime FILE
+// retime FILE [-o FILE]
 //
 // Edits the timing of a subtitle file, on the whole terminal.
 import cli
@@ -7,14 +7,17 @@ import screen_io { ScreenIo }
 import terminal
 import extra/term_ui as ui
 import ./app { App }
+import ./destination { Destination }
 import ./document
-import ./track { Track }
 import ./view
 
-// Edits the timing of the subtitles in FILE.
-data Options { file: cli.File }
+// Edits the timing of the subtitles in FILE, which is SubRip (.srt) or WebVTT (.vtt).
+data Options {
+  file: cli.File,
+  output: cli.File?,  // save to this file, and leave the one that was opened alone
+}
 
-Options is cli.Cli { file as "FILE" }
+Options is cli.Cli { file as "FILE", output as "-o --output" }
 
 // How long the program has to finish after a signal such as SIGTERM.
 const time_to_stop = 5s
@@ -40,13 +43,15 @@ fn main() -> u8 {
     return io.report(1, "retime: can't open {options.file}: {e}")
   }
 
-  var app = App(options.file.text(), Track(opened.cues))
+  target = options.output else options.file
+  var app = App(target.text(), opened.cues, Destination(target.path(), opened.layout, bytes))
   ending = run_on_screen(edit app) catch e {
     return io.report(1, "retime: can't use the terminal: {e}")
   }
 
   match ending {
     :quit => 0
-    :interrupted => 130  // as a shell reports Ctrl-C
+    :interrupted if app.is_modified => io.report(1, "retime: stopped with edits that weren't saved")
+    :interrupted => 1
   }
 }

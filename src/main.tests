@@ -1,6 +1,9 @@
 // These tests run the real main on a simulated machine, with a terminal and a disk.
 import extra/tui
-import server/scenarios { CommandResult, HostProcess, becomes_true, run_command, start_command }
+import server/scenarios {
+  CommandResult, HostProcess, becomes_true, main_host, read_file, run_command, start_command,
+  write_file,
+}
 
 const film = """
   1
@@ -55,5 +58,73 @@ test "it says why it can't start" with scenarios {
 
     expect run_command("film.srt").stderr.contains("can't use the terminal")
     expect run_command("").exit_code == 2
+  })
+}
+
+const nudged_film = film.replace("00:00:01,000", "00:00:01,100")
+
+test "an edit is saved, and nothing else changes" with scenarios {
+  with_film(() => {
+    editor = open()
+    press(editor, "]" + each("w", "\x13"), "Saved 2 subtitles.")
+    expect read_file("film.srt") == nudged_film
+    editor.type_text("[qy")
+    expect editor.wait_for_exit(5s) == 0 and read_file("film.srt") == film
+  })
+}
+
+test "--output leaves the original alone, and asks before it replaces another file" with scenarios {
+  with_film(() => {
+    press(open("film.srt -o new.srt"), "]w", "Saved")
+    expect read_file("film.srt") == film and read_file("new.srt") == nudged_film
+    press(open("film.srt -o notes.txt"), "w", "Replace them?")
+    expect read_file("notes.txt") == "Hi"
+  })
+}
+
+test "words corrected in another program aren't overwritten without a yes" with scenarios {
+  with_film(() => {
+    editor = open()
+    corrected = film.replace("morning", "evening")
+    write_file("film.srt", corrected)
+    press(editor, "]qy", "Replace them?")
+    press(editor, "n", "w save")
+    expect read_file("film.srt") == corrected
+    press(editor, "wy", "Saved")
+    expect read_file("film.srt") == nudged_film
+  })
+}
+
+test "when two editors save at once, one of them is asked" with scenarios {
+  with_film(() => {
+    editors = [open(), open()]
+    editors[0].type_text("]w")
+    editors[1].type_text(".w")
+    expect becomes_true(
+      5s,
+      () => editors.count(editor => screen(editor).contains("Saved")) == 1
+        and editors.count(editor => screen(editor).contains("Replace them?")) == 1,
+    )
+  })
+}
+
+test "a save that fails keeps the file, and the editor stays open" with scenarios {
+  with_film(() => {
+    editor = open()
+    main_host().edit_disk(disk => disk.free_bytes = 0)
+    press(editor, "]qy", "Not saved")
+    expect read_file("film.srt") == film and editor.exit_code() is none
+    main_host().edit_disk(disk => disk.free_bytes = 1 << 30)
+    press(editor, "w", "Saved")
+  })
+}
+
+test "a signal leaves the file alone, and says that edits were lost" with scenarios {
+  with_film(() => {
+    editor = open()
+    press(editor, "]", "unsaved")
+    editor.signal(:term)
+    expect editor.wait_for_exit(10s) is not none and read_file("film.srt") == film
+    expect (editor.stderr() + editor.terminal_output()).contains("weren't saved")
   })
 }

@@ -6,6 +6,7 @@ import ./cue_list
 import ./keys
 
 const muted = Style { dim: true }
+const question = Style { bold: true, color: :cyan }
 
 // This runs several times for each key, so the state may change only inside a handler.
 pub fn show(edit app: App) {
@@ -18,6 +19,7 @@ pub fn show(edit app: App) {
 fn title_bar(app: App) {
   ui.row(gap: 2, padding: (1, 0), style: Style { reverse: true }, () => {
     ui.label(app.name, style: Style { bold: true }, width: :fill)
+    if app.is_modified { ui.label("unsaved") }
     ui.label("step {app.step.label}")
     ui.label("{app.selected + 1}/{app.track.cues.size}")
   })
@@ -26,7 +28,17 @@ fn title_bar(app: App) {
 fn status_line(app: App) {
   if app.notice is some(notice) {
     ui.text(notice.text, style: Style { color: if notice.is_problem { :red } else { :green } })
-  } else {
-    ui.label("↑↓ move  [ ] start  , . end  q quit", style: muted)
+  }
+
+  match app.mode {
+    :browsing | :finished => ui.label("↑↓ move  [ ] start  , . end  w save  q quit", style: muted)
+    :confirming_quit =>
+      ui.text("Save before quitting?  y save  n discard  Esc stay", style: question)
+    :confirming_overwrite(_) => {
+      ui.text(
+        "The file on disk has contents that you didn't open. Replace them?  y/n",
+        style: question,
+      )
+    }
   }
 }

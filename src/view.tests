@@ -1,6 +1,10 @@
 // These tests type at the editor and read its screen, with no terminal.
+import system { FakeDisk }
 import ./cue { Cue }
-import ./track { Track }
+import ./destination { Destination }
+import ./document
+
+with Fs, Disk, FileInfo, FileControl = FakeDisk.new()
 
 const up = "\x1b[A"
 const down = "\x1b[B"
@@ -9,7 +13,11 @@ const end = "\x1b[F"
 type Editor { app: App, session: ui.Session }
 
 fn Editor.new(take cues: List<Cue>) -> Editor {
-  Editor { app: App("film.srt", Track(cues)), session: ui.Session.new((80, 24)) }
+  layout = document.parse("1\n00:00:00,000 --> 00:00:01,000\n").layout
+  Editor {
+    app: App("film.srt", cues, Destination("film.srt", layout, [])),
+    session: ui.Session.new((80, 24)),
+  }
 }
 
 fn Editor.frame(edit self) -> tui.Frame {
@@ -59,4 +67,24 @@ test "a refused edit says why, until the next key" {
   var editor = sample()
   expect editor.press("t]]").contains("no time on the screen")
   expect not editor.press("j").contains("no time on the screen")
+}
+
+test "the title says when there's something to save" {
+  var editor = sample()
+  expect editor.press("]").contains("unsaved")
+  expect not editor.press("[").contains("unsaved")
+}
+
+test "quitting asks about unsaved work, even by Ctrl-C" {
+  var editor = sample()
+  expect editor.press("]" + each("q", "\x03")).contains("Save before quitting?")
+  expect not editor.press("\x1b").contains("Save before") and not editor.session.has_quit()
+  _ = editor.press("qn")
+  expect editor.session.has_quit()
+}
+
+test "a file that's out of order is sorted, and the editor says so" {
+  var editor = Editor([Cue(5000, 6000, "Second"), Cue(1000, 2000, "First")])
+  screen = editor.press("")
+  expect screen.contains("▶ 1  00:00:01.000") and screen.contains("out of order")
 }

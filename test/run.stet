@@ -44,9 +44,14 @@ fn main() {
   wait_for(terminal, edit screen, "Good morning.")
   terminal.add("j".bytes)
   wait_for(terminal, edit screen, "▶ 2")
+  terminal.add("]w".bytes)
+  wait_for(terminal, edit screen, "Saved")
   terminal.add("q".bytes)
 
   // Read to the end, since it can't end while the terminal's buffer is full.
   while tasks.limit_waits(10s, () => terminal.next()) is not none {}
   if not exec.wait_for_end(child) is :exited(0) { panic("it didn't end cleanly") }
+  if io.read_text("film.srt") != film.replace("04,000", "04,100") {
+    panic("it saved the wrong text")
+  }
 }
