@@ -2,6 +2,7 @@
 import io
 import ./cue { Cue, Edge }
 import ./destination { Conflict, Destination }
+import ./history { History, Version }
 import ./track { Refusal, Track }
 
 // How far one key moves an edge.
@@ -26,6 +27,7 @@ pub type App {
   pub readonly is_modified: Bool = false,
   pub mode: Mode = :browsing,
   pub notice: Notice? = none,
+  history: History = History(),
   destination: Destination,
   saved: Frozen<List<Cue>>,
 }
@@ -62,7 +64,27 @@ pub fn App.nudge(edit self, edge: Edge, direction: Direction) {
 
 // Every edit goes through here.
 fn App.change(edit self, make: fn(edit Track) fails Refusal) {
-  make(edit @track) catch refusal { return @complain(refusal.message) }
+  var changed = copy @track
+  make(edit changed) catch refusal { return @complain(refusal.message) }
+  @history.record(@track.cues, changed.cues, @selected)
+  @set_track(changed)
+}
+
+pub fn App.undo(edit self) {
+  @restore(@history.undo(@track.cues) else return @complain("There's nothing to undo."))
+}
+
+pub fn App.redo(edit self) {
+  @restore(@history.redo(@track.cues) else return @complain("There's nothing to redo."))
+}
+
+fn App.restore(edit self, take version: Version) {
+  @selected = version.selected
+  @set_track(Track(version.cues))
+}
+
+fn App.set_track(edit self, take track: Track) {
+  @track = track
   @is_modified = not cue.have_same_content(@track.cues, @saved.value)
 }
 

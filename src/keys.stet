@@ -45,6 +45,8 @@ fn handle_browsing(edit app: App, key: Key) -> Bool {
     :char(',') => app.nudge(:end, :earlier)
     :char('.') => app.nudge(:end, :later)
     :char('t') => app.change_step()
+    :char('u') => app.undo()
+    :char('r') => app.redo()
     :char('w') => app.save()
     :char('q') => app.quit()
     else => return false

@@ -31,7 +31,8 @@ fn status_line(app: App) {
   }
 
   match app.mode {
-    :browsing | :finished => ui.label("↑↓ move  [ ] start  , . end  w save  q quit", style: muted)
+    :browsing | :finished =>
+      ui.label("↑↓ move  [ ] start  , . end  u undo  w save  q quit", style: muted)
     :confirming_quit =>
       ui.text("Save before quitting?  y save  n discard  Esc stay", style: question)
     :confirming_overwrite(_) => {

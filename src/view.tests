@@ -88,3 +88,13 @@ test "a file that's out of order is sorted, and the editor says so" {
   screen = editor.press("")
   expect screen.contains("▶ 1  00:00:01.000") and screen.contains("out of order")
 }
+
+test "undo goes back to the subtitle that was edited, and redo does the edit again" {
+  var editor = sample()
+  _ = editor.press("]j.j")
+  expect editor.press("u").contains("▶ 2  00:00:04.000  00:00:06.000")
+  expect editor.press("u").contains("▶ 1  00:00:01.000") and not editor.app.is_modified
+  expect editor.press("u").contains("nothing to undo")
+  expect editor.press("r").contains("▶ 1  00:00:01.100")
+  expect editor.press("]r").contains("nothing to redo")
+}
