@@ -1,5 +1,14 @@
 // One subtitle, which the file formats call a cue.
+import ./markup
 import ./timecode { Time }
+
+// A cue's text, with its tags, and the number of characters that a viewer sees of it.
+pub type Caption { pub readonly text: Text, pub readonly length: Size }
+  claim @length == markup.visible_length(@text)
+
+pub fn Caption.new(text: Str) -> Frozen<Caption> {
+  Frozen.of(Caption { text, length: markup.visible_length(text) })
+}
 
 // How the file wrote a cue, apart from its text. It's kept so that saving changes only what was
 // edited.
@@ -13,10 +22,10 @@ pub data Source {
 
 // `end` may be at or before `start`, since a file with that mistake has to open to be mended. The
 // parts that own text are Frozen because the list of cues is copied for every key.
-pub data Cue { start: Time, end: Time, text: Frozen<Text>, source: Frozen<Source> }
+pub data Cue { start: Time, end: Time, caption: Frozen<Caption>, source: Frozen<Source> }
 
 pub fn Cue.new(start: Time, end: Time, text: Str, take source: Source = Source {}) -> Cue {
-  Cue { start, end, text: Frozen.of(copy text), source: Frozen.of(source) }
+  Cue { start, end, caption: Caption.new(text), source: Frozen.of(source) }
 }
 
 pub fn Cue.duration(self) -> Int { @end - @start }
@@ -31,7 +40,9 @@ pub fn Cue.time_of(self, edge: Edge) -> Time {
 pub fn have_same_content(a: [Cue], b: [Cue]) -> Bool {
   if a.size != b.size { return false }
   for i, cue in a {
-    if cue.start != b[i].start or cue.end != b[i].end or cue.text != b[i].text { return false }
+    if cue.start != b[i].start or cue.end != b[i].end or cue.caption != b[i].caption {
+      return false
+    }
   }
 
   true

@@ -1,6 +1,7 @@
 // The list of subtitles, with a row for each.
 import extra/tui { Frame, Style }
 import ./app { App }
+import ./markup
 import ./timecode
 
 // The selected row stays in the middle, so that its neighbors can always be seen.
@@ -20,7 +21,7 @@ pub fn draw(edit frame: Frame, app: App) {
       "{if is_selected { "▶" } else { " " }} {"{index + 1}".pad_start(number_width)}",
       timecode.format(cue.start).pad_end(time_width),
       timecode.format(cue.end).pad_end(time_width),
-      cue.text.value.replace("\n", " / "),
+      markup.visible_text(cue.caption.text).replace("\n", " / "),
     ]
     row = tui.truncate(cells.join("  "), frame.columns)
     frame.put(0, index - first + 1, row, Style { reverse: is_selected })

@@ -132,7 +132,7 @@ pub fn Layout.write(self, cues: [Cue]) -> List<u8> {
       :subrip => if cues.size == @numbers.size { @numbers[position] } else { "{position + 1}" }
     }
 
-    lines: List<Text> = [label, timing_line.format(cue, @format.decimal_mark), cue.text.value]
+    lines: List<Text> = [label, timing_line.format(cue, @format.decimal_mark), cue.caption.text]
     blocks.push(lines.filter(line => not line.is_empty()).join("\n"))
   }
 

@@ -1,5 +1,5 @@
 fn times_and_texts(file: Str) -> List<(Int, Int, Text)> {
-  parse(file).cues.map(cue => (Int(cue.start), Int(cue.end), copy cue.text.value))
+  parse(file).cues.map(cue => (Int(cue.start), Int(cue.end), copy cue.caption.text))
 }
 
 test "a SubRip file is read" {

@@ -41,6 +41,7 @@ fn sample() -> Editor {
 test "the list shows each subtitle's times and text" {
   var editor = sample()
   expect editor.press("").contains("▶ 1  00:00:01.000  00:00:03.000  Good morning.")
+  expect editor.press("").contains("  Did you sleep / at all?")
 }
 
 test "the selection moves, and stops at the ends" {

@@ -1,0 +1,141 @@
+// Tells what a viewer sees of a subtitle's text from the tags that style it.
+import html
+import unicode
+
+pub type Kind =
+  | character(Char)
+  | reference(Text)  // such as &amp;, with what it stands for
+  | opening(Text)    // such as <font color="red">, with its name in lower case
+  | closing(Text)
+  | override   // such as {\an8}, which lasts to the end of the subtitle
+  | other_tag  // such as <00:01.500>, or one that no format defines
+
+// The sources of a text's pieces add up to that text.
+pub data Piece { source: Str, kind: Kind }
+
+// The tags that come in pairs, in SubRip or WebVTT.
+const paired_tags = [
+  "b", "i", "u", "s", "em", "strong", "font", "span", "c", "v", "lang", "ruby", "rt",
+]
+
+const letters = ascii_set_where(c => c is 'a'..='z' | 'A'..='Z')
+const reference_characters = ascii_set_where(c => c is 'a'..='z' | 'A'..='Z' | '0'..='9' | '#')
+
+pub fn pieces(text: Str) -> List<Piece> {
+  var found = List<Piece>(), rest = text
+  while rest.decode_char(0) is some((char, size)) {
+    special = match char {
+      '<' => angle_tag(rest)
+      '{' => brace_tag(rest)
+      '&' => reference(rest)
+      else => none
+    }
+
+    piece = special else Piece { source: rest[..size], kind: :character(char) }
+    rest = rest[piece.source.size..]
+    found.push(piece)
+  }
+
+  found
+}
+
+// Returns the text up to and including `closer`, if that's the first of `stops` to follow its
+// start.
+fn enclosed(text: Str, stops: AsciiSet, closer: u8) -> Str? {
+  from text
+
+  end = 1 + try text[1..].find_in(stops)
+  if text[end] == closer { text[..end + 1] } else { none }
+}
+
+// A tag starts with a name or a time, so "I <3 you" and "a < b > c" are plain text.
+fn angle_tag(text: Str) -> Piece? {
+  source = try enclosed(text, ascii_set("<>\n"), '>')
+  inner = source[1..source.size - 1]
+  if inner.has(':') and inner.trim_chars(ascii_set("0123456789:.")).is_empty() {
+    return Piece { source, kind: :other_tag }
+  }
+
+  label = inner.trim_prefix("/")
+  name = label[..label.skip(0, letters)].lower_ascii()
+  if name.is_empty() or (label.get(name.size) else ' ') is not (' ' | '\t' | '.' | '/' | '=') {
+    return none
+  }
+
+  kind: Kind = if not paired_tags.has(name) {
+    :other_tag
+  } else if inner.starts_with("/") {
+    :closing(name)
+  } else {
+    :opening(name)
+  }
+
+  Piece { source, kind }
+}
+
+// SubRip files borrow {\an8} from SubStation and {y:i} from MicroDVD, and may write <i> as {i}.
+fn brace_tag(text: Str) -> Piece? {
+  source = try enclosed(text, ascii_set("\{}\n"), '}')
+  inner = source[1..source.size - 1].lower_ascii()
+  is_tag = inner.starts_with("\\")
+    or inner.starts_with("y:")
+    or inner.starts_with("c:$")
+    or ["b", "i", "u", "s"].has(inner.trim_prefix("/"))
+  if is_tag { Piece { source, kind: :override } } else { none }
+}
+
+fn reference(text: Str) -> Piece? {
+  end = text.skip(1, reference_characters)
+  if text.get(end) != ';' { return none }
+  source = text[..end + 1]
+  meaning = if source.starts_with("&#") {
+    html.unescape(source)
+  } else {
+    try html.entity(text[1..end])
+  }
+
+  if meaning == source { none } else { Piece { source, kind: :reference(meaning) } }
+}
+
+pub fn Piece.add_visible_text(self, edit text: Text) {
+  match @kind {
+    :character(char) => text.push_char(char)
+    :reference(meaning) => text.add(meaning)
+    :opening(_) | :closing(_) | :override | :other_tag => {}
+  }
+}
+
+// Returns the text without its tags.
+pub fn visible_text(text: Str) -> Text {
+  var visible = ""
+  for piece in pieces(text) { piece.add_visible_text(edit visible) }
+  visible
+}
+
+// Counts the characters that a viewer has to read. A letter is one with all of its accents, and so
+// is the space between two words. A line break, and space at either end of a line, aren't counted.
+pub fn visible_length(text: Str) -> Size {
+  var length: Size = 0
+  for line in visible_text(text).split('\n') {
+    var is_in_line = false, follows_space = false
+    for grapheme in unicode.graphemes(line) {
+      if has_ink(grapheme) {
+        length += if is_in_line and follows_space { 2 } else { 1 }
+        (is_in_line, follows_space) = (true, false)
+      } else if grapheme.chars.any(char => char.is_space()) {
+        follows_space = true
+      }
+    }
+  }
+
+  length
+}
+
+// True if there's more to the text than spaces, accents and invisible marks.
+pub fn has_ink(text: Str) -> Bool {
+  text.chars.any(
+    char => not char.is_space()
+      and not unicode.is_default_ignorable(char)
+      and unicode.category(char) is not (:control | :nonspacing_mark)
+  )
+}

@@ -1,0 +1,50 @@
+test "styling tags aren't seen" {
+  styled = each(
+    "<i>Hello</i>",
+    "<B><font color=\"#ff0000\" face=Arial>He</font>llo</b>",
+    "<v.loud Mary Ann><c.yellow>Hel<00:00:01.500>lo",
+    "\{\\an8\\pos(10,20)}Hello",
+    "\{i}Hello\{/i}\{Y:b}",
+    "<blink>Hello<br/>",
+  )
+  expect visible_text(styled) == "Hello" and visible_length(styled) == 5
+}
+
+test "text that only looks like a tag is seen" {
+  plain = each("I <3 you >_<", "a < b > c", "<Привет>", "\{sighs}", "R&D; a&b &#;", "<i", "<a\nb>")
+  expect visible_text(plain) == plain
+}
+
+test "a character reference is one character, and never starts a tag" {
+  expect visible_text("&lt;i&gt;Q&amp;A&#233;&#x21;") == "<i>Q&Aé!"
+  expect visible_length("&lrm;e&#x301;") == 1
+}
+
+test "a character is counted once, however it's stored" {
+  expect visible_length(each("Việt", "Vie\u{323}\u{302}t", "Vie<i>\u{323}</i>\u{302}t")) == 4
+  expect visible_length(each("한국", unicode.nfd("한국"))) == 2
+  expect visible_length(each("كتب", "كَتَبَ", "\u{202b}كتب\u{202c}")) == 3
+  expect visible_length("👩‍👩‍👧🇧🇷") == 2
+}
+
+test "spaces count only between words" {
+  expect visible_length("a b") == 3
+  expect visible_length("\u{200f} a <i> b </i>\n c\u{200b}") == 4
+  expect visible_length(each("", " ", "<i></i>")) == 0
+}
+
+test "pieces add up to their text" (parts: List<Text>) {
+  text = parts.join(each("<", "&", "<i>", "}"))
+  expect pieces(text).map(piece => piece.source).join("") == text
+}
+
+test "neither tags nor the way that accents are stored change a length" (chars: List<Char>) {
+  var plain = "", styled = ""
+  for char in chars.filter(char => char is not ('<' | '{' | '&')) {
+    plain.push_char(char)
+    styled.add("<font color=red>{char}</font>\{\\i1}")
+  }
+
+  expect visible_length(styled) == visible_length(plain)
+  expect visible_length(unicode.nfd(styled)) == visible_length(unicode.nfc(plain))
+}
