@@ -1,0 +1,74 @@
+// Finds the subtitles that need the translator's attention.
+import ./cue { Cue }
+import ./speed
+import ./track { Track }
+
+pub data Warning { overlaps: Bool = false, is_too_fast: Bool = false }
+
+pub fn Warning.is_raised(self) -> Bool { @overlaps or @is_too_fast }
+
+// Both are on the screen at some moment. One may start just as the other ends.
+spec fn are_shown_together(a: Cue, b: Cue) -> Bool { max(a.start, b.start) < min(a.end, b.end) }
+
+// Returns a Warning for each cue.
+pub fn find(track: Track, limit: speed.Limit) -> List<Warning> {
+  claim result.size == track.cues.size
+  claim every i, cue in track.cues { result[i].is_too_fast == speed.is_too_fast(cue, limit) }
+  claim every i, cue in track.cues {
+    result[i].overlaps
+      == any j in 0..track.cues.size { j != i and are_shown_together(cue, track.cues[j]) }
+  }
+
+  earlier = overlaps_earlier(track)
+  later = overlaps_later(track)
+  List.filled_by(track.cues.size, i => Warning {
+    overlaps: earlier[i] or later[i],
+    is_too_fast: speed.is_too_fast(track.cues[i], limit),
+  })
+}
+
+// A long cue may cover many short ones, so comparing neighbors isn't enough.
+fn overlaps_earlier(track: Track) -> List<Bool> {
+  claim result.size == track.cues.size
+  claim every i, cue in track.cues {
+    result[i] == any j in 0..i { are_shown_together(cue, track.cues[j]) }
+  }
+
+  var found = List<Bool>(), last_to_end = 0
+  for i, cue in track.cues {
+    invariant found.size == i and 0 <= last_to_end < max(i, 1)
+    invariant every j in 0..i { track.cues[j].end <= track.cues[last_to_end].end }
+    invariant every k in 0..i {
+      found[k] == any j in 0..k { are_shown_together(track.cues[k], track.cues[j]) }
+    }
+
+    latest_end = track.cues[last_to_end].end
+    found.push(i > 0 and cue.start < min(cue.end, latest_end))
+    if cue.end > latest_end { last_to_end = i }
+  }
+
+  found
+}
+
+fn overlaps_later(track: Track) -> List<Bool> {
+  claim result.size == track.cues.size
+  claim every i, cue in track.cues {
+    result[i] == any j in i + 1..track.cues.size { are_shown_together(cue, track.cues[j]) }
+  }
+
+  cues = track.cues
+  var found = List.filled(cues.size, false), next_shown = cues.size
+  for i in reverse 0..cues.size {
+    invariant found.size == cues.size and i <= next_shown <= cues.size
+    invariant next_shown == cues.size or cues[next_shown].duration() > 0
+    invariant every j in i..next_shown { cues[j].duration() <= 0 }
+    invariant every k in i..cues.size {
+      found[k] == any j in k + 1..cues.size { are_shown_together(cues[k], cues[j]) }
+    }
+
+    found[i] = next_shown < cues.size and cues[next_shown].start < cues[i].end
+    if cues[i].duration() > 0 { next_shown = i }
+  }
+
+  found
+}
