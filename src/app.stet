@@ -3,7 +3,9 @@ import io
 import ./cue { Cue, Edge }
 import ./destination { Conflict, Destination }
 import ./history { History, Version }
+import ./speed
 import ./track { Refusal, Track }
+import ./warnings { Warning }
 
 // How far one key moves an edge.
 pub table Step | ms: i32 | label: Str | next: Step {
@@ -16,23 +18,43 @@ pub table Step | ms: i32 | label: Str | next: Step {
 // The answer to the last key.
 pub data Notice { text: Text, is_problem: Bool = false }
 
+// Something that the translator answers by typing.
+pub table Question | prompt: Str {
+  speed_limit      | "Reading speed, in characters a second:"
+}
+
 // What the keys are being used for.
-pub type Mode = browsing | confirming_quit | confirming_overwrite(then_quit: Bool) | finished
+pub type Mode =
+  | browsing
+  | asking(Question)
+  | confirming_quit
+  | confirming_overwrite(then_quit: Bool)
+  | finished
 
 pub type App {
   pub readonly name: Text,
   pub readonly track: Track,
   pub readonly selected: Size = 0,
   pub readonly step: Step = :tenth,
+  pub readonly limit: speed.Limit,
+  pub readonly warnings: List<Warning>,  // one for each cue
   pub readonly is_modified: Bool = false,
   pub mode: Mode = :browsing,
+  pub answer: Text = "",  // what has been typed for a Question
   pub notice: Notice? = none,
   history: History = History(),
   destination: Destination,
   saved: Frozen<List<Cue>>,
 }
+  // The warnings are never out of date.
+  claim @warnings == warnings.find(@track, @limit)
 
-pub fn App.new(name: Str, take cues: List<Cue>, take destination: Destination) -> App {
+pub fn App.new(
+  name: Str,
+  take cues: List<Cue>,
+  take destination: Destination,
+  limit: speed.Limit,
+) -> App {
   require cues.size > 0
 
   notice: Notice? = if cues.is_sorted_by(cue => cue.start) {
@@ -42,7 +64,8 @@ pub fn App.new(name: Str, take cues: List<Cue>, take destination: Destination) -
   }
 
   track = Track(cues)
-  App { name, saved: Frozen.of(copy track.cues), track, destination, notice }
+  saved = Frozen.of(copy track.cues)
+  App { name, warnings: warnings.find(track, limit), track, limit, notice, destination, saved }
 }
 
 pub fn App.cue(self) -> read Cue { @track.cues[@selected] }
@@ -55,6 +78,44 @@ pub fn App.move_by(edit self, count: Int) {
 pub fn App.change_step(edit self) { @step = @step.next }
 
 pub type Direction = earlier | later
+
+// Selects the nearest subtitle that has a warning, going around at the ends.
+pub fn App.go_to_warning(edit self, direction: Direction) {
+  count = @warnings.size
+  for distance in 1..=count {
+    index = (@selected + (if direction is :later { distance } else { -distance })).floor_mod(count)
+    if @warnings[index].is_raised() { return @move_by(index - @selected) }
+  }
+
+  @notice = Notice { text: "There are no warnings." }
+}
+
+pub fn App.ask(edit self, question: Question) {
+  @mode = :asking(question)
+  @answer.clear()
+}
+
+// What an empty answer means.
+pub fn App.default_answer(self, question: Question) -> Text {
+  match question {
+    :speed_limit => "{@limit}"
+  }
+}
+
+// An answer that's refused stays on the screen, to be corrected.
+pub fn App.submit(edit self, question: Question) {
+  answer = if @answer.is_blank() { @default_answer(question) } else { copy @answer.trim() }
+  match question {
+    :speed_limit => @set_limit(answer)
+  }
+
+  if not (@notice?.is_problem else false) { @mode = :browsing }
+}
+
+fn App.set_limit(edit self, answer: Str) {
+  @limit = speed.parse_limit(answer) else return @complain("Type a speed such as 17 or 12.5.")
+  @warnings = warnings.find(@track, @limit)
+}
 
 pub fn App.nudge(edit self, edge: Edge, direction: Direction) {
   index = @selected
@@ -85,6 +146,7 @@ fn App.restore(edit self, take version: Version) {
 
 fn App.set_track(edit self, take track: Track) {
   @track = track
+  @warnings = warnings.find(@track, @limit)
   @is_modified = not cue.have_same_content(@track.cues, @saved.value)
 }
 

@@ -1,29 +1,44 @@
 // The list of subtitles, with a row for each.
+import unicode
 import extra/tui { Frame, Style }
 import ./app { App }
 import ./markup
+import ./palette
+import ./speed
 import ./timecode
+
+data Row { number: Text, start: Text, end: Text, speed: Text, signs: Text, text: Text }
 
 // The selected row stays in the middle, so that its neighbors can always be seen.
 pub fn draw(edit frame: Frame, app: App) {
   cues = app.track.cues
-  number_width = "{cues.size}".size
-  time_width = timecode.format(cues[cues.size - 1].end).size
-  heading = "  {"#".pad_start(number_width)}  {"Start".pad_end(time_width)}  {"End".pad_end(time_width)}  Text"
-  frame.put(0, 0, heading, Style { dim: true })
+  heading = Row { number: "#", start: "Start", end: "End", speed: "c/s", signs: "", text: "Text" }
+  frame.put(2, 0, heading.format(app), Style { dim: true })
 
   height = max(frame.rows - 1, 0)
   first = max(min(app.selected - height / 2, cues.size - height), 0)
   for index in first..min(first + height, cues.size) {
     cue = cues[index]
+    look = palette.look_of(app.warnings[index])
+    row = Row {
+      number: "{index + 1}",
+      start: timecode.format(cue.start),
+      end: timecode.format(cue.end),
+      speed: speed.describe(cue),
+      signs: look.sign,
+      text: markup.visible_text(cue.caption.text).replace("\n", " / "),
+    }
+
     is_selected = index == app.selected
-    cells = [
-      "{if is_selected { "▶" } else { " " }} {"{index + 1}".pad_start(number_width)}",
-      timecode.format(cue.start).pad_end(time_width),
-      timecode.format(cue.end).pad_end(time_width),
-      markup.visible_text(cue.caption.text).replace("\n", " / "),
-    ]
-    row = tui.truncate(cells.join("  "), frame.columns)
-    frame.put(0, index - first + 1, row, Style { reverse: is_selected })
+    line = unicode.fit("{if is_selected { "▶" } else { " " }} {row.format(app)}", frame.columns)
+    frame.put(0, index - first + 1, line, Style { color: look.color, reverse: is_selected })
   }
+}
+
+fn Row.format(self, app: App) -> Text {
+  cues = app.track.cues
+  time_width = timecode.format(cues[cues.size - 1].end).size
+  number = @number.pad_start("{cues.size}".size)
+  times = "{@start.pad_end(time_width)}  {@end.pad_end(time_width)}"
+  "{number}  {times} {unicode.pad_start(@speed, 5)} {unicode.pad_end(@signs, 2)} {@text}"
 }

@@ -23,6 +23,7 @@ pub fn handle(edit app: App, event: tui.Event) -> Bool {
 
   is_handled = match app.mode {
     :browsing => handle_browsing(edit app, key)
+    :asking(_) => false  // The view's text input takes it.
     :confirming_quit => handle_quit_question(edit app, key)
     :confirming_overwrite(then_quit) => handle_overwrite_question(edit app, key, then_quit)
     :finished => true
@@ -40,6 +41,9 @@ fn handle_browsing(edit app: App, key: Key) -> Bool {
     :page_up => app.move_by(-page_size)
     :end => app.move_by(app.track.cues.size)
     :home => app.move_by(-app.track.cues.size)
+    :char('n') => app.go_to_warning(:later)
+    :char('N') => app.go_to_warning(:earlier)
+    :char('c') => app.ask(:speed_limit)
     :char('[') => app.nudge(:start, :earlier)
     :char(']') => app.nudge(:start, :later)
     :char(',') => app.nudge(:end, :earlier)

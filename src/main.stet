@@ -1,4 +1,4 @@
-// retime FILE [-o FILE]
+// retime FILE [-o FILE] [--cps SPEED]
 //
 // Edits the timing of a subtitle file, on the whole terminal.
 import cli
@@ -9,15 +9,19 @@ import extra/term_ui as ui
 import ./app { App }
 import ./destination { Destination }
 import ./document
+import ./speed
 import ./view
 
 // Edits the timing of the subtitles in FILE, which is SubRip (.srt) or WebVTT (.vtt).
 data Options {
   file: cli.File,
   output: cli.File?,  // save to this file, and leave the one that was opened alone
+  cps: speed.Limit = speed.default_limit,  // warn above this many characters a second
 }
 
-Options is cli.Cli { file as "FILE", output as "-o --output" }
+Options is cli.Cli {
+  file as "FILE", output as "-o --output", cps as "--cps SPEED"
+}
 
 // How long the program has to finish after a signal such as SIGTERM.
 const time_to_stop = 5s
@@ -44,7 +48,8 @@ fn main() -> u8 {
   }
 
   target = options.output else options.file
-  var app = App(target.text(), opened.cues, Destination(target.path(), opened.layout, bytes))
+  file = Destination(target.path(), opened.layout, bytes)
+  var app = App(target.text(), opened.cues, file, options.cps)
   ending = run_on_screen(edit app) catch e {
     return io.report(1, "retime: can't use the terminal: {e}")
   }

@@ -128,3 +128,10 @@ test "a signal leaves the file alone, and says that edits were lost" with scenar
     expect (editor.stderr() + editor.terminal_output()).contains("weren't saved")
   })
 }
+
+test "--cps sets the reading speed" with scenarios {
+  with_film(() => {
+    expect screen(open("film.srt --cps 6.4")).contains("2 over 6.4 c/s")
+    expect run_command("film.srt --cps 0").exit_code == 2
+  })
+}

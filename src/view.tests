@@ -3,6 +3,7 @@ import system { FakeDisk }
 import ./cue { Cue }
 import ./destination { Destination }
 import ./document
+import ./speed
 
 with Fs, Disk, FileInfo, FileControl = FakeDisk.new()
 
@@ -15,7 +16,7 @@ type Editor { app: App, session: ui.Session }
 fn Editor.new(take cues: List<Cue>) -> Editor {
   layout = document.parse("1\n00:00:00,000 --> 00:00:01,000\n").layout
   Editor {
-    app: App("film.srt", cues, Destination("film.srt", layout, [])),
+    app: App("film.srt", cues, Destination("film.srt", layout, []), speed.default_limit),
     session: ui.Session.new((80, 24)),
   }
 }
@@ -30,6 +31,12 @@ fn Editor.press(edit self, typed: Str) -> Text {
   @frame().text()
 }
 
+// Returns the color of the last place on the screen that has this text.
+fn Editor.color_of(edit self, text: Str) -> tui.Color? {
+  runs = @frame().runs().flatten()
+  runs.last_where(run => run.text.contains(text))?.style.color
+}
+
 fn sample() -> Editor {
   Editor([
     Cue(1000, 3000, "Good morning."),
@@ -40,7 +47,7 @@ fn sample() -> Editor {
 
 test "the list shows each subtitle's times and text" {
   var editor = sample()
-  expect editor.press("").contains("▶ 1  00:00:01.000  00:00:03.000  Good morning.")
+  expect editor.press("").contains("▶ 1  00:00:01.000  00:00:03.000   6.5    Good morning.")
   expect editor.press("").contains("  Did you sleep / at all?")
 }
 
@@ -98,4 +105,32 @@ test "undo goes back to the subtitle that was edited, and redo does the edit aga
   expect editor.press("u").contains("nothing to undo")
   expect editor.press("r").contains("▶ 1  00:00:01.100")
   expect editor.press("]r").contains("nothing to redo")
+}
+
+test "an overlap changes both subtitles' color at once, and so does mending it" {
+  var editor = sample()
+  expect editor.press("t.").contains("× 0 overlapping")
+  expect editor.press("t.").contains("× 2 overlapping")
+  expect editor.color_of(each("00:00:01.000", "00:00:06.000")) == :red
+  expect editor.color_of("00:00:07.000") == :usual
+  expect editor.press("u").contains("× 0 overlapping") and editor.color_of("00:00:06.000") == :usual
+}
+
+test "the reading speed can be chosen" {
+  var editor = sample()
+  expect editor.press("c10\r").contains("» 0 over 10 c/s")
+  expect editor.press("c9.9\r").contains("» 1 over 9.9 c/s")
+  expect editor.color_of("00:00:04.000") == :yellow
+  expect editor.press("c\r").contains("over 9.9 c/s")
+  expect editor.press("cq\r").contains("Type a speed") and not editor.session.has_quit()
+  expect editor.press("\x7f5\r").contains("» 3 over 5 c/s")
+  expect editor.press("c20\x1b").contains("over 5 c/s") and editor.app.mode is :browsing
+}
+
+test "n and N go around the warnings" {
+  var editor = sample()
+  expect editor.press("n").contains("no warnings")
+  expect editor.press("c6\rn").contains("▶ 2")
+  expect editor.press("n").contains("▶ 1")
+  expect editor.press("N").contains("▶ 2")
 }
