@@ -5,6 +5,7 @@ import ./destination { Conflict, Destination }
 import ./history { History, Version }
 import ./speed
 import ./track { Refusal, Track }
+import ./viewport { Viewport }
 import ./warnings { Warning }
 
 // How far one key moves an edge.
@@ -39,6 +40,7 @@ pub type App {
   pub readonly limit: speed.Limit,
   pub readonly warnings: List<Warning>,  // one for each cue
   pub readonly is_modified: Bool = false,
+  pub viewport: Viewport,
   pub mode: Mode = :browsing,
   pub answer: Text = "",  // what has been typed for a Question
   pub notice: Notice? = none,
@@ -65,14 +67,28 @@ pub fn App.new(
 
   track = Track(cues)
   saved = Frozen.of(copy track.cues)
-  App { name, warnings: warnings.find(track, limit), track, limit, notice, destination, saved }
+  App {
+    name,
+    warnings: warnings.find(track, limit),
+    viewport: Viewport(track.cues[0]),
+    track,
+    limit,
+    notice,
+    destination,
+    saved,
+  }
 }
 
 pub fn App.cue(self) -> read Cue { @track.cues[@selected] }
 
 // Moves the selection, which stops at the first and the last subtitle.
 pub fn App.move_by(edit self, count: Int) {
-  @selected = (@selected + count).clamp(0, @track.cues.size - 1)
+  @select((@selected + count).clamp(0, @track.cues.size - 1))
+}
+
+fn App.select(edit self, index: Size) {
+  @selected = index
+  @viewport.go_to(@track.cues[index])
 }
 
 pub fn App.change_step(edit self) { @step = @step.next }
@@ -84,7 +100,7 @@ pub fn App.go_to_warning(edit self, direction: Direction) {
   count = @warnings.size
   for distance in 1..=count {
     index = (@selected + (if direction is :later { distance } else { -distance })).floor_mod(count)
-    if @warnings[index].is_raised() { return @move_by(index - @selected) }
+    if @warnings[index].is_raised() { return @select(index) }
   }
 
   @notice = Notice { text: "There are no warnings." }
@@ -120,6 +136,7 @@ fn App.set_limit(edit self, answer: Str) {
 pub fn App.nudge(edit self, edge: Edge, direction: Direction) {
   index = @selected
   delta = if direction is :later { @step.ms } else { -@step.ms }
+  @viewport.follow(edge)
   @change((edit track) => track.nudge(index, edge, delta))
 }
 
@@ -140,8 +157,8 @@ pub fn App.redo(edit self) {
 }
 
 fn App.restore(edit self, take version: Version) {
-  @selected = version.selected
   @set_track(Track(version.cues))
+  @select(version.selected)
 }
 
 fn App.set_track(edit self, take track: Track) {

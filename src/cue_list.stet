@@ -26,7 +26,7 @@ pub fn draw(edit frame: Frame, app: App) {
       end: timecode.format(cue.end),
       speed: speed.describe(cue),
       signs: look.sign,
-      text: markup.visible_text(cue.caption.text).replace("\n", " / "),
+      text: markup.visible_line(cue.caption.text),
     }
 
     is_selected = index == app.selected

@@ -41,6 +41,8 @@ fn handle_browsing(edit app: App, key: Key) -> Bool {
     :page_up => app.move_by(-page_size)
     :end => app.move_by(app.track.cues.size)
     :home => app.move_by(-app.track.cues.size)
+    :char('+' | '=') => app.viewport.zoom_in()
+    :char('-') => app.viewport.zoom_out()
     :char('n') => app.go_to_warning(:later)
     :char('N') => app.go_to_warning(:earlier)
     :char('c') => app.ask(:speed_limit)

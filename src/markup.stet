@@ -112,6 +112,9 @@ pub fn visible_text(text: Str) -> Text {
   visible
 }
 
+// Returns the text without its tags, for a place that has only one row.
+pub fn visible_line(text: Str) -> Text { visible_text(text).trim().replace("\n", " / ") }
+
 // Counts the characters that a viewer has to read. A letter is one with all of its accents, and so
 // is the space between two words. A line break, and space at either end of a line, aren't counted.
 pub fn visible_length(text: Str) -> Size {

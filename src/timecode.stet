@@ -41,3 +41,11 @@ pub fn format(time: Time, decimal_mark: Str = ".") -> Text {
   seconds = (time / second % 60).zero_pad(2)
   "{hours}:{minutes}:{seconds}{decimal_mark}{(time % second).zero_pad(3)}"
 }
+
+// Writes a time with no more digits than it needs, as in 2:03 or 1:02:03.4.
+pub fn format_briefly(time: Time) -> Text {
+  minutes = time / minute % 60
+  start = if time < hour { "{minutes}" } else { "{time / hour}:{minutes.zero_pad(2)}" }
+  fraction = ".{(time % second).zero_pad(3)}".trim_end_chars("0").trim_suffix(".")
+  "{start}:{(time / second % 60).zero_pad(2)}{fraction}"
+}

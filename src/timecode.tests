@@ -16,6 +16,8 @@ test "anything else is refused" {
 
 test "a time reads back as it was written" (time: Time) {
   expect parse(format(time, each(".", ","))) == time
+  expect parse(format_briefly(time)) == time
 }
 
 expect format(3_723_004, ",") == "01:02:03,004"
+expect format_briefly(120_000) == "2:00" and format_briefly(3_723_400) == "1:02:03.4"

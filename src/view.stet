@@ -5,6 +5,7 @@ import ./app { App }
 import ./cue_list
 import ./keys
 import ./palette { Look }
+import ./timeline
 
 const muted = Style { dim: true }
 const emphasis = Style { bold: true, color: :cyan }
@@ -13,6 +14,7 @@ const emphasis = Style { bold: true, color: :cyan }
 pub fn show(edit app: App) {
   ui.intercept_keys(event => keys.handle(edit app, event))
   title_bar(app)
+  ui.canvas(height: :fixed(timeline.height), (edit frame) => timeline.draw(edit frame, app))
   ui.canvas((edit frame) => cue_list.draw(edit frame, app))
   warning_counts(app)
   status_line(edit app)

@@ -134,3 +134,32 @@ test "n and N go around the warnings" {
   expect editor.press("n").contains("▶ 1")
   expect editor.press("N").contains("▶ 2")
 }
+
+// Returns the timeline's rows, apart from its map.
+fn Editor.timeline(edit self, typed: Str) -> List<Text> {
+  @press(typed).lines()[1..timeline.height].map(line => copy line.trim_end())
+}
+
+test "the timeline shows each subtitle at its time, and marks the time that two share" {
+  var editor = sample()
+  expect editor.timeline("t..") == [
+    "0:00      0:01      0:02      0:03      0:04      0:05      0:06      0:07",
+    "┴─────────┴─────────┴─────────┴─────────××××××××××┴─────────┴─────────┴─────────",
+    "          ▏×Good morning.                                             ▏Not a win",
+    "                                        ▏×Did you sleep / at",
+    "          ┗━━━━━━━━━━━━━━━━━━━━━━━━━━━━━━━━━━━━━━┛",
+  ]
+}
+
+test "the timeline zooms, and stops at its limits" {
+  var editor = sample()
+  expect editor.timeline("-")[0].starts_with("0:00      0:02 ")
+  expect editor.timeline("-".repeat(20))[0].starts_with("0:00      30:00 ")
+  expect editor.timeline("+".repeat(20))[0].contains("0:01      0:01.1 ")
+}
+
+test "a warning isn't hidden when many subtitles share a column" {
+  var editor = Editor([Cue(0, 100, "Much too fast"), Cue(200, 2000, "Fine")])
+  _ = editor.press("j" + "-".repeat(20))
+  expect editor.color_of("▏") == :yellow
+}
