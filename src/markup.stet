@@ -97,6 +97,8 @@ fn reference(text: Str) -> Piece? {
   if meaning == source { none } else { Piece { source, kind: :reference(meaning) } }
 }
 
+pub fn Piece.is_tag(self) -> Bool { @kind is not (:character(_) | :reference(_)) }
+
 pub fn Piece.add_visible_text(self, edit text: Text) {
   match @kind {
     :character(char) => text.push_char(char)

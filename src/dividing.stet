@@ -1,0 +1,112 @@
+// Divides a subtitle's text at a word, and joins two texts, keeping each word's style.
+import unicode
+import extra/ucd/breaks
+import ./markup { Piece }
+
+// The two texts that a split would make.
+pub data Halves { first: Text, second: Text }
+
+// Returns the byte offset of each word but the first. None is inside a tag, or between a letter and
+// its accents.
+pub fn word_starts(text: Str) -> List<Size> {
+  var visible = "", offset: Size = 0, offsets = Map<Int, Size>()
+  for piece in markup.pieces(text) {
+    offsets[visible.size] = offset  // A tag's entry is replaced by that of the character after it.
+    piece.add_visible_text(edit visible)
+    offset += piece.source.size
+  }
+
+  visible_word_starts(visible).filter_map(start => offsets.get(start))
+}
+
+// A word starts wherever a line could wrap, which covers scripts that have no spaces, and keeps
+// punctuation with its word.
+fn visible_word_starts(text: Str) -> List<Int> {
+  wraps = Set.of(breaks.line_segments(text).map(segment => Int(segment.offset)))
+  last_ink = unicode.split_suffix_where(text, char => not markup.has_ink("{char}")).0.size
+  var starts = List<Int>(), offset = 0, previous = ' ', has_ink = false
+  for grapheme in unicode.graphemes(text) {
+    char = grapheme.chars.first() else panic("a grapheme is never empty")
+    is_start = if wraps.has(offset) {
+      not char.is_space() and not is_inside_word(previous, char)
+    } else {
+      needs_dictionary(previous) and needs_dictionary(char)
+    }
+
+    if is_start and has_ink and offset < last_ink { starts.push(offset) }
+    has_ink = has_ink or markup.has_ink(grapheme)
+    offset += grapheme.size
+    previous = char
+  }
+
+  starts
+}
+
+// A line may wrap in "well-known" or between Korean syllables, but those are single words.
+fn is_inside_word(previous: Char, next: Char) -> Bool {
+  previous is '-' | '/' | '\u{ad}' | '\u{2010}'
+    or (unicode.script(previous) is :hangul and unicode.script(next) is :hangul)
+}
+
+// Nothing marks where a word ends in these scripts, so the translator may choose any letter.
+fn needs_dictionary(char: Char) -> Bool { unicode.script(char) is :thai | :lao | :khmer | :myanmar }
+
+// `offset` is one of the text's `word_starts`. The space before that word is dropped.
+pub fn divide(text: Str, offset: Size) -> Halves {
+  before = markup.pieces(text[..offset])
+  last_seen = before.find_last_where(piece => not piece.is_tag() and not is_space(piece))
+    else panic("there's a word before each word start")
+
+  // Of the tags between the two words, those that close something stay with the first.
+  between = before[last_seen + 1..].filter(piece => piece.is_tag())
+  closers = (between.find_last_where(piece => piece.kind is :closing(_)) else -1) + 1
+  first = before[..last_seen + 1] + between[..closers]
+  styles = lasting_styles(first)
+  Halves {
+    first: sources(first) + closing_tags(styles),
+    second: direction_mark(before) + sources(styles) + sources(between[closers..]) + text[offset..],
+  }
+}
+
+// The second text goes on a new line, and no tag that the first left open reaches it.
+pub fn join(first: Str, second: Str) -> Text {
+  if first.is_empty() or second.is_empty() { return "{first}{second}" }
+  "{first}{closing_tags(lasting_styles(markup.pieces(first)))}\n{second}"
+}
+
+fn is_space(piece: Piece) -> Bool { piece.kind is :character(char) and char.is_space() }
+
+fn sources(pieces: [Piece]) -> Text { pieces.map(piece => piece.source).join("") }
+
+// Returns the tags that still apply after these pieces.
+fn lasting_styles(pieces: [Piece]) -> List<Piece> {
+  var open = List<Piece>()
+  for piece in pieces {
+    match piece.kind {
+      :opening(_) | :override => open.push(piece)
+      :closing(name) => if open.find_last_where(tag => tag.kind == :opening(name)) is some(at) {
+        _ = open.remove(at)
+      }
+      :character(_) | :reference(_) | :other_tag => {}
+    }
+  }
+
+  open
+}
+
+fn closing_tags(styles: [Piece]) -> Text {
+  var tags = ""
+  for _, style in reverse styles {
+    if style.kind is :opening(name) { tags.add("</{name}>") }
+  }
+
+  tags
+}
+
+// A right-to-left line often starts with an invisible mark, without which players put its
+// punctuation at the wrong end. The rest of that line needs the mark too.
+fn direction_mark(before: [Piece]) -> Text {
+  line_start = (before.find_last_where(piece => piece.source == "\n") else -1) + 1
+  opener = before[line_start..].first_where(piece => not piece.is_tag()) else return ""
+  if opener.source is "\u{200f}" | "\u{202b}" | "\u{2067}" | "&rlm;" { opener.source } else { "" }
+}
