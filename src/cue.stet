@@ -20,6 +20,16 @@ pub data Source {
   settings: Text = "",  // what followed the times on their line, such as a position
 }
 
+// Both cues' comments are kept. `takes_end` says whether the merged cue ends as `next` did.
+pub fn Source.merged_with(self, next: Source, takes_end: Bool) -> Source {
+  Source {
+    ..self,
+    notes: [@notes, next.notes].filter(notes => not notes.is_empty()).join("\n\n"),
+    identifier: if @identifier.is_empty() { next.identifier } else { @identifier },
+    end: if takes_end { next.end } else { @end },
+  }
+}
+
 // `end` may be at or before `start`, since a file with that mistake has to open to be mended. The
 // parts that own text are Frozen because the list of cues is copied for every key.
 pub data Cue { start: Time, end: Time, caption: Frozen<Caption>, source: Frozen<Source> }

@@ -68,7 +68,7 @@ pub fn divide(text: Str, offset: Size) -> Halves {
   }
 }
 
-// The second text goes on a new line, and no tag that the first left open reaches it.
+// The second text goes on a new line, after closing any tag such as <i> that the first left open.
 pub fn join(first: Str, second: Str) -> Text {
   if first.is_empty() or second.is_empty() { return "{first}{second}" }
   "{first}{closing_tags(lasting_styles(markup.pieces(first)))}\n{second}"

@@ -1,5 +1,6 @@
 // The subtitles of a film, in order, and the edits that can be made to them.
-import ./cue { Cue, Edge }
+import ./cue { Caption, Cue, Edge, Source }
+import ./dividing { Halves }
 import ./timecode { Time }
 
 pub spec fn is_in_order(cues: [Cue]) -> Bool {
@@ -26,6 +27,7 @@ pub table Refusal | message: Str {
   outside_film    | "That would be outside the film."
   no_time_left    | "That would leave a subtitle with no time on the screen."
   out_of_order    | "That would put the subtitles out of order."
+  nothing_next    | "There's no later subtitle to merge with."
 }
 
 // Moves one edge of one cue.
@@ -58,4 +60,77 @@ spec fn is_nudged(before: Cue, after: Cue, edge: Edge, delta: Int) -> Bool {
   after == Cue { ..before, start: after.start, end: after.end }
     and after.start == before.start + (if edge is :start { delta } else { 0 })
     and after.end == before.end + (if edge is :end { delta } else { 0 })
+}
+
+// Makes two cues of one. They share its time by how much there is to read in each, and meet
+// exactly. Returns the second's index, which is further on than the next if the cue overlapped
+// others.
+pub fn Track.split(edit self, index: Size, halves: Halves) -> Size {
+  require index < @cues.size
+  claim fails == ((old @cues)[index].duration() < 2)
+  claim if fails { @cues == old @cues }
+  claim if succeeds {
+    index < result < @cues.size
+      and @cues.size == (old @cues).size + 1
+      and is_split((old @cues)[index], @cues[index], @cues[result], halves)
+      and every i, cue in old @cues {
+        i == index or cue == @cues[if i < result { i } else { i + 1 }]
+      }
+  }
+
+  whole = copy @cues[index]
+  if whole.duration() < 2 { fail Refusal.no_time_left }
+  first = Caption.new(halves.first)
+  second = Caption.new(halves.second)
+  share = whole.duration().mul_div(first.length, max(first.length + second.length, 1), :half_even)
+    else panic("a share is no more than the whole")
+  middle = whole.start + share.clamp(1, whole.duration() - 1)  // Each half needs some time.
+
+  var at = index + 1
+  while at < @cues.size and @cues[at].start < middle { at += 1 }
+  source = Frozen.of(Source { ..whole.source.value, notes: "", identifier: "" })
+  @cues[index] = Cue { ..whole, end: middle, caption: first }
+  @cues.insert(at, Cue { start: middle, end: whole.end, caption: second, source })
+  at
+}
+
+spec fn is_split(whole: Cue, first: Cue, second: Cue, halves: Halves) -> Bool {
+  whole.start == first.start < first.end
+    and first.end == second.start < second.end == whole.end
+    and first.caption.text == halves.first
+    and second.caption.text == halves.second
+}
+
+// Joins a cue and the next into one, which lasts as long as either did.
+pub fn Track.merge(edit self, index: Size) {
+  require index < @cues.size
+  claim fails == (index == (old @cues).size - 1)
+  claim if fails { @cues == old @cues }
+  claim if succeeds {
+    @cues[index].caption.text
+      == dividing.join((old @cues)[index].caption.text, (old @cues)[index + 1].caption.text)
+  }
+
+  claim if succeeds {
+    @cues.size == (old @cues).size - 1
+      and is_merged((old @cues)[index], (old @cues)[index + 1], @cues[index])
+      and every i, cue in @cues {
+        i == index or cue == (old @cues)[if i < index { i } else { i + 1 }]
+      }
+  }
+
+  first = copy @cues[index]
+  second = copy @cues.get(index + 1) else fail Refusal.nothing_next
+  @cues[index] = Cue {
+    ..first,
+    end: max(first.end, second.end),
+    caption: Caption.new(dividing.join(first.caption.text, second.caption.text)),
+    source: Frozen.of(first.source.value.merged_with(second.source.value, second.end > first.end)),
+  }
+
+  _ = @cues.remove(index + 1)
+}
+
+spec fn is_merged(first: Cue, second: Cue, merged: Cue) -> Bool {
+  merged.start == first.start and merged.end == max(first.end, second.end)
 }
