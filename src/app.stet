@@ -2,6 +2,7 @@
 import io
 import ./cue { Cue, Edge }
 import ./destination { Conflict, Destination }
+import ./dividing { Halves }
 import ./history { History, Version }
 import ./speed
 import ./track { Refusal, Track }
@@ -27,6 +28,7 @@ pub table Question | prompt: Str {
 // What the keys are being used for.
 pub type Mode =
   | browsing
+  | splitting(word: Size)  // counted among the words that the second half could start with
   | asking(Question)
   | confirming_quit
   | confirming_overwrite(then_quit: Bool)
@@ -138,6 +140,33 @@ pub fn App.nudge(edit self, edge: Edge, direction: Direction) {
   delta = if direction is :later { @step.ms } else { -@step.ms }
   @viewport.follow(edge)
   @change((edit track) => track.nudge(index, edge, delta))
+}
+
+// Starts choosing a word to split at, and offers a line break, or else the word nearest the middle.
+pub fn App.begin_split(edit self) {
+  word = dividing.best_word(@cue().caption.text)
+    else return @complain("A subtitle needs two words to be split.")
+  @mode = :splitting(word)
+}
+
+pub fn App.choose_word(edit self, word: Int) {
+  @mode = :splitting(word.clamp(0, dividing.word_starts(@cue().caption.text).size - 1))
+}
+
+pub fn App.halves(self, word: Size) -> Halves {
+  text = @cue().caption.text
+  dividing.divide(text, dividing.word_starts(text)[word])
+}
+
+pub fn App.split(edit self, word: Size) {
+  (index, halves) = (@selected, @halves(word))
+  @mode = :browsing
+  @change((edit track) => { _ = track.split(index, halves) })
+}
+
+pub fn App.merge(edit self) {
+  index = @selected
+  @change((edit track) => track.merge(index))
 }
 
 // Every edit goes through here.

@@ -51,6 +51,19 @@ fn is_inside_word(previous: Char, next: Char) -> Bool {
 // Nothing marks where a word ends in these scripts, so the translator may choose any letter.
 fn needs_dictionary(char: Char) -> Bool { unicode.script(char) is :thai | :lao | :khmer | :myanmar }
 
+// Returns the position among `word_starts` of the best one to split at. That starts a line if any
+// does, and is otherwise the nearest to the middle.
+pub fn best_word(text: Str) -> Size? {
+  word_starts(text)
+    .find_min_by(
+      offset => (
+        not markup.visible_text(text[..offset]).trim_end_chars(" ").ends_with("\n"),
+        (markup.visible_length(text[..offset]) - markup.visible_length(text[offset..])).abs(),
+      )
+    )
+    .map(position => Size(position))
+}
+
 // `offset` is one of the text's `word_starts`. The space before that word is dropped.
 pub fn divide(text: Str, offset: Size) -> Halves {
   before = markup.pieces(text[..offset])

@@ -26,6 +26,12 @@ test "both halves keep their styles" {
   expect all_splits("\u{202b}שלום לך!") == ["\u{202b}שלום|\u{202b}לך!"]
 }
 
+test "a line break is the best place to split, and then the middle" {
+  expect best_word("One\n<i>two three four five</i>") == 0
+  expect best_word("One two three four five") == 2
+  expect best_word("One") is none
+}
+
 test "joining puts each text on its own line, in its own style" {
   expect join("<i>a</i>", "b") == "<i>a</i>\nb"
   expect join("<v Ann>a", "b") == "<v Ann>a</v>\nb"

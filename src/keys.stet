@@ -23,6 +23,7 @@ pub fn handle(edit app: App, event: tui.Event) -> Bool {
 
   is_handled = match app.mode {
     :browsing => handle_browsing(edit app, key)
+    :splitting(word) => handle_splitting(edit app, key, word)
     :asking(_) => false  // The view's text input takes it.
     :confirming_quit => handle_quit_question(edit app, key)
     :confirming_overwrite(then_quit) => handle_overwrite_question(edit app, key, then_quit)
@@ -51,10 +52,23 @@ fn handle_browsing(edit app: App, key: Key) -> Bool {
     :char(',') => app.nudge(:end, :earlier)
     :char('.') => app.nudge(:end, :later)
     :char('t') => app.change_step()
+    :char('s') => app.begin_split()
+    :char('m') => app.merge()
     :char('u') => app.undo()
     :char('r') => app.redo()
     :char('w') => app.save()
     :char('q') => app.quit()
+    else => return false
+  }
+
+  true
+}
+
+fn handle_splitting(edit app: App, key: Key, word: Size) -> Bool {
+  match key {
+    :right | :down | :char('j') => app.choose_word(word + 1)
+    :left | :up | :char('k') => app.choose_word(word - 1)
+    :enter | :char('s') => app.split(word)
     else => return false
   }
 

@@ -1,9 +1,11 @@
 // What the screen shows.
 import extra/term_ui as ui
-import extra/tui { Style }
+import extra/tui { Run, Style }
 import ./app { App }
 import ./cue_list
+import ./dividing { Halves }
 import ./keys
+import ./markup
 import ./palette { Look }
 import ./timeline
 
@@ -16,6 +18,8 @@ pub fn show(edit app: App) {
   title_bar(app)
   ui.canvas(height: :fixed(timeline.height), (edit frame) => timeline.draw(edit frame, app))
   ui.canvas((edit frame) => cue_list.draw(edit frame, app))
+  ui.separator()
+  selected_text(app)
   warning_counts(app)
   status_line(edit app)
 }
@@ -27,6 +31,24 @@ fn title_bar(app: App) {
     ui.label("step {app.step.label}")
     ui.label("{app.selected + 1}/{app.track.cues.size}")
   })
+}
+
+const max_text_rows = 6
+
+fn selected_text(app: App) {
+  if app.mode is :splitting(word) { return split_preview(app.halves(word)) }
+
+  // Most subtitles have two lines, and keeping room for those stops the list from jumping about.
+  text = markup.visible_text(app.cue().caption.text)
+  padded = if text.has('\n') { text } else { "{text}\n " }
+  ui.column(height: :at_most(max_text_rows), padding: (2, 0), () => ui.text(padded))
+}
+
+fn split_preview(halves: Halves) {
+  ui.column(padding: (2, 0), () => ui.styled_text([
+    Run { text: markup.visible_text(halves.first) },
+    Run { text: " ┃ {markup.visible_text(halves.second)}", style: emphasis },
+  ]))
 }
 
 // This is also the key to the colors.
@@ -43,7 +65,8 @@ fn warning_count(look: Look, count: Int, label: Str) {
   ui.label("{look.sign} {count} {label}", style: style)
 }
 
-const key_hints = "↑↓ move  [ ] start  , . end  n warning  u undo  w save  q quit"
+const key_hints = "↑↓ move  [ ] start  , . end  s split  m merge  u undo  w save  q quit"
+const split_prompt = "Split at which word?  ←→ choose  Enter split  Esc cancel"
 const quit_prompt = "Save before quitting?  y save  n discard  Esc stay"
 const overwrite_prompt = "The file on disk has contents that you didn't open. Replace them?  y/n"
 
@@ -54,6 +77,7 @@ fn status_line(edit app: App) {
 
   match app.mode {
     :browsing | :finished => if app.notice is none { ui.label(key_hints, style: muted) }
+    :splitting(_) => ui.text(split_prompt, style: emphasis)
     :asking(question) => ui.row(gap: 1, () => {
       ui.label(question.prompt, style: emphasis)
       default = app.default_answer(question)

@@ -9,6 +9,8 @@ with Fs, Disk, FileInfo, FileControl = FakeDisk.new()
 
 const up = "\x1b[A"
 const down = "\x1b[B"
+const left = "\x1b[D"
+const right = "\x1b[C"
 const end = "\x1b[F"
 
 type Editor { app: App, session: ui.Session }
@@ -162,4 +164,29 @@ test "a warning isn't hidden when many subtitles share a column" {
   var editor = Editor([Cue(0, 100, "Much too fast"), Cue(200, 2000, "Fine")])
   _ = editor.press("j" + "-".repeat(20))
   expect editor.color_of("▏") == :yellow
+}
+
+test "a split starts at the line break, and is made at the chosen word" {
+  var editor = sample()
+  expect editor.press("js").contains("Did you sleep ┃ at all?")
+  expect editor.press(right.repeat(3)).contains("at ┃ all?")
+  expect editor.press(left.repeat(9) + right).contains("Did you ┃ sleep")
+  _ = editor.press("\r")
+  expect editor.app.track.cues[1..3]
+    == [Cue(4000, 4737, "<i>Did you</i>"), Cue(4737, 6000, "<i>sleep\nat all?</i>")]
+}
+
+test "a split can be canceled, and one word can't be split" {
+  var editor = Editor([Cue(0, 1000, "Yes, sir.")])
+  _ = editor.press("s\x1b")
+  expect not editor.app.is_modified
+  expect editor.press("sss").contains("needs two words")
+}
+
+test "m merges with the next subtitle, and both can be undone" {
+  var editor = sample()
+  expect editor.press("jm").contains("▶ 2  00:00:04.000  00:00:09.000")
+  expect editor.press("m").contains("no later subtitle")
+  _ = editor.press("ssuu")
+  expect editor.app.track.cues == sample().app.track.cues
 }
