@@ -32,7 +32,13 @@ pub fn Source.merged_with(self, next: Source, takes_end: Bool) -> Source {
 
 // `end` may be at or before `start`, since a file with that mistake has to open to be mended. The
 // parts that own text are Frozen because the list of cues is copied for every key.
-pub data Cue { start: Time, end: Time, caption: Frozen<Caption>, source: Frozen<Source> }
+pub data Cue {
+  start: Time,
+  end: Time,
+  is_anchor: Bool = false,
+  caption: Frozen<Caption>,
+  source: Frozen<Source>,
+}
 
 pub fn Cue.new(start: Time, end: Time, text: Str, take source: Source = Source {}) -> Cue {
   Cue { start, end, caption: Caption.new(text), source: Frozen.of(source) }

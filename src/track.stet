@@ -1,6 +1,9 @@
 // The subtitles of a film, in order, and the edits that can be made to them.
+part anchors
+
 import ./cue { Caption, Cue, Edge, Source }
 import ./dividing { Halves }
+import ./stretch { Stretch }
 import ./timecode { Time }
 
 pub spec fn is_in_order(cues: [Cue]) -> Bool {
@@ -23,11 +26,14 @@ pub fn Track.new(take cues: List<Cue>) -> Track {
 }
 
 // Why an edit wasn't made. A refused edit changes nothing.
-pub table Refusal | message: Str {
-  outside_film    | "That would be outside the film."
-  no_time_left    | "That would leave a subtitle with no time on the screen."
-  out_of_order    | "That would put the subtitles out of order."
-  nothing_next    | "There's no later subtitle to merge with."
+pub table Refusal    | message: Str {
+  outside_film       | "That would be outside the film."
+  no_time_left       | "That would leave a subtitle with no time on the screen."
+  out_of_order       | "That would put the subtitles out of order."
+  nothing_next       | "There's no later subtitle to merge with."
+  is_pinned          | "That would move an anchor from where it's pinned. Unpin it first, with x."
+  past_anchor        | "An anchor has to start between the anchors on either side of it."
+  starts_with_anchor | "This starts together with an anchor. Move one of them first."
 }
 
 // Moves one edge of one cue.
@@ -37,9 +43,11 @@ pub fn Track.nudge(edit self, index: Size, edge: Edge, delta: i32) {
   claim @cues.size == (old @cues).size
   claim every i in 0..@cues.size { i == index or @cues[i] == (old @cues)[i] }
   claim if succeeds { is_nudged((old @cues)[index], @cues[index], edge, delta) }
+  claim if (old @cues)[index].is_anchor { @cues[index].start == (old @cues)[index].start }
   claim if (old @cues)[index].duration() > 0 { @cues[index].duration() > 0 }
 
   var moved = @cues[index]
+  if moved.is_anchor and edge is :start { fail Refusal.is_pinned }
   time = Time.of(moved.time_of(edge) + delta) else fail Refusal.outside_film
   match edge {
     :start => moved.start = time
@@ -99,12 +107,14 @@ spec fn is_split(whole: Cue, first: Cue, second: Cue, halves: Halves) -> Bool {
     and first.end == second.start < second.end == whole.end
     and first.caption.text == halves.first
     and second.caption.text == halves.second
+    and first.is_anchor == whole.is_anchor
+    and not second.is_anchor
 }
 
 // Joins a cue and the next into one, which lasts as long as either did.
 pub fn Track.merge(edit self, index: Size) {
   require index < @cues.size
-  claim fails == (index == (old @cues).size - 1)
+  claim fails == (index == (old @cues).size - 1 or (old @cues)[index + 1].is_anchor)
   claim if fails { @cues == old @cues }
   claim if succeeds {
     @cues[index].caption.text
@@ -121,6 +131,7 @@ pub fn Track.merge(edit self, index: Size) {
 
   first = copy @cues[index]
   second = copy @cues.get(index + 1) else fail Refusal.nothing_next
+  if second.is_anchor { fail Refusal.is_pinned }
   @cues[index] = Cue {
     ..first,
     end: max(first.end, second.end),
@@ -132,5 +143,7 @@ pub fn Track.merge(edit self, index: Size) {
 }
 
 spec fn is_merged(first: Cue, second: Cue, merged: Cue) -> Bool {
-  merged.start == first.start and merged.end == max(first.end, second.end)
+  merged.start == first.start
+    and merged.end == max(first.end, second.end)
+    and merged.is_anchor == first.is_anchor
 }

@@ -86,3 +86,66 @@ test "WebVTT's comments and identifiers are neither lost nor repeated" {
 
     """
 }
+
+fn every_ten_seconds() -> Track {
+  Track(List.filled_by(5, i => Cue((i + 1) * 10_000, (i + 1) * 10_000 + 2000, "{i}")))
+}
+
+fn Track.starts(self) -> List<Time> { @cues.map(cue => cue.start) }
+
+test "one pin slides everything, and a second stretches what's between" {
+  var track = every_ten_seconds()
+  track.pin(1, 21_000)
+  expect track.starts() == [11_000, 21_000, 31_000, 41_000, 51_000]
+  track.pin(3, 61_000)
+  expect track.times()
+    == [(11_000, 13_000), (21_000, 23_000), (41_000, 45_000), (61_000, 63_000), (71_000, 73_000)]
+}
+
+test "a pin between two anchors moves nothing outside them" {
+  var track = every_ten_seconds()
+  track.pin(0, 10_000)
+  track.pin(4, 50_000)
+  track.pin(2, 20_000)
+  expect track.starts() == [10_000, 15_000, 20_000, 35_000, 50_000]
+  track.pin(2, 30_000)
+  expect track.starts() == every_ten_seconds().starts()
+}
+
+test "cues are squeezed, and don't slide off the start of the film" {
+  var track = every_ten_seconds()
+  expect track.pin(2, 0) fails :no_time_left
+  track.pin(2, 15_000)
+  expect track.starts() == [5000, 10_000, 15_000, 25_000, 35_000]
+}
+
+test "an anchor can't pass another, or be moved by accident" {
+  var track = every_ten_seconds()
+  track.pin(2, 30_000)
+  expect track.pin(1, each(30_000, 35_000)) fails :past_anchor
+  expect track.pin(4, each(30_000, 0)) fails :past_anchor
+  expect track.pin(4, timecode.max_time) fails :outside_film
+  expect track.nudge(2, :start, 1) fails :is_pinned
+  expect track.merge(1) fails :is_pinned
+  track.unpin(2)
+  track.merge(1)
+}
+
+test "cues that start together move together" {
+  var track = track_of([(100, 200), (100, 300), (100, 101)])
+  track.pin(1, 50)
+  expect track.times() == [(50, 150), (50, 250), (50, 51)]
+  expect track.pin(each(0, 2), 70) fails :starts_with_anchor
+}
+
+test "a very short cue survives a squeeze" {
+  var track = track_of([(0, 1), (9000, 9500)])
+  track.pin(1, 1000)
+  expect track.times() == [(0, 1), (1000, 1500)]
+}
+
+test "a cue that ends before it starts doesn't stop a pin" {
+  var track = track_of([(5000, 6000), (7000, 0)])
+  track.pin(0, 4000)
+  expect track.times() == [(4000, 5000), (6000, 0)]
+}

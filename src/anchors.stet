@@ -1,0 +1,196 @@
+// Pinning a cue, and stretching the others to fit.
+part of track
+
+// Makes a cue an anchor that starts at `target`, and stretches the cues between it and the nearest
+// anchor on each side.
+pub fn Track.pin(edit self, index: Size, target: Time) {
+  require index < @cues.size
+  claim if fails { @cues == old @cues }
+  claim @cues.size == (old @cues).size
+  claim if succeeds {
+    @cues[index].is_anchor
+      and @cues[index].start == target
+      and @cues[index].duration() == (old @cues)[index].duration()
+  }
+
+  // The other anchors don't move at all.
+  claim every i, cue in old @cues {
+    if cue.is_anchor and i != index { @cues[i] == cue }
+  }
+
+  // Each cue keeps its place and its words, and some time on the screen.
+  claim every i, cue in old @cues {
+    @cues[i].caption == cue.caption
+      and @cues[i].source == cue.source
+      and (i == index or @cues[i].is_anchor == cue.is_anchor)
+      and (cue.duration() <= 0 or @cues[i].duration() > 0)
+  }
+
+  // Nothing moves that's wholly on the far side of another anchor.
+  claim every a, anchor in old @cues {
+    every i, cue in old @cues {
+      if anchor.is_anchor and is_beyond(cue, i, anchor, a, index) { @cues[i] == cue }
+    }
+  }
+
+  // Between this anchor and the nearest on either side, each cue keeps its share of the way.
+  claim every a, anchor in old @cues {
+    every i, cue in old @cues {
+      if succeeds and is_nearest_anchor(old @cues, a, index) and (a < i < index or index < i < a) {
+        stretch.is_in_proportion(
+          anchor.start,
+          (old @cues)[index].start,
+          target,
+          cue.start,
+          @cues[i].start,
+        )
+      }
+    }
+  }
+
+  // A pin that has room is never refused.
+  claim if has_room(old @cues, index, target) { succeeds }
+
+  // Only an anchor, or a cue that's down to its last millisecond, can come to overlap a later one.
+  claim every i, cue in old @cues {
+    every j in i + 1..@cues.size {
+      if cue.end <= (old @cues)[j].start and not @cues[i].is_anchor and @cues[i].duration() != 1 {
+        @cues[i].end <= @cues[j].start
+      }
+    }
+  }
+
+  if target == @cues[index].start {
+    @cues[index].is_anchor = true
+    return
+  }
+
+  plan = plan_stretch(@cues, index, target)
+  var cues = copy @cues
+  cues[index].is_anchor = true
+  spec pinned = cues
+  for i in 0..cues.size {
+    invariant cues.size == pinned.size
+    invariant every j in 0..i { is_stretched(pinned[j], cues[j], plan) }
+    invariant every j in i..cues.size { cues[j] == pinned[j] }
+
+    cues[i] = stretched(cues[i], plan)
+  }
+
+  proof keeps_all_in_order(plan)
+  @cues = cues
+}
+
+spec fn is_beyond(cue: Cue, i: Int, anchor: Cue, a: Int, pinned: Int) -> Bool {
+  (i < a < pinned and cue.end <= anchor.start) or (pinned < a < i and cue.end >= anchor.start)
+}
+
+spec fn is_nearest_anchor(cues: [Cue], a: Int, pinned: Int) -> Bool {
+  every i, cue in cues {
+    if a <= i < pinned or pinned < i <= a { cue.is_anchor == (i == a) }
+  }
+}
+
+spec fn has_room(cues: [Cue], pinned: Size, target: Time) -> Bool {
+  pinned < cues.size and target > 0 and cues[pinned].duration() >= 0 and every i, cue in cues {
+    max(cue.start, cue.end) + target < timecode.max_time
+      and (if cue.is_anchor and i < pinned { cue.start < min(cues[pinned].start, target) })
+      and (if cue.is_anchor and i > pinned { cue.start > max(cues[pinned].start, target) })
+  }
+}
+
+proof fn keeps_all_in_order(plan: Stretch) {
+  claim every a: Time {
+    every b: Time {
+      if a <= b { plan.apply(a) <= plan.apply(b) }
+    }
+  } by {
+    if a <= b { stretch.keeps_order(plan, a, b) }
+  }
+}
+
+fn plan_stretch(cues: [Cue], index: Size, target: Time) -> Stretch {
+  require index < cues.size
+  proved require is_in_order(cues)
+  claim if succeeds {
+    result.origin == cues[index].start and result.target == target
+  }
+
+  claim if succeeds {
+    every i, cue in cues {
+      if cue.is_anchor and i < index { result.low is some(low) and cue.start <= low }
+    }
+  }
+
+  claim if succeeds {
+    every i, cue in cues {
+      if cue.is_anchor and i > index { result.high is some(high) and high <= cue.start }
+    }
+  }
+
+  claim if succeeds {
+    every i, cue in cues {
+      if i != index and is_nearest_anchor(cues, i, index) {
+        (if i < index { result.low } else { result.high }) == cue.start
+      }
+    }
+  }
+
+  claim if has_room(cues, index, target) {
+    succeeds and (result.low is not none or cues[0].start + target >= result.origin)
+  }
+
+  origin = cues[index].start
+  var low = cues[..index].last_where(cue => cue.is_anchor)?.start
+  high = cues[index + 1..].first_where(cue => cue.is_anchor)?.start
+  if low == origin or high == origin { fail Refusal.starts_with_anchor }
+  if low is some(bound) and target <= bound { fail Refusal.past_anchor }
+  if high is some(bound) and target >= bound { fail Refusal.past_anchor }
+
+  // Cues that would slide off the start of the film are squeezed up against it instead.
+  if low is none and cues[0].start + target < origin {
+    if target == 0 { fail Refusal.no_time_left }
+    low = 0
+  }
+
+  Stretch { low, origin, target, high }
+}
+
+spec fn is_stretched(before: Cue, after: Cue, plan: Stretch) -> Bool {
+  after == Cue { ..before, start: after.start, end: after.end }
+    and after.start == plan.apply(before.start)
+    and after.end
+      == if before.is_anchor {
+        after.start + before.duration()
+      } else if before.duration() > 0 {
+        max(plan.apply(before.end), after.start + 1)
+      } else {
+        max(plan.apply(before.end), 0)
+      }
+}
+
+fn stretched(cue: Cue, plan: Stretch) -> Cue {
+  claim if succeeds { is_stretched(cue, result, plan) }
+
+  start = plan.apply(cue.start)
+  end = if cue.is_anchor {
+    start + cue.duration()
+  } else if cue.duration() > 0 {
+    max(plan.apply(cue.end), start + 1)  // Rounding mustn't erase a very short cue.
+  } else {
+    max(plan.apply(cue.end), 0)  // A stray end at 0:00 mustn't stop the film from sliding earlier.
+  }
+
+  Cue {
+    ..cue,
+    start: Time.of(start) else fail Refusal.outside_film,
+    end: Time.of(end) else fail Refusal.outside_film,
+  }
+}
+
+// The cue stays where it is, but may be stretched from now on.
+pub fn Track.unpin(edit self, index: Size) {
+  require index < @cues.size
+
+  @cues[index].is_anchor = false
+}
