@@ -5,6 +5,7 @@ import ./destination { Conflict, Destination }
 import ./dividing { Halves }
 import ./history { History, Version }
 import ./speed
+import ./timecode
 import ./track { Refusal, Track }
 import ./viewport { Viewport }
 import ./warnings { Warning }
@@ -23,6 +24,8 @@ pub data Notice { text: Text, is_problem: Bool = false }
 // Something that the translator answers by typing.
 pub table Question | prompt: Str {
   speed_limit      | "Reading speed, in characters a second:"
+  pin_time         | "Pin this subtitle's start at (h:mm:ss.mmm):"
+  time_to_show     | "Go to (h:mm:ss):"
 }
 
 // What the keys are being used for.
@@ -108,6 +111,11 @@ pub fn App.go_to_warning(edit self, direction: Direction) {
   @notice = Notice { text: "There are no warnings." }
 }
 
+// Selects the last subtitle to have started by this time, or else the first of all.
+fn App.go_to_time(edit self, time: timecode.Time) {
+  @select(@track.cues.find_last_where(cue => cue.start <= time) else 0)
+}
+
 pub fn App.ask(edit self, question: Question) {
   @mode = :asking(question)
   @answer.clear()
@@ -117,17 +125,22 @@ pub fn App.ask(edit self, question: Question) {
 pub fn App.default_answer(self, question: Question) -> Text {
   match question {
     :speed_limit => "{@limit}"
+    :pin_time | :time_to_show => timecode.format(@cue().start)
   }
 }
+
+const time_hint = "Type a time such as 1:02:03.5, 2:03 or 123."
 
 // An answer that's refused stays on the screen, to be corrected.
 pub fn App.submit(edit self, question: Question) {
   answer = if @answer.is_blank() { @default_answer(question) } else { copy @answer.trim() }
   match question {
     :speed_limit => @set_limit(answer)
+    :pin_time => @pin(timecode.parse(answer) else return @complain(time_hint))
+    :time_to_show => @go_to_time(timecode.parse(answer) else return @complain(time_hint))
   }
 
-  if not (@notice?.is_problem else false) { @mode = :browsing }
+  if not @has_problem() { @mode = :browsing }
 }
 
 fn App.set_limit(edit self, answer: Str) {
@@ -167,6 +180,28 @@ pub fn App.split(edit self, word: Size) {
 pub fn App.merge(edit self) {
   index = @selected
   @change((edit track) => track.merge(index))
+}
+
+fn App.pin(edit self, time: timecode.Time) {
+  index = @selected
+  before = copy @track.cues
+  @change((edit track) => track.pin(index, time))
+  if @has_problem() { return }
+
+  var moved = 0
+  for i, cue in @track.cues {
+    if i != index and (cue.start, cue.end) != (before[i].start, before[i].end) { moved += 1 }
+  }
+
+  others = moved.with_noun("other subtitle", "other subtitles")
+  @notice = Notice { text: "Pinned at {timecode.format(time)}, which moved {others}." }
+  @select(index)
+}
+
+pub fn App.unpin(edit self) {
+  if not @cue().is_anchor { return @complain("This subtitle isn't pinned.") }
+  index = @selected
+  @change((edit track) => track.unpin(index))
 }
 
 // Every edit goes through here.
@@ -218,3 +253,6 @@ pub fn App.quit(edit self) {
 }
 
 fn App.complain(edit self, text: Str) { @notice = Notice { text, is_problem: true } }
+
+// True if what was asked for by this key has been refused.
+fn App.has_problem(self) -> Bool { @notice?.is_problem else false }

@@ -7,7 +7,15 @@ import ./palette
 import ./speed
 import ./timecode
 
-data Row { number: Text, start: Text, end: Text, speed: Text, signs: Text, text: Text }
+data Row {
+  number: Text,
+  pin: Text = " ",
+  start: Text,
+  end: Text,
+  speed: Text,
+  signs: Text,
+  text: Text,
+}
 
 // The selected row stays in the middle, so that its neighbors can always be seen.
 pub fn draw(edit frame: Frame, app: App) {
@@ -22,6 +30,7 @@ pub fn draw(edit frame: Frame, app: App) {
     look = palette.look_of(app.warnings[index])
     row = Row {
       number: "{index + 1}",
+      pin: if cue.is_anchor { palette.anchor_sign } else { " " },
       start: timecode.format(cue.start),
       end: timecode.format(cue.end),
       speed: speed.describe(cue),
@@ -40,5 +49,5 @@ fn Row.format(self, app: App) -> Text {
   time_width = timecode.format(cues[cues.size - 1].end).size
   number = @number.pad_start("{cues.size}".size)
   times = "{@start.pad_end(time_width)}  {@end.pad_end(time_width)}"
-  "{number}  {times} {unicode.pad_start(@speed, 5)} {unicode.pad_end(@signs, 2)} {@text}"
+  "{number} {@pin}{times} {unicode.pad_start(@speed, 5)} {unicode.pad_end(@signs, 2)} {@text}"
 }

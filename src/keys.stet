@@ -44,6 +44,7 @@ fn handle_browsing(edit app: App, key: Key) -> Bool {
     :home => app.move_by(-app.track.cues.size)
     :char('+' | '=') => app.viewport.zoom_in()
     :char('-') => app.viewport.zoom_out()
+    :char('g') => app.ask(:time_to_show)
     :char('n') => app.go_to_warning(:later)
     :char('N') => app.go_to_warning(:earlier)
     :char('c') => app.ask(:speed_limit)
@@ -54,6 +55,8 @@ fn handle_browsing(edit app: App, key: Key) -> Bool {
     :char('t') => app.change_step()
     :char('s') => app.begin_split()
     :char('m') => app.merge()
+    :char('a') => app.ask(:pin_time)
+    :char('x') => app.unpin()
     :char('u') => app.undo()
     :char('r') => app.redo()
     :char('w') => app.save()

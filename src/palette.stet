@@ -1,6 +1,9 @@
 // How a subtitle's state looks. Each has a sign as well as a color, for terminals that have none.
-import extra/tui { Color }
+import extra/tui { Color, Style }
 import ./warnings { Warning }
+
+pub const anchor_sign = "◆"
+pub const anchor_style = Style { color: :green, bold: true }
 
 // In order of how much each needs to be noticed.
 pub table Look | color: Color | sign: Str {

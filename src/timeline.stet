@@ -25,6 +25,7 @@ pub fn draw(edit frame: Frame, app: App) {
   draw_cues(edit frame, app, window)
   draw_selection(edit frame, app, window)
   draw_map(edit frame, app, window)
+  draw_anchors(edit frame, app, window)
 }
 
 fn draw_ruler(edit frame: Frame, window: Window) {
@@ -96,10 +97,9 @@ fn draw_selection(edit frame: Frame, app: App, window: Window) {
 
 // The whole film on one row, with its warnings and the part that the timeline shows.
 fn draw_map(edit frame: Frame, app: App, window: Window) {
-  cues = app.track.cues
-  scale = cues[cues.size - 1].start / window.columns + 1
+  scale = map_scale(app, window)
   var looks: List<Look?> = List.filled(window.columns, none)
-  for index, cue in cues {
+  for index, cue in app.track.cues {
     look = palette.look_of(app.warnings[index])
     edit worst = looks[cue.start / scale]
     if Int(look) >= Int(worst else Look.fine) { worst = look }
@@ -116,5 +116,23 @@ fn draw_map(edit frame: Frame, app: App, window: Window) {
       reverse: is_shown,
       dim: look is :fine,
     })
+  }
+}
+
+// Milliseconds in a column of the map.
+fn map_scale(app: App, window: Window) -> Int {
+  app.track.cues[app.track.cues.size - 1].start / window.columns + 1
+}
+
+fn draw_anchors(edit frame: Frame, app: App, window: Window) {
+  for cue in app.track.cues {
+    if not cue.is_anchor { continue }
+    frame.put(window.column_of(cue.start), ruler_row, palette.anchor_sign, palette.anchor_style)
+    frame.put(
+      cue.start / map_scale(app, window),
+      map_row,
+      palette.anchor_sign,
+      palette.anchor_style,
+    )
   }
 }

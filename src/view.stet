@@ -20,7 +20,7 @@ pub fn show(edit app: App) {
   ui.canvas((edit frame) => cue_list.draw(edit frame, app))
   ui.separator()
   selected_text(app)
-  warning_counts(app)
+  counts(app)
   status_line(edit app)
 }
 
@@ -52,11 +52,16 @@ fn split_preview(halves: Halves) {
 }
 
 // This is also the key to the colors.
-fn warning_counts(app: App) {
+fn counts(app: App) {
   ui.row(gap: 3, () => {
     warning_count(:overlapping, app.warnings.count(warning => warning.overlaps), "overlapping")
     too_fast = app.warnings.count(warning => warning.is_too_fast)
     warning_count(:too_fast, too_fast, "over {app.limit} c/s")
+    anchors = app.track.cues.count(cue => cue.is_anchor)
+    ui.label(
+      "{palette.anchor_sign} {anchors} pinned",
+      style: if anchors == 0 { muted } else { palette.anchor_style },
+    )
   })
 }
 
@@ -65,7 +70,7 @@ fn warning_count(look: Look, count: Int, label: Str) {
   ui.label("{look.sign} {count} {label}", style: style)
 }
 
-const key_hints = "↑↓ move  [ ] start  , . end  s split  m merge  u undo  w save  q quit"
+const key_hints = "↑↓ move  [ ] start  , . end  s split  m merge  a pin  u undo  w save  q quit"
 const split_prompt = "Split at which word?  ←→ choose  Enter split  Esc cancel"
 const quit_prompt = "Save before quitting?  y save  n discard  Esc stay"
 const overwrite_prompt = "The file on disk has contents that you didn't open. Replace them?  y/n"
