@@ -33,6 +33,7 @@ pub type Mode =
   | browsing
   | splitting(word: Size)  // counted among the words that the second half could start with
   | asking(Question)
+  | reading_help
   | confirming_quit
   | confirming_overwrite(then_quit: Bool)
   | finished

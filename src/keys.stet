@@ -25,6 +25,7 @@ pub fn handle(edit app: App, event: tui.Event) -> Bool {
     :browsing => handle_browsing(edit app, key)
     :splitting(word) => handle_splitting(edit app, key, word)
     :asking(_) => false  // The view's text input takes it.
+    :reading_help => handle_help(edit app, key)
     :confirming_quit => handle_quit_question(edit app, key)
     :confirming_overwrite(then_quit) => handle_overwrite_question(edit app, key, then_quit)
     :finished => true
@@ -60,6 +61,7 @@ fn handle_browsing(edit app: App, key: Key) -> Bool {
     :char('u') => app.undo()
     :char('r') => app.redo()
     :char('w') => app.save()
+    :char('?') | :function(1) => app.mode = :reading_help
     :char('q') => app.quit()
     else => return false
   }
@@ -75,6 +77,13 @@ fn handle_splitting(edit app: App, key: Key, word: Size) -> Bool {
     else => return false
   }
 
+  true
+}
+
+// The dialog scrolls by the page keys, if the terminal is too short for it.
+fn handle_help(edit app: App, key: Key) -> Bool {
+  if key is :page_up | :page_down { return false }
+  app.mode = :browsing
   true
 }
 

@@ -4,6 +4,7 @@ import extra/tui { Run, Style }
 import ./app { App }
 import ./cue_list
 import ./dividing { Halves }
+import ./help
 import ./keys
 import ./markup
 import ./palette { Look }
@@ -70,7 +71,7 @@ fn warning_count(look: Look, count: Int, label: Str) {
   ui.label("{look.sign} {count} {label}", style: style)
 }
 
-const key_hints = "↑↓ move  [ ] start  , . end  s split  m merge  a pin  u undo  w save  q quit"
+const key_hints = "? help  [ ] start  , . end  s split  m merge  a pin  n warning  w save  q quit"
 const split_prompt = "Split at which word?  ←→ choose  Enter split  Esc cancel"
 const quit_prompt = "Save before quitting?  y save  n discard  Esc stay"
 const overwrite_prompt = "The file on disk has contents that you didn't open. Replace them?  y/n"
@@ -88,6 +89,7 @@ fn status_line(edit app: App) {
       default = app.default_answer(question)
       if ui.text_input("answer", edit app.answer, placeholder: default) { app.submit(question) }
     })
+    :reading_help => help.show()
     :confirming_quit => ui.text(quit_prompt, style: emphasis)
     :confirming_overwrite(_) => ui.text(overwrite_prompt, style: emphasis)
   }

@@ -223,3 +223,9 @@ test "g goes to the subtitle at a time" {
   expect editor.press("g1:00:00\r").contains("▶ 3")
   expect editor.press("g0\r").contains("▶ 1")
 }
+
+test "? lists the keys, and the next key only closes the list" {
+  var editor = sample()
+  expect editor.press("?").contains("Merge with the next")
+  expect not editor.press("m").contains("Merge with the next") and not editor.app.is_modified
+}
