@@ -25,7 +25,7 @@ ReadError is Shown {
   fn text(self) -> LogLine {
     match self {
       :not_unicode => "it isn't in UTF-8 or UTF-16, so convert it first, as with iconv"
-      :no_subtitles => "it has no subtitles"
+      :no_subtitles => "it has no SubRip or WebVTT subtitles"
       :bad_timing(line) => "line {line} should be like 00:00:01,000 --> 00:00:02,500"
     }
   }

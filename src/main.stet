@@ -49,7 +49,8 @@ fn main() -> u8 {
 
   target = options.output else options.file
   file = Destination(target.path(), opened.layout, bytes)
-  var app = App(target.text(), opened.cues, file, options.cps)
+  name = target.text().cut_last('/').1 else target.text()
+  var app = App(name, opened.cues, file, options.cps)
   ending = run_on_screen(edit app) catch e {
     return io.report(1, "retime: can't use the terminal: {e}")
   }

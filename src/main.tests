@@ -53,7 +53,7 @@ test "it says why it can't start" with scenarios {
       == CommandResult { exit_code: 1, stderr: "retime: \"gone.srt\": no such file or folder\n" }
     expect run_command("notes.txt") == CommandResult {
       exit_code: 1,
-      stderr: "retime: can't open notes.txt: it has no subtitles\n",
+      stderr: "retime: can't open notes.txt: it has no SubRip or WebVTT subtitles\n",
     }
 
     expect run_command("film.srt").stderr.contains("can't use the terminal")

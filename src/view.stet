@@ -1,6 +1,6 @@
 // What the screen shows.
 import extra/term_ui as ui
-import extra/tui { Run, Style }
+import extra/tui { Frame, Run, Style }
 import ./app { App }
 import ./cue_list
 import ./dividing { Halves }
@@ -17,8 +17,7 @@ const emphasis = Style { bold: true, color: :cyan }
 pub fn show(edit app: App) {
   ui.intercept_keys(event => keys.handle(edit app, event))
   title_bar(app)
-  ui.canvas(height: :fixed(timeline.height), (edit frame) => timeline.draw(edit frame, app))
-  ui.canvas((edit frame) => cue_list.draw(edit frame, app))
+  ui.canvas((edit frame) => timeline_and_list(edit frame, app))
   ui.separator()
   selected_text(app)
   counts(app)
@@ -32,6 +31,14 @@ fn title_bar(app: App) {
     ui.label("step {app.step.label}")
     ui.label("{app.selected + 1}/{app.track.cues.size}")
   })
+}
+
+// These share one canvas so that both give way on a short terminal, and a question is always seen.
+fn timeline_and_list(edit frame: Frame, app: App) {
+  timeline.draw(edit frame, app)
+  var list = Frame.new((frame.columns, max(frame.rows - timeline.height, 0)))
+  cue_list.draw(edit list, app)
+  frame.put_frame(0, timeline.height, list)
 }
 
 const max_text_rows = 6
@@ -84,11 +91,11 @@ fn status_line(edit app: App) {
   match app.mode {
     :browsing | :finished => if app.notice is none { ui.label(key_hints, style: muted) }
     :splitting(_) => ui.text(split_prompt, style: emphasis)
-    :asking(question) => ui.row(gap: 1, () => {
-      ui.label(question.prompt, style: emphasis)
+    :asking(question) => {
+      ui.text(question.prompt, style: emphasis)
       default = app.default_answer(question)
       if ui.text_input("answer", edit app.answer, placeholder: default) { app.submit(question) }
-    })
+    }
     :reading_help => help.show()
     :confirming_quit => ui.text(quit_prompt, style: emphasis)
     :confirming_overwrite(_) => ui.text(overwrite_prompt, style: emphasis)

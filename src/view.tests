@@ -229,3 +229,10 @@ test "? lists the keys, and the next key only closes the list" {
   expect editor.press("?").contains("Merge with the next")
   expect not editor.press("m").contains("Merge with the next") and not editor.app.is_modified
 }
+
+test "a question and its answer can be seen on a small terminal" {
+  var editor = sample()
+  editor.session.resize((30, 10))
+  screen = editor.press("a12:34.5")
+  expect screen.contains("Pin this") and screen.contains("12:34.5")
+}

@@ -1,0 +1,70 @@
+#!/usr/bin/env python3
+# Runs each kind of edit through the built program on a file some thirty times the size of a film's,
+# and checks what's saved against arithmetic done here.
+import fcntl, os, pty, re, select, struct, sys, termios, time
+
+count = int(sys.argv[1]) if len(sys.argv) > 1 else 50_000
+
+
+def stamp(ms):
+    return f"{ms // 3600000:02}:{ms // 60000 % 60:02}:{ms // 1000 % 60:02},{ms % 1000:03}"
+
+
+def film(times):
+    cues = (
+        f"{i + 1}\r\n{stamp(start)} --> {stamp(end)}\r\n<i>Re\u0301plique {i}</i>\r\n字幕 كلمة\r\n\r\n"
+        for i, (start, end) in enumerate(times)
+    )
+    return "".join(cues).encode("utf-16")
+
+
+def press(keys, expected):
+    began = time.monotonic()
+    # Only the cells that change are sent, so Ctrl-L asks for the whole screen.
+    os.write(terminal, keys.encode() + b"\x0c")
+    output = b""
+    while expected.encode() not in re.sub(rb"\x1b\[[0-9;?]*[a-zA-Z]", b"", output):
+        assert select.select([terminal], [], [], 60)[0], f"{keys!r} didn't show {expected!r}"
+        output += os.read(terminal, 65536)
+    print(f"{time.monotonic() - began:6.2f} s  {keys[:30]!r}")
+
+
+def saved():
+    with open("film.srt", "rb") as file:
+        return file.read()
+
+
+times = [(i * 3000, i * 3000 + 2000) for i in range(count)]
+with open("film.srt", "wb") as file:
+    file.write(film(times))
+
+child, terminal = pty.fork()
+if child == 0:
+    fcntl.ioctl(0, termios.TIOCSWINSZ, struct.pack("HHHH", 24, 80, 0, 0))
+    os.execve(os.environ["PROGRAM"], ["retime", "film.srt"], {"TERM": "xterm", "LANG": "C.UTF-8"})
+
+output = b""
+while b"Start" not in output:  # Keys that are typed before it starts would be read as a line.
+    output += os.read(terminal, 65536)
+
+press("n", "no warnings")
+press("-" * 12 + "a\r", "which moved 0 ")
+
+# Pinning the last subtitle at twice its time doubles every time between the two anchors.
+last = times[-1][0] * 2
+press(f"\x1b[Fa{stamp(last)}\r", f"which moved {count - 2:,} ")
+press("w", "Saved")
+between = [(start * 2, end * 2) for start, end in times[1:-1]]
+assert saved() == film([times[0]] + between + [(last, last + 2000)])
+
+press("kk" + "]" * 20 + "s\rmm" + "u" * 25 + "u", "nothing to undo")
+press("w", "Saved")
+assert saved() == film(times)
+
+os.write(terminal, b"q")
+try:
+    while os.read(terminal, 65536):
+        pass
+except OSError:  # Linux reports the end of a terminal's output as an error.
+    pass
+assert os.waitpid(child, 0)[1] == 0
