@@ -236,3 +236,71 @@ test "a question and its answer can be seen on a small terminal" {
   screen = editor.press("a12:34.5")
   expect screen.contains("Pin this") and screen.contains("12:34.5")
 }
+
+table Stroke | keys: Str {
+  next       | "j"
+  previous   | "k"
+  warning    | "n"
+  earlier    | "["
+  later      | "]"
+  shorter    | ","
+  longer     | "."
+  step       | "t"
+  zoom_in    | "+++"
+  zoom_out   | "----"
+  split      | "s\r"
+  split_late | "sjj\r"
+  merge      | "m"
+  pin_here   | "a\r"
+  pin_zero   | "a0\r"
+  pin_early  | "a0.002\r"
+  pin_middle | "a6.5\r"
+  pin_last   | "a999999:59:50\r"
+  unpin      | "x"
+  undo       | "u"
+  redo       | "r"
+  help       | "?"
+}
+
+// It has a tie, an overlap, a backward cue and an empty one.
+fn awkward_cues() -> List<Cue> {
+  [
+    Cue(0, 1, "Subtitles by <b>Ana Lu</b>"),
+    Cue(1000, 9000, "\{\\an8}出口はこちら"),
+    Cue(1000, 3000, "<i>Cafe\u{301} ou\nthe\u{301} ?"),
+    Cue(5000, 4000, "\u{202b}مساء الخير"),
+    Cue(6000, 7000, ""),
+    Cue(9000, 9900, "In 1984"),
+  ]
+}
+
+// Overlapping cues can interleave when they're split, so this ignores the order.
+fn all_letters(cues: [Cue]) -> List<Char> {
+  letters = cues.flat_map(cue => markup.visible_text(cue.caption.text).char_list())
+  letters.filter(char => markup.has_ink("{char}") or char == '\u{301}').sorted()
+}
+
+type Side = Size where it <= 100
+
+test "after any keys on any screen, every word is saved and all can be undone" (
+  strokes: List<Stroke>,
+  size: (Side, Side),
+) {
+  run_as_written()  // destination.tests has the disk's failures.
+  var editor = Editor(awkward_cues())
+  editor.session.resize(size)
+  for stroke in strokes.first_items(25) {
+    anchors = editor.app.track.cues.filter(cue => cue.is_anchor and cue != editor.app.cue())
+    _ = editor.press(stroke.keys)
+    _ = editor.press("\x1b")
+    if stroke is :undo | :redo { continue }
+    expect anchors.all(anchor => editor.app.track.cues.has(anchor))
+  }
+
+  _ = editor.press("w")
+  saved = document.parse(Fs.files["film.srt"]).cues
+  expect saved.is_sorted_by(cue => cue.start) and all_letters(saved) == all_letters(awkward_cues())
+
+  _ = editor.press("u".repeat(25))
+  expect editor.app.track.cues == awkward_cues()
+}
