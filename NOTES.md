@@ -16,3 +16,35 @@
 5. Splitting, merging and saving never lose or change a word, in any script.
 6. A time that I didn't change is saved just as it was.
 7. Undo brings back exactly what I had.
+
+## Other rules
+**Warnings**
+- A space between words counts as one character. A line break, and space at the end of a line, don't.
+- Anything shaped like `<name …>` is a tag, even if no format defines it, and so is `{\…}`. `&amp;`
+  and its like are one character, in SubRip too.
+- A subtitle that's exactly at the limit passes. One that ends at or before its start is too fast,
+  unless it has nothing to read. Two that only touch don't overlap.
+
+**Editing**
+- A nudge is refused if it would take a start past a neighbor's start, a time below zero, or all of
+  a subtitle's time. It may make an overlap.
+- A split shares out the time by the visible characters in each half, with no gap. Both halves keep
+  their styles. Chinese and Japanese split between characters, and Thai, Lao, Khmer and Burmese at
+  any letter.
+- A merge puts the texts on separate lines. It keeps the first subtitle's position, and in WebVTT
+  its identifier, or the second's if the first has none.
+- An anchor's end can be nudged, and it can be split or take in the next subtitle. It has to be
+  unpinned before its start is nudged or it's merged into the one before.
+- A pin is refused if it would reach or pass another anchor, or if the subtitle starts together with
+  one. Subtitles that would slide to before 0:00 are squeezed in after it instead.
+- Unpinning moves nothing. Anchors aren't saved, since neither format has a place for them.
+- WebVTT's times for single words, such as `<00:01.500>`, are kept as written, even by a stretch.
+
+**Files**
+- A file in another encoding, or with a damaged line of times, isn't opened. Times go up to 999,999
+  hours.
+- Subtitles that are out of order are sorted when the file is opened, and saved that way.
+- Saving tidies a file to one blank line between subtitles, one kind of line ending and one space on
+  each side of `-->`. SubRip's numbers start again from 1 if the number of subtitles has changed.
+- Saving asks first if the file has contents that the editor didn't read or write. Quitting asks
+  about unsaved edits, but a signal or a closed terminal ends the editor without saving.
