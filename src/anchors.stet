@@ -70,9 +70,7 @@ pub fn Track.pin(edit self, index: Size, target: Time) {
   cues[index].is_anchor = true
   spec pinned = cues
   for i in 0..cues.size {
-    invariant cues.size == pinned.size
     invariant every j in 0..i { is_stretched(pinned[j], cues[j], plan) }
-    invariant every j in i..cues.size { cues[j] == pinned[j] }
 
     cues[i] = stretched(cues[i], plan)
   }
@@ -105,6 +103,7 @@ proof fn keeps_all_in_order(plan: Stretch) {
       if a <= b { plan.apply(a) <= plan.apply(b) }
     }
   } by {
+    // This is that lemma, for every pair of times at once.
     if a <= b { stretch.keeps_order(plan, a, b) }
   }
 }

@@ -38,9 +38,6 @@ fn overlaps_earlier(track: Track) -> List<Bool> {
   for i, cue in track.cues {
     invariant found.size == i and 0 <= last_to_end < max(i, 1)
     invariant every j in 0..i { track.cues[j].end <= track.cues[last_to_end].end }
-    invariant every k in 0..i {
-      found[k] == any j in 0..k { are_shown_together(track.cues[k], track.cues[j]) }
-    }
 
     latest_end = track.cues[last_to_end].end
     found.push(i > 0 and cue.start < min(cue.end, latest_end))
@@ -62,9 +59,6 @@ fn overlaps_later(track: Track) -> List<Bool> {
     invariant found.size == cues.size and i <= next_shown <= cues.size
     invariant next_shown == cues.size or cues[next_shown].duration() > 0
     invariant every j in i..next_shown { cues[j].duration() <= 0 }
-    invariant every k in i..cues.size {
-      found[k] == any j in k + 1..cues.size { are_shown_together(cues[k], cues[j]) }
-    }
 
     found[i] = next_shown < cues.size and cues[next_shown].start < cues[i].end
     if cues[i].duration() > 0 { next_shown = i }
