@@ -68,7 +68,7 @@ editor's own reader.
 
 ## What's only tested
 - Tags, separately stored accents and invisible marks don't add to the count of characters.
-- Dividing and joining a text keeps every character.
+- Dividing and joining a text keeps every word.
 - Reading a file loses no word, a tidy file that wasn't edited is saved byte for byte, and a crash
   or a failing disk leaves the old file or the new one.
 - Undo and redo, over a whole session.

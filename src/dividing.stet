@@ -1,6 +1,5 @@
 // Divides a subtitle's text at a word, and joins two texts, keeping each word's style.
 import unicode
-import extra/ucd/breaks
 import ./markup { Piece }
 
 // The two texts that a split would make.
@@ -19,37 +18,62 @@ pub fn word_starts(text: Str) -> List<Size> {
   visible_word_starts(visible).filter_map(start => offsets.get(start))
 }
 
-// A word starts wherever a line could wrap, which covers scripts that have no spaces, and keeps
-// punctuation with its word.
 fn visible_word_starts(text: Str) -> List<Int> {
-  wraps = Set.of(breaks.line_segments(text).map(segment => Int(segment.offset)))
-  last_ink = unicode.split_suffix_where(text, char => not markup.has_ink("{char}")).0.size
-  var starts = List<Int>(), offset = 0, previous = ' ', has_ink = false
+  ink_end = unicode.split_suffix_where(text, char => not markup.has_ink("{char}")).0.size
+  var starts = List<Int>(), offset = 0, last_ink: Char? = none, gap: Gap = :nothing
   for grapheme in unicode.graphemes(text) {
     char = grapheme.chars.first() else panic("a grapheme is never empty")
-    is_start = if wraps.has(offset) {
-      not char.is_space() and not is_inside_word(previous, char)
+    if char == '\n' {
+      gap = :line_break
+    } else if is_breaking_space(char) {
+      if gap is :nothing { gap = :space }
     } else {
-      needs_dictionary(previous) and needs_dictionary(char)
+      // A word may begin with an invisible mark, which has to stay with it.
+      has_ink = markup.has_ink(grapheme)
+      if (has_ink or gap is not :nothing) and offset < ink_end and last_ink is some(previous) {
+        if starts_word(previous, gap, char) { starts.push(offset) }
+      }
+
+      if has_ink { last_ink = char }
+      gap = :nothing
     }
 
-    if is_start and has_ink and offset < last_ink { starts.push(offset) }
-    has_ink = has_ink or markup.has_ink(grapheme)
     offset += grapheme.size
-    previous = char
   }
 
   starts
 }
 
-// A line may wrap in "well-known" or between Korean syllables, but those are single words.
-fn is_inside_word(previous: Char, next: Char) -> Bool {
-  previous is '-' | '/' | '\u{ad}' | '\u{2010}'
-    or (unicode.script(previous) is :hangul and unicode.script(next) is :hangul)
+// What's between two characters.
+type Gap = nothing | space | line_break
+
+fn is_breaking_space(char: Char) -> Bool {
+  char == '\u{200b}' or (char.is_space() and char is not ('\u{a0}' | '\u{2007}' | '\u{202f}'))
+}
+
+// Punctuation stays with its word, even across a space as in French.
+fn starts_word(previous: Char, gap: Gap, next: Char) -> Bool {
+  match gap {
+    :line_break => true
+    :space => previous != '«' and next is not ('!' | '?' | ':' | ';' | '»' | '%')
+    :nothing => (needs_no_space_after(previous) or is_unspaced(next))
+      and unicode.category(previous) is not (:open_punctuation | :initial_punctuation)
+      and unicode.category(next) is :other_letter | :uppercase_letter | :lowercase_letter
+        | :decimal_number | :open_punctuation | :initial_punctuation
+      and not "ぁぃぅぇぉっゃゅょァィゥェォッャュョ".contains("{next}")  // These end a syllable.
+  }
 }
 
 // Nothing marks where a word ends in these scripts, so the translator may choose any letter.
-fn needs_dictionary(char: Char) -> Bool { unicode.script(char) is :thai | :lao | :khmer | :myanmar }
+fn is_unspaced(char: Char) -> Bool {
+  unicode.script(char) is :han | :hiragana | :katakana | :yi | :thai | :lao | :khmer | :myanmar
+}
+
+// The last three are Tibetan's marks for the end of a syllable and a phrase, and Ethiopic's for the
+// end of a word.
+fn needs_no_space_after(char: Char) -> Bool {
+  is_unspaced(char) or char is '、' | '。' | '，' | '！' | '？' | '」' | '་' | '།' | '፡'
+}
 
 // Returns the position among `word_starts` of the best one to split at. That starts a line if any
 // does, and is otherwise the nearest to the middle.

@@ -17,12 +17,20 @@ test "scripts with no spaces divide too, but not before punctuation or an accent
   expect all_splits("안녕 친구") == ["안녕|친구"]
 }
 
+test "punctuation stays with its word" {
+  expect all_splits("« Oui ? » ¿Qué?") == ["« Oui ? »|¿Qué?"]
+  expect all_splits("茶「ちょっとー」OK")
+    == ["茶|「ちょっとー」OK", "茶「ちょっ|とー」OK", "茶「ちょっとー」|OK"]
+  expect all_splits("ሰላም፡ዓለም") == ["ሰላም፡|ዓለም"]
+}
+
 test "both halves keep their styles" {
   expect all_splits("\{\\an8}<i><font color=\"dark red\">a b</font></i>") == [
     "\{\\an8}<i><font color=\"dark red\">a</font></i>|\{\\an8}<i><font color=\"dark red\">b</font></i>",
   ]
   expect all_splits("<v Mary Ann>a b") == ["<v Mary Ann>a</v>|<v Mary Ann>b"]
   expect all_splits("<i>a\n</i> <b>b</b>") == ["<i>a</i>|<b>b</b>"]
+  expect all_splits("כן\n\u{202b}לא") == ["כן|\u{202b}לא"]
   expect all_splits("\u{202b}שלום לך!") == ["\u{202b}שלום|\u{202b}לך!"]
 }
 
