@@ -48,8 +48,21 @@ pub fn Track.pin(edit self, index: Size, target: Time) {
     }
   }
 
-  // A pin that has room is never refused.
+  // Every edge goes where its moment of the film goes, outside the anchors too. Only an anchor's
+  // end doesn't.
+  claim every i, cue in old @cues {
+    if succeeds {
+      moves_to(old @cues, index, target, cue.start, @cues[i].start)
+    }
+  }
+
+  claim every i, cue in old @cues {
+    if succeeds and not @cues[i].is_anchor { end_follows(old @cues, index, target, cue, @cues[i]) }
+  }
+
+  // A pin that has room is never refused, and one that would reach another anchor always is.
   claim if has_room(old @cues, index, target) { succeeds }
+  claim if target != (old @cues)[index].start and not is_clear(old @cues, index, target) { fails }
 
   // Only an anchor, or a cue that's down to its last millisecond, can come to overlap a later one.
   claim every i, cue in old @cues {
@@ -61,6 +74,7 @@ pub fn Track.pin(edit self, index: Size, target: Time) {
   }
 
   if target == @cues[index].start {
+    prove every cue in @cues { moves_to(@cues, index, target, cue.end, cue.end) }
     @cues[index].is_anchor = true
     return
   }
@@ -76,6 +90,11 @@ pub fn Track.pin(edit self, index: Size, target: Time) {
   }
 
   proof keeps_all_in_order(plan)
+  prove every cue in @cues {
+    moves_to(@cues, index, target, cue.start, plan.apply(cue.start))
+  }
+
+  prove every cue in @cues { moves_to(@cues, index, target, cue.end, plan.apply(cue.end)) }
   @cues = cues
 }
 
@@ -89,12 +108,47 @@ spec fn is_nearest_anchor(cues: [Cue], a: Int, pinned: Int) -> Bool {
   }
 }
 
-spec fn has_room(cues: [Cue], pinned: Size, target: Time) -> Bool {
-  pinned < cues.size and target > 0 and cues[pinned].duration() >= 0 and every i, cue in cues {
-    max(cue.start, cue.end) + target < timecode.max_time
-      and (if cue.is_anchor and i < pinned { cue.start < min(cues[pinned].start, target) })
+// Pinning a cue at `target` takes the moment `before` to `after`.
+spec fn moves_to(cues: [Cue], pinned: Size, target: Time, before: Int, after: Int) -> Bool {
+  if pinned >= cues.size { return false }
+  origin = cues[pinned].start
+  slides = after == before + target - origin
+  if before >= origin {
+    anchor = cues[pinned + 1..].first_where(cue => cue.is_anchor) else return slides
+    if before >= anchor.start { return after == before }
+    stretch.is_in_proportion(anchor.start, origin, target, before, after)
+  } else if cues[..pinned].last_where(cue => cue.is_anchor) is some(anchor) {
+    if before <= anchor.start { return after == before }
+    stretch.is_in_proportion(anchor.start, origin, target, before, after)
+  } else if cues[0].start + target - origin < 0 {
+    // The first cue has no room to slide.
+    stretch.is_in_proportion(0, origin, target, before, after)
+  } else {
+    slides
+  }
+}
+
+// An end is held back only to leave its cue a millisecond, or to stay inside the film.
+spec fn end_follows(cues: [Cue], pinned: Size, target: Time, before: Cue, after: Cue) -> Bool {
+  earliest = if before.duration() > 0 { after.start + 1 } else { 0 }
+  any moment: Int {
+    moves_to(cues, pinned, target, before.end, moment) and after.end == max(moment, earliest)
+  }
+}
+
+// No other anchor starts at the cue's start, at `target`, or between the two.
+spec fn is_clear(cues: [Cue], pinned: Size, target: Time) -> Bool {
+  pinned < cues.size and every i, cue in cues {
+    (if cue.is_anchor and i < pinned { cue.start < min(cues[pinned].start, target) })
       and (if cue.is_anchor and i > pinned { cue.start > max(cues[pinned].start, target) })
   }
+}
+
+spec fn has_room(cues: [Cue], pinned: Size, target: Time) -> Bool {
+  is_clear(cues, pinned, target)
+    and (target > 0 or cues[pinned].start == cues[0].start)
+    and cues[pinned].duration() >= 0
+    and every cue in cues { max(cue.start, cue.end) + target < timecode.max_time }
 }
 
 proof fn keeps_all_in_order(plan: Stretch) {
@@ -133,6 +187,11 @@ fn plan_stretch(cues: [Cue], index: Size, target: Time) -> Stretch {
         (if i < index { result.low } else { result.high }) == cue.start
       }
     }
+  }
+
+  claim if succeeds { is_clear(cues, index, target) }
+  claim if succeeds {
+    every time: Time { moves_to(cues, index, target, time, result.apply(time)) }
   }
 
   claim if has_room(cues, index, target) {
@@ -190,6 +249,7 @@ fn stretched(cue: Cue, plan: Stretch) -> Cue {
 // The cue stays where it is, but may be stretched from now on.
 pub fn Track.unpin(edit self, index: Size) {
   require index < @cues.size
+  claim @cues == (old @cues).with_item_at(index, Cue { ..(old @cues)[index], is_anchor: false })
 
   @cues[index].is_anchor = false
 }
