@@ -20,6 +20,7 @@ pub type Track { pub readonly cues: List<Cue> }
 pub fn Track.new(take cues: List<Cue>) -> Track {
   require cues.size > 0
   claim is_permutation(result.cues, old cues)
+  claim if is_in_order(old cues) { result.cues == old cues }
 
   cues.sort_by(cue => cue.start)
   Track { cues }
@@ -39,6 +40,7 @@ pub table Refusal    | message: Str {
 // Moves one edge of one cue.
 pub fn Track.nudge(edit self, index: Size, edge: Edge, delta: i32) {
   require index < @cues.size
+  claim succeeds == has_room_to_nudge(old @cues, index, edge, delta)
   claim if fails { @cues == old @cues }
   claim @cues.size == (old @cues).size
   claim every i in 0..@cues.size { i == index or @cues[i] == (old @cues)[i] }
@@ -64,6 +66,18 @@ pub fn Track.nudge(edit self, index: Size, edge: Edge, delta: i32) {
   @cues[index] = moved
 }
 
+spec fn has_room_to_nudge(cues: [Cue], index: Size, edge: Edge, delta: Int) -> Bool {
+  cue = cues.get(index) else return false
+  start = cue.start + (if edge is :start { delta } else { 0 })
+  end = cue.end + (if edge is :end { delta } else { 0 })
+  0 <= min(start, end)
+    and max(start, end) <= timecode.max_time
+    and not (cue.is_anchor and edge is :start)
+    and (start < end or end - start >= cue.end - cue.start)
+    and (every earlier in cues[..index] { earlier.start <= start })
+    and (every later in cues[index + 1..] { start <= later.start })
+}
+
 spec fn is_nudged(before: Cue, after: Cue, edge: Edge, delta: Int) -> Bool {
   after == Cue { ..before, start: after.start, end: after.end }
     and after.start == before.start + (if edge is :start { delta } else { 0 })
@@ -84,6 +98,15 @@ pub fn Track.split(edit self, index: Size, halves: Halves) -> Size {
       and every i, cue in old @cues {
         i == index or cue == @cues[if i < result { i } else { i + 1 }]
       }
+  }
+
+  claim if succeeds { shares_time_fairly(@cues[index], @cues[result]) }
+
+  // Both halves keep their position on the screen. A comment or an identifier isn't repeated.
+  claim if succeeds {
+    @cues[index].source == (old @cues)[index].source
+      and @cues[result].source.value
+        == Source { ..(old @cues)[index].source.value, notes: "", identifier: "" }
   }
 
   whole = copy @cues[index]
@@ -109,6 +132,15 @@ spec fn is_split(whole: Cue, first: Cue, second: Cue, halves: Halves) -> Bool {
     and second.caption.text == halves.second
     and first.is_anchor == whole.is_anchor
     and not second.is_anchor
+}
+
+// The first half's part of the time is its part of the characters that a viewer sees, to the
+// nearest millisecond, unless that would leave either half with none.
+spec fn shares_time_fairly(first: Cue, second: Cue) -> Bool {
+  length = first.caption.length + second.caption.length
+  excess = first.duration() * length - (second.end - first.start) * first.caption.length
+  (2 * excess <= length or first.duration() == 1)
+    and (-2 * excess <= length or second.duration() == 1)
 }
 
 // Joins a cue and the next into one, which lasts as long as either did.
@@ -146,4 +178,15 @@ spec fn is_merged(first: Cue, second: Cue, merged: Cue) -> Bool {
   merged.start == first.start
     and merged.end == max(first.end, second.end)
     and merged.is_anchor == first.is_anchor
+    and merged.source.start == first.source.start
+    and merged.source.end == (if second.end > first.end { second } else { first }).source.end
+    and merged.source.settings == first.source.settings
+    and merged.source.identifier
+      == (if first.source.identifier.is_empty() { second } else { first }).source.identifier
+    and has_both(merged.source.notes, first.source.notes, second.source.notes)
+}
+
+spec fn has_both(notes: [u8], first: [u8], second: [u8]) -> Bool {
+  notes
+    == if first.is_empty() or second.is_empty() { first + second } else { first + "\n\n" + second }
 }
