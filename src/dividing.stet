@@ -26,7 +26,7 @@ fn visible_word_starts(text: Str) -> List<Int> {
     if char == '\n' {
       gap = :line_break
     } else if is_breaking_space(char) {
-      if gap is :nothing { gap = :space }
+      if gap is not :line_break { gap = :space }
     } else {
       // A word may begin with an invisible mark, which has to stay with it.
       has_ink = markup.has_ink(grapheme)
@@ -35,7 +35,7 @@ fn visible_word_starts(text: Str) -> List<Int> {
       }
 
       if has_ink { last_ink = char }
-      gap = :nothing
+      gap = if has_ink or gap is :nothing { :nothing } else { :leading_mark }
     }
 
     offset += grapheme.size
@@ -45,7 +45,7 @@ fn visible_word_starts(text: Str) -> List<Int> {
 }
 
 // What's between two characters.
-type Gap = nothing | space | line_break
+type Gap = nothing | space | line_break | leading_mark
 
 fn is_breaking_space(char: Char) -> Bool {
   char == '\u{200b}' or (char.is_space() and char is not ('\u{a0}' | '\u{2007}' | '\u{202f}'))
@@ -55,6 +55,7 @@ fn is_breaking_space(char: Char) -> Bool {
 fn starts_word(previous: Char, gap: Gap, next: Char) -> Bool {
   match gap {
     :line_break => true
+    :leading_mark => false  // The word began at the mark.
     :space => previous != '«' and next is not ('!' | '?' | ':' | ';' | '»' | '%')
     :nothing => (needs_no_space_after(previous) or is_unspaced(next))
       and unicode.category(previous) is not (:open_punctuation | :initial_punctuation)

@@ -1,3 +1,5 @@
+import ./sample_text { Part, seen_of, text_of, words_of }
+
 fn all_splits(text: Str) -> List<Text> {
   word_starts(text).map(offset => {
     halves = divide(text, offset)
@@ -34,6 +36,10 @@ test "both halves keep their styles" {
   expect all_splits("\u{202b}שלום לך!") == ["\u{202b}שלום|\u{202b}לך!"]
 }
 
+test "a direction mark stays with its word, even after a script that needs no space" {
+  expect all_splits("字\n\u{202b}לא") == ["字|\u{202b}לא"]
+}
+
 test "a line break is the best place to split, and then the middle" {
   expect best_word("One\n<i>two three four five</i>") == 0
   expect best_word("One two three four five") == 2
@@ -46,35 +52,34 @@ test "joining puts each text on its own line, in its own style" {
   expect join("", "b") == "b" and join("a", "") == "a"
 }
 
-table Part | text: Str {
-  word     | "cafe\u{301}"
-  han      | "字"
-  thai     | "น้ำ"
-  emoji    | "👩‍👧"
-  space    | " "
-  newline  | "\n"
-  mark     | "\u{202b}"
-  amp      | "&amp;"
-  nbsp     | "&nbsp;"
-  less     | "<"
-  more     | ">"
-  open     | "<font size=1>"
-  close    | "</font>"
-  override | "\{\\an8}"
-  other    | "<00:01.000>"
+fn has_letters(text: Str) -> Bool {
+  Part.all.any(part => part.length > 0 and seen_of(text).contains(part.seen))
 }
 
-fn letters(text: Str) -> List<Text> {
-  visible = markup.visible_text(text)
-  unicode.graphemes(visible).filter(part => markup.has_ink(part)).map(part => copy part)
-}
-
-test "no character is lost, added or cut in two" (parts: List<Part>) {
-  text = parts.first_items(30).map(part => part.text).join("")
+test "no word is lost, cut in two or run into another" (parts: List<Part>) {
+  text = text_of(parts.first_items(30))
   for offset in word_starts(text) {
     Halves { first, second } = divide(text, offset)
-    expect letters(first).size > 0 and letters(second).size > 0
-    expect letters(first) + letters(second) == letters(text)
-    expect letters(join(first, second)) == letters(text)
+    expect has_letters(first) and has_letters(second)
+    expect words_of(first) + words_of(second) == words_of(text)
+    expect words_of(join(first, second)) == words_of(text)
   }
+}
+
+test "any two texts are joined with all of their words" (first: List<Part>, second: List<Part>) {
+  expect words_of(join(text_of(first), text_of(second)))
+    == words_of(text_of(first)) + words_of(text_of(second))
+}
+
+test "every word but the first is offered, whatever tags are around it" (
+  words: List<(Part, Part, Bool)>,
+) {
+  var text = "", count = 0
+  for (word, tag, ends_line) in words.filter(((word, _, _)) => word.length > 0).first_items(12) {
+    style = if tag.seen.is_empty() { tag.text } else { "" }
+    text.add("{style}{word.text}{style}{if ends_line { "\n" } else { " " }}")
+    count += 1
+  }
+
+  expect word_starts(text).size == max(count - 1, 0)
 }

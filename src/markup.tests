@@ -1,3 +1,5 @@
+import ./sample_text { Part, text_of }
+
 test "styling tags aren't seen" {
   styled = each(
     "<i>Hello</i>",
@@ -47,4 +49,18 @@ test "neither tags nor the way that accents are stored change a length" (chars: 
 
   expect visible_length(styled) == visible_length(plain)
   expect visible_length(unicode.nfd(styled)) == visible_length(unicode.nfc(plain))
+}
+
+test "a text is as long as its letters and the spaces between its words" (parts: List<Part>) {
+  var expected = 0
+  for line in parts.split_where(part => part is :newline) {
+    words = line
+      .split_where(part => part is :space | :nbsp)
+      .map(word => word.sum(part => part.length))
+      .filter(length => length > 0)
+    expected += words.sum() + max(words.size - 1, 0)
+  }
+
+  expect visible_length(text_of(parts)) == expected
+  expect visible_length(unicode.nfc(text_of(parts))) == expected
 }

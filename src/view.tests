@@ -3,6 +3,7 @@ import system { FakeDisk }
 import ./cue { Cue }
 import ./destination { Destination }
 import ./document
+import ./sample_text
 import ./speed
 
 with Fs, Disk, FileInfo, FileControl = FakeDisk.new()
@@ -275,9 +276,11 @@ fn awkward_cues() -> List<Cue> {
 }
 
 // Overlapping cues can interleave when they're split, so this ignores the order.
-fn all_letters(cues: [Cue]) -> List<Char> {
-  letters = cues.flat_map(cue => markup.visible_text(cue.caption.text).char_list())
-  letters.filter(char => markup.has_ink("{char}") or char == '\u{301}').sorted()
+fn all_words(cues: [Cue]) -> List<Text> {
+  var text = cues.map(cue => copy cue.caption.text).join("\n")
+  for tag in ["<b>", "</b>", "<i>", "</i>"] { text = text.replace(tag, "") }
+  for letter in "出口はこちら".chars { text = text.replace("{letter}", " {letter} ") }
+  sample_text.words_of(text).sorted()
 }
 
 type Side = Size where it <= 100
@@ -289,17 +292,32 @@ test "after any keys on any screen, every word is saved and all can be undone" (
   run_as_written()  // destination.tests has the disk's failures.
   var editor = Editor(awkward_cues())
   editor.session.resize(size)
+  var versions: List<List<Cue>> = [awkward_cues()], position = 0
   for stroke in strokes.first_items(25) {
     anchors = editor.app.track.cues.filter(cue => cue.is_anchor and cue != editor.app.cue())
     _ = editor.press(stroke.keys)
     _ = editor.press("\x1b")
-    if stroke is :undo | :redo { continue }
-    expect anchors.all(anchor => editor.app.track.cues.has(anchor))
+    cues = editor.app.track.cues
+    match stroke {
+      :undo => position = max(position - 1, 0)
+      :redo => position = min(position + 1, versions.size - 1)
+      else => {
+        expect anchors.all(anchor => cues.has(anchor))
+        if cues != versions[position] {
+          position += 1
+          versions = versions[..position] + [copy cues]
+        }
+      }
+    }
+
+    expect cues == versions[position] and all_words(cues) == all_words(awkward_cues())
   }
 
   _ = editor.press("w")
   saved = document.parse(Fs.files["film.srt"]).cues
-  expect saved.is_sorted_by(cue => cue.start) and all_letters(saved) == all_letters(awkward_cues())
+  expect saved.map(cue => (cue.start, cue.end))
+    == versions[position].map(cue => (cue.start, cue.end))
+  expect saved.is_sorted_by(cue => cue.start) and all_words(saved) == all_words(awkward_cues())
 
   _ = editor.press("u".repeat(25))
   expect editor.app.track.cues == awkward_cues()
