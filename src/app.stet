@@ -3,6 +3,7 @@ import io
 import ./cue { Cue, Edge }
 import ./destination { Conflict, Destination }
 import ./dividing { Halves }
+import ./document { Unreadable }
 import ./history { History, Version }
 import ./speed
 import ./timecode
@@ -237,6 +238,8 @@ pub fn App.save(edit self, overwrite: Bool = false, then_quit: Bool = false) {
   @destination.save(@track.cues, overwrite) catch e {
     match e {
       Conflict(_) => @mode = :confirming_overwrite(then_quit)
+      Unreadable(_) =>
+        @complain("Not saved: it wouldn't open again as it is. Undo a split or merge.")
       io.Error(error) => @complain("Not saved: {error}")
     }
 

@@ -52,8 +52,14 @@ pub fn Cue.time_of(self, edge: Edge) -> Time {
   if edge is :start { @start } else { @end }
 }
 
+pub spec fn looks_the_same(a: Cue, b: Cue) -> Bool {
+  a.start == b.start and a.end == b.end and a.caption.text == b.caption.text
+}
+
 // True if a viewer couldn't tell the two lists apart.
 pub fn have_same_content(a: [Cue], b: [Cue]) -> Bool {
+  claim result == (a.size == b.size and every i, cue in a { looks_the_same(cue, b[i]) })
+
   if a.size != b.size { return false }
   for i, cue in a {
     if cue.start != b[i].start or cue.end != b[i].end or cue.caption != b[i].caption {

@@ -117,10 +117,13 @@ fn paragraph(lines: [Str]) -> Text {
   without_blank_end(lines[first..]).join("\n")
 }
 
+// The file would be misread when it's opened again, as when a line of text looks like times.
+pub data Unreadable {}
+
 // Returns the bytes of a file with these cues. It's read back first, so that a bug here can't
 // replace the translator's file with a damaged one.
 pub fn Layout.write(self, cues: [Cue]) -> List<u8> {
-  claim reads_back(result, cues)
+  claim if succeeds { is_kept(parse(result), self, cues) }
 
   var blocks = List<Text>()
   if not @head.is_empty() { blocks.push(@head) }
@@ -137,11 +140,37 @@ pub fn Layout.write(self, cues: [Cue]) -> List<u8> {
   }
 
   bytes = @encoding.encode(blocks.join("\n\n") + @tail)
-  if not reads_back(bytes, cues) { panic("the file wouldn't read back, so it wasn't saved") }
+  read_back = parse(bytes) catch _ { fail Unreadable {} }
+  if not read_back.keeps(self, cues) { fail Unreadable {} }
   bytes
 }
 
-fn reads_back(bytes: [u8], cues: [Cue]) -> Bool {
-  read_back = parse(bytes) catch _ { return false }
-  cue.have_same_content(read_back.cues, cues)
+spec fn is_kept(read_back: Document, layout: Layout, cues: [Cue]) -> Bool {
+  read_back.layout.format == layout.format
+    and read_back.layout.tail == layout.tail
+    and read_back.cues.size == cues.size
+    and every i, written in cues {
+      cue.looks_the_same(read_back.cues[i], written)
+        and read_back.cues[i].source.identifier == written.source.identifier
+        and read_back.cues[i].source.settings == written.source.settings
+        and (i == 0 or read_back.cues[i].source.notes == written.source.notes)
+    }
+}
+
+fn Document.keeps(self, layout: Layout, cues: [Cue]) -> Bool {
+  claim if result { is_kept(self, layout, cues) }
+
+  if not cue.have_same_content(@cues, cues) { return false }
+  for i, written in cues {
+    found = @cues[i].source
+    if (found.identifier, found.settings) != (written.source.identifier, written.source.settings) {
+      return false
+    }
+
+    if i > 0 and found.notes != written.source.notes { return false }
+  }
+
+  // Comments that have come to be above the first cue are read as part of the head.
+  top = [layout.head, cues.first()?.source.notes else ""].filter(part => not part.is_empty())
+  (@layout.format, @layout.head, @layout.tail) == (layout.format, top.join("\n\n"), layout.tail)
 }

@@ -92,6 +92,19 @@ test "cues are numbered from 1 when their count changes" {
   expect parse(opened.layout.write(opened.cues[1..])).layout.numbers == ["1", "2"]
 }
 
+test "nothing is written that would be read as something else" {
+  var opened = parse(web_file)
+  (text, source) = each(
+    ("One\n\nTwo", Source {}),
+    ("One", Source { identifier: "two\nlines" }),
+    ("One", Source { settings: "5" }),
+    ("One", Source { notes: "NOTE\n" }),
+    ("One\n00:01.000 --> 00:02.000", Source {}),
+  )
+  opened.cues[each(0, 1)] = Cue(0, 1000, text, source)
+  expect opened.layout.write(opened.cues) fails Unreadable {}
+}
+
 table Line  | text: Str {
   blank     | ""
   space     | " "
