@@ -80,7 +80,10 @@ fn Format.cut_label(self, lines: [Str], previous: Str?) -> ([Str], Str) {
   last = lines.last() else return (lines, "")
   above = lines[..lines.size - 1]
   is_label = match self {
-    :webvtt => above.last() == "" and not last.is_blank()
+    // The first line that isn't blank is the header, even if times follow it.
+    :webvtt => above.last() == ""
+      and not last.is_blank()
+      and (previous is not none or above.any(line => not line.is_blank()))
     :subrip => {
       // With no blank line above it, a number could be dialogue such as "1984".
       follows_blank = if above.last() is some(line) { line.is_blank() } else { previous is none }
@@ -139,7 +142,11 @@ pub fn Layout.write(self, cues: [Cue]) -> List<u8> {
     blocks.push(lines.filter(line => not line.is_empty()).join("\n"))
   }
 
-  bytes = @encoding.encode(blocks.join("\n\n") + @tail)
+  var text = blocks.join("\n\n") + @tail
+
+  // A stray byte-order mark below a blank line would pass for the file's own if that line went.
+  if @encoding.charset is :utf8 and text.starts_with("\u{feff}") { text.insert(0, "\n") }
+  bytes = @encoding.encode(text)
   read_back = parse(bytes) catch _ { fail Unreadable {} }
   if not read_back.keeps(self, cues) { fail Unreadable {} }
   bytes

@@ -1,3 +1,6 @@
+import ./dividing
+import ./track { Track }
+
 fn times_and_texts(file: Str) -> List<(Int, Int, Text)> {
   parse(file).cues.map(cue => (Int(cue.start), Int(cue.end), copy cue.caption.text))
 }
@@ -92,6 +95,20 @@ test "cues are numbered from 1 when their count changes" {
   expect parse(opened.layout.write(opened.cues[1..])).layout.numbers == ["1", "2"]
 }
 
+test "a blank line at the top doesn't change how a file is read" {
+  expect saved_again("\nWEBVTT\n0:0:1 --> 0:0:2\na") == "WEBVTT\n\n0:0:1 --> 0:0:2\na".bytes
+  expect parse("\nWEBVTT\n0:0:1 --> 0:0:2\na").cues[0].source.identifier == ""
+  file = "\n\u{feff}WEBVTT\n\n0:0:1 --> 0:0:2\na"
+  expect saved_again(file) == file.bytes
+}
+
+test "a merge of two cues with very short times can be saved" {
+  opened = parse("1 --> 0:0:2\na\n\n0:0:3 --> 4\nb")
+  var track = Track(opened.cues)
+  track.merge(0)
+  expect opened.layout.write(track.cues) == "1\n00:00:01,000 --> 4\na\nb".bytes
+}
+
 test "nothing is written that would be read as something else" {
   var opened = parse(web_file)
   (text, source) = each(
@@ -105,17 +122,25 @@ test "nothing is written that would be read as something else" {
   expect opened.layout.write(opened.cues) fails Unreadable {}
 }
 
-table Line  | text: Str {
-  blank     | ""
-  space     | " "
-  one       | "1"
-  two       | "2"
-  year      | "1984"
-  times     | "00:00:01,000 --> 00:00:02,000"
-  odd_times | "0:03.5-->0:0:1 align:left"
-  arrow     | "here --> there"
-  words     | "नमस्ते 你好"
+table Line      | text: Str {
+  blank         | ""
+  space         | " "
+  one           | "1"
+  two           | "2"
+  year          | "1984"
+  times         | "00:00:01,000 --> 00:00:02,000"
+  odd_times     | "0:03.5-->0:0:1 align:left"
+  arrow         | "here --> there"
+  words         | "नमस्ते 你好"
+  header        | "WEBVTT"
+  comment       | "NOTE pun"
+  marked        | "\u{feff}1"
+  marked_header | "\u{feff}WEBVTT"
+  bare_start    | "1 --> 0:0:2"
+  bare_end      | "0:0:3 --> 4"
 }
+
+fn Line.is_times(self) -> Bool { self is :times | :odd_times | :bare_start | :bare_end }
 
 fn words_in(file: [u8]) -> List<Text> {
   file.utf8_lossy().replace("-->", " --> ").words().map(word => copy word)
@@ -123,11 +148,50 @@ fn words_in(file: [u8]) -> List<Text> {
 
 test "however a file's lines are jumbled, saving keeps every word and time" (lines: List<Line>) {
   file = each("", "WEBVTT\n") + lines.map(line => line.text).join("\n")
-  if lines.has(:times) or lines.has(:odd_times) {
+  if lines.any(line => line.is_times()) {
     expect words_in(saved_again(file)) == words_in(file)
   } else {
     expect parse(file) fails :no_subtitles
   }
+}
+
+type Edit = split(cue: u8, word: u8) | merge(cue: u8)
+
+// Leaves out times and numbers, which edits change, and counts Chinese by the letter.
+fn dialogue_in(file: [u8]) -> List<Text> {
+  words = words_in(file.replace("你", " 你 ").replace("\u{feff}", ""))
+  words.filter(word => word is "here" | "there" | "नमस्ते" | "你" | "好").sorted()
+}
+
+test "a jumbled file can be saved after any splits and merges" (
+  lines: List<Line>,
+  edits: List<Edit>,
+) {
+  file = each("", "WEBVTT\n") + (lines + [Line.bare_end]).map(line => line.text).join("\n")
+  opened = parse(file)
+  var track = Track(opened.cues), dropped = ""
+  for change in edits {
+    match change {
+      :merge(cue) => {
+        index = cue % track.cues.size
+        names = track.cues[index..].first_items(2).map(merged => copy merged.source.identifier)
+        track.merge(index) catch _ { continue }
+
+        // A cue has only one identifier.
+        if not names[0].is_empty() { dropped.add("\n{names[1]}") }
+      }
+      :split(cue, word) => {
+        index = cue % track.cues.size
+        text = copy track.cues[index].caption.text
+        starts = dividing.word_starts(text)
+        if starts.is_empty() { continue }
+        _ = track.split(index, dividing.divide(text, starts[word % starts.size])) catch _ { 0 }
+      }
+    }
+  }
+
+  saved = opened.layout.write(track.cues)
+  expect dialogue_in(concat([saved, dropped])) == dialogue_in(file)
 }
 
 test "a damaged file is refused, or else can be saved" (position: u16, new_byte: u8?) {

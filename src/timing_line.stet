@@ -41,8 +41,14 @@ pub fn parse(line: Str) -> TimingLine? {
 }
 
 pub fn format(cue: Cue, decimal_mark: Str) -> Text {
-  start = spell(cue.start, cue.source.start, decimal_mark)
+  var start = spell(cue.start, cue.source.start, decimal_mark)
   end = spell(cue.end, cue.source.end, decimal_mark)
+
+  // A merge can bring together two times as short as those in "1 --> 4", which reads as dialogue.
+  if not is_time_shaped(start) and not is_time_shaped(end) {
+    start = timecode.format(cue.start, decimal_mark)
+  }
+
   "{start} --> {end}{cue.source.settings}"
 }
 
