@@ -1,4 +1,6 @@
 // Tells what a viewer sees of a subtitle's text from the tags that style it.
+part seen, proofs/markup
+
 import html
 import unicode
 
@@ -22,8 +24,13 @@ const letters = ascii_set_where(c => c is 'a'..='z' | 'A'..='Z')
 const reference_characters = ascii_set_where(c => c is 'a'..='z' | 'A'..='Z' | '0'..='9' | '#')
 
 pub fn pieces(text: Str) -> List<Piece> {
+  claim sources_of(result) == text.bytes and are_read_before(result, [])
+  claim every piece in result { is_well_formed(piece) }
+
   var found = List<Piece>(), rest = text
   while rest.decode_char(0) is some((char, size)) {
+    invariant sources_of(found) + rest.bytes == text.bytes and are_read_before(found, rest.bytes)
+
     special = match char {
       '<' => angle_tag(rest)
       '{' => brace_tag(rest)
@@ -32,6 +39,9 @@ pub fn pieces(text: Str) -> List<Piece> {
     }
 
     piece = special else Piece { source: rest[..size], kind: :character(char) }
+    prove piece.source.bytes + rest.bytes[piece.source.size..] == rest.bytes
+    prove is_well_formed(piece)
+    prove is_read_before(piece, rest.bytes[piece.source.size..])
     rest = rest[piece.source.size..]
     found.push(piece)
   }
@@ -50,6 +60,12 @@ fn enclosed(text: Str, stops: AsciiSet, closer: u8) -> Str? {
 
 // A tag starts with a name or a time, so "I <3 you" and "a < b > c" are plain text.
 fn angle_tag(text: Str) -> Piece? {
+  proved require text.bytes.first() == '<'
+  claim (result is not none) == is_tag(text.bytes[..bracketed_size(text)])
+  claim if result is some(piece) {
+    piece.source == text.bytes[..bracketed_size(text)] and piece.is_tag() and is_well_formed(piece)
+  }
+
   source = try enclosed(text, ascii_set("<>\n"), '>')
   inner = source[1..source.size - 1]
   if inner.has(':') and inner.trim_chars(ascii_set("0123456789:.")).is_empty() {
@@ -75,6 +91,12 @@ fn angle_tag(text: Str) -> Piece? {
 
 // SubRip files borrow {\an8} from SubStation and {y:i} from MicroDVD, and may write <i> as {i}.
 fn brace_tag(text: Str) -> Piece? {
+  proved require text.bytes.first() == '{'
+  claim (result is not none) == is_tag(text.bytes[..bracketed_size(text)])
+  claim if result is some(piece) {
+    piece.source == text.bytes[..bracketed_size(text)] and piece.is_tag() and is_well_formed(piece)
+  }
+
   source = try enclosed(text, ascii_set("\{}\n"), '}')
   inner = source[1..source.size - 1].lower_ascii()
   is_tag = inner.starts_with("\\")
@@ -85,21 +107,35 @@ fn brace_tag(text: Str) -> Piece? {
 }
 
 fn reference(text: Str) -> Piece? {
+  proved require text.bytes.first() == '&'
+  claim match result {
+    some(piece) => piece.source == text.bytes[..reference_size(text)]
+      and piece.kind is :reference(found)
+      and meaning(piece.source) == found
+    none => meaning(text.bytes[..reference_size(text)]) is none
+  }
+
   end = text.skip(1, reference_characters)
   if text.get(end) != ';' { return none }
   source = text[..end + 1]
-  meaning = if source.starts_with("&#") {
+  Piece { source, kind: :reference(try look_up_reference(source)) }
+}
+
+fn look_up_reference(source: Str) -> Text? {
+  text = if source.starts_with("&#") {
     html.unescape(source)
   } else {
-    try html.entity(text[1..end])
+    try html.entity(source[1..source.size - 1])
   }
 
-  if meaning == source { none } else { Piece { source, kind: :reference(meaning) } }
+  if text == source { none } else { text }
 }
 
 pub fn Piece.is_tag(self) -> Bool { @kind is not (:character(_) | :reference(_)) }
 
 pub fn Piece.add_visible_text(self, edit text: Text) {
+  claim if is_well_formed(self) { text.bytes == (old text).bytes + seen_of(self) }
+
   match @kind {
     :character(char) => text.push_char(char)
     :reference(meaning) => text.add(meaning)
@@ -109,8 +145,17 @@ pub fn Piece.add_visible_text(self, edit text: Text) {
 
 // Returns the text without its tags.
 pub fn visible_text(text: Str) -> Text {
+  claim result == seen(text)
+
   var visible = ""
-  for piece in pieces(text) { piece.add_visible_text(edit visible) }
+  found = pieces(text)
+  proof pieces_are_seen(found, [])
+  for at, piece in found {
+    invariant visible.bytes == seen_in(found[..at])
+
+    piece.add_visible_text(edit visible)
+  }
+
   visible
 }
 

@@ -1,0 +1,112 @@
+// What a viewer sees of a text, for claims. It's written from NOTES.md, a byte at a time, and
+// shares only HTML's table of references with the code that it judges.
+part of markup
+
+// The text without its tags, and with each reference replaced by what it stands for.
+pub spec fn seen(text: [u8]) -> [u8] {
+  decreases text.size
+
+  if text.is_empty() { return [] }
+  size = piece_size(text)
+  seen_piece(text[..size]) + seen(text[size..])
+}
+
+// The size of the tag or the reference that the text starts with, or else 1.
+spec fn piece_size(text: [u8]) -> Int {
+  claim 1 <= result <= max(text.size, 1)
+
+  bracketed = bracketed_size(text)
+  named = reference_size(text)
+  if is_tag(text[..bracketed]) {
+    bracketed
+  } else if meaning(text[..named]) is not none {
+    named
+  } else {
+    1
+  }
+}
+
+spec fn seen_piece(source: [u8]) -> [u8] {
+  if is_tag(source) { return [] }
+  if meaning(source) is some(text) { text.bytes } else { source }
+}
+
+// A tag's brackets are on one line, with no others of their kind between them.
+spec fn bracketed_size(text: [u8]) -> Int {
+  claim 0 <= result <= text.size
+
+  if text.is_empty() or text[0] is not ('<' | '{') { return 0 }
+  closer: u8 = if text[0] == '<' { '>' } else { '}' }
+  inside =
+    text[1..].find_where(byte => byte == text[0] or byte == closer or byte == '\n') else return 0
+  if text[inside + 1] == closer { inside + 2 } else { 0 }
+}
+
+pub spec fn is_tag(source: [u8]) -> Bool {
+  if source.size < 2 or bracketed_size(source) != source.size { return false }
+  inside = source[1..source.size - 1]
+  if source[0] == '<' { is_time(inside) or is_named(inside) } else { is_override(inside) }
+}
+
+// As in <00:01.500>.
+spec fn is_time(inside: [u8]) -> Bool {
+  inside.has(':') and every byte in inside { byte is '0'..='9' | ':' | '.' }
+}
+
+// As in <i>, </i>, <c.yellow> and <font color="red">.
+spec fn is_named(inside: [u8]) -> Bool {
+  label = if inside.first() == '/' { inside[1..] } else { inside }
+  end = label.find_where(byte => byte is not ('a'..='z' | 'A'..='Z')) else return label.size > 0
+  end > 0 and label[end] is ' ' | '\t' | '.' | '/' | '='
+}
+
+// As in {\an8}, {y:i}, {c:$0000ff}, {i} and {/i}.
+spec fn is_override(inside: [u8]) -> Bool {
+  match inside {
+    ['\\', ..] | ['y' | 'Y', ':', ..] | ['c' | 'C', ':', '$', ..] => true
+    [style] | ['/', style] => style is 'b' | 'i' | 'u' | 's' | 'B' | 'I' | 'U' | 'S'
+    else => false
+  }
+}
+
+// A reference is shaped like &amp; or &#233;.
+spec fn reference_size(text: [u8]) -> Int {
+  claim 0 <= result <= text.size
+
+  if text.first() != '&' { return 0 }
+  inside = text[1..].find_where(byte => not is_in_reference(byte)) else return 0
+  if text[inside + 1] == ';' { inside + 2 } else { 0 }
+}
+
+spec fn is_in_reference(byte: u8) -> Bool { byte is 'a'..='z' | 'A'..='Z' | '0'..='9' | '#' }
+
+spec fn meaning(source: [u8]) -> Text? {
+  if 2 <= source.size <= 1 << 48 and reference_size(source) == source.size and is_utf8(source) {
+    look_up_reference(source)
+  } else {
+    none
+  }
+}
+
+// Text that has no <, { or & is seen just as it's written, whatever follows it.
+pub proof fn plain_text_is_seen(plain: [u8], rest: [u8]) {
+  require every byte in plain { byte is not ('<' | '{' | '&') }
+  claim seen(plain + rest) == plain + seen(rest)
+
+  if plain.size > 0 {
+    plain_text_is_seen(plain[1..], rest)
+    prove (plain + rest)[1..] == plain[1..] + rest
+    prove piece_size(plain + rest) == 1
+  }
+}
+
+// A tag after such text adds nothing to what's seen, and hides nothing that follows.
+pub proof fn a_tag_is_not_seen(plain: [u8], tag: [u8], rest: [u8]) {
+  require is_tag(tag), every byte in plain { byte is not ('<' | '{' | '&') }
+  claim seen(plain + tag + rest) == seen(plain + rest)
+
+  plain_text_is_seen(plain, rest)
+  plain_text_is_seen(plain, tag + rest)
+  stands_alone(tag, rest)
+  prove plain + tag + rest == plain + (tag + rest)
+}
