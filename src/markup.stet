@@ -165,24 +165,79 @@ pub fn visible_line(text: Str) -> Text { visible_text(text).trim().replace("\n",
 // Counts the characters that a viewer has to read. A letter is one with all of its accents, and so
 // is the space between two words. A line break, and space at either end of a line, aren't counted.
 pub fn visible_length(text: Str) -> Size {
+  // Tags, accents, invisible marks and line breaks add nothing, and a letter is never overlooked.
+  claim result <= seen(text).parts('\n').sum(line => letters_and_spaces(line))
+  claim (result > 0) == seen(text).parts('\n').any(line => has_letter(line))
+
+  // In plain English, the count is exact.
+  claim if seen(text).parts('\n').all(line => is_tidy_ascii(line)) {
+    result == seen(text).parts('\n').sum(line => line.size)
+  }
+
+  length_of(visible_text(text))
+}
+
+// However a text is styled, its length is the same.
+pub proof fn tags_are_not_counted(styled: Str, plain: Str) {
+  require seen(styled) == seen(plain)
+  claim if visible_length(styled) returns length {
+    if visible_length(plain) returns other { length == other }
+  }
+}
+
+fn length_of(visible: Str) -> Size {
   var length: Size = 0
-  for line in visible_text(text).split('\n') {
-    var is_in_line = false, follows_space = false
-    for grapheme in unicode.graphemes(line) {
-      if has_ink(grapheme) {
-        length += if is_in_line and follows_space { 2 } else { 1 }
-        (is_in_line, follows_space) = (true, false)
-      } else if grapheme.chars.any(char => char.is_space()) {
-        follows_space = true
-      }
+  for line in visible.split('\n') { length += line_length(line) }
+  length
+}
+
+fn line_length(line: Str) -> Size {
+  claim result <= letters_and_spaces(line)
+  claim (result > 0) == has_letter(line)
+  claim if is_tidy_ascii(line) { result == line.size }
+
+  var length: Size = 0, follows_space = false, rest = line
+
+  // One iterator for the whole line would do, but a proof can't describe its private state.
+  while unicode.graphemes(rest).first() is some(grapheme) {
+    invariant length + (if follows_space { 1 } else { 0 }) + letters_and_spaces(rest)
+      <= letters_and_spaces(line)
+    invariant has_letter(line) == (length > 0 or has_letter(rest))
+    invariant rest.size <= line.size and rest.bytes == line.bytes[line.size - rest.size..]
+    invariant if is_tidy_ascii(line) {
+      length + (if follows_space { 1 } else { 0 }) + rest.size == line.size
+        and follows_space == (rest.size < line.size and line[line.size - rest.size - 1] == ' ')
+        and (length > 0 or rest.size == line.size)
+    }
+
+    prove rest.bytes == grapheme.bytes + rest.bytes[grapheme.size..]
+    proof letters_add_up(grapheme, rest.bytes[grapheme.size..])
+    prove if is_tidy_ascii(line) { grapheme.size == 1 and 32 <= grapheme[0] < 127 }
+    proof ascii_is_letter_or_space(grapheme)
+    rest = rest[grapheme.size..]
+    if has_ink(grapheme) {
+      length += if length > 0 and follows_space { 2 } else { 1 }
+      follows_space = false
+    } else if has_space(grapheme) {
+      follows_space = true
     }
   }
 
   length
 }
 
+fn has_space(text: Str) -> Bool {
+  claim result == utf8_chars(text).any(code => is_space(code))
+
+  proof chars_have_codes(text)
+  text.chars.any(char => char.is_space())
+}
+
 // True if there's more to the text than spaces, accents and invisible marks.
 pub fn has_ink(text: Str) -> Bool {
+  claim result == has_letter(text)
+
+  proof chars_have_codes(text)
   text.chars.any(
     char => not char.is_space()
       and not unicode.is_default_ignorable(char)

@@ -110,3 +110,30 @@ pub proof fn a_tag_is_not_seen(plain: [u8], tag: [u8], rest: [u8]) {
   stands_alone(tag, rest)
   prove plain + tag + rest == plain + (tag + rest)
 }
+
+spec fn has_letter(text: [u8]) -> Bool { utf8_chars(text).any(code => is_letter(code)) }
+
+spec fn letters_and_spaces(text: [u8]) -> Int {
+  utf8_chars(text).count(code => is_letter(code) or is_space(code))
+}
+
+pub spec fn is_space(code: Int) -> Bool { char_of(code) is some(char) and char.is_space() }
+
+// A letter here is any character that leaves a mark of its own, even a digit or a comma.
+spec fn is_letter(code: Int) -> Bool {
+  char = char_of(code) else return false
+  not (char.is_space()
+    or unicode.is_default_ignorable(char)
+    or unicode.category(char) is :control | :nonspacing_mark)
+}
+
+spec fn char_of(code: Int) -> Char? {
+  if 0 <= code < 0x11_0000 { Char.of(u32(code)) } else { none }
+}
+
+// Words in ASCII, with one space between each and the next.
+spec fn is_tidy_ascii(line: [u8]) -> Bool {
+  every i, byte in line {
+    33 <= byte < 127 or (byte == ' ' and 0 < i < line.size - 1 and line[i - 1] != ' ')
+  }
+}

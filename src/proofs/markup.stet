@@ -79,3 +79,25 @@ pub proof fn pieces_are_seen(pieces: [Piece], rest: [u8]) {
     prove sources_of(pieces) + rest == sources_of(before) + (last.source.bytes + rest)
   }
 }
+
+pub proof fn chars_have_codes(text: Str) {
+  claim utf8_chars(text).size == text.chars.remaining().size
+  claim every i, char in text.chars.remaining() { char_of(utf8_chars(text)[i]) == char }
+  claim every i, code in utf8_chars(text) { char_of(code) == text.chars.remaining()[i] }
+}
+
+proof fn letters_add_up(first: [u8], second: [u8]) {
+  require is_utf8(first)
+  claim letters_and_spaces(first + second) == letters_and_spaces(first) + letters_and_spaces(second)
+  claim has_letter(first + second) == (has_letter(first) or has_letter(second))
+
+  utf8_chars_join(first, second)
+}
+
+proof fn ascii_is_letter_or_space(text: [u8]) {
+  claim if text.size == 1 and 32 <= text[0] < 127 {
+    utf8_chars(text) == [Int(text[0])]
+      and is_letter(text[0]) == (text[0] != ' ')
+      and is_space(text[0]) == (text[0] == ' ')
+  }
+}
