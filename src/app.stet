@@ -168,10 +168,7 @@ pub fn App.choose_word(edit self, word: Int) {
   @mode = :splitting(word.clamp(0, dividing.word_starts(@cue().caption.text).size - 1))
 }
 
-pub fn App.halves(self, word: Size) -> Halves {
-  text = @cue().caption.text
-  dividing.divide(text, dividing.word_starts(text)[word])
-}
+pub fn App.halves(self, word: Size) -> Halves { dividing.divide_at_word(@cue().caption.text, word) }
 
 pub fn App.split(edit self, word: Size) {
   (index, halves) = (@selected, @halves(word))

@@ -1,6 +1,8 @@
 // Divides a subtitle's text at a word, and joins two texts, keeping each word's style.
+part proofs/dividing
+
 import unicode
-import ./markup { Piece }
+import ./markup { Piece, seen }
 
 // The two texts that a split would make.
 pub data Halves { first: Text, second: Text }
@@ -8,8 +10,15 @@ pub data Halves { first: Text, second: Text }
 // Returns the byte offset of each word but the first. None is inside a tag, or between a letter and
 // its accents.
 pub fn word_starts(text: Str) -> List<Size> {
+  claim every offset in result { markup.is_clean_cut(text, offset) }
+
   var visible = "", offset: Size = 0, offsets = Map<Int, Size>()
-  for piece in markup.pieces(text) {
+  pieces = markup.pieces(text)
+  for at, piece in pieces {
+    invariant offset == markup.sources_of(pieces[..at]).size
+    invariant every _, cut in offsets { markup.is_clean_cut(text, cut) }
+
+    proof markup.cut_is_clean(pieces, [], at)
     offsets[visible.size] = offset  // A tag's entry is replaced by that of the character after it.
     piece.add_visible_text(edit visible)
     offset += piece.source.size
@@ -89,35 +98,106 @@ pub fn best_word(text: Str) -> Size? {
     .map(position => Size(position))
 }
 
+// `word` is a position among the text's `word_starts`.
+pub fn divide_at_word(text: Str, word: Size) -> Halves {
+  claim is_divided(text, result.first, result.second)
+
+  offset = word_starts(text)[word]
+  halves = divide(text, offset)
+  proof halves_add_up(text, offset, halves.first, halves.second)
+  halves
+}
+
+// A viewer sees all of the text in its halves, in order, but for any spaces between the two.
+pub spec fn is_divided(text: [u8], first: [u8], second: [u8]) -> Bool {
+  whole = seen(text)
+  any cut in 0..=whole.size {
+    is_without_end_spaces(seen(first), whole[..cut])
+      and has_only_gained_a_mark(seen(second), whole[cut..])
+  }
+}
+
+spec fn is_without_end_spaces(shorter: [u8], text: [u8]) -> Bool {
+  shorter.is_prefix_of(text) and is_spaces(text[shorter.size..])
+}
+
+spec fn is_spaces(text: [u8]) -> Bool {
+  is_utf8(text) and every code in utf8_chars(text) { markup.is_space(code) }
+}
+
+spec fn has_only_gained_a_mark(longer: [u8], text: [u8]) -> Bool {
+  longer == text
+    or longer == "\u{200f}" + text
+    or longer == "\u{202b}" + text
+    or longer == "\u{2067}" + text
+    or longer == seen("&rlm;") + text
+}
+
 // `offset` is one of the text's `word_starts`. The space before that word is dropped.
 pub fn divide(text: Str, offset: Size) -> Halves {
+  require offset <= text.size
+  claim is_without_end_spaces(seen(result.first), seen(text.bytes[..offset]))
+  claim has_only_gained_a_mark(seen(result.second), seen(text.bytes[offset..]))
+
   before = markup.pieces(text[..offset])
   last_seen = before.find_last_where(piece => not piece.is_tag() and not is_space(piece))
     else panic("there's a word before each word start")
 
   // Of the tags between the two words, those that close something stay with the first.
   between = before[last_seen + 1..].filter(piece => piece.is_tag())
-  closers = (between.find_last_where(piece => piece.kind is :closing(_)) else -1) + 1
-  first = before[..last_seen + 1] + between[..closers]
-  styles = lasting_styles(first)
-  Halves {
-    first: sources(first) + closing_tags(styles),
-    second: direction_mark(before) + sources(styles) + sources(between[closers..]) + text[offset..],
-  }
+  var closers = (between.find_last_where(piece => piece.kind is :closing(_)) else -1) + 1
+
+  // Without the line break before them, they might turn the end of the first half into a tag.
+  if markup.could_close(sources(between[..closers])) { closers = 0 }
+  words = before[..last_seen + 1]
+  styles = lasting_styles(words + between[..closers])
+  (first, mark) = (sources(words) + sources(between[..closers]), direction_mark(before))
+  second = sources(styles + between[closers..]) + text[offset..]
+  proof end_spaces_can_go(before, last_seen + 1)
+  prove markup.are_tags(between)
+  proof markup.tags_are_not_seen(between[..closers], [])
+  proof markup.sealed_text_is_seen_alone(
+    markup.sources_of(words),
+    markup.sources_of(between[..closers]),
+  )
+  prove seen(first) == seen(markup.sources_of(words))
+  proof markup.tags_are_not_seen(styles + between[closers..], text.bytes[offset..])
+  prove seen(second) == seen(text.bytes[offset..])
+  proof mark_is_seen_alone(mark, second)
+  Halves { first: closed(first, styles), second: mark + second }
 }
 
 // The second text goes on a new line, after closing any tag such as <i> that the first left open.
 pub fn join(first: Str, second: Str) -> Text {
+  claim is_joined(first, second, result)
+
   if first.is_empty() or second.is_empty() { return "{first}{second}" }
-  "{first}{closing_tags(lasting_styles(markup.pieces(first)))}\n{second}"
+  above = closed(first, lasting_styles(markup.pieces(first)))
+  proof markup.lines_are_seen_alone(above, second)
+  "{above}\n{second}"
+}
+
+// A viewer sees all of both texts, and a line break keeps their words apart.
+pub spec fn is_joined(first: [u8], second: [u8], joined: [u8]) -> Bool {
+  if first.is_empty() or second.is_empty() { return joined == first + second }
+  seen(joined) == seen(first) + "\n" + seen(second)
 }
 
 fn is_space(piece: Piece) -> Bool { piece.kind is :character(char) and char.is_space() }
 
-fn sources(pieces: [Piece]) -> Text { pieces.map(piece => piece.source).join("") }
+fn sources(pieces: [Piece]) -> Text {
+  claim result == markup.sources_of(pieces)
+
+  var text = ""
+  for piece in pieces { text.add(piece.source) }
+  text
+}
 
 // Returns the tags that still apply after these pieces.
 fn lasting_styles(pieces: [Piece]) -> List<Piece> {
+  proved require every piece in pieces { markup.is_well_formed(piece) }
+  claim markup.are_tags(result)
+
   var open = List<Piece>()
   for piece in pieces {
     match piece.kind {
@@ -132,18 +212,30 @@ fn lasting_styles(pieces: [Piece]) -> List<Piece> {
   open
 }
 
-fn closing_tags(styles: [Piece]) -> Text {
-  var tags = ""
+// Returns the text with a closing tag for each of the styles that has one.
+fn closed(text: Str, styles: [Piece]) -> Text {
+  proved require markup.are_tags(styles)
+  claim seen(result) == seen(text)
+
+  var whole = copy text
   for _, style in reverse styles {
-    if style.kind is :opening(name) { tags.add("</{name}>") }
+    invariant seen(whole) == seen(text)
+
+    if style.kind is :opening(name) {
+      proof markup.closing_tag_is_not_seen(name)
+      proof markup.sealed_text_is_seen_alone(whole, "</" + name.bytes + ">")
+      whole.add("</{name}>")
+    }
   }
 
-  tags
+  whole
 }
 
 // A right-to-left line often starts with an invisible mark, without which players put its
 // punctuation at the wrong end. The rest of that line needs the mark too.
 fn direction_mark(before: [Piece]) -> Text {
+  claim is_mark(result)
+
   line_start = (before.find_last_where(piece => piece.source == "\n") else -1) + 1
   opener = before[line_start..].first_where(piece => not piece.is_tag()) else return ""
   if opener.source is "\u{200f}" | "\u{202b}" | "\u{2067}" | "&rlm;" { opener.source } else { "" }

@@ -40,6 +40,11 @@ test "a direction mark stays with its word, even after a script that needs no sp
   expect all_splits("字\n\u{202b}לא") == ["字|\u{202b}לא"]
 }
 
+test "words aren't swallowed by a tag that a split would finish" {
+  expect all_splits("\{\\oh\n<b }></b>no") == ["\{\\oh|<b }></b>no"]
+  expect all_splits("<i><oh.\n\{\\>}</i>no") == ["<i><oh.</i>|<i>\{\\>}</i>no"]
+}
+
 test "a line break is the best place to split, and then the middle" {
   expect best_word("One\n<i>two three four five</i>") == 0
   expect best_word("One two three four five") == 2

@@ -131,6 +131,14 @@ fn look_up_reference(source: Str) -> Text? {
   if text == source { none } else { text }
 }
 
+// True if these tags could end one that was begun before them, as <font a}> would after {\an8.
+pub fn could_close(tags: Str) -> Bool {
+  claim result == (bracketed_size(['<'] + tags.bytes) > 0 or bracketed_size(['{'] + tags.bytes) > 0)
+
+  enclosed("<{tags}", ascii_set("<>\n"), '>') is not none
+    or enclosed("\{{tags}", ascii_set("\{}\n"), '}') is not none
+}
+
 pub fn Piece.is_tag(self) -> Bool { @kind is not (:character(_) | :reference(_)) }
 
 pub fn Piece.add_visible_text(self, edit text: Text) {

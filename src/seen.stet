@@ -137,3 +137,12 @@ spec fn is_tidy_ascii(line: [u8]) -> Bool {
     33 <= byte < 127 or (byte == ' ' and 0 < i < line.size - 1 and line[i - 1] != ' ')
   }
 }
+
+// No tag or reference reaches from one line to the next.
+pub proof fn lines_are_seen_alone(above: [u8], below: [u8]) {
+  claim seen(above + "\n" + below) == seen(above) + "\n" + seen(below)
+
+  sealed_text_is_seen_alone(above, "\n" + below)
+  plain_text_is_seen("\n", below)
+  prove above + "\n" + below == above + ("\n" + below)
+}

@@ -178,6 +178,7 @@ spec fn is_merged(first: Cue, second: Cue, merged: Cue) -> Bool {
   merged.start == first.start
     and merged.end == max(first.end, second.end)
     and merged.is_anchor == first.is_anchor
+    and dividing.is_joined(first.caption.text, second.caption.text, merged.caption.text)
     and merged.source.start == first.source.start
     and merged.source.end == (if second.end > first.end { second } else { first }).source.end
     and merged.source.settings == first.source.settings

@@ -52,6 +52,18 @@ proof fn stands_alone(source: [u8], rest: [u8]) {
   prove (source + rest)[..source.size] == source and (source + rest)[source.size..] == rest
 }
 
+// Taking away the end of a text doesn't make a tag or a reference at its start.
+proof fn stays_a_character(text: [u8], rest: [u8]) {
+  require piece_size(text + rest) == 1
+  claim piece_size(text) == 1
+
+  size = piece_size(text)
+  if size > 1 {
+    stands_alone(text[..size], text[size..] + rest)
+    prove text[..size] + (text[size..] + rest) == text + rest
+  }
+}
+
 proof fn piece_is_seen(piece: Piece, rest: [u8]) {
   require is_read_before(piece, rest)
   claim seen(piece.source.bytes + rest) == seen_of(piece) + seen(rest)
@@ -80,6 +92,117 @@ pub proof fn pieces_are_seen(pieces: [Piece], rest: [u8]) {
   }
 }
 
+// The first pieces of a text are those of the shorter text that they add up to.
+pub proof fn pieces_can_be_cut(pieces: [Piece], rest: [u8], count: Int) {
+  require are_read_before(pieces, rest), 0 <= count <= pieces.size
+  claim seen(sources_of(pieces[..count])) == seen_in(pieces[..count])
+
+  if count < pieces.size {
+    before = pieces[..pieces.size - 1]
+    pieces_can_be_cut(before, pieces[pieces.size - 1].source.bytes + rest, count)
+    prove before[..count] == pieces[..count]
+  } else {
+    rest_can_go(pieces, [], rest)
+    pieces_are_seen(pieces, [])
+  }
+}
+
+proof fn rest_can_go(pieces: [Piece], kept: [u8], rest: [u8]) {
+  require are_read_before(pieces, kept + rest)
+  claim are_read_before(pieces, kept)
+
+  if pieces.last() is some(last) {
+    prove last.source.bytes + (kept + rest) == last.source.bytes + kept + rest
+    rest_can_go(pieces[..pieces.size - 1], last.source.bytes + kept, rest)
+    if last.kind is :character(_) { stays_a_character(last.source.bytes + kept, rest) }
+  }
+}
+
+// A text can be cut between any two pieces, without changing what's seen on either side.
+pub proof fn cut_is_clean(pieces: [Piece], rest: [u8], count: Int) {
+  require are_read_before(pieces, rest), 0 <= count <= pieces.size
+  claim is_clean_cut(sources_of(pieces) + rest, sources_of(pieces[..count]).size)
+
+  if count < pieces.size {
+    before = pieces[..pieces.size - 1]
+    last = pieces[pieces.size - 1]
+    cut_is_clean(before, last.source.bytes + rest, count)
+    prove before[..count] == pieces[..count]
+    prove sources_of(pieces) + rest == sources_of(before) + (last.source.bytes + rest)
+  } else {
+    pieces_can_be_cut(pieces, rest, count)
+    pieces_are_seen(pieces, rest)
+    prove pieces[..count] == pieces
+    prove (sources_of(pieces) + rest)[..sources_of(pieces).size] == sources_of(pieces)
+    prove (sources_of(pieces) + rest)[sources_of(pieces).size..] == rest
+  }
+}
+
+pub spec fn is_clean_cut(text: [u8], at: Int) -> Bool {
+  0 <= at <= text.size and seen(text) == seen(text[..at]) + seen(text[at..])
+}
+
+pub spec fn are_tags(pieces: [Piece]) -> Bool {
+  every piece in pieces { is_well_formed(piece) and is_tag(piece.source) }
+}
+
+pub proof fn tags_are_not_seen(tags: [Piece], rest: [u8]) {
+  require are_tags(tags)
+  claim seen(sources_of(tags) + rest) == seen(rest)
+  claim sources_of(tags).is_empty() or sources_of(tags)[0] is '<' | '{'
+
+  if tags.last() is some(last) {
+    before = tags[..tags.size - 1]
+    tags_are_not_seen(before, last.source.bytes + rest)
+    stands_alone(last.source, rest)
+    prove sources_of(tags) == sources_of(before) + last.source.bytes
+    prove sources_of(tags) + rest == sources_of(before) + (last.source.bytes + rest)
+  }
+}
+
+// This can't finish a tag or a reference that was begun before it.
+pub spec fn is_sealed(text: [u8]) -> Bool {
+  text.is_empty()
+    or (text[0] is '<' | '{' | '\n'
+      and bracketed_size(['<'] + text) == 0
+      and bracketed_size(['{'] + text) == 0)
+}
+
+pub proof fn sealed_text_is_seen_alone(text: [u8], sealed: [u8]) {
+  require is_sealed(sealed)
+  claim seen(text + sealed) == seen(text) + seen(sealed)
+  decreases text.size
+
+  if text.size > 0 and sealed.size > 0 {
+    size = piece_size(text)
+    sealed_text_closes_nothing(text, sealed)
+    prove piece_size(text + sealed) == size
+    prove (text + sealed)[..size] == text[..size]
+      and (text + sealed)[size..] == text[size..] + sealed
+    sealed_text_is_seen_alone(text[size..], sealed)
+  }
+}
+
+proof fn sealed_text_closes_nothing(text: [u8], sealed: [u8]) {
+  require text.size > 0, is_sealed(sealed)
+  claim (text + sealed)[..bracketed_size(text + sealed)] == text[..bracketed_size(text)]
+  claim (text + sealed)[..reference_size(text + sealed)] == text[..reference_size(text)]
+
+  prove bracketed_size(text + sealed) == bracketed_size(text)
+  prove reference_size(text + sealed) == reference_size(text)
+}
+
+pub proof fn closing_tag_is_not_seen(name: [u8]) {
+  require is_name(name)
+  claim is_sealed("</" + name + ">") and seen("</" + name + ">").is_empty()
+
+  tag = "</" + name + ">"
+  prove bracketed_size(tag) == tag.size
+  prove tag[1..tag.size - 1][1..] == name
+  prove is_tag(tag)
+  stands_alone(tag, [])
+}
+
 pub proof fn chars_have_codes(text: Str) {
   claim utf8_chars(text).size == text.chars.remaining().size
   claim every i, char in text.chars.remaining() { char_of(utf8_chars(text)[i]) == char }
@@ -99,5 +222,22 @@ proof fn ascii_is_letter_or_space(text: [u8]) {
     utf8_chars(text) == [Int(text[0])]
       and is_letter(text[0]) == (text[0] != ' ')
       and is_space(text[0]) == (text[0] == ' ')
+  }
+}
+
+// Even if HTML's table lacked it, this would be read the same wherever it stood.
+pub proof fn rlm_is_seen_alone(rest: [u8]) {
+  claim seen("&rlm;" + rest) == seen("&rlm;") + seen(rest)
+
+  if meaning("&rlm;") is none {
+    prove reference_size("&rlm;" + rest) == 5 and ("&rlm;" + rest)[..5] == "&rlm;"
+    prove ("&rlm;" + rest)[1..] == "rlm;" + rest
+    plain_text_is_seen("rlm;", rest)
+    plain_text_is_seen("rlm;", [])
+    prove seen("&rlm;" + rest) == "&" + seen("rlm;" + rest)
+    prove seen("&rlm;") == "&" + seen("rlm;")
+  } else {
+    stands_alone("&rlm;", rest)
+    stands_alone("&rlm;", [])
   }
 }

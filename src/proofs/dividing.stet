@@ -1,0 +1,67 @@
+// Why a split hides nothing that a viewer saw.
+part of dividing
+
+spec fn is_mark(text: [u8]) -> Bool {
+  text.is_empty()
+    or text == "\u{200f}"
+    or text == "\u{202b}"
+    or text == "\u{2067}"
+    or text == "&rlm;"
+}
+
+proof fn mark_is_seen_alone(mark: [u8], text: [u8]) {
+  require is_mark(mark)
+  claim has_only_gained_a_mark(seen(mark + text), seen(text))
+
+  if mark == "&rlm;" {
+    markup.rlm_is_seen_alone(text)
+  } else {
+    markup.plain_text_is_seen(mark, text)
+  }
+}
+
+spec fn is_tag_or_space(piece: Piece) -> Bool {
+  markup.is_well_formed(piece) and (piece.is_tag() or is_space(piece))
+}
+
+proof fn end_spaces_can_go(pieces: [Piece], kept: Int) {
+  require markup.are_read_before(pieces, []), 0 <= kept <= pieces.size
+  require every piece in pieces[kept..] { is_tag_or_space(piece) }
+  claim is_without_end_spaces(
+    seen(markup.sources_of(pieces[..kept])),
+    seen(markup.sources_of(pieces)),
+  )
+
+  markup.pieces_can_be_cut(pieces, [], kept)
+  markup.pieces_are_seen(pieces, [])
+  only_spaces_are_seen(pieces[kept..])
+  prove markup.seen_in(pieces) == markup.seen_in(pieces[..kept]) + markup.seen_in(pieces[kept..])
+  prove markup.seen_in(pieces)[markup.seen_in(pieces[..kept]).size..]
+    == markup.seen_in(pieces[kept..])
+}
+
+proof fn only_spaces_are_seen(pieces: [Piece]) {
+  require every piece in pieces { is_tag_or_space(piece) }
+  claim is_spaces(markup.seen_in(pieces))
+
+  if pieces.last() is some(last) {
+    before = pieces[..pieces.size - 1]
+    only_spaces_are_seen(before)
+    prove markup.seen_in(pieces) == markup.seen_in(before) + markup.seen_of(last)
+    if last.kind is :character(char) {
+      utf8_push(markup.seen_in(before), Int(char))
+      prove markup.seen_of(last) == utf8_of(Int(char))
+      prove markup.is_space(Int(char))
+    }
+  }
+}
+
+proof fn halves_add_up(text: [u8], offset: Int, first: [u8], second: [u8]) {
+  require markup.is_clean_cut(text, offset)
+  require is_without_end_spaces(seen(first), seen(text[..offset]))
+  require has_only_gained_a_mark(seen(second), seen(text[offset..]))
+  claim is_divided(text, first, second)
+
+  cut = seen(text[..offset]).size
+  prove seen(text)[..cut] == seen(text[..offset]) and seen(text)[cut..] == seen(text[offset..])
+}
