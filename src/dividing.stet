@@ -28,7 +28,6 @@ pub fn word_starts(text: Str) -> List<Size> {
 }
 
 fn visible_word_starts(text: Str) -> List<Int> {
-  ink_end = unicode.split_suffix_where(text, char => not markup.has_ink("{char}")).0.size
   var starts = List<Int>(), offset = 0, last_ink: Char? = none, gap: Gap = :nothing
   for grapheme in unicode.graphemes(text) {
     char = grapheme.chars.first() else panic("a grapheme is never empty")
@@ -39,8 +38,10 @@ fn visible_word_starts(text: Str) -> List<Int> {
     } else {
       // A word may begin with an invisible mark, which has to stay with it.
       has_ink = markup.has_ink(grapheme)
-      if (has_ink or gap is not :nothing) and offset < ink_end and last_ink is some(previous) {
-        if starts_word(previous, gap, char) { starts.push(offset) }
+      could_start =
+        has_ink or (gap is :space | :line_break and markup.has_ink(text[offset..].cut('\n').0))
+      if could_start and last_ink is some(previous) and starts_word(previous, gap, char) {
+        starts.push(offset)
       }
 
       if has_ink { last_ink = char }
@@ -121,8 +122,9 @@ spec fn is_without_end_spaces(shorter: [u8], text: [u8]) -> Bool {
   shorter.is_prefix_of(text) and is_spaces(text[shorter.size..])
 }
 
+// These include the zero-width ones.
 spec fn is_spaces(text: [u8]) -> Bool {
-  is_utf8(text) and every code in utf8_chars(text) { markup.is_space(code) }
+  is_utf8(text) and every code in utf8_chars(text) { is_blank_char(code) }
 }
 
 spec fn has_only_gained_a_mark(longer: [u8], text: [u8]) -> Bool {
@@ -140,8 +142,7 @@ pub fn divide(text: Str, offset: Size) -> Halves {
   claim has_only_gained_a_mark(seen(result.second), seen(text.bytes[offset..]))
 
   before = markup.pieces(text[..offset])
-  last_seen = before.find_last_where(piece => not piece.is_tag() and not is_space(piece))
-    else panic("there's a word before each word start")
+  last_seen = end_of_words(before)
 
   // Of the tags between the two words, those that close something stay with the first.
   between = before[last_seen + 1..].filter(piece => piece.is_tag())
@@ -182,6 +183,21 @@ pub spec fn is_joined(first: [u8], second: [u8], joined: [u8]) -> Bool {
   if first.is_empty() or second.is_empty() { return joined == first + second }
   seen(joined) == seen(first) + "\n" + seen(second)
 }
+
+// Returns the position of the last piece that's neither a tag nor a space. A line that has only
+// zero-width characters is passed over too, since a reader drops a blank line at the end of a text.
+fn end_of_words(pieces: [Piece]) -> Int {
+  claim 0 <= result < pieces.size
+  claim every piece in pieces[result + 1..] { piece.is_tag() or is_blank(piece) }
+
+  last = pieces.find_last_where(piece => not piece.is_tag() and not is_blank(piece))
+    else panic("there's a word before each word start")
+  after = pieces[last + 1..]
+  line = after[..after.find_where(piece => piece.source == "\n") else after.size]
+  last + 1 + (line.find_last_where(piece => not piece.is_tag() and not is_space(piece)) else -1)
+}
+
+fn is_blank(piece: Piece) -> Bool { piece.kind is :character(_) and piece.source.is_blank() }
 
 fn is_space(piece: Piece) -> Bool { piece.kind is :character(char) and char.is_space() }
 

@@ -40,6 +40,14 @@ test "a direction mark stays with its word, even after a script that needs no sp
   expect all_splits("字\n\u{202b}לא") == ["字|\u{202b}לא"]
 }
 
+test "neither half is left with a blank line at the cut" {
+  expect all_splits("a\n\u{200b}b") == ["a|b"]
+  expect all_splits("a \u{2060}\nb") == ["a \u{2060}|b"]
+
+  // This joiner is part of the word.
+  expect all_splits("അവന്\u{200d}\n\u{200b}b") == ["അവന്\u{200d}|b"]
+}
+
 test "words aren't swallowed by a tag that a split would finish" {
   expect all_splits("\{\\oh\n<b }></b>no") == ["\{\\oh|<b }></b>no"]
   expect all_splits("<i><oh.\n\{\\>}</i>no") == ["<i><oh.</i>|<i>\{\\>}</i>no"]

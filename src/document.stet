@@ -1,4 +1,5 @@
 // A subtitle file, in SubRip's format or WebVTT's.
+import unicode
 import ./cue { Cue, Source }
 import ./encoding { Encoding }
 import ./timing_line
@@ -35,7 +36,8 @@ pub fn parse(bytes: [u8]) -> Document {
   claim if succeeds { result.cues.size > 0 }
 
   (text, file_encoding) = encoding.decode(bytes) else fail ReadError.not_unicode
-  format: Format = if text.trim_start().starts_with("WEBVTT") { :webvtt } else { :subrip }
+  (_, content) = unicode.split_prefix_where(text, char => "{char}".is_blank())
+  format: Format = if content.starts_with("WEBVTT") { :webvtt } else { :subrip }
   lines = text.split('\n').list()
 
   // Cues are found by their times and not by blank lines, which real files often lack or repeat.

@@ -98,6 +98,7 @@ test "cues are numbered from 1 when their count changes" {
 test "a blank line at the top doesn't change how a file is read" {
   expect saved_again("\nWEBVTT\n0:0:1 --> 0:0:2\na") == "WEBVTT\n\n0:0:1 --> 0:0:2\na".bytes
   expect parse("\nWEBVTT\n0:0:1 --> 0:0:2\na").cues[0].source.identifier == ""
+  expect parse("\u{200b}\nWEBVTT\n\n0:0:1 --> 0:0:2").layout.format is :webvtt
   file = "\n\u{feff}WEBVTT\n\n0:0:1 --> 0:0:2\na"
   expect saved_again(file) == file.bytes
 }
@@ -136,6 +137,8 @@ table Line      | text: Str {
   comment       | "NOTE pun"
   marked        | "\u{feff}1"
   marked_header | "\u{feff}WEBVTT"
+  invisible     | "\u{200b}"
+  padded        | "\u{2060} here \u{200b}there \u{2060}"
   bare_start    | "1 --> 0:0:2"
   bare_end      | "0:0:3 --> 4"
 }
@@ -143,7 +146,8 @@ table Line      | text: Str {
 fn Line.is_times(self) -> Bool { self is :times | :odd_times | :bare_start | :bare_end }
 
 fn words_in(file: [u8]) -> List<Text> {
-  file.utf8_lossy().replace("-->", " --> ").words().map(word => copy word)
+  words = file.utf8_lossy().replace("-->", " --> ").words().map(word => copy word)
+  words.filter(word => word != "\u{200b}")  // A line that has only this is a blank one.
 }
 
 test "however a file's lines are jumbled, saving keeps every word and time" (lines: List<Line>) {
@@ -159,7 +163,7 @@ type Edit = split(cue: u8, word: u8) | merge(cue: u8)
 
 // Leaves out times and numbers, which edits change, and counts Chinese by the letter.
 fn dialogue_in(file: [u8]) -> List<Text> {
-  words = words_in(file.replace("你", " 你 ").replace("\u{feff}", ""))
+  words = words_in(file.replace("你", " 你 ").replace("\u{200b}", ""))
   words.filter(word => word is "here" | "there" | "नमस्ते" | "你" | "好").sorted()
 }
 

@@ -14,6 +14,7 @@ pub table Part | text: Str                    | seen: Str                    | l
   space        | " "                          | " "                          | 0
   newline      | "\n"                         | "\n"                         | 0
   mark         | "\u{202b}"                   | ""                           | 0
+  joiner       | "\u{2060}"                   | ""                           | 0
   amp          | "&amp;"                      | "&"                          | 1
   nbsp         | "&nbsp;"                     | "\u{a0}"                     | 0
   less         | "<"                          | "<"                          | 1

@@ -117,7 +117,7 @@ spec fn letters_and_spaces(text: [u8]) -> Int {
   utf8_chars(text).count(code => is_letter(code) or is_space(code))
 }
 
-pub spec fn is_space(code: Int) -> Bool { char_of(code) is some(char) and char.is_space() }
+spec fn is_space(code: Int) -> Bool { char_of(code) is some(char) and char.is_space() }
 
 // A letter here is any character that leaves a mark of its own, even a digit or a comma.
 spec fn is_letter(code: Int) -> Bool {

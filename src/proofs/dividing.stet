@@ -21,7 +21,7 @@ proof fn mark_is_seen_alone(mark: [u8], text: [u8]) {
 }
 
 spec fn is_tag_or_space(piece: Piece) -> Bool {
-  markup.is_well_formed(piece) and (piece.is_tag() or is_space(piece))
+  markup.is_well_formed(piece) and (piece.is_tag() or is_blank(piece))
 }
 
 proof fn end_spaces_can_go(pieces: [Piece], kept: Int) {
@@ -48,11 +48,7 @@ proof fn only_spaces_are_seen(pieces: [Piece]) {
     before = pieces[..pieces.size - 1]
     only_spaces_are_seen(before)
     prove markup.seen_in(pieces) == markup.seen_in(before) + markup.seen_of(last)
-    if last.kind is :character(char) {
-      utf8_push(markup.seen_in(before), Int(char))
-      prove markup.seen_of(last) == utf8_of(Int(char))
-      prove markup.is_space(Int(char))
-    }
+    utf8_chars_join(markup.seen_in(before), markup.seen_of(last))
   }
 }
 

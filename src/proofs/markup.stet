@@ -203,7 +203,7 @@ pub proof fn closing_tag_is_not_seen(name: [u8]) {
   stands_alone(tag, [])
 }
 
-pub proof fn chars_have_codes(text: Str) {
+proof fn chars_have_codes(text: Str) {
   claim utf8_chars(text).size == text.chars.remaining().size
   claim every i, char in text.chars.remaining() { char_of(utf8_chars(text)[i]) == char }
   claim every i, code in utf8_chars(text) { char_of(code) == text.chars.remaining()[i] }
