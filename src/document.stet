@@ -1,4 +1,6 @@
 // A subtitle file, in SubRip's format or WebVTT's.
+part file_lines, proofs/document
+
 import unicode
 import ./cue { Cue, Source }
 import ./encoding { Encoding }
@@ -34,8 +36,17 @@ ReadError is Shown {
 
 pub fn parse(bytes: [u8]) -> Document {
   claim if succeeds { result.cues.size > 0 }
+  claim if succeeds {
+    encoding.decode(bytes) is some((text, _)) and is_read_from(result, text)
+  }
 
   (text, file_encoding) = encoding.decode(bytes) else fail ReadError.not_unicode
+  parse_text(text, file_encoding)
+}
+
+fn parse_text(text: Str, take file_encoding: Encoding) -> Document {
+  claim if succeeds { result.cues.size > 0 and is_read_from(result, text) }
+
   (_, content) = unicode.split_prefix_where(text, char => "{char}".is_blank())
   format: Format = if content.starts_with("WEBVTT") { :webvtt } else { :subrip }
   lines = text.split('\n').list()
@@ -43,6 +54,10 @@ pub fn parse(bytes: [u8]) -> Document {
   // Cues are found by their times and not by blank lines, which real files often lack or repeat.
   var timing_rows = List<Int>()
   for row, line in lines {
+    invariant every i, found in timing_rows {
+      0 <= found < row and (i == 0 or timing_rows[i - 1] < found)
+    }
+
     if timing_line.is_timing(line) { timing_rows.push(row) }
   }
 
@@ -50,7 +65,22 @@ pub fn parse(bytes: [u8]) -> Document {
 
   (head, first_label) = format.cut_label(lines[..first_row], none)
   var cues = List<Cue>(), labels: List<Text> = [first_label], notes = "", tail = ""
+  spec var blocks: List<Block> = []
   for position, row in timing_rows {
+    invariant blocks.size == cues.size == position
+      and labels.size == min(position + 1, timing_rows.size)
+    invariant every i, block in blocks {
+      block.cue == cues[i] and block.label == labels[i].bytes and is_read(block, format)
+    }
+
+    invariant if position < timing_rows.size {
+      tail.is_empty()
+        and lines_in(lines[..timing_rows[position]])
+          == lines_in(head) + lines_of_blocks(blocks) + lines_of(notes) + lines_of(labels[position])
+    } else {
+      lines_in(lines) == lines_in(head) + lines_of_blocks(blocks) + lines_of(tail)
+    }
+
     timing = timing_line.parse(lines[row]) else fail ReadError.bad_timing(row + 1)
     identifier = if format is :webvtt { labels[position] } else { "" }
     source = Source { ..timing.source, notes, identifier }
@@ -64,20 +94,43 @@ pub fn parse(bytes: [u8]) -> Document {
 
     text_rows = format.text_rows(body)
     cues.push(Cue(timing.start, timing.end, format.cue_text(body[..text_rows]), source))
-    notes = paragraph(body[text_rows..])
-    if position == timing_rows.size - 1 {
-      for line in body[text_rows..] { tail.add("\n{line}") }
+    spec block = Block {
+      cue: cues[position],
+      label: labels[position].bytes,
+      timing: lines[row].bytes,
     }
+
+    prove is_read(block, format)
+    prove lines_of_blocks(blocks + [block]) == lines_of_blocks(blocks) + lines_of_block(block)
+    spec blocks = blocks + [block]
+    proof lines_can_be_cut(body, text_rows)
+    proof lines_around(lines, row, timing_rows.get(position + 1) else lines.size)
+    notes = paragraph(body[text_rows..])
+    if position == timing_rows.size - 1 { tail = as_tail(body[text_rows..]) }
   }
 
+  proof splitting_keeps_lines(text, lines)
+
   layout = Layout { format, encoding: file_encoding, head: paragraph(head), numbers: labels, tail }
+  prove has_lines(text, layout, Blocks { all: blocks }.all)
   Document { layout, cues }
+}
+
+// Each line of a tail starts with its line break.
+fn as_tail(lines: [Str]) -> Text {
+  claim lines_of(result) == lines_in(lines)
+  claim result.is_empty() or result[0] == '\n'
+
+  proof joining_keeps_lines(lines)
+  proof lines_add_up([], lines.join("\n"))
+  if lines.is_empty() { "" } else { "\n" + lines.join("\n") }
 }
 
 // Takes a cue's number or identifier off the end of the lines above its times. `previous` is that
 // of the cue before, if there is one.
 fn Format.cut_label(self, lines: [Str], previous: Str?) -> ([Str], Str) {
   from lines
+  claim lines_in(lines) == lines_in(result.0) + lines_of(result.1)
 
   last = lines.last() else return (lines, "")
   above = lines[..lines.size - 1]
@@ -105,6 +158,9 @@ fn Format.text_rows(self, lines: [Str]) -> Size {
 
 // In WebVTT, a first line that has only a space is part of the text, and moves the rest down.
 fn Format.cue_text(self, lines: [Str]) -> Text {
+  claim lines_of(result) == lines_in(lines)
+
+  proof joining_keeps_lines(lines)
   if self is :webvtt { lines.join("\n") } else { paragraph(lines) }
 }
 
@@ -118,8 +174,16 @@ fn without_blank_end(lines: [Str]) -> [Str] {
 
 // Joins the lines, without any blank ones at either end.
 fn paragraph(lines: [Str]) -> Text {
-  first = lines.find_where(line => not line.is_blank()) else return ""
-  without_blank_end(lines[first..]).join("\n")
+  claim lines_of(result) == lines_in(lines)
+
+  first = lines.find_where(line => not line.is_blank()) else lines.size
+  kept = without_blank_end(lines[first..])
+  proof blank_lines_can_go(lines[..first])
+  proof lines_can_be_cut(lines, first)
+  proof blank_lines_can_go(lines[first..][kept.size..])
+  proof lines_can_be_cut(lines[first..], kept.size)
+  proof joining_keeps_lines(kept)
+  kept.join("\n")
 }
 
 // The file would be misread when it's opened again, as when a line of text looks like times.

@@ -40,6 +40,15 @@ pub fn parse(line: Str) -> TimingLine? {
   TimingLine { start: try timecode.parse(source.start), end: try timecode.parse(end), source }
 }
 
+// Reading this line gives the cue's times and its settings.
+pub spec fn gives(line: [u8], cue: Cue) -> Bool {
+  line.size <= 1 << 48
+    and is_utf8(line)
+    and parse(line) is some(found)
+    and (found.start, found.end) == (cue.start, cue.end)
+    and found.source.settings == cue.source.settings
+}
+
 pub fn format(cue: Cue, decimal_mark: Str) -> Text {
   var start = spell(cue.start, cue.source.start, decimal_mark)
   end = spell(cue.end, cue.source.end, decimal_mark)

@@ -1,0 +1,77 @@
+// How a text's lines add up as it's cut and joined.
+part of document
+
+spec fn lines_in(parts: [Str]) -> [[u8]] { parts.flat_map(part => lines_of(part)) }
+
+proof fn lines_add_up(above: [u8], below: [u8]) {
+  claim lines_of(above + "\n" + below) == lines_of(above) + lines_of(below)
+
+  parts_join(above, '\n', below)
+}
+
+proof fn joining_keeps_lines(parts: [Str]) {
+  claim lines_of(parts.join("\n")) == lines_in(parts)
+
+  if parts.size > 1 {
+    before = parts[..parts.size - 1]
+    last = parts[parts.size - 1]
+    joining_keeps_lines(before)
+    prove parts.join("\n") == before.join("\n") + "\n" + last.bytes
+    lines_add_up(before.join("\n"), last)
+  }
+}
+
+proof fn splitting_keeps_lines(text: Str, lines: [Str]) {
+  require lines.map(line => line.bytes) == text.bytes.parts('\n')
+  claim lines_of(text) == lines_in(lines)
+
+  parts_rejoin(text, text.bytes.parts('\n'), "\n")
+  prove lines.join("\n") == text.bytes
+  joining_keeps_lines(lines)
+}
+
+proof fn blank_text_has_no_lines(text: [u8]) {
+  require is_blank(text)
+  claim lines_of(text).is_empty()
+  decreases text.size
+
+  if text.find_where(byte => byte == '\n') is some(at) {
+    (above, below) = (text[..at], text[at + 1..])
+    utf8_chars_cut(text, at)
+    utf8_chars_cut(text[at..], 1)
+    prove text[at..][1..] == below
+    prove is_blank(above) and is_blank(below)
+    blank_text_has_no_lines(above)
+    blank_text_has_no_lines(below)
+    prove text == above + "\n" + below
+    lines_add_up(above, below)
+  } else {
+    parts_join(text, '\n', [])
+  }
+}
+
+proof fn blank_lines_can_go(lines: [Str]) {
+  require every line in lines { line.is_blank() }
+  claim lines_in(lines).is_empty()
+
+  prove every line in lines { lines_of(line).is_empty() } by { blank_text_has_no_lines(line) }
+}
+
+proof fn lines_can_be_cut(lines: [Str], at: Int) {
+  require 0 <= at <= lines.size
+  claim lines_in(lines) == lines_in(lines[..at]) + lines_in(lines[at..])
+}
+
+proof fn lines_around(lines: [Str], row: Int, end: Int) {
+  require 0 <= row < end <= lines.size
+  claim lines_in(lines[..end])
+    == lines_in(lines[..row]) + lines_of(lines[row]) + lines_in(lines[row + 1..end])
+
+  prove lines[..end] == lines[..row] + [lines[row]] + lines[row + 1..end]
+
+  lines_can_be_cut(lines[..end], row + 1)
+  lines_can_be_cut(lines[..row + 1], row)
+  prove lines[..end][..row + 1] == lines[..row + 1]
+    and lines[..end][row + 1..] == lines[row + 1..end]
+  prove lines[..row + 1][..row] == lines[..row] and lines[..row + 1][row..] == [lines[row]]
+}
