@@ -19,6 +19,7 @@ pub type Layout {
   numbers: List<Text>,  // SubRip's number for each cue, which is empty if it had none
   tail: Text,           // what's after the last cue's text
 }
+  claim @tail.is_empty() or @tail[0] == '\n'
 
 pub data Document { layout: Layout, cues: List<Cue> }
 
@@ -192,30 +193,66 @@ pub data Unreadable {}
 // Returns the bytes of a file with these cues. It's read back first, so that a bug here can't
 // replace the translator's file with a damaged one.
 pub fn Layout.write(self, cues: [Cue]) -> List<u8> {
+  claim if succeeds { result == @encoding.encode(@text_with(cues)) }
   claim if succeeds { is_kept(parse(result), self, cues) }
 
-  var blocks = List<Text>()
-  if not @head.is_empty() { blocks.push(@head) }
+  bytes = @encoding.encode(@text_with(cues))
+  read_back = parse(bytes) catch _ { fail Unreadable {} }
+  if not read_back.keeps(self, cues) { fail Unreadable {} }
+  bytes
+}
+
+fn Layout.text_with(self, cues: [Cue]) -> Text {
+  claim is_written_from(result, self, cues)
+
+  var text = copy @head
+  spec var blocks: List<Block> = []
   for position, cue in cues {
-    if not cue.source.notes.is_empty() { blocks.push(cue.source.notes) }
+    invariant lines_of(text) == lines_of(@head) + lines_of_blocks(blocks)
+      and blocks.size == position
+    invariant every i, block in blocks { block.cue == cues[i] and is_written(block, @format) }
+
     label = match @format {
       :webvtt => cue.source.identifier
       // The file's own numbers stand until there are more cues or fewer.
       :subrip => if cues.size == @numbers.size { @numbers[position] } else { "{position + 1}" }
     }
 
-    lines: List<Text> = [label, timing_line.format(cue, @format.decimal_mark), cue.caption.text]
-    blocks.push(lines.filter(line => not line.is_empty()).join("\n"))
+    timing = timing_line.format(cue, @format.decimal_mark)
+    var lines = copy label
+    add_line(edit lines, timing)
+    add_line(edit lines, cue.caption.text)
+    add_paragraph(edit text, cue.source.notes)
+    add_paragraph(edit text, lines)
+    spec block = Block { cue, label: label.bytes, timing: timing.bytes }
+    prove lines_of_blocks(blocks + [block]) == lines_of_blocks(blocks) + lines_of_block(block)
+    spec blocks = blocks + [block]
   }
 
-  var text = blocks.join("\n\n") + @tail
+  proof tail_adds_up(text, @tail)
+  text.add(@tail)
 
   // A stray byte-order mark below a blank line would pass for the file's own if that line went.
-  if @encoding.charset is :utf8 and text.starts_with("\u{feff}") { text.insert(0, "\n") }
-  bytes = @encoding.encode(text)
-  read_back = parse(bytes) catch _ { fail Unreadable {} }
-  if not read_back.keeps(self, cues) { fail Unreadable {} }
-  bytes
+  proof lines_add_up([], text)
+  if @encoding.charset is :utf8 and text.starts_with("\u{feff}") { text = "\n" + text }
+  prove has_lines(text, self, Blocks { all: blocks }.all)
+  text
+}
+
+fn add_line(edit text: Text, line: Str) {
+  claim lines_of(text) == lines_of(old text) + lines_of(line)
+
+  proof lines_add_up(text, line)
+  if not text.is_empty() and not line.is_empty() { text.add("\n") }
+  text.add(line)
+}
+
+fn add_paragraph(edit text: Text, lines: Str) {
+  claim lines_of(text) == lines_of(old text) + lines_of(lines)
+
+  proof lines_add_up(text, [])
+  if not text.is_empty() and not lines.is_empty() { text.add("\n") }
+  add_line(edit text, lines)
 }
 
 spec fn is_kept(read_back: Document, layout: Layout, cues: [Cue]) -> Bool {

@@ -45,3 +45,17 @@ spec fn is_read(block: Block, format: Format) -> Bool {
     and timing_line.gives(block.timing, block.cue)
     and (format is :subrip or block.label == block.cue.source.identifier.bytes)
 }
+
+// The text has each line of the layout and of these cues, and no others but numbers and times.
+spec fn is_written_from(text: [u8], layout: Layout, cues: [Cue]) -> Bool {
+  any blocks: Blocks {
+    has_lines(text, layout, blocks.all)
+      and blocks.all.size == cues.size
+      and every i, block in blocks.all { block.cue == cues[i] and is_written(block, layout.format) }
+  }
+}
+
+spec fn is_written(block: Block, format: Format) -> Bool {
+  block.timing == timing_line.format(block.cue, format.decimal_mark).bytes
+    and (format is :subrip or block.label == block.cue.source.identifier.bytes)
+}

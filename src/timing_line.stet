@@ -31,6 +31,11 @@ fn is_time_shaped(text: Str) -> Bool {
 fn leading_time(text: Str) -> Str { text[..text.skip(0, time_characters)] }
 
 pub fn parse(line: Str) -> TimingLine? {
+  claim if result is some(found) {
+    timecode.parse(found.source.start) == found.start
+      and timecode.parse(found.source.end) == found.end
+  }
+
   (left, right) = line.cut_text("-->")
   rest = (try right).trim_start()
   end = leading_time(rest)
@@ -50,6 +55,15 @@ pub spec fn gives(line: [u8], cue: Cue) -> Bool {
 }
 
 pub fn format(cue: Cue, decimal_mark: Str) -> Text {
+  // A time that hasn't changed is written as the file had it.
+  claim if timecode.parse(cue.source.start) == cue.start and is_time_shaped(cue.source.start) {
+    result.bytes.starts_with(cue.source.start.bytes + " --> ")
+  }
+
+  claim if timecode.parse(cue.source.end) == cue.end {
+    result.bytes.ends_with(" --> " + cue.source.end.bytes + cue.source.settings.bytes)
+  }
+
   var start = spell(cue.start, cue.source.start, decimal_mark)
   end = spell(cue.end, cue.source.end, decimal_mark)
 

@@ -75,3 +75,14 @@ proof fn lines_around(lines: [Str], row: Int, end: Int) {
     and lines[..end][row + 1..] == lines[row + 1..end]
   prove lines[..row + 1][..row] == lines[..row] and lines[..row + 1][row..] == [lines[row]]
 }
+
+proof fn tail_adds_up(text: [u8], tail: [u8]) {
+  require tail.is_empty() or tail[0] == '\n'
+  claim lines_of(text + tail) == lines_of(text) + lines_of(tail)
+
+  if tail.size > 0 {
+    prove tail == "\n" + tail[1..] and text + tail == text + "\n" + tail[1..]
+    lines_add_up(text, tail[1..])
+    lines_add_up([], tail[1..])
+  }
+}
