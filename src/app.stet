@@ -7,7 +7,7 @@ import ./document { Unreadable }
 import ./history { History, Version }
 import ./speed
 import ./timecode
-import ./track { Refusal, Track }
+import ./track { Refusal, Track, is_in_order }
 import ./viewport { Viewport }
 import ./warnings { Warning }
 
@@ -57,6 +57,15 @@ pub type App {
 }
   // The warnings are never out of date.
   claim @warnings == warnings.find(@track, @limit)
+  claim @is_modified == not cue.have_same_content(@track.cues, @saved.value)
+  claim every version in @history.earlier(@track.cues) { is_in_order(version) }
+  claim every version in @history.later(@track.cues) { is_in_order(version) }
+
+// What the translator had before each edit that stands, with the latest last.
+pub spec fn App.earlier(self) -> [[Cue]] { @history.earlier(@track.cues) }
+
+// What they had before each undo that can still be redone.
+pub spec fn App.later(self) -> [[Cue]] { @history.later(@track.cues) }
 
 pub fn App.new(
   name: Str,
@@ -205,29 +214,50 @@ pub fn App.unpin(edit self) {
 
 // Every edit goes through here.
 fn App.change(edit self, make: fn(edit Track) fails Refusal) {
+  claim if @track.cues == old @track.cues {
+    @history == old @history
+  } else {
+    @earlier() == (old self).earlier() + [(old self).track.cues[..]] and @later().is_empty()
+  }
+
   var changed = copy @track
   make(edit changed) catch refusal { return @complain(refusal.message) }
   @history.record(@track.cues, changed.cues, @selected)
-  @set_track(changed)
+  @track = changed
+  (@warnings, @is_modified) = review(@track, @limit, @saved.value)
 }
 
 pub fn App.undo(edit self) {
-  @restore(@history.undo(@track.cues) else return @complain("There's nothing to undo."))
-}
+  claim if (old self).earlier().is_empty() {
+    @track.cues == old @track.cues and @history == old @history
+  } else {
+    (old self).earlier() == @earlier() + [@track.cues[..]]
+      and @later() == (old self).later() + [(old self).track.cues[..]]
+  }
 
-pub fn App.redo(edit self) {
-  @restore(@history.redo(@track.cues) else return @complain("There's nothing to redo."))
-}
-
-fn App.restore(edit self, take version: Version) {
-  @set_track(Track(version.cues))
+  version = @history.undo(@track.cues) else return @complain("There's nothing to undo.")
+  @track = Track(version.cues)
+  (@warnings, @is_modified) = review(@track, @limit, @saved.value)
   @select(version.selected)
 }
 
-fn App.set_track(edit self, take track: Track) {
-  @track = track
-  @warnings = warnings.find(@track, @limit)
-  @is_modified = not cue.have_same_content(@track.cues, @saved.value)
+pub fn App.redo(edit self) {
+  claim if (old self).later().is_empty() {
+    @track.cues == old @track.cues and @history == old @history
+  } else {
+    (old self).later() == @later() + [@track.cues[..]]
+      and @earlier() == (old self).earlier() + [(old self).track.cues[..]]
+  }
+
+  version = @history.redo(@track.cues) else return @complain("There's nothing to redo.")
+  @track = Track(version.cues)
+  (@warnings, @is_modified) = review(@track, @limit, @saved.value)
+  @select(version.selected)
+}
+
+// Returns the track's warnings, and whether it has anything to save.
+fn review(track: Track, limit: speed.Limit, saved: [Cue]) -> (List<Warning>, Bool) {
+  (warnings.find(track, limit), not cue.have_same_content(track.cues, saved))
 }
 
 pub fn App.save(edit self, overwrite: Bool = false, then_quit: Bool = false) {
