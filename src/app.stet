@@ -180,6 +180,10 @@ pub fn App.choose_word(edit self, word: Int) {
 pub fn App.halves(self, word: Size) -> Halves { dividing.divide_at_word(@cue().caption.text, word) }
 
 pub fn App.split(edit self, word: Size) {
+  claim @track.cues == old @track.cues or any second in @track.cues[@selected + 1..] {
+    dividing.is_divided((old self).cue().caption.text, @cue().caption.text, second.caption.text)
+  }
+
   (index, halves) = (@selected, @halves(word))
   @mode = :browsing
   @change((edit track) => { _ = track.split(index, halves) })
@@ -261,6 +265,15 @@ fn review(track: Track, limit: speed.Limit, saved: [Cue]) -> (List<Warning>, Boo
 }
 
 pub fn App.save(edit self, overwrite: Bool = false, then_quit: Bool = false) {
+  // A save that fails loses no edit, and doesn't end the editor.
+  claim @track == old @track and @history == old @history
+  claim before Destination.save(_, cues, _) { cues == old @track.cues }
+  claim if Destination.save returned _ {
+    not @is_modified and @saved.value == @track.cues
+  } else {
+    @saved == old @saved and @mode is not :finished
+  }
+
   @mode = :browsing
   @destination.save(@track.cues, overwrite) catch e {
     match e {
@@ -280,6 +293,8 @@ pub fn App.save(edit self, overwrite: Bool = false, then_quit: Bool = false) {
 }
 
 pub fn App.quit(edit self) {
+  claim (@mode is :finished) == cue.have_same_content(@track.cues, @saved.value)
+
   @mode = if @is_modified { :confirming_quit } else { :finished }
 }
 

@@ -19,8 +19,13 @@ pub fn Destination.new(path: Path, take layout: Layout, take opened: List<u8>) -
 }
 
 pub fn Destination.save(edit self, cues: [Cue], overwrite: Bool) {
+  claim if succeeds { io.update returned _ }
+  claim if succeeds { @known.value == @layout.value.write(cues) } else { self == old self }
+
   bytes = @layout.value.write(cues)
   io.update(@path, wait: 2s, current => {
+    claim if succeeds { result == bytes }
+
     // The file may already have the new bytes, if the last save failed just as it was ending.
     if not overwrite and current is some(found) and found != @known.value and found != bytes {
       fail Conflict {}

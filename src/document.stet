@@ -258,6 +258,8 @@ fn add_paragraph(edit text: Text, lines: Str) {
 spec fn is_kept(read_back: Document, layout: Layout, cues: [Cue]) -> Bool {
   read_back.layout.format == layout.format
     and read_back.layout.tail == layout.tail
+    and cues.size > 0
+    and lines_of(read_back.layout.head) == lines_of(layout.head) + lines_of(cues[0].source.notes)
     and read_back.cues.size == cues.size
     and every i, written in cues {
       cue.looks_the_same(read_back.cues[i], written)
@@ -281,6 +283,7 @@ fn Document.keeps(self, layout: Layout, cues: [Cue]) -> Bool {
   }
 
   // Comments that have come to be above the first cue are read as part of the head.
-  top = [layout.head, cues.first()?.source.notes else ""].filter(part => not part.is_empty())
-  (@layout.format, @layout.head, @layout.tail) == (layout.format, top.join("\n\n"), layout.tail)
+  var head = copy layout.head
+  add_paragraph(edit head, (cues.first() else return false).source.notes)
+  (@layout.format, @layout.head, @layout.tail) == (layout.format, head, layout.tail)
 }

@@ -12,6 +12,9 @@ import ./document
 import ./speed
 import ./view
 
+// Nothing is written except by a save, which reads its bytes back first.
+claim never uses files except [files.read, Destination.save]
+
 // Edits the timing of the subtitles in FILE, which is SubRip (.srt) or WebVTT (.vtt).
 data Options {
   file: cli.File,
