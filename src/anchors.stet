@@ -90,11 +90,7 @@ pub fn Track.pin(edit self, index: Size, target: Time) {
   }
 
   proof keeps_all_in_order(plan)
-  prove every cue in @cues {
-    moves_to(@cues, index, target, cue.start, plan.apply(cue.start))
-  }
 
-  prove every cue in @cues { moves_to(@cues, index, target, cue.end, plan.apply(cue.end)) }
   @cues = cues
 }
 

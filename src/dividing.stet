@@ -105,7 +105,6 @@ pub fn divide_at_word(text: Str, word: Size) -> Halves {
 
   offset = word_starts(text)[word]
   halves = divide(text, offset)
-  proof halves_add_up(text, offset, halves.first, halves.second)
   halves
 }
 
@@ -155,15 +154,12 @@ pub fn divide(text: Str, offset: Size) -> Halves {
   (first, mark) = (sources(words) + sources(between[..closers]), direction_mark(before))
   second = sources(styles + between[closers..]) + text[offset..]
   proof end_spaces_can_go(before, last_seen + 1)
-  prove markup.are_tags(between)
   proof markup.tags_are_not_seen(between[..closers], [])
   proof markup.sealed_text_is_seen_alone(
     markup.sources_of(words),
     markup.sources_of(between[..closers]),
   )
-  prove seen(first) == seen(markup.sources_of(words))
   proof markup.tags_are_not_seen(styles + between[closers..], text.bytes[offset..])
-  prove seen(second) == seen(text.bytes[offset..])
   proof mark_is_seen_alone(mark, second)
   Halves { first: closed(first, styles), second: mark + second }
 }
@@ -235,8 +231,6 @@ fn closed(text: Str, styles: [Piece]) -> Text {
 
   var whole = copy text
   for _, style in reverse styles {
-    invariant seen(whole) == seen(text)
-
     if style.kind is :opening(name) {
       proof markup.closing_tag_is_not_seen(name)
       proof markup.sealed_text_is_seen_alone(whole, "</" + name.bytes + ">")

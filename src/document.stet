@@ -123,7 +123,6 @@ fn as_tail(lines: [Str]) -> Text {
   claim result.is_empty() or result[0] == '\n'
 
   proof joining_keeps_lines(lines)
-  proof lines_add_up([], lines.join("\n"))
   if lines.is_empty() { "" } else { "\n" + lines.join("\n") }
 }
 
@@ -180,7 +179,6 @@ fn paragraph(lines: [Str]) -> Text {
   first = lines.find_where(line => not line.is_blank()) else lines.size
   kept = without_blank_end(lines[first..])
   proof blank_lines_can_go(lines[..first])
-  proof lines_can_be_cut(lines, first)
   proof blank_lines_can_go(lines[first..][kept.size..])
   proof lines_can_be_cut(lines[first..], kept.size)
   proof joining_keeps_lines(kept)
@@ -225,7 +223,6 @@ fn Layout.text_with(self, cues: [Cue]) -> Text {
     add_paragraph(edit text, cue.source.notes)
     add_paragraph(edit text, lines)
     spec block = Block { cue, label: label.bytes, timing: timing.bytes }
-    prove lines_of_blocks(blocks + [block]) == lines_of_blocks(blocks) + lines_of_block(block)
     spec blocks = blocks + [block]
   }
 
@@ -250,7 +247,6 @@ fn add_line(edit text: Text, line: Str) {
 fn add_paragraph(edit text: Text, lines: Str) {
   claim lines_of(text) == lines_of(old text) + lines_of(lines)
 
-  proof lines_add_up(text, [])
   if not text.is_empty() and not lines.is_empty() { text.add("\n") }
   add_line(edit text, lines)
 }

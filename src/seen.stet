@@ -93,11 +93,7 @@ pub proof fn plain_text_is_seen(plain: [u8], rest: [u8]) {
   require every byte in plain { byte is not ('<' | '{' | '&') }
   claim seen(plain + rest) == plain + seen(rest)
 
-  if plain.size > 0 {
-    plain_text_is_seen(plain[1..], rest)
-    prove (plain + rest)[1..] == plain[1..] + rest
-    prove piece_size(plain + rest) == 1
-  }
+  if plain.size > 0 { plain_text_is_seen(plain[1..], rest) }
 }
 
 // A tag after such text adds nothing to what's seen, and hides nothing that follows.
@@ -105,10 +101,7 @@ pub proof fn a_tag_is_not_seen(plain: [u8], tag: [u8], rest: [u8]) {
   require is_tag(tag), every byte in plain { byte is not ('<' | '{' | '&') }
   claim seen(plain + tag + rest) == seen(plain + rest)
 
-  plain_text_is_seen(plain, rest)
   plain_text_is_seen(plain, tag + rest)
-  stands_alone(tag, rest)
-  prove plain + tag + rest == plain + (tag + rest)
 }
 
 spec fn has_letter(text: [u8]) -> Bool { utf8_chars(text).any(code => is_letter(code)) }
@@ -143,6 +136,4 @@ pub proof fn lines_are_seen_alone(above: [u8], below: [u8]) {
   claim seen(above + "\n" + below) == seen(above) + "\n" + seen(below)
 
   sealed_text_is_seen_alone(above, "\n" + below)
-  plain_text_is_seen("\n", below)
-  prove above + "\n" + below == above + ("\n" + below)
 }

@@ -36,8 +36,6 @@ proof fn end_spaces_can_go(pieces: [Piece], kept: Int) {
   markup.pieces_are_seen(pieces, [])
   only_spaces_are_seen(pieces[kept..])
   prove markup.seen_in(pieces) == markup.seen_in(pieces[..kept]) + markup.seen_in(pieces[kept..])
-  prove markup.seen_in(pieces)[markup.seen_in(pieces[..kept]).size..]
-    == markup.seen_in(pieces[kept..])
 }
 
 proof fn only_spaces_are_seen(pieces: [Piece]) {
@@ -50,14 +48,4 @@ proof fn only_spaces_are_seen(pieces: [Piece]) {
     prove markup.seen_in(pieces) == markup.seen_in(before) + markup.seen_of(last)
     utf8_chars_join(markup.seen_in(before), markup.seen_of(last))
   }
-}
-
-proof fn halves_add_up(text: [u8], offset: Int, first: [u8], second: [u8]) {
-  require markup.is_clean_cut(text, offset)
-  require is_without_end_spaces(seen(first), seen(text[..offset]))
-  require has_only_gained_a_mark(seen(second), seen(text[offset..]))
-  claim is_divided(text, first, second)
-
-  cut = seen(text[..offset]).size
-  prove seen(text)[..cut] == seen(text[..offset]) and seen(text)[cut..] == seen(text[offset..])
 }

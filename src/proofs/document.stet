@@ -5,8 +5,6 @@ spec fn lines_in(parts: [Str]) -> [[u8]] { parts.flat_map(part => lines_of(part)
 
 proof fn lines_add_up(above: [u8], below: [u8]) {
   claim lines_of(above + "\n" + below) == lines_of(above) + lines_of(below)
-
-  parts_join(above, '\n', below)
 }
 
 proof fn joining_keeps_lines(parts: [Str]) {
@@ -14,10 +12,7 @@ proof fn joining_keeps_lines(parts: [Str]) {
 
   if parts.size > 1 {
     before = parts[..parts.size - 1]
-    last = parts[parts.size - 1]
     joining_keeps_lines(before)
-    prove parts.join("\n") == before.join("\n") + "\n" + last.bytes
-    lines_add_up(before.join("\n"), last)
   }
 }
 
@@ -25,8 +20,6 @@ proof fn splitting_keeps_lines(text: Str, lines: [Str]) {
   require lines.map(line => line.bytes) == text.bytes.parts('\n')
   claim lines_of(text) == lines_in(lines)
 
-  parts_rejoin(text, text.bytes.parts('\n'), "\n")
-  prove lines.join("\n") == text.bytes
   joining_keeps_lines(lines)
 }
 
@@ -38,15 +31,8 @@ proof fn blank_text_has_no_lines(text: [u8]) {
   if text.find_where(byte => byte == '\n') is some(at) {
     (above, below) = (text[..at], text[at + 1..])
     utf8_chars_cut(text, at)
-    utf8_chars_cut(text[at..], 1)
-    prove text[at..][1..] == below
-    prove is_blank(above) and is_blank(below)
     blank_text_has_no_lines(above)
     blank_text_has_no_lines(below)
-    prove text == above + "\n" + below
-    lines_add_up(above, below)
-  } else {
-    parts_join(text, '\n', [])
   }
 }
 
@@ -66,14 +52,6 @@ proof fn lines_around(lines: [Str], row: Int, end: Int) {
   require 0 <= row < end <= lines.size
   claim lines_in(lines[..end])
     == lines_in(lines[..row]) + lines_of(lines[row]) + lines_in(lines[row + 1..end])
-
-  prove lines[..end] == lines[..row] + [lines[row]] + lines[row + 1..end]
-
-  lines_can_be_cut(lines[..end], row + 1)
-  lines_can_be_cut(lines[..row + 1], row)
-  prove lines[..end][..row + 1] == lines[..row + 1]
-    and lines[..end][row + 1..] == lines[row + 1..end]
-  prove lines[..row + 1][..row] == lines[..row] and lines[..row + 1][row..] == [lines[row]]
 }
 
 proof fn tail_adds_up(text: [u8], tail: [u8]) {

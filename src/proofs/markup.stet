@@ -46,22 +46,6 @@ proof fn stands_alone(source: [u8], rest: [u8]) {
   require is_tag(source) or meaning(source) is not none
   claim piece_size(source + rest) == source.size
   claim seen(source + rest) == seen_piece(source) + seen(rest)
-
-  prove if is_tag(source) { bracketed_size(source + rest) == source.size }
-  prove if not is_tag(source) { reference_size(source + rest) == source.size }
-  prove (source + rest)[..source.size] == source and (source + rest)[source.size..] == rest
-}
-
-// Taking away the end of a text doesn't make a tag or a reference at its start.
-proof fn stays_a_character(text: [u8], rest: [u8]) {
-  require piece_size(text + rest) == 1
-  claim piece_size(text) == 1
-
-  size = piece_size(text)
-  if size > 1 {
-    stands_alone(text[..size], text[size..] + rest)
-    prove text[..size] + (text[size..] + rest) == text + rest
-  }
 }
 
 proof fn piece_is_seen(piece: Piece, rest: [u8]) {
@@ -71,8 +55,6 @@ proof fn piece_is_seen(piece: Piece, rest: [u8]) {
   source = piece.source.bytes
   if piece.kind is :character(_) {
     plain_text_is_seen(source[1..], rest)
-    prove (source + rest)[1..] == source[1..] + rest
-    prove seen(source + rest) == source[..1] + seen(source[1..] + rest)
   } else {
     stands_alone(source, rest)
   }
@@ -86,9 +68,6 @@ pub proof fn pieces_are_seen(pieces: [Piece], rest: [u8]) {
     before = pieces[..pieces.size - 1]
     pieces_are_seen(before, last.source.bytes + rest)
     piece_is_seen(last, rest)
-    prove sources_of(pieces) == sources_of(before) + last.source.bytes
-    prove seen_in(pieces) == seen_in(before) + seen_of(last)
-    prove sources_of(pieces) + rest == sources_of(before) + (last.source.bytes + rest)
   }
 }
 
@@ -100,7 +79,6 @@ pub proof fn pieces_can_be_cut(pieces: [Piece], rest: [u8], count: Int) {
   if count < pieces.size {
     before = pieces[..pieces.size - 1]
     pieces_can_be_cut(before, pieces[pieces.size - 1].source.bytes + rest, count)
-    prove before[..count] == pieces[..count]
   } else {
     rest_can_go(pieces, [], rest)
     pieces_are_seen(pieces, [])
@@ -112,9 +90,7 @@ proof fn rest_can_go(pieces: [Piece], kept: [u8], rest: [u8]) {
   claim are_read_before(pieces, kept)
 
   if pieces.last() is some(last) {
-    prove last.source.bytes + (kept + rest) == last.source.bytes + kept + rest
     rest_can_go(pieces[..pieces.size - 1], last.source.bytes + kept, rest)
-    if last.kind is :character(_) { stays_a_character(last.source.bytes + kept, rest) }
   }
 }
 
@@ -127,14 +103,9 @@ pub proof fn cut_is_clean(pieces: [Piece], rest: [u8], count: Int) {
     before = pieces[..pieces.size - 1]
     last = pieces[pieces.size - 1]
     cut_is_clean(before, last.source.bytes + rest, count)
-    prove before[..count] == pieces[..count]
-    prove sources_of(pieces) + rest == sources_of(before) + (last.source.bytes + rest)
   } else {
     pieces_can_be_cut(pieces, rest, count)
     pieces_are_seen(pieces, rest)
-    prove pieces[..count] == pieces
-    prove (sources_of(pieces) + rest)[..sources_of(pieces).size] == sources_of(pieces)
-    prove (sources_of(pieces) + rest)[sources_of(pieces).size..] == rest
   }
 }
 
@@ -155,8 +126,6 @@ pub proof fn tags_are_not_seen(tags: [Piece], rest: [u8]) {
     before = tags[..tags.size - 1]
     tags_are_not_seen(before, last.source.bytes + rest)
     stands_alone(last.source, rest)
-    prove sources_of(tags) == sources_of(before) + last.source.bytes
-    prove sources_of(tags) + rest == sources_of(before) + (last.source.bytes + rest)
   }
 }
 
@@ -176,7 +145,6 @@ pub proof fn sealed_text_is_seen_alone(text: [u8], sealed: [u8]) {
   if text.size > 0 and sealed.size > 0 {
     size = piece_size(text)
     sealed_text_closes_nothing(text, sealed)
-    prove piece_size(text + sealed) == size
     prove (text + sealed)[..size] == text[..size]
       and (text + sealed)[size..] == text[size..] + sealed
     sealed_text_is_seen_alone(text[size..], sealed)
@@ -187,20 +155,11 @@ proof fn sealed_text_closes_nothing(text: [u8], sealed: [u8]) {
   require text.size > 0, is_sealed(sealed)
   claim (text + sealed)[..bracketed_size(text + sealed)] == text[..bracketed_size(text)]
   claim (text + sealed)[..reference_size(text + sealed)] == text[..reference_size(text)]
-
-  prove bracketed_size(text + sealed) == bracketed_size(text)
-  prove reference_size(text + sealed) == reference_size(text)
 }
 
 pub proof fn closing_tag_is_not_seen(name: [u8]) {
   require is_name(name)
   claim is_sealed("</" + name + ">") and seen("</" + name + ">").is_empty()
-
-  tag = "</" + name + ">"
-  prove bracketed_size(tag) == tag.size
-  prove tag[1..tag.size - 1][1..] == name
-  prove is_tag(tag)
-  stands_alone(tag, [])
 }
 
 proof fn chars_have_codes(text: Str) {
@@ -213,8 +172,6 @@ proof fn letters_add_up(first: [u8], second: [u8]) {
   require is_utf8(first)
   claim letters_and_spaces(first + second) == letters_and_spaces(first) + letters_and_spaces(second)
   claim has_letter(first + second) == (has_letter(first) or has_letter(second))
-
-  utf8_chars_join(first, second)
 }
 
 proof fn ascii_is_letter_or_space(text: [u8]) {
