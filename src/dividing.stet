@@ -103,9 +103,7 @@ pub fn best_word(text: Str) -> Size? {
 pub fn divide_at_word(text: Str, word: Size) -> Halves {
   claim is_divided(text, result.first, result.second)
 
-  offset = word_starts(text)[word]
-  halves = divide(text, offset)
-  halves
+  divide(text, word_starts(text)[word])
 }
 
 // A viewer sees all of the text in its halves, in order, but for any spaces between the two.
@@ -149,6 +147,7 @@ pub fn divide(text: Str, offset: Size) -> Halves {
 
   // Without the line break before them, they might turn the end of the first half into a tag.
   if markup.could_close(sources(between[..closers])) { closers = 0 }
+
   words = before[..last_seen + 1]
   styles = lasting_styles(words + between[..closers])
   (first, mark) = (sources(words) + sources(between[..closers]), direction_mark(before))

@@ -29,6 +29,10 @@ test "a character is counted once, however it's stored" {
   expect visible_length("👩‍👩‍👧🇧🇷") == 2
 }
 
+test "an accent with no letter under it isn't counted" {
+  expect visible_length(each("\u{301}a", "a \u{301}", "a\n<i>\u{301}</i>")) == 1
+}
+
 test "spaces count only between words" {
   expect visible_length("a b") == 3
   expect visible_length("\u{200f} a <i> b </i>\n c\u{200b}") == 4
