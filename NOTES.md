@@ -30,13 +30,13 @@
   a subtitle's time. It may make an overlap.
 - A split shares out the time by the visible characters in each half, with no gap. Both halves keep
   their styles. Chinese and Japanese split between characters, and Thai, Lao, Khmer and Burmese at
-  any letter.
+  any letter. It drops the spaces at the cut, and any line there that has only zero-width characters.
 - A merge puts the texts on separate lines. It keeps the first subtitle's position, and in WebVTT
   its identifier, or the second's if the first has none.
 - An anchor's end can be nudged, and it can be split or take in the next subtitle. It has to be
   unpinned before its start is nudged or it's merged into the one before.
 - A pin is refused if it would reach or pass another anchor, or if the subtitle starts together with
-  one. Subtitles that would slide to before 0:00 are squeezed in after it instead.
+  one and would move. Subtitles that would slide to before 0:00 are squeezed in after it instead.
 - Unpinning moves nothing. Anchors aren't saved, since neither format has a place for them.
 - WebVTT's times for single words, such as `<00:01.500>`, are kept as written, even by a stretch.
 
@@ -44,7 +44,11 @@
 - A file in another encoding, or with a damaged line of times, isn't opened. Times go up to 999,999
   hours.
 - Subtitles that are out of order are sorted when the file is opened, and saved that way.
+- A line that has only spaces and zero-width characters counts as blank.
 - Saving tidies a file to one blank line between subtitles, one kind of line ending and one space on
   each side of `-->`. SubRip's numbers start again from 1 if the number of subtitles has changed.
+- If a merge brings together two times as short as those in `1 --> 4`, the start is written in full.
+- A file that wouldn't read back the same isn't saved, and the editor stays open. The one known cause
+  is a split that puts a tag which ends in `-->` next to dialogue such as `10:30:00`.
 - Saving asks first if the file has contents that the editor didn't read or write. Quitting asks
   about unsaved edits, but a signal or a closed terminal ends the editor without saving.

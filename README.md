@@ -50,26 +50,63 @@ Everything between two anchors stretches evenly, and what's before the first or 
 slides along with it.
 
 ## What's proved
+Each proof is about the calls that return. None says that the editor can't crash.
+
+**Times**
 - The subtitles are always in order of their starts, and no nudge, split, merge or pin takes all of
   a subtitle's time away.
-- A pinned subtitle starts at exactly the time that it's given, and no later pin of another moves
-  either of its edges. No nudge, split or merge moves an anchor's start.
-- A pin puts each start between it and the neighboring anchors in proportion, to the nearest
-  millisecond. It changes no text, and moves nothing that's wholly beyond another anchor.
+- A pinned subtitle starts at exactly the time that it's given and keeps its length, and no later pin
+  of another moves either of its edges. No nudge, split or merge moves an anchor's start.
+- A pin puts every other start and end in proportion between it and the neighboring anchor, to the
+  nearest millisecond, and moves none that's beyond that anchor. On a side with no anchor they slide
+  by as much as the pin, or are put in proportion from 0:00 if the first subtitle would slide past
+  that. An end is held back only to leave its subtitle a millisecond, or to stay at 0:00 or later. A
+  pin changes no text.
+- A pin that would reach or pass another anchor is refused. One that wouldn't is accepted, unless the
+  subtitle ends before it starts, it's pinned at 0:00 with another before it, or the times are near
+  their limit.
+- A nudge is accepted just when it has room, as NOTES.md describes, and moves one edge by its step.
+- A split shares out the time by the two halves' counts of characters, to the nearest millisecond,
+  unless that would leave one with none.
 - A nudge, a split or a merge leaves every other subtitle as it was. One that's refused changes
   nothing, and nor does a refused pin.
+- Undo and redo bring back exactly the subtitles that you had, after any number of edits.
+
+**Warnings**
 - A subtitle has an overlap warning just when it shares some time with another, and a speed warning
   just when its count of characters is over the limit for its time. The warnings are never out of
-  date. Counting the characters is only tested.
+  date.
+- Tags don't change that count. src/seen.stet says what a tag is, apart from the code that finds them.
+- The count is never more than the letters and spaces that a viewer sees, so separately stored
+  accents, invisible marks and line breaks add nothing to it. It's zero just when there's no letter,
+  and it's exact for ASCII words with single spaces. Which characters are accents, and what `&eacute;`
+  means, come from the libraries' tables.
+
+**Words**
+- A split's halves show all that the subtitle showed, in order. It drops only spaces and zero-width
+  characters at the cut, and adds only a direction mark. Choosing where a word starts is only tested.
+- A merge shows all of both texts, with a line break between them, and keeps both comments.
+- Once a file is decoded, reading it keeps every line that isn't blank, whole and in order, as part of
+  the head, a subtitle or the tail. Telling dialogue from numbers and comments is only tested.
+- The text that's saved has every such line of the head, the tail, and each subtitle's comments,
+  identifier and text, whole and in order. It adds only lines of times, and SubRip's numbers. A time
+  that you didn't change is spelled as it was, unless it's a start as short as `1` or `1.5`. Encoding
+  that text and spelling a new time aren't proved, but are checked as below.
+- Only a save writes a file. One that fails loses no edit and doesn't end the editor, and quitting
+  asks first just when a time or a text differs from what was last opened or saved.
 
 ## What's checked on every save
-The new file is read back before it's written, and must give the same times and texts. That uses the
-editor's own reader.
+The new file is read back before it's written. It must give the same format, times and texts, and in
+WebVTT the same header, comments, identifiers and settings. That uses the editor's own reader, which
+is proved to lose and invent no line. If anything differs, nothing is written and the editor stays
+open, so that you can undo.
 
 ## What's only tested
-- Tags, separately stored accents and invisible marks don't add to the count of characters.
-- Dividing and joining a text keeps every word.
-- Reading a file loses no word, a tidy file that wasn't edited is saved byte for byte, and a crash
-  or a failing disk leaves the old file or the new one.
-- Undo and redo, over a whole session.
-- Reading a typed time, the keys and the screen, and a file of 50,000 subtitles.
+- A letter that's stored as several others counts once, as in Korean, Hindi or a joined emoji.
+- A split never cuts a word or a letter in two, and both halves keep their styles.
+- Decoding and encoding UTF-8, UTF-16 and line endings, and reading and spelling a time. Those are
+  shared by the save and its check.
+- A file that opens can be saved, after any splits and merges. The one known exception is in NOTES.md.
+- A tidy file that wasn't edited is saved byte for byte, a crash or a failing disk leaves the old
+  file or the new one, and another program's changes aren't replaced without asking.
+- That each key makes the edit that it should, the screen, and a file of 50,000 subtitles.
