@@ -90,8 +90,8 @@ Each proof is about the calls that return. None says that the editor can't crash
   the head, a subtitle or the tail. Telling dialogue from numbers and comments is only tested.
 - The text that's saved has every such line of the head, the tail, and each subtitle's comments,
   identifier and text, whole and in order. It adds only lines of times, and SubRip's numbers. A time
-  that you didn't change is spelled as it was, unless it's a start as short as `1` or `1.5`. Encoding
-  that text and spelling a new time aren't proved, but are checked as below.
+  that you didn't change is spelled as it was, unless it's a start as short as `1.5` or `1:02`.
+  Encoding that text and spelling a new time aren't proved, but are checked as below.
 - Only a save writes a file. One that fails loses no edit and doesn't end the editor, and quitting
   asks first just when a time or a text differs from what was last opened or saved.
 
