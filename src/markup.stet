@@ -211,6 +211,9 @@ fn line_length(line: Str) -> Size {
     invariant length + (if follows_space { 1 } else { 0 }) + letters_and_spaces(rest)
       <= letters_and_spaces(line)
     invariant has_letter(line) == (length > 0 or has_letter(rest))
+
+    // What's left is the end of the line, so its size says how far the count has got.
+    invariant rest.size <= line.size and rest.bytes == line.bytes[line.size - rest.size..]
     invariant if is_tidy_ascii(line) {
       length + (if follows_space { 1 } else { 0 }) + rest.size == line.size
         and follows_space == (rest.size < line.size and line[line.size - rest.size - 1] == ' ')
