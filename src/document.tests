@@ -23,6 +23,11 @@ test "a file that can't be read says why" {
   expect parse(concat(["0:0:1 --> 0:0:2\ncaf", [0xe9]])) fails :not_unicode
 }
 
+test "dialogue that has run onto a line of times is reported" {
+  file = "1\n0:0:1 --> 0:0:2\nOne\n\n2\n0:0:3 --> 0:0:4 Where were you?\nTwo\n"
+  expect parse(file) fails :bad_timing(6)
+}
+
 fn saved_again(file: [u8]) -> List<u8> {
   opened = parse(file)
   opened.layout.write(opened.cues)
