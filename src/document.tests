@@ -210,3 +210,27 @@ test "a damaged file is refused, or else can be saved" (position: u16, new_byte:
   opened = parse(file) catch _ { return }
   expect parse(opened.layout.write(opened.cues)).cues == opened.cues
 }
+
+const spoken_words = ["Where", "were", "you?", "JOHN:", "Out.", "你好", "时间:现在", "10:30"]
+
+// Each text is one of the words, or two of them.
+test "whichever line breaks are lost, a file is refused or a merge keeps its words" (
+  texts: [(u8, u8?); 3],
+  lost_break: u8,
+) {
+  var file = each("", "WEBVTT\n\n"), words = List<Text>()
+  for i, (first, second) in texts {
+    picks: List<u8?> = [first, second]
+    line = picks.filter_map(pick => pick.map(n => copy spoken_words[n % spoken_words.size]))
+    file.add("0:0:{i} --> 0:0:9{each("", " line:0")}\n{line.join(" ")}\n\n")
+    words.extend(line)
+  }
+
+  lines = file.lines()
+  at = 1 + lost_break % (lines.size - 1)
+  opened = parse("{lines[..at].join("\n")} {lines[at..].join("\n")}") catch _ { return }
+  var track = Track(opened.cues)
+  while track.cues.size > 1 { track.merge(0) }
+  saved = words_in(opened.layout.write(track.cues))
+  expect saved.filter(word => spoken_words.has(word)) == words
+}
