@@ -42,7 +42,7 @@
 
 **Files**
 - A file in another encoding, or with a damaged line of times, isn't opened. Times go up to 999,999
-  hours.
+  hours, and only settings such as `align:start` may follow them on their line.
 - Subtitles that are out of order are sorted when the file is opened, and saved that way.
 - A line that has only spaces and zero-width characters counts as blank.
 - Saving tidies a file to one blank line between subtitles, one kind of line ending and one space on

@@ -1,5 +1,6 @@
 // The line that gives a cue's times, such as `00:00:01,000 --> 00:00:02,500`.
 import ./cue { Cue, Source }
+import ./markup
 import ./timecode { Time }
 
 pub data TimingLine { start: Time, end: Time, source: Source }
@@ -40,9 +41,28 @@ pub fn parse(line: Str) -> TimingLine? {
   rest = (try right).trim_start()
   end = leading_time(rest)
   settings = rest[end.size..]
-  if settings.get(0) is some(byte) and not byte.is_space() { return none }
+  if not are_settings(settings) { return none }
   source = Source { start: left.trim(), end, settings }
   TimingLine { start: try timecode.parse(source.start), end: try timecode.parse(end), source }
+}
+
+// Only settings such as " align:start" or " X1:10" may follow the times. Dialogue there would be
+// hidden, and then dropped by a merge.
+fn are_settings(text: Str) -> Bool {
+  if text.get(0) is some(byte) and not byte.is_space() { return false }
+
+  // Some files have a space after the colon.
+  var tight = copy text
+  for name in ["vertical", "line", "position", "size", "align", "region"] {
+    tight = tight.replace("{name}: ", "{name}:")
+  }
+
+  tight.words().all(word => is_setting(word) or not markup.has_ink(word))
+}
+
+fn is_setting(word: Str) -> Bool {
+  (name, some(value)) = word.cut(':') else return false
+  name.get(0) is some(first) and first.is_letter() and not value.is_empty()
 }
 
 // Reading this line gives the cue's times and its settings.
@@ -97,4 +117,10 @@ test "a damaged line is noticed, and doesn't parse" {
     "00:00:01,000 -->",
   )
   expect is_timing(line) and parse(line) is none
+}
+
+test "settings may follow the times" {
+  settings =
+    each("", " \u{200f}", "  X1:10 X2:20", "\tline:-1 position:50%,center", " align: start")
+  expect parse("0:0:1 --> 0:0:2{settings}")?.source.settings == settings
 }
