@@ -28,6 +28,11 @@ test "dialogue that has run onto a line of times is reported" {
   expect parse(file) fails :bad_timing(6)
 }
 
+test "times that a translation service has damaged are reported" {
+  file = "1\n00:00:01,000 --> 00:00:03,000\nOne\n\n2\n00: 00: 04,000 -> 00: 00: 06,000\nTwo\n"
+  expect parse(file) fails :bad_timing(6)
+}
+
 fn saved_again(file: [u8]) -> List<u8> {
   opened = parse(file)
   opened.layout.write(opened.cues)
