@@ -239,3 +239,49 @@ test "whichever line breaks are lost, a file is refused or a merge keeps its wor
   saved = words_in(opened.layout.write(track.cues))
   expect saved.filter(word => spoken_words.has(word)) == words
 }
+
+// What word processors, web pages and translation services do to a line of times.
+table Damage     | from: Str | to: Str {
+  spaced_colons  | ":"       | ": "
+  french_colons  | ":"       | "\u{a0}:"
+  wide_colons    | ":"       | "："
+  spaced_commas  | ","       | ", "
+  arabic_commas  | ","       | "،"
+  arabic_digits  | "0"       | "٠"
+  short_arrow    | "-->"     | "->"
+  dashed_arrow   | "-->"     | "–>"
+  drawn_arrow    | "-->"     | "→"
+  wingding_arrow | "-->"     | "à"
+  escaped_arrow  | ">"       | "&gt;"
+  broken_arrow   | "->"      | "- >"
+  no_arrow       | " -->"    | ""
+  right_to_left  | " "       | "\u{200f} "
+}
+
+test "a subtitle with damaged times is never passed over" (damage: List<Damage>) {
+  (head, label, times, gap) = each(
+    ("", "7\n", "00:00:01,000 --> 00:00:02,500", "\n"),
+    ("", "7\n", "00:00:01,000 --> 00:00:02,500", ""),
+    ("", "", "0:00:01,000 --> 0:00:02,500", "\n"),
+    ("WEBVTT\n\n", "", "00:01.000 --> 00:02.500", "\n"),
+    ("WEBVTT\n\n", "intro\n", "00:00:01.000 --> 00:00:02.500 line:0", "\n"),
+  )
+  var lines = List.filled(3, copy times)
+  at = each(0..3)
+  for kind in damage.first_items(3) { lines[at] = lines[at].replace(kind.from, kind.to) }
+
+  file = head + lines.map(line => "{label}{line}\nWords\n{gap}").join("")
+  opened = parse(file) catch e {
+    expect e is :bad_timing(line_number) and file.lines()[line_number - 1] == lines[at]
+    return
+  }
+
+  expect opened.cues.map(cue => (cue.start, cue.end)) == List.filled(3, (1000, 2500))
+}
+
+test "dialogue, comments and identifiers may look like times" {
+  laps = "1:23.456 - 1:24.001"
+  srt = "1\n0:0:1 --> 0:0:2\n" + each(laps, "Laps:\n{laps}", "12\n{laps}", "a\n\n1, 2, 3, 4, 5, 6")
+  vtt = "WEBVTT\n\nNOTE\n{laps}\n\n1a23b456c7d89\n0:0:1 --> 0:0:2\n \n{laps}\n\nNOTE {laps}"
+  expect saved_again(srt) == srt.bytes and saved_again(vtt) == vtt.bytes
+}
