@@ -43,6 +43,9 @@
 **Files**
 - A file in another encoding, or with a damaged line of times, isn't opened. Times go up to 999,999
   hours, and only settings such as `align:start` may follow them on their line.
+- A line that has lost its arrow or its colons still counts as damaged times if it starts with the
+  digits of a time, to the thousandths, and stands below a blank line or a subtitle's number or
+  identifier. Anywhere else it's dialogue.
 - Subtitles that are out of order are sorted when the file is opened, and saved that way.
 - A line that has only spaces and zero-width characters counts as blank.
 - Saving tidies a file to one blank line between subtitles, one kind of line ending and one space on

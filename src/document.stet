@@ -59,7 +59,11 @@ fn parse_text(text: Str, take file_encoding: Encoding) -> Document {
       0 <= found < row and (i == 0 or timing_rows[i - 1] < found)
     }
 
-    if timing_line.is_timing(line) { timing_rows.push(row) }
+    if timing_line.is_timing(line) {
+      timing_rows.push(row)
+    } else if timing_line.has_digits_of_times(line) and format.expects_times(lines, row) {
+      fail ReadError.bad_timing(row + 1)
+    }
   }
 
   first_row = timing_rows.first() else fail ReadError.no_subtitles
@@ -115,6 +119,25 @@ fn parse_text(text: Str, take file_encoding: Encoding) -> Document {
   layout = Layout { format, encoding: file_encoding, head: paragraph(head), numbers: labels, tail }
   prove has_lines(text, layout, Blocks { all: blocks }.all)
   Document { layout, cues }
+}
+
+// True if this row is where a cue's times belong, and not its text, its identifier or a comment.
+fn Format.expects_times(self, lines: [Str], row: Size) -> Bool {
+  if lines.get(row + 1) is some(below) and timing_line.is_timing(below) { return false }
+  label = lines.get(row - 1) else ""
+  if @ends_block(label) { return true }
+  if timing_line.is_timing(label) { return false }
+
+  above = lines.get(row - 2) else ""
+  match self {
+    :webvtt => @ends_block(above) and not label.starts_with("NOTE")
+    :subrip =>
+      @ends_block(above) or (number_in(label) is not none and not timing_line.is_timing(above))
+  }
+}
+
+fn Format.ends_block(self, line: Str) -> Bool {
+  if self is :webvtt { line.is_empty() } else { line.is_blank() }
 }
 
 // Each line of a tail starts with its line break.

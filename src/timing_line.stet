@@ -1,4 +1,5 @@
 // The line that gives a cue's times, such as `00:00:01,000 --> 00:00:02,500`.
+import unicode
 import ./cue { Cue, Source }
 import ./markup
 import ./timecode { Time }
@@ -22,6 +23,18 @@ pub fn is_timing(line: Str) -> Bool {
   }
 
   false
+}
+
+// True if the line starts with the digits of a time, whatever has become of the marks between them.
+// So does some dialogue, such as "1:23.456 - 1:24.001".
+pub fn has_digits_of_times(line: Str) -> Bool {
+  (lead, _) = unicode.split_prefix_where(line, char => not unicode.is_digit(char))
+  if lead.chars.any(char => unicode.is_letter(char)) { return false }
+  numbers = unicode.split_where(line, char => not unicode.is_digit(char))
+  match numbers.map(digits => digits.char_count()).filter(count => count > 0) {
+    [1 | 2, 2, 2, 3, ..] | [1 | 2, 2, 3, 1 | 2, 2, ..] => true
+    else => false
+  }
 }
 
 fn is_time_shaped(text: Str) -> Bool {
