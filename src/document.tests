@@ -17,6 +17,14 @@ test "missing and extra blank lines lose no words" {
     == [(1000, 2000, "a"), (3000, 4000, "b\n\nc\n1984"), (5000, 6000, "")]
 }
 
+test "a subtitle's number isn't taken for dialogue" {
+  file = each(
+    "1\n0:0:1 --> 0:0:2\na\n\n2\n\n0:0:3 --> 0:0:4\nb\n\n3\n0:0:5 --> 0:0:6\nc",  // a stray blank
+    "1\n0:0:1 --> 0:0:2\na\n8\n0:0:3 --> 0:0:4\nb\n\n9\n0:0:5 --> 0:0:6\nc",      // 2 to 7 deleted
+  )
+  expect parse(file).cues.map(cue => copy cue.caption.text) == ["a", "b", "c"]
+}
+
 test "a file that can't be read says why" {
   expect parse(each("", "just words")) fails :no_subtitles
   expect parse("1\n00:00:01,000 --> soon\nHello\n") fails :bad_timing(2)
