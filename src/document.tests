@@ -293,3 +293,44 @@ test "dialogue, comments and identifiers may look like times" {
   vtt = "WEBVTT\n\nNOTE\n{laps}\n\n1a23b456c7d89\n0:0:1 --> 0:0:2\n \n{laps}\n\nNOTE {laps}"
   expect saved_again(srt) == srt.bytes and saved_again(vtt) == vtt.bytes
 }
+
+table Spacing | above_number: Str | below_number: Str | below_times: Str {
+  tidy        | "\n"              | ""                | ""
+  crowded     | ""                | ""                | ""
+  stray_blank | " \n"             | "\n"              | ""
+  doubled     | "\n\n\n"          | "\n"              | "\n"
+}
+
+table Dialogue | text: Str {
+  word         | "Yes"
+  year         | "1984"
+  count        | "2"
+  ends_in_year | "It was\n1984"
+  paragraphs   | "Ready?\n\n3"
+}
+
+// The numbers may have gaps, but come at least in pairs, since one alone could be anything.
+test "however a numbered file is spaced, each subtitle has just its own text" (
+  pairs: List<(u8, [(Spacing, Dialogue); 2])>,
+) {
+  var file = "", number = 0, texts = List<Text>()
+  for (gap, pair) in pairs.first_items(6) {
+    number += gap
+    for (spacing, dialogue) in pair {
+      number += 1
+      file.add("{spacing.above_number}{number}\n{spacing.below_number}")
+      file.add("0:0:1 --> 0:0:2\n{spacing.below_times}{dialogue.text}\n")
+      texts.push(dialogue.text)
+    }
+  }
+
+  if texts.is_empty() { return }
+  expect parse(file).cues.map(cue => copy cue.caption.text) == texts
+}
+
+test "in a file with no numbers, dialogue isn't taken for one" (texts: List<Dialogue>) {
+  kept = texts + [Dialogue.word]
+  gap = each("\n", "\n\n")
+  file = kept.map(dialogue => "0:0:1 --> 0:0:2\n{dialogue.text}\n").join(gap)
+  expect parse(file).cues.map(cue => copy cue.caption.text) == kept.map(line => copy line.text)
+}
