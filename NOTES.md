@@ -46,6 +46,9 @@
 - A line that has lost its arrow or its colons still counts as damaged times if it starts with the
   digits of a time, to the thousandths, and stands below a blank line or a subtitle's number or
   identifier. Anywhere else it's dialogue.
+- In SubRip, a number above a line of times is that subtitle's number if it has a blank line above
+  it, or counts on from the number before or up to the one after. If there's a blank line below it,
+  there has to be one above too. Only the first of these applies after a subtitle with no number.
 - Subtitles that are out of order are sorted when the file is opened, and saved that way.
 - A line that has only spaces and zero-width characters counts as blank.
 - Saving tidies a file to one blank line between subtitles, one kind of line ending and one space on

@@ -68,7 +68,8 @@ fn parse_text(text: Str, take file_encoding: Encoding) -> Document {
 
   first_row = timing_rows.first() else fail ReadError.no_subtitles
 
-  (head, first_label) = format.cut_label(lines[..first_row], none)
+  (head, first_label) =
+    format.cut_label(lines[..first_row], none, line_above(lines, timing_rows.get(1)))
   var cues = List<Cue>(), labels: List<Text> = [first_label], notes = "", tail = ""
   spec var blocks: List<Block> = []
   for position, row in timing_rows {
@@ -92,7 +93,8 @@ fn parse_text(text: Str, take file_encoding: Encoding) -> Document {
 
     var body = lines[row + 1..]
     if timing_rows.get(position + 1) is some(next_row) {
-      (above_label, label) = format.cut_label(lines[row + 1..next_row], labels[position])
+      next = line_above(lines, timing_rows.get(position + 2))
+      (above_label, label) = format.cut_label(lines[row + 1..next_row], labels[position], next)
       body = above_label
       labels.push(label)
     }
@@ -150,27 +152,45 @@ fn as_tail(lines: [Str]) -> Text {
 }
 
 // Takes a cue's number or identifier off the end of the lines above its times. `previous` is that
-// of the cue before, if there is one.
-fn Format.cut_label(self, lines: [Str], previous: Str?) -> ([Str], Str) {
+// of the cue before, if there is one, and `next` is what may be that of the cue after.
+fn Format.cut_label(self, lines: [Str], previous: Str?, next: Str) -> ([Str], Str) {
   from lines
   claim lines_in(lines) == lines_in(result.0) + lines_of(result.1)
 
-  last = lines.last() else return (lines, "")
-  above = lines[..lines.size - 1]
+  kept = if self is :webvtt { lines } else { without_blank_end(lines) }
+  proof blank_lines_can_go(lines[kept.size..])
+  proof lines_can_be_cut(lines, kept.size)
+  last = kept.last() else return (lines, "")
+  above = kept[..kept.size - 1]
   is_label = match self {
     // The first line that isn't blank is the header, even if times follow it.
     :webvtt => above.last() == ""
       and not last.is_blank()
       and (previous is not none or above.any(line => not line.is_blank()))
-    :subrip => {
-      // With no blank line above it, a number could be dialogue such as "1984".
-      follows_blank = if above.last() is some(line) { line.is_blank() } else { previous is none }
-      number_in(last) is some(number)
-        and (follows_blank or number_in(previous else "0") == number - 1)
-    }
+    :subrip => ends_with_number(lines, previous, next)
   }
 
   if is_label { (above, last) } else { (lines, "") }
+}
+
+// True if the last of these lines that isn't blank is a SubRip cue's number, and not dialogue such
+// as "1984".
+fn ends_with_number(lines: [Str], previous: Str?, next: Str) -> Bool {
+  row = lines.find_last_where(line => not line.is_blank()) else return false
+  number = number_in(lines[row]) else return false
+  follows_blank = if row > 0 { lines[row - 1].is_blank() } else { previous is none }
+  previous_number = number_in(previous else "0")
+  if row < lines.size - 1 { return follows_blank and previous_number is not none }
+  follows_blank
+    or previous_number == number - 1
+    or (previous_number is not none and number_in(next) is some(after) and after - 1 == number)
+}
+
+// Returns the last line that isn't blank above these times, if there are any.
+fn line_above(lines: [Str], timing_row: Int?) -> Str {
+  from lines
+
+  lines[..timing_row else 0].last_where(line => not line.is_blank()) else ""
 }
 
 // Returns how many of the lines below a cue's times are its text. In WebVTT an empty line ends it.
@@ -226,7 +246,7 @@ pub fn Layout.write(self, cues: [Cue]) -> List<u8> {
 fn Layout.text_with(self, cues: [Cue]) -> Text {
   claim is_written_from(result, self, cues)
 
-  var text = copy @head
+  var text = copy @head, previous_label = ""
   spec var blocks: List<Block> = []
   for position, cue in cues {
     invariant lines_of(text) == lines_of(@head) + lines_of_blocks(blocks)
@@ -235,8 +255,7 @@ fn Layout.text_with(self, cues: [Cue]) -> Text {
 
     label = match @format {
       :webvtt => cue.source.identifier
-      // The file's own numbers stand until there are more cues or fewer.
-      :subrip => if cues.size == @numbers.size { @numbers[position] } else { "{position + 1}" }
+      :subrip => @number_for(cues, position, previous_label)
     }
 
     timing = timing_line.format(cue, @format.decimal_mark)
@@ -245,6 +264,7 @@ fn Layout.text_with(self, cues: [Cue]) -> Text {
     add_line(edit lines, cue.caption.text)
     add_paragraph(edit text, cue.source.notes)
     add_paragraph(edit text, lines)
+    previous_label = label
     spec block = Block { cue, label: label.bytes, timing: timing.bytes }
     spec blocks = blocks + [block]
   }
@@ -257,6 +277,18 @@ fn Layout.text_with(self, cues: [Cue]) -> Text {
   if @encoding.charset is :utf8 and text.starts_with("\u{feff}") { text = "\n" + text }
   prove has_lines(text, self, Blocks { all: blocks }.all)
   text
+}
+
+// The file's own numbers stand until there are more cues or fewer. A cue that had none gets one if
+// the end of the text above would be read as its number.
+fn Layout.number_for(self, cues: [Cue], position: Size, previous: Str) -> Text {
+  if cues.size != @numbers.size { return "{position + 1}" }
+  if position > 0 and @numbers[position].is_empty() {
+    above = "{cues[position - 1].caption.text}\n"
+    if ends_with_number(above.split('\n').list(), previous, "") { return "{position + 1}" }
+  }
+
+  @numbers[position]
 }
 
 fn add_line(edit text: Text, line: Str) {

@@ -128,6 +128,12 @@ test "a merge of two cues with very short times can be saved" {
   expect opened.layout.write(track.cues) == "1\n00:00:01,000 --> 4\na\nb".bytes
 }
 
+test "a subtitle gets a number if the dialogue above it would pass for one" {
+  opened = parse("1\n0:0:1 --> 0:0:2\na\n\n0:0:5 --> 0:0:6\nb\n\n0:0:0 --> 0:0:1\nGo in\n\n3")
+  expect opened.layout.write(Track(opened.cues).cues)
+    == "1\n0:0:0 --> 0:0:1\nGo in\n\n3\n\n2\n0:0:1 --> 0:0:2\na\n\n0:0:5 --> 0:0:6\nb".bytes
+}
+
 test "nothing is written that would be read as something else" {
   var opened = parse(web_file)
   (text, source) = each(
