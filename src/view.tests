@@ -184,6 +184,13 @@ test "a split can be canceled, and one word can't be split" {
   expect editor.press("sss").contains("needs two words")
 }
 
+test "a split that couldn't be saved is refused at once" {
+  // The second half would have this tag's arrow next to the time, like a damaged line of times.
+  var editor = Editor([Cue(0, 1000, "<font a-->At 10:30:00")])
+  expect editor.press("s\r").contains("couldn't be saved") and not editor.app.is_modified
+  expect editor.press(".w").contains("Saved 1 subtitle.")
+}
+
 test "m merges with the next subtitle, and both can be undone" {
   var editor = sample()
   expect editor.press("jm").contains("▶ 2  00:00:04.000  00:00:09.000")
