@@ -329,3 +329,46 @@ test "after any keys on any screen, every word is saved and all can be undone" (
   _ = editor.press("u".repeat(25))
   expect editor.app.track.cues == awkward_cues()
 }
+
+// Each of these is harmless, until a split or a merge makes it look like a file's structure.
+table Lookalike | text: Str {
+  arrow_tag     | "<font a-->At 10:30:00 "
+  clock         | "10:30:00 "
+  laps          | "1:23.456 - 1:24.001"
+  number        | "12"
+  last_number   | "Lap\n12"
+  word          | " go "
+  line_break    | "\n"
+  paragraph     | "\n\n"
+}
+
+table Cut  | keys: Str {
+  next     | "j"
+  previous | "k"
+  split    | "s\r"
+  early    | "skkkk\r"
+  late     | "sjjjj\r"
+  merge    | "m"
+}
+
+test "if a file opens, then whatever edits are accepted can be saved" (
+  texts: [List<Lookalike>; 3],
+  cuts: List<Cut>,
+) {
+  run_as_written()  // destination.tests has the disk's failures.
+  var file = each("", "WEBVTT\n\n")
+  for i, parts in texts {
+    text = parts.first_items(3).map(part => part.text).join("")
+    file.add("{i + 1}\n0:0:{i} --> 0:0:{i + 1}\n{text}\n\n")
+  }
+
+  opened = document.parse(file) catch _ { return }
+  destination = Destination("film.srt", opened.layout, [])
+  var editor = Editor {
+    app: App("film.srt", opened.cues, destination, speed.default_limit),
+    session: ui.Session.new((80, 24)),
+  }
+
+  _ = editor.press(cuts.first_items(6).map(cut => cut.keys).join(""))
+  expect editor.press("w").contains("Saved")
+}
