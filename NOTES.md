@@ -33,6 +33,8 @@
   any letter. It drops the spaces at the cut, and any line there that has only zero-width characters.
 - A merge puts the texts on separate lines. It keeps the first subtitle's position, and in WebVTT
   its identifier, or the second's if the first has none.
+- A split or a merge is refused if the result couldn't be saved, as when it puts a tag which ends in
+  `-->` next to dialogue such as `10:30:00`.
 - An anchor's end can be nudged, and it can be split or take in the next subtitle. It has to be
   unpinned before its start is nudged or it's merged into the one before.
 - A pin is refused if it would reach or pass another anchor, or if the subtitle starts together with
@@ -54,7 +56,5 @@
 - Saving tidies a file to one blank line between subtitles, one kind of line ending and one space on
   each side of `-->`. SubRip's numbers start again from 1 if the number of subtitles has changed.
 - If a merge brings together two times as short as those in `1 --> 4`, the start is written in full.
-- A file that wouldn't read back the same isn't saved, and the editor stays open. The one known cause
-  is a split that puts a tag which ends in `-->` next to dialogue such as `10:30:00`.
 - Saving asks first if the file has contents that the editor didn't read or write. Quitting asks
   about unsaved edits, but a signal or a closed terminal ends the editor without saving.

@@ -99,14 +99,14 @@ Each proof is about the calls that return. None says that the editor can't crash
 The new file is read back before it's written. It must give the same format, times and texts, and in
 WebVTT the same header, comments, identifiers and settings. That uses the editor's own reader, which
 is proved to lose and invent no line. If anything differs, nothing is written and the editor stays
-open, so that you can undo.
+open. The same check is made at each split and merge, which is refused if it fails.
 
 ## What's only tested
 - A letter that's stored as several others counts once, as in Korean, Hindi or a joined emoji.
 - A split never cuts a word or a letter in two, and both halves keep their styles.
 - Decoding and encoding UTF-8, UTF-16 and line endings, and reading and spelling a time. Those are
   shared by the save and its check.
-- A file that opens can be saved, after any splits and merges. The one known exception is in NOTES.md.
+- A file that opens can be saved, after any splits and merges.
 - A tidy file that wasn't edited is saved byte for byte, a crash or a failing disk leaves the old
   file or the new one, and another program's changes aren't replaced without asking.
 - That each key makes the edit that it should, the screen, and a file of 50,000 subtitles.

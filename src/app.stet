@@ -226,6 +226,12 @@ fn App.change(edit self, make: fn(edit Track) fails Refusal) {
 
   var changed = copy @track
   make(edit changed) catch refusal { return @complain(refusal.message) }
+
+  // Only a split or a merge changes any text. Finding out at the next save would be too late.
+  if changed.cues.size != @track.cues.size and not @destination.can_hold(changed.cues) {
+    return @complain("That couldn't be saved, since some of the text would be read as times.")
+  }
+
   @history.record(@track.cues, changed.cues, @selected)
   @track = changed
   (@warnings, @is_modified) = review(@track, @limit, @saved.value)
@@ -278,8 +284,7 @@ pub fn App.save(edit self, overwrite: Bool = false, then_quit: Bool = false) {
   @destination.save(@track.cues, overwrite) catch e {
     match e {
       Conflict(_) => @mode = :confirming_overwrite(then_quit)
-      Unreadable(_) =>
-        @complain("Not saved: it wouldn't open again as it is. Undo a split or merge.")
+      Unreadable(_) => @complain("Not saved: it wouldn't open again as it is.")
       io.Error(error) => @complain("Not saved: {error}")
     }
 

@@ -18,6 +18,12 @@ pub fn Destination.new(path: Path, take layout: Layout, take opened: List<u8>) -
   Destination { path, layout: Frozen.of(layout), known: Frozen.of(opened) }
 }
 
+// True if a file with these cues would read back the same, as a save requires.
+pub fn Destination.can_hold(self, cues: [Cue]) -> Bool {
+  _ = @layout.value.write(cues) catch _ { return false }
+  true
+}
+
 pub fn Destination.save(edit self, cues: [Cue], overwrite: Bool) {
   claim if succeeds { io.update returned _ }
   claim if succeeds { @known.value == @layout.value.write(cues) } else { self == old self }

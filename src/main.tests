@@ -119,20 +119,6 @@ test "a save that fails keeps the file, and the editor stays open" with scenario
   })
 }
 
-test "a file that wouldn't read back isn't saved, and the edits aren't lost" with scenarios {
-  with_film(() => {
-    // A split puts this tag's arrow next to the time, which then looks like a damaged line of
-    // times.
-    odd_film = film.replace("<i>Καλημέρα</i> おはよう", "<font a-->At 10:30:00")
-    write_file("film.srt", odd_film)
-    editor = open()
-    press(editor, "]js\rqy", "Not saved")
-    expect read_file("film.srt") == odd_film and editor.exit_code() is none
-    press(editor, "uw", "Saved 2 subtitles.")
-    expect read_file("film.srt") == odd_film.replace("00:00:01,000", "00:00:01,100")
-  })
-}
-
 test "a signal leaves the file alone, and says that edits were lost" with scenarios {
   with_film(() => {
     editor = open()

@@ -191,6 +191,12 @@ test "a split that couldn't be saved is refused at once" {
   expect editor.press(".w").contains("Saved 1 subtitle.")
 }
 
+test "a file that wouldn't read back isn't saved, and the edits aren't lost" {
+  var editor = Editor([Cue(0, 1000, "No file gives this text\n0:0:1 --> 0:0:2")])
+  expect editor.press("]qy").contains("Not saved") and not editor.session.has_quit()
+  expect not Fs.files.has("film.srt") and editor.app.cue().start == 100
+}
+
 test "m merges with the next subtitle, and both can be undone" {
   var editor = sample()
   expect editor.press("jm").contains("▶ 2  00:00:04.000  00:00:09.000")
