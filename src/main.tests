@@ -61,6 +61,14 @@ test "it says why it can't start" with scenarios {
   })
 }
 
+test "it doesn't start if the output is a folder, where no edit could be saved" with scenarios {
+  with_film(() => {
+    editor = start_command("film.srt -o .", has_terminal: true)
+    expect editor.wait_for_exit(5s) == 1
+    expect (editor.stderr() + editor.terminal_output()).contains("Name a file with -o")
+  })
+}
+
 const nudged_film = film.replace("00:00:01,000", "00:00:01,100")
 
 test "an edit is saved, and nothing else changes" with scenarios {
