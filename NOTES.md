@@ -56,5 +56,6 @@
 - Saving tidies a file to one blank line between subtitles, one kind of line ending and one space on
   each side of `-->`. SubRip's numbers start again from 1 if the number of subtitles has changed.
 - If a merge brings together two times as short as those in `1 --> 4`, the start is written in full.
+- The editor doesn't start if the place to save is a folder, a pipe or a device.
 - Saving asks first if the file has contents that the editor didn't read or write. Quitting asks
   about unsaved edits, but a signal or a closed terminal ends the editor without saving.
