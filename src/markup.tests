@@ -12,6 +12,11 @@ test "styling tags aren't seen" {
   expect visible_text(styled) == "Hello" and visible_length(styled) == 5
 }
 
+test "a closing tag may have a space after its slash, as translation services write it" {
+  expect visible_length(each("<i>Hello</ i>", "<font color = \"# ff0000\"> Hello </ font>")) == 5
+  expect visible_text("a </ 3 > b") == "a </ 3 > b"
+}
+
 test "text that only looks like a tag is seen" {
   plain = each("I <3 you >_<", "a < b > c", "<Привет>", "\{sighs}", "R&D; a&b &#;", "<i", "<a\nb>")
   expect visible_text(plain) == plain
