@@ -53,9 +53,16 @@ spec fn is_time(inside: [u8]) -> Bool {
   inside.has(':') and every byte in inside { byte is '0'..='9' | ':' | '.' }
 }
 
-// As in <i>, </i>, <c.yellow> and <font color="red">.
+// As in <i>, </i>, </ i>, <c.yellow> and <font color="red">.
 spec fn is_named(inside: [u8]) -> Bool {
-  label = if inside.first() == '/' { inside[1..] } else { inside }
+  label = if inside.starts_with("/ ") {
+    inside[2..]
+  } else if inside.first() == '/' {
+    inside[1..]
+  } else {
+    inside
+  }
+
   end = label.find_where(byte => byte is not ('a'..='z' | 'A'..='Z')) else return label.size > 0
   end > 0 and label[end] is ' ' | '\t' | '.' | '/' | '='
 }
