@@ -20,8 +20,8 @@
 ## Other rules
 **Warnings**
 - A space between words counts as one character. A line break, and space at the end of a line, don't.
-- Anything shaped like `<name …>` is a tag, even if no format defines it, and so is `{\…}`. `&amp;`
-  and its like are one character, in SubRip too.
+- Anything shaped like `<name …>` is a tag, even if no format defines it, and so are `</ i>` and
+  `{\…}`. `&amp;` and its like are one character, in SubRip too.
 - A subtitle that's exactly at the limit passes. One that ends at or before its start is too fast,
   unless it has nothing to read. Two that only touch don't overlap.
 

@@ -72,7 +72,8 @@ fn angle_tag(text: Str) -> Piece? {
     return Piece { source, kind: :other_tag }
   }
 
-  label = inner.trim_prefix("/")
+  // Translation services turn </i> into </ i>.
+  label = inner.strip_prefix("/ ") else inner.trim_prefix("/")
   name = label[..label.skip(0, letters)].lower_ascii()
   if name.is_empty() or (label.get(name.size) else ' ') is not (' ' | '\t' | '.' | '/' | '=') {
     return none
