@@ -26,6 +26,11 @@ test "punctuation stays with its word" {
   expect all_splits("ሰላም፡ዓለም") == ["ሰላም፡|ዓለም"]
 }
 
+test "German's quotation marks and Turkish's percent sign don't hold two words together" {
+  expect all_splits("»Nein!« »Doch!«") == ["»Nein!«|»Doch!«"]
+  expect all_splits("Tam %50") == ["Tam|%50"]
+}
+
 test "both halves keep their styles" {
   expect all_splits("\{\\an8}<i><font color=\"dark red\">a b</font></i>") == [
     "\{\\an8}<i><font color=\"dark red\">a</font></i>|\{\\an8}<i><font color=\"dark red\">b</font></i>",
