@@ -101,3 +101,34 @@ test "every word but the first is offered, whatever tags are around it" (
 
   expect word_starts(text).size == max(count - 1, 0)
 }
+
+// How languages set punctuation around a word.
+table Punctuated | text: Str {
+  bare           | "mot"
+  english        | "“Yes,”"
+  spanish        | "¿Qué?"
+  french_quote   | "« Oui ? »,"
+  french_elided  | "l’« été »"
+  french_aside   | "(« Non ! »)"
+  french_colon   | "dit :"
+  french_percent | "50 %."
+  russian        | "«Да»"
+  swedish        | "»Ja»"
+  german         | "»Nein«"
+  german_cry     | "»Doch!«"
+  german_nested  | "»›So‹«"
+  german_pause   | "»…und…«"
+  turkish        | "%50"
+}
+
+test "a text divides between its words and nowhere else, however they're punctuated" (
+  words: List<Punctuated>,
+) {
+  texts = words.first_items(8).map(word => copy word.text)
+  var expected = List<Text>()
+  for cut in 1..texts.size {
+    expected.push("{texts[..cut].join(" ")}|{texts[cut..].join(" ")}")
+  }
+
+  expect all_splits(texts.join(" ")) == expected
+}
