@@ -38,8 +38,10 @@ fn visible_word_starts(text: Str) -> List<Int> {
     } else {
       // A word may begin with an invisible mark, which has to stay with it.
       has_ink = markup.has_ink(grapheme)
-      could_start =
+      leads_word =
         has_ink or (gap is :space | :line_break and markup.has_ink(text[offset..].cut('\n').0))
+      is_held = gap is :space and holds_together(text[..offset], text[offset..])
+      could_start = leads_word and not is_held
       if could_start and last_ink is some(previous) and starts_word(previous, gap, char) {
         starts.push(offset)
       }
@@ -61,12 +63,33 @@ fn is_breaking_space(char: Char) -> Bool {
   char == '\u{200b}' or (char.is_space() and char is not ('\u{a0}' | '\u{2007}' | '\u{202f}'))
 }
 
-// Punctuation stays with its word, even across a space as in French.
+// French sets punctuation off from its word by a space. German's »quotes« face the other way and
+// touch their words, as does Turkish's %50.
+fn holds_together(before: Str, after: Str) -> Bool {
+  (words, _) = unicode.split_suffix_where(before, char => not markup.has_ink("{char}"))
+  if words.strip_suffix("«") is some(lead) and not could_end_quote(lead) { return true }
+
+  (next, _) = unicode.split_prefix_where(after, char => not char.is_space())
+  match next.chars.first() {
+    '!' | '?' | ':' | ';' => true
+    '»' | '%' => not next.chars.any(char => unicode.is_letter(char) or unicode.is_digit(char))
+    else => false
+  }
+}
+
+fn could_end_quote(text: Str) -> Bool {
+  var rest = text
+  last = rest.next_back() else return false
+  not last.is_space()
+    and last is not ('\'' | '’' | '-' | '–' | '—')
+    and unicode.category(last) is not (:open_punctuation | :format)
+}
+
+// Punctuation stays with its word.
 fn starts_word(previous: Char, gap: Gap, next: Char) -> Bool {
   match gap {
-    :line_break => true
+    :line_break | :space => true
     :leading_mark => false  // The word began at the mark.
-    :space => previous != '«' and next is not ('!' | '?' | ':' | ';' | '»' | '%')
     :nothing => (needs_no_space_after(previous) or is_unspaced(next))
       and unicode.category(previous) is not (:open_punctuation | :initial_punctuation)
       and unicode.category(next) is :other_letter | :uppercase_letter | :lowercase_letter
