@@ -31,6 +31,11 @@ test "German's quotation marks and Turkish's percent sign don't hold two words t
   expect all_splits("Tam %50") == ["Tam|%50"]
 }
 
+test "a word isn't parted from the reading that's printed above it" {
+  expect all_splits("<ruby>東京<rt>とうきょう</rt></ruby>へ")
+    == ["<ruby>東京<rt>とうきょう</rt></ruby>|へ"]
+}
+
 test "both halves keep their styles" {
   expect all_splits("\{\\an8}<i><font color=\"dark red\">a b</font></i>") == [
     "\{\\an8}<i><font color=\"dark red\">a</font></i>|\{\\an8}<i><font color=\"dark red\">b</font></i>",
