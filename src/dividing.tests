@@ -137,3 +137,29 @@ test "a text divides between its words and nowhere else, however they're punctua
 
   expect all_splits(texts.join(" ")) == expected
 }
+
+// Each is one word to a reader. WebVTT lets </ruby> end a reading.
+table Annotated | text: Str {
+  plain         | "へ"
+  kanji         | "<ruby>東京<rt>とうきょう</rt></ruby>"
+  unclosed      | "<ruby>明日<rt>あした</ruby>"
+  styled        | "<ruby><b>大阪</b><rt><i>おおさか</i></rt></ruby>"
+  spaced        | "<ruby>北京<rt>Běi jīng</rt></ruby>"
+}
+
+test "a text with ruby divides only between whole words, and each keeps just its own tags" (
+  words: List<Annotated>,
+) {
+  texts = words.first_items(8).map(word => copy word.text)
+  var expected = List<Text>()
+  for cut in 1..texts.size {
+    expected.push("{texts[..cut].join("")}|{texts[cut..].join("")}")
+  }
+
+  expect all_splits(texts.join("")) == expected
+}
+
+test "ruby that has several readings divides after each" {
+  expect all_splits("<ruby>東<rt>とう</rt>京<rt>きょう</rt></ruby>")
+    == ["<ruby>東<rt>とう</rt></ruby>|<ruby>京<rt>きょう</rt></ruby>"]
+}
