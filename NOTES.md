@@ -30,7 +30,7 @@
   a subtitle's time. It may make an overlap.
 - A split shares out the time by the visible characters in each half, with no gap. Both halves keep
   their styles. Chinese and Japanese split between characters, and Thai, Lao, Khmer and Burmese at
-  any letter. It drops the spaces at the cut, and any line there that has only zero-width characters.
+  any letter, but a word stays with its `<ruby>` reading. It drops the spaces at the cut, and any line there that has only zero-width characters.
 - A merge puts the texts on separate lines. It keeps the first subtitle's position, and in WebVTT
   its identifier, or the second's if the first has none.
 - A split or a merge is refused if the result couldn't be saved, as when it puts a tag which ends in

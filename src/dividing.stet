@@ -7,19 +7,30 @@ import ./markup { Piece, seen }
 // The two texts that a split would make.
 pub data Halves { first: Text, second: Text }
 
-// Returns the byte offset of each word but the first. None is inside a tag, or between a letter and
-// its accents.
+// Returns the byte offset of each word but the first. None is inside a tag, between a letter and
+// its accents, or between a word and the end of its ruby, which is a reading printed above it.
 pub fn word_starts(text: Str) -> List<Size> {
   claim every offset in result { markup.is_clean_cut(text, offset) }
 
   var visible = "", offset: Size = 0, offsets = Map<Int, Size>()
+  var is_in_ruby = false, awaits_reading = false
   pieces = markup.pieces(text)
   for at, piece in pieces {
     invariant offset == markup.sources_of(pieces[..at]).size
     invariant every _, cut in offsets { markup.is_clean_cut(text, cut) }
 
     proof markup.cut_is_clean(pieces, [], at)
-    offsets[visible.size] = offset  // A tag's entry is replaced by that of the character after it.
+    match piece.kind {
+      :opening("ruby") => is_in_ruby = true
+      :closing("ruby") => (is_in_ruby, awaits_reading) = (false, false)
+      :closing("rt") => awaits_reading = false
+      :character(_) | :reference(_) => {
+        if not awaits_reading { offsets[visible.size] = offset }
+        awaits_reading = is_in_ruby
+      }
+      else => {}
+    }
+
     piece.add_visible_text(edit visible)
     offset += piece.source.size
   }
@@ -236,8 +247,13 @@ fn lasting_styles(pieces: [Piece]) -> List<Piece> {
   for piece in pieces {
     match piece.kind {
       :opening(_) | :override => open.push(piece)
-      :closing(name) => if open.find_last_where(tag => tag.kind == :opening(name)) is some(at) {
-        _ = open.remove(at)
+      :closing(name) => {
+        if open.find_last_where(tag => tag.kind == :opening(name)) is some(at) {
+          _ = open.remove(at)
+        }
+
+        // WebVTT lets the last </rt> be left out.
+        if name == "ruby" { open.retain(tag => tag.kind is not :opening("rt")) }
       }
       :character(_) | :reference(_) | :other_tag => {}
     }
