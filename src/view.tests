@@ -177,6 +177,11 @@ test "a split starts at the line break, and is made at the chosen word" {
     == [Cue(4000, 4737, "<i>Did you</i>"), Cue(4737, 6000, "<i>sleep\nat all?</i>")]
 }
 
+test "the place of a split can be seen in a long speech" {
+  var editor = Editor([Cue(0, 60_000, List.filled_by(1000, i => "word{i.zero_pad(3)}").join(" "))])
+  expect editor.press("s").contains("word499 ┃ word500")
+}
+
 test "a split can be canceled, and one word can't be split" {
   var editor = Editor([Cue(0, 1000, "Yes, sir.")])
   _ = editor.press("s\x1b")
