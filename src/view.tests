@@ -383,3 +383,25 @@ test "if a file opens, then whatever edits are accepted can be saved" (
   _ = editor.press(cuts.first_items(6).map(cut => cut.keys).join(""))
   expect editor.press("w").contains("Saved")
 }
+
+table Filler | text: Str {
+  words      | "some words "
+  lines      | "a\n"
+  chinese    | "字幕"
+  styled     | "<i>a</i> "
+}
+
+type Repeats = Size where it <= 300
+
+test "the words on both sides of a split are on the screen, however long the text is" (
+  before: (Filler, Repeats),
+  after: (Filler, Repeats),
+  size: (Side, Side),
+) {
+  lead = "{before.0.text.repeat(before.1)} left "
+  text = "{lead}right {after.0.text.repeat(after.1)}"
+  var editor = Editor([Cue(0, 1000, text)])
+  editor.session.resize((40 + size.0, 12 + size.1))
+  editor.app.choose_word(dividing.word_starts(text).find(lead.size) else panic("it's a word"))
+  expect editor.press("").words().list().join(" ").contains("left ┃ right")
+}
