@@ -1,4 +1,5 @@
 // What the screen shows.
+import unicode
 import extra/term_ui as ui
 import extra/tui { Frame, Run, Style }
 import ./app { App }
@@ -52,10 +53,21 @@ fn selected_text(app: App) {
   ui.column(height: :at_most(max_text_rows), padding: (2, 0), () => ui.text(padded))
 }
 
+// How much is shown on each side of a split, so that a long text can't push it off the screen.
+const preview_lines = 2
+const preview_columns = 60
+
 fn split_preview(halves: Halves) {
+  (first, second) = (markup.visible_text(halves.first), markup.visible_text(halves.second))
+  (above, below) = (first.lines(), second.lines())
+  before =
+    above.last_items(preview_lines).map(line => unicode.truncate_start(line, preview_columns))
+  after = below.first_items(preview_lines).map(line => unicode.truncate(line, preview_columns))
+  opening = if above.size > preview_lines { "… " } else { "" }
+  closing = if below.size > preview_lines { " …" } else { "" }
   ui.column(padding: (2, 0), () => ui.styled_text([
-    Run { text: markup.visible_text(halves.first) },
-    Run { text: " ┃ {markup.visible_text(halves.second)}", style: emphasis },
+    Run { text: "{opening}{before.join("\n")}" },
+    Run { text: " ┃ {after.join("\n")}{closing}", style: emphasis },
   ]))
 }
 
