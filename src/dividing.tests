@@ -69,6 +69,10 @@ test "a line break is the best place to split, and then the middle" {
   expect best_word("One") is none
 }
 
+test "the middle of a whole transcript is found in time" {
+  expect best_word("word ".repeat(40_000)) == 19_999
+}
+
 test "joining puts each text on its own line, in its own style" {
   expect join("<i>a</i>", "b") == "<i>a</i>\nb"
   expect join("<v Ann>a", "b") == "<v Ann>a</v>\nb"
