@@ -388,6 +388,7 @@ table Filler | text: Str {
   words      | "some words "
   lines      | "a\n"
   chinese    | "字幕"
+  marked     | "\u{200f}כן "
   styled     | "<i>a</i> "
 }
 
@@ -404,4 +405,10 @@ test "the words on both sides of a split are on the screen, however long the tex
   editor.session.resize((40 + size.0, 12 + size.1))
   editor.app.choose_word(dividing.word_starts(text).find(lead.size) else panic("it's a word"))
   expect editor.press("").words().list().join(" ").contains("left ┃ right")
+}
+
+test "no edit freezes the editor on a subtitle as long as a film's script" {
+  var editor = Editor([Cue(0, 9000, each(Filler.all).text.repeat(10_000))])
+  expect editor.press("sj\r").contains("1/2")
+  expect editor.press("m.a1\ruw").contains("Saved 1 subtitle.")
 }
