@@ -123,15 +123,22 @@ fn needs_no_space_after(char: Char) -> Bool {
 // Returns the position among `word_starts` of the best one to split at. That starts a line if any
 // does, and is otherwise the nearest to the middle.
 pub fn best_word(text: Str) -> Size? {
-  word_starts(text)
-    .find_min_by(
-      offset => (
-        not markup.visible_text(text[..offset]).trim_end_chars(" ").ends_with("\n"),
-        (markup.visible_length(text[..offset]) - markup.visible_length(text[offset..])).abs(),
-      )
-    )
+  var places = List<Place>(), letters = 0, word_start: Size = 0
+  for offset in word_starts(text) {
+    word = text[word_start..offset]
+    letters += markup.visible_length(word)
+    starts_line = markup.visible_text(word).trim_end_chars(" ").ends_with("\n")
+    places.push(Place { letters_before: letters, starts_line })
+    word_start = offset
+  }
+
+  letters += markup.visible_length(text[word_start..])
+  places
+    .find_min_by(place => (not place.starts_line, (2 * place.letters_before - letters).abs()))
     .map(position => Size(position))
 }
+
+data Place { letters_before: Int, starts_line: Bool }
 
 // `word` is a position among the text's `word_starts`.
 pub fn divide_at_word(text: Str, word: Size) -> Halves {

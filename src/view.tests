@@ -408,7 +408,7 @@ test "the words on both sides of a split are on the screen, however long the tex
 }
 
 test "no edit freezes the editor on a subtitle as long as a film's script" {
-  var editor = Editor([Cue(0, 9000, each(Filler.all).text.repeat(10_000))])
+  var editor = Editor([Cue(0, 9000, each(Filler.all).text.repeat(10_000) + "end")])
   expect editor.press("sj\r").contains("1/2")
   expect editor.press("m.a1\ruw").contains("Saved 1 subtitle.")
 }
