@@ -7,6 +7,19 @@
   right, pin its two ends where they are.
 - **Does a pin hold the whole subtitle, or only its start?** The whole subtitle: an anchor keeps its
   length. So a squeeze can bring the next subtitle under an anchor's end, which shows as an overlap.
+- **Should a pin move WebVTT's times for single words?** They're kept as written, so after a pin
+  `<00:02.000>` can lie outside its subtitle. Moving them would mean that a pin changes the text.
+- **Should unsaved work outlive a closed terminal, or a disk that can't be written?** It doesn't.
+  That would take a recovery file, or a way to save under another name.
+- **Should a merge undo SubStation's tags?** It leaves them as they are, so an open `{\i1}` in the
+  first text runs on into the second, and the second's `{\an8}` may move both.
+- **Which other markup should be understood?** `< i>`, `\h` and `\N` count as characters, which can
+  give a false warning. `<br>` isn't a line break, so the words beside it run together in the editor.
+  `<door slams>` is a tag, so it's neither shown nor counted. All of them are saved as written.
+- **Should Thai, Lao, Khmer and Burmese split only at spaces?** The editor has no dictionary, so the
+  place that it suggests may be inside a word, and the translator has to move it.
+- **Should a line of no-break spaces be kept?** Some files put one below a text to raise it. It counts
+  as blank, so saving drops it.
 
 ## Rules that must always hold
 1. An anchor stays exactly where I pinned it.
@@ -30,9 +43,10 @@
   a subtitle's time. It may make an overlap.
 - A split shares out the time by the visible characters in each half, with no gap. Both halves keep
   their styles. Chinese and Japanese split between characters, and Thai, Lao, Khmer and Burmese at
-  any letter, but a word stays with its `<ruby>` reading. It drops the spaces at the cut, and any line there that has only zero-width characters.
-- A merge puts the texts on separate lines. It keeps the first subtitle's position, and in WebVTT
-  its identifier, or the second's if the first has none.
+  any letter, but a word stays with its `<ruby>` reading. It drops the spaces at the cut, and any
+  line there that has only zero-width characters.
+- A merge puts the texts on separate lines. It keeps the settings that follow the first subtitle's
+  times, and in WebVTT its identifier, or the second's if the first has none.
 - A split or a merge is refused if the result couldn't be saved, as when it puts a tag which ends in
   `-->` next to dialogue such as `10:30:00`.
 - An anchor's end can be nudged, and it can be split or take in the next subtitle. It has to be
@@ -40,7 +54,6 @@
 - A pin is refused if it would reach or pass another anchor, or if the subtitle starts together with
   one and would move. Subtitles that would slide to before 0:00 are squeezed in after it instead.
 - Unpinning moves nothing. Anchors aren't saved, since neither format has a place for them.
-- WebVTT's times for single words, such as `<00:01.500>`, are kept as written, even by a stretch.
 
 **Files**
 - A file in another encoding, or with a damaged line of times, isn't opened. Times go up to 999,999
@@ -48,13 +61,14 @@
 - A line that has lost its arrow or its colons still counts as damaged times if it starts with the
   digits of a time, to the thousandths, and stands below a blank line or a subtitle's number or
   identifier. Anywhere else it's dialogue.
-- In SubRip, a number above a line of times is that subtitle's number if it has a blank line above
-  it, or counts on from the number before or up to the one after. If there's a blank line below it,
-  there has to be one above too. Only the first of these applies after a subtitle with no number.
+- In SubRip, a number between a blank line and a line of times is that subtitle's number. Unless the
+  subtitle before has none, so is a number with blank lines on both sides, and one right above the
+  times that's in sequence with the number before or after. Any other is dialogue.
 - Subtitles that are out of order are sorted when the file is opened, and saved that way.
 - A line that has only spaces and zero-width characters counts as blank.
 - Saving tidies a file to one blank line between subtitles, one kind of line ending and one space on
   each side of `-->`. SubRip's numbers start again from 1 if the number of subtitles has changed.
+  A subtitle that had no number gets one if the text above it would be read as its number.
 - If a merge brings together two times as short as those in `1 --> 4`, the start is written in full.
 - The editor doesn't start if the place to save is a folder, a pipe or a device.
 - Saving asks first if the file has contents that the editor didn't read or write. Quitting asks

@@ -63,8 +63,8 @@ Each proof is about the calls that return. None says that the editor can't crash
   that. An end is held back only to leave its subtitle a millisecond, or to stay at 0:00 or later. A
   pin changes no text.
 - A pin that would reach or pass another anchor is refused. One that wouldn't is accepted, unless the
-  subtitle ends before it starts, it's pinned at 0:00 with another before it, or the times are near
-  their limit.
+  subtitle starts together with an anchor, it ends before it starts, it's pinned at 0:00 with another
+  before it, or the times are near their limit.
 - A nudge is accepted just when it has room, as NOTES.md describes, and moves one edge by its step.
 - A split shares out the time by the two halves' counts of characters, to the nearest millisecond,
   unless that would leave one with none.
@@ -87,7 +87,8 @@ Each proof is about the calls that return. None says that the editor can't crash
   characters at the cut, and adds only a direction mark. Choosing where a word starts is only tested.
 - A merge shows all of both texts, with a line break between them, and keeps both comments.
 - Once a file is decoded, reading it keeps every line that isn't blank, whole and in order, as part of
-  the head, a subtitle or the tail. Telling dialogue from numbers and comments is only tested.
+  the head, a subtitle or the tail. Telling dialogue from numbers, settings, comments and damaged
+  times is only tested.
 - The text that's saved has every such line of the head, the tail, and each subtitle's comments,
   identifier and text, whole and in order. It adds only lines of times, and SubRip's numbers. A time
   that you didn't change is spelled as it was, unless it's a start as short as `1.5` or `1:02`.
@@ -103,10 +104,12 @@ open. The same check is made at each split and merge, which is refused if it fai
 
 ## What's only tested
 - A letter that's stored as several others counts once, as in Korean, Hindi or a joined emoji.
-- A split never cuts a word or a letter in two, and both halves keep their styles.
+- A split never cuts a letter in two, nor a word in a script that has spaces, nor a word from its
+  ruby reading. Both halves keep their styles.
 - Decoding and encoding UTF-8, UTF-16 and line endings, and reading and spelling a time. Those are
   shared by the save and its check.
-- A file that opens can be saved, after any splits and merges.
+- A file that opens can be saved, and the editor doesn't start if the place to save isn't a file.
 - A tidy file that wasn't edited is saved byte for byte, a crash or a failing disk leaves the old
   file or the new one, and another program's changes aren't replaced without asking.
-- That each key makes the edit that it should, the screen, and a file of 50,000 subtitles.
+- That each key makes the edit that it should, the screen, a file of 50,000 subtitles, and a subtitle
+  of 20,000 words.
