@@ -222,7 +222,7 @@ fn paragraph(lines: [Str]) -> Text {
   first = lines.find_where(line => not line.is_blank()) else lines.size
   kept = without_blank_end(lines[first..])
   proof blank_lines_can_go(lines[..first])
-  proof blank_lines_can_go(lines[first..][kept.size..])
+  proof blank_lines_can_go(lines[first..][kept.size..])  // Those at the end go too.
   proof lines_can_be_cut(lines[first..], kept.size)
   proof joining_keeps_lines(kept)
   kept.join("\n")

@@ -145,8 +145,6 @@ pub proof fn sealed_text_is_seen_alone(text: [u8], sealed: [u8]) {
   if text.size > 0 and sealed.size > 0 {
     size = piece_size(text)
     sealed_text_closes_nothing(text, sealed)
-    prove (text + sealed)[..size] == text[..size]
-      and (text + sealed)[size..] == text[size..] + sealed
     sealed_text_is_seen_alone(text[size..], sealed)
   }
 }
