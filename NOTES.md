@@ -1,25 +1,7 @@
 # Notes
 
 ## Open questions
-- **What happens outside the anchors?** SPEC.md only says that everything between them stretches.
-  Subtitles before the first anchor or after the last one slide along with it, since they couldn't
-  otherwise stay in order. So one pin fixes a constant delay. To protect a part that's already
-  right, pin its two ends where they are.
-- **Does a pin hold the whole subtitle, or only its start?** The whole subtitle: an anchor keeps its
-  length. So a squeeze can bring the next subtitle under an anchor's end, which shows as an overlap.
-- **Should a pin move WebVTT's times for single words?** They're kept as written, so after a pin
-  `<00:02.000>` can lie outside its subtitle. Moving them would mean that a pin changes the text.
-- **Should unsaved work outlive a closed terminal, or a disk that can't be written?** It doesn't.
-  That would take a recovery file, or a way to save under another name.
-- **Should a merge undo SubStation's tags?** It leaves them as they are, so an open `{\i1}` in the
-  first text runs on into the second, and the second's `{\an8}` may move both.
-- **Which other markup should be understood?** `< i>`, `\h` and `\N` count as characters, which can
-  give a false warning. `<br>` isn't a line break, so the words beside it run together in the editor.
-  `<door slams>` is a tag, so it's neither shown nor counted. All of them are saved as written.
-- **Should Thai, Lao, Khmer and Burmese split only at spaces?** The editor has no dictionary, so the
-  place that it suggests may be inside a word, and the translator has to move it.
-- **Should a line of no-break spaces be kept?** Some files put one below a text to raise it. It counts
-  as blank, so saving drops it.
+None.
 
 ## Rules that must always hold
 1. An anchor stays exactly where I pinned it.
@@ -29,6 +11,8 @@
 5. Splitting, merging and saving never lose or change a word, in any script.
 6. A time that I didn't change is saved just as it was.
 7. Undo brings back exactly what I had.
+8. A rescue never replaces or changes a file that exists, and `W` never replaces another file without
+   asking.
 
 ## Other rules
 **Warnings**
@@ -65,11 +49,19 @@
   subtitle before has none, so is a number with blank lines on both sides, and one right above the
   times that's in sequence with the number before or after. Any other is dialogue.
 - Subtitles that are out of order are sorted when the file is opened, and saved that way.
-- A line that has only spaces and zero-width characters counts as blank.
+- A line that has only spaces, no-break spaces and zero-width characters counts as blank.
 - Saving tidies a file to one blank line between subtitles, one kind of line ending and one space on
   each side of `-->`. SubRip's numbers start again from 1 if the number of subtitles has changed.
   A subtitle that had no number gets one if the text above it would be read as its number.
 - If a merge brings together two times as short as those in `1 --> 4`, the start is written in full.
 - The editor doesn't start if the place to save is a folder, a pipe or a device.
 - Saving asks first if the file has contents that the editor didn't read or write. Quitting asks
-  about unsaved edits, but a signal or a closed terminal ends the editor without saving.
+  about unsaved edits.
+- `W` saves under a name that's taken from the working folder, with no meaning for `~`. It asks
+  about any file but the present place to save, even one with the same contents, a hard link or the
+  file that was opened. Then that's the place to save, and the top line has its name without its
+  folder. If it's canceled or fails, nothing changes.
+- A closed terminal, or a signal that can be caught, rescues unsaved edits to a new file beside the
+  place to save, or else in the working folder. `.rescued` goes before the name's last extension, or
+  at its end if it has none. The editor prints the name or the failure. Quitting by a key rescues
+  nothing.

@@ -47,7 +47,14 @@ reading speed in characters a second, which is 17 by default.
 **To mend drift,** select an early subtitle, press `a`, and type the time at which your player says
 that it's spoken, such as `1.5` or `1:02:03.4`. Enter alone pins it where it is. Then pin a late one.
 Everything between two anchors stretches evenly, and what's before the first or after the last
-slides along with it.
+slides along with it. So to mend a wrong frame rate, pin the very first subtitle and the very last.
+
+## Limits
+- An anchor keeps its length, even where that makes an overlap.
+- `< i>` is text. `<door slams>` is a tag, so it's saved, but isn't shown or counted.
+- Thai, Lao, Khmer and Burmese split at any letter, so the suggested place may be inside a word.
+- A line of no-break spaces is blank, so saving drops one that's below a text.
+- A save replaces the file, which breaks a hard link.
 
 ## What's proved
 Each proof is about the calls that return. None says that the editor can't crash.
