@@ -69,6 +69,14 @@ test "it doesn't start if the output is a folder, where no edit could be saved" 
   })
 }
 
+test "it doesn't start if the folder to save in doesn't exist" with scenarios {
+  with_film(() => {
+    editor = start_command("film.srt -o nope/b.srt", has_terminal: true)
+    expect editor.wait_for_exit(5s) == 1
+    expect editor.terminal_output().contains("can't save to nope/b.srt: its folder doesn't exist")
+  })
+}
+
 const nudged_film = film.replace("00:00:01,000", "00:00:01,100")
 
 test "an edit is saved, and nothing else changes" with scenarios {
