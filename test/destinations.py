@@ -43,6 +43,7 @@ os.mkfifo("fifo")
 os.symlink("film.srt", "link")
 os.symlink("later.srt", "dangling")
 os.symlink("folder", "folder_link")
+os.symlink("missing", "dangling_folder")
 
 for arguments, saved_in in [
     ("film.srt", "film.srt"),
@@ -63,3 +64,22 @@ for arguments, saved_in in [
     if saved_in:
         with open(saved_in, "rb") as file:
             assert file.read() == film.replace(b"01,000", b"01,100"), arguments
+
+# The same goes for each kind of thing on the way there. The system says which can be written to.
+for first in ["folder", "folder_link", "missing", "film.srt", "fifo", "dangling_folder"]:
+    for second in ["", "/..", "/missing", "/missing/.."]:
+        path = f"{first}{second}/deep.srt"
+        try:
+            open(path, "x").close()
+            os.remove(path)
+            expected = "saved"
+        except (FileNotFoundError, NotADirectoryError):
+            expected = "refused"
+
+        os.symlink(path, "shortcut")
+        for output in [path, "shortcut"]:
+            found = outcome(f"film.srt -o {output}")
+            assert found == expected, f"{output}, for {path}: the edit was {found}"
+            if found == "saved":
+                os.remove(path)
+        os.remove("shortcut")
