@@ -54,7 +54,8 @@ None.
   each side of `-->`. SubRip's numbers start again from 1 if the number of subtitles has changed.
   A subtitle that had no number gets one if the text above it would be read as its number.
 - If a merge brings together two times as short as those in `1 --> 4`, the start is written in full.
-- The editor doesn't start if the place to save is a folder, a pipe or a device.
+- The editor doesn't start if the place to save is a folder, a pipe or a device, or if its folder
+  doesn't exist.
 - Saving asks first if the file has contents that the editor didn't read or write. Quitting asks
   about unsaved edits.
 - `W` saves under a name that's taken from the working folder, with no meaning for `~`. It asks

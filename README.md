@@ -115,7 +115,8 @@ open. The same check is made at each split and merge, which is refused if it fai
   ruby reading. Both halves keep their styles.
 - Decoding and encoding UTF-8, UTF-16 and line endings, and reading and spelling a time. Those are
   shared by the save and its check.
-- A file that opens can be saved, and the editor doesn't start if the place to save isn't a file.
+- A file that opens can be saved, and the editor doesn't start if the place to save isn't a file or
+  has no folder.
 - A tidy file that wasn't edited is saved byte for byte, a crash or a failing disk leaves the old
   file or the new one, and another program's changes aren't replaced without asking.
 - That each key makes the edit that it should, the screen, a file of 50,000 subtitles, and a subtitle

@@ -1,4 +1,5 @@
 // The file that the subtitles are saved to.
+import file_details
 import io
 import ./cue { Cue }
 import ./document { Layout }
@@ -13,6 +14,33 @@ pub type Destination {
 // Saving would destroy something that the editor hasn't seen, such as a word that was corrected in
 // another program.
 pub data Conflict {}
+
+// Why no save to a path could work.
+pub type Unusable = not_a_file | no_folder
+
+pub Unusable is Shown {
+  fn text(self) -> LogLine {
+    match self {
+      :not_a_file => "it isn't a file"
+      :no_folder => "its folder doesn't exist"
+    }
+  }
+}
+
+pub fn check_place(path: Path) {
+  is_file = io.stat(path).map(found => found.kind is :file) else true
+  if not is_file or name_of(path) is "" | "." | ".." { fail Unusable.not_a_file }
+
+  // A save follows a link, so it's the folder at the far end that matters.
+  folder = file_details.resolve_link(path).parent() else return
+  if io.stat(folder)?.kind is not :folder { fail Unusable.no_folder }
+}
+
+// Returns what follows the last slash.
+pub fn name_of(path: Path) -> Text {
+  whole = path.display()
+  whole.cut_last('/').1 else whole
+}
 
 pub fn Destination.new(path: Path, take layout: Layout, take opened: List<u8>) -> Destination {
   Destination { path, layout: Frozen.of(layout), known: Frozen.of(opened) }

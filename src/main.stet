@@ -51,16 +51,12 @@ fn main() -> u8 {
   }
 
   target = options.output else options.file
-  name = target.text().cut_last('/').1 else target.text()
-
-  // The editor can't save under another name, so finding this out later would lose the work.
-  existing = io.stat(target.path()) catch e { return io.report(1, "retime: {e}") }
-  if name.is_empty() or (existing is some(found) and found.kind is not :file) {
-    return io.report(1, "retime: can't save to {target}. Name a file with -o")
+  destination.check_place(target.path()) catch e {
+    return io.report(1, "retime: can't save to {target}: {e}. Name a file with -o")
   }
 
   file = Destination(target.path(), opened.layout, bytes)
-  var app = App(name, opened.cues, file, options.cps)
+  var app = App(destination.name_of(target.path()), opened.cues, file, options.cps)
   ending = run_on_screen(edit app) catch e {
     return io.report(1, "retime: can't use the terminal: {e}")
   }
