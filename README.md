@@ -42,7 +42,8 @@ reading speed in characters a second, which is 17 by default.
 | `a` `x` | Pin as an anchor, or unpin |
 | `c` | Choose the reading speed |
 | `u` `r` | Undo or redo |
-| `w` `q` `?` | Save, quit, or list the keys |
+| `w` `W` | Save, or save under another name, where `w` saves from then on |
+| `q` `?` | Quit, or list the keys |
 
 **To mend drift,** select an early subtitle, press `a`, and type the time at which your player says
 that it's spoken, such as `1.5` or `1:02:03.4`. Enter alone pins it where it is. Then pin a late one.

@@ -1,7 +1,7 @@
 // The editor's state, and what the translator can do to it. It knows nothing about the screen.
 import io
 import ./cue { Cue, Edge }
-import ./destination { Conflict, Destination }
+import ./destination { Conflict, Destination, Unusable }
 import ./dividing { Halves }
 import ./document { Unreadable }
 import ./history { History, Version }
@@ -27,7 +27,11 @@ pub table Question | prompt: Str {
   speed_limit      | "Reading speed, in characters a second:"
   pin_time         | "Pin this subtitle's start at (h:mm:ss.mmm):"
   time_to_show     | "Go to (h:mm:ss):"
+  file_name        | "Save as:"
 }
+
+// What a save does besides writing the subtitles.
+pub data Saving { new_name: Text? = none, then_quit: Bool = false }
 
 // What the keys are being used for.
 pub type Mode =
@@ -36,11 +40,10 @@ pub type Mode =
   | asking(Question)
   | reading_help
   | confirming_quit
-  | confirming_overwrite(then_quit: Bool)
+  | confirming_overwrite(Conflict, Saving)
   | finished
 
 pub type App {
-  pub readonly name: Text,
   pub readonly track: Track,
   pub readonly selected: Size = 0,
   pub readonly step: Step = :tenth,
@@ -67,12 +70,7 @@ pub spec fn App.earlier(self) -> [[Cue]] { @history.earlier(@track.cues) }
 // What they had before each undo that can still be redone.
 pub spec fn App.later(self) -> [[Cue]] { @history.later(@track.cues) }
 
-pub fn App.new(
-  name: Str,
-  take cues: List<Cue>,
-  take destination: Destination,
-  limit: speed.Limit,
-) -> App {
+pub fn App.new(take cues: List<Cue>, take destination: Destination, limit: speed.Limit) -> App {
   require cues.size > 0
 
   notice: Notice? = if cues.is_sorted_by(cue => cue.start) {
@@ -84,7 +82,6 @@ pub fn App.new(
   track = Track(cues)
   saved = Frozen.of(copy track.cues)
   App {
-    name,
     warnings: warnings.find(track, limit),
     viewport: Viewport(track.cues[0]),
     track,
@@ -94,6 +91,8 @@ pub fn App.new(
     saved,
   }
 }
+
+pub fn App.name(self) -> Text { @destination.name() }
 
 pub fn App.cue(self) -> read Cue { @track.cues[@selected] }
 
@@ -137,18 +136,21 @@ pub fn App.default_answer(self, question: Question) -> Text {
   match question {
     :speed_limit => "{@limit}"
     :pin_time | :time_to_show => timecode.format(@cue().start)
+    :file_name => ""
   }
 }
 
 const time_hint = "Type a time such as 1:02:03.5, 2:03 or 123."
 
-// An answer that's refused stays on the screen, to be corrected.
+// An answer that's refused stays on the screen, to be corrected. A save has its own outcomes.
 pub fn App.submit(edit self, question: Question) {
   answer = if @answer.is_blank() { @default_answer(question) } else { copy @answer.trim() }
   match question {
     :speed_limit => @set_limit(answer)
     :pin_time => @pin(timecode.parse(answer) else return @complain(time_hint))
     :time_to_show => @go_to_time(timecode.parse(answer) else return @complain(time_hint))
+    :file_name if answer.is_empty() => @complain("Type the name of a file.")
+    :file_name => return @save(Saving { new_name: answer })
   }
 
   if not @has_problem() { @mode = :browsing }
@@ -270,20 +272,24 @@ fn review(track: Track, limit: speed.Limit, saved: [Cue]) -> (List<Warning>, Boo
   (warnings.find(track, limit), not cue.have_same_content(track.cues, saved))
 }
 
-pub fn App.save(edit self, overwrite: Bool = false, then_quit: Bool = false) {
+pub fn App.save(edit self, saving: Saving = Saving {}, overwrite: Bool = false) {
   // A save that fails loses no edit, and doesn't end the editor.
   claim @track == old @track and @history == old @history
-  claim before Destination.save(_, cues, _) { cues == old @track.cues }
+  claim before Destination.save(_, cues, may_replace, _) {
+    cues == old @track.cues and may_replace == overwrite
+  }
+
   claim if Destination.save returned _ {
     not @is_modified and @saved.value == @track.cues
   } else {
-    @saved == old @saved and @mode is not :finished
+    @saved == old @saved and @destination == old @destination and @mode is not :finished
   }
 
   @mode = :browsing
-  @destination.save(@track.cues, overwrite) catch e {
+  @destination.save(@track.cues, overwrite, saving.new_name) catch e {
     match e {
-      Conflict(_) => @mode = :confirming_overwrite(then_quit)
+      Conflict(conflict) => @mode = :confirming_overwrite(conflict, saving)
+      Unusable(why) => @complain("Not saved to {saving.new_name else @name()}: {why}.")
       Unreadable(_) => @complain("Not saved: it wouldn't open again as it is.")
       io.Error(error) => @complain("Not saved: {error}")
     }
@@ -294,7 +300,7 @@ pub fn App.save(edit self, overwrite: Bool = false, then_quit: Bool = false) {
   @saved = Frozen.of(copy @track.cues)
   @is_modified = false
   @notice = Notice { text: "Saved {@track.cues.size.with_noun("subtitle", "subtitles")}." }
-  if then_quit { @mode = :finished }
+  if saving.then_quit { @mode = :finished }
 }
 
 pub fn App.quit(edit self) {

@@ -1,6 +1,7 @@
 // The file that the subtitles are saved to.
 import file_details
 import io
+import system
 import ./cue { Cue }
 import ./document { Layout }
 
@@ -13,7 +14,13 @@ pub type Destination {
 
 // Saving would destroy something that the editor hasn't seen, such as a word that was corrected in
 // another program.
-pub data Conflict {}
+pub table Conflict | question: Str {
+  changed          | "The file on disk has contents that you didn't open. Replace them?"
+  taken            | "A file with that name already exists. Replace it?"
+}
+
+// How long to wait for another program's save of the same file.
+const save_wait = 2s
 
 // Why no save to a path could work.
 pub type Unusable = not_a_file | no_folder
@@ -37,7 +44,7 @@ pub fn check_place(path: Path) {
 }
 
 // Returns what follows the last slash.
-pub fn name_of(path: Path) -> Text {
+fn name_of(path: Path) -> Text {
   whole = path.display()
   whole.cut_last('/').1 else whole
 }
@@ -46,27 +53,51 @@ pub fn Destination.new(path: Path, take layout: Layout, take opened: List<u8>) -
   Destination { path, layout: Frozen.of(layout), known: Frozen.of(opened) }
 }
 
+pub fn Destination.name(self) -> Text { name_of(@path) }
+
 // True if a file with these cues would read back the same, as a save requires.
 pub fn Destination.can_hold(self, cues: [Cue]) -> Bool {
   _ = @layout.value.write(cues) catch _ { return false }
   true
 }
 
-pub fn Destination.save(edit self, cues: [Cue], overwrite: Bool) {
-  claim if succeeds { io.update returned _ }
+// With `new_name`, that file becomes the destination, but only if the save succeeds.
+pub fn Destination.save(edit self, cues: [Cue], overwrite: Bool, new_name: Str? = none) {
+  claim if succeeds { io.update returned _ or io.save_new returned _ }
   claim if succeeds { @known.value == @layout.value.write(cues) } else { self == old self }
 
+  // No other file is replaced unless the translator has said so.
+  claim never uses files except [files.read, io.update, io.save_new]
+  claim before io.update(written, _, _, _) {
+    overwrite or written == old @path or is_same_place(written, old @path) returned true
+  }
+
+  path = if new_name is some(name) { system.any_path(name) } else { copy @path }
+  if new_name is not none { check_place(path) }
   bytes = @layout.value.write(cues)
-  io.update(@path, wait: 2s, current => {
-    claim if succeeds { result == bytes }
+  if overwrite or new_name is none or is_same_place(path, @path) {
+    io.update(path, wait: save_wait, current => {
+      claim if succeeds { result == bytes }
 
-    // The file may already have the new bytes, if the last save failed just as it was ending.
-    if not overwrite and current is some(found) and found != @known.value and found != bytes {
-      fail Conflict {}
+      // The file may already have the new bytes, if the last save failed just as it was ending.
+      if not overwrite and current is some(found) and found != @known.value and found != bytes {
+        fail Conflict.changed
+      }
+
+      copy bytes
+    })
+  } else {
+    io.save_new(path, bytes, save_wait) catch io.Error { reason: :exists, .. } {
+      fail Conflict.taken
     }
+  }
 
-    copy bytes
-  })
-
+  @path = path
   @known = Frozen.of(bytes)
+}
+
+// A hard link is another place, since a save replaces only one of a file's names. So is a path that
+// can't be followed, because the answer only decides whether to ask.
+fn is_same_place(a: Path, b: Path) -> Bool {
+  (io.real_path(a) == io.real_path(b)) catch _ { false }
 }

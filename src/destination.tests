@@ -30,3 +30,13 @@ test "whatever fails in a save, the file is the old one or the new one" {
   expect Fs.files["film.srt"] == after.bytes
     or (not is_saved and Fs.files["film.srt"] == before.bytes)
 }
+
+test "a symbolic link to the present file is that file, and a hard link is another" {
+  file_details.make_symlink("film.srt", "soft.srt")
+  file_details.make_hard_link("film.srt", "hard.srt")
+  opened = document.parse(after)
+  var file = Destination("film.srt", opened.layout, copy before.bytes)
+  expect file.save(opened.cues, overwrite: false, new_name: "hard.srt") fails :taken
+  file.save(opened.cues, overwrite: false, new_name: "soft.srt")
+  expect io.read_text("film.srt") == after and io.read_text("hard.srt") == before
+}

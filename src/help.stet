@@ -20,6 +20,7 @@ const keys = [
   ("c", "Choose the reading speed"),
   ("u r", "Undo or redo"),
   ("w  Ctrl-S", "Save"),
+  ("W", "Save under another name"),
   ("q  Ctrl-C", "Quit"),
 ]
 

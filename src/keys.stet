@@ -1,7 +1,7 @@
 // What each key does.
 import extra/term_ui as ui
 import extra/tui { Key }
-import ./app { App }
+import ./app { App, Saving }
 
 const page_size = 10
 
@@ -27,7 +27,7 @@ pub fn handle(edit app: App, event: tui.Event) -> Bool {
     :asking(_) => false  // The view's text input takes it.
     :reading_help => handle_help(edit app, key)
     :confirming_quit => handle_quit_question(edit app, key)
-    :confirming_overwrite(then_quit) => handle_overwrite_question(edit app, key, then_quit)
+    :confirming_overwrite(_, saving) => handle_overwrite_question(edit app, key, saving)
     :finished => true
   }
 
@@ -61,6 +61,7 @@ fn handle_browsing(edit app: App, key: Key) -> Bool {
     :char('u') => app.undo()
     :char('r') => app.redo()
     :char('w') => app.save()
+    :char('W') => app.ask(:file_name)
     :char('?') | :function(1) => app.mode = :reading_help
     :char('q') => app.quit()
     else => return false
@@ -89,7 +90,7 @@ fn handle_help(edit app: App, key: Key) -> Bool {
 
 fn handle_quit_question(edit app: App, key: Key) -> Bool {
   match key {
-    :char('y') => app.save(then_quit: true)
+    :char('y') => app.save(Saving { then_quit: true })
     :char('n') => app.mode = :finished
     else => return false
   }
@@ -97,9 +98,9 @@ fn handle_quit_question(edit app: App, key: Key) -> Bool {
   true
 }
 
-fn handle_overwrite_question(edit app: App, key: Key, then_quit: Bool) -> Bool {
+fn handle_overwrite_question(edit app: App, key: Key, saving: Saving) -> Bool {
   match key {
-    :char('y') => app.save(overwrite: true, then_quit: then_quit)
+    :char('y') => app.save(saving, overwrite: true)
     :char('n') => app.mode = :browsing
     else => return false
   }

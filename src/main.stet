@@ -56,7 +56,7 @@ fn main() -> u8 {
   }
 
   file = Destination(target.path(), opened.layout, bytes)
-  var app = App(destination.name_of(target.path()), opened.cues, file, options.cps)
+  var app = App(opened.cues, file, options.cps)
   ending = run_on_screen(edit app) catch e {
     return io.report(1, "retime: can't use the terminal: {e}")
   }

@@ -1,9 +1,10 @@
 // These tests run the real main on a simulated machine, with a terminal and a disk.
 import extra/tui
 import server/scenarios {
-  CommandResult, HostProcess, becomes_true, main_host, read_file, run_command, start_command,
-  write_file,
+  CommandResult, HostProcess, becomes_true, main_host, read_file, read_file_bytes, run_command,
+  start_command, write_file,
 }
+import ./encoding { Encoding }
 
 const film = """
   1
@@ -132,6 +133,93 @@ test "a save that fails keeps the file, and the editor stays open" with scenario
     expect read_file("film.srt") == film and editor.exit_code() is none
     main_host().edit_disk(disk => disk.free_bytes = 1 << 30)
     press(editor, "w", "Saved")
+  })
+}
+
+fn short_film(end: Str) -> Text { "1\n00:00:01,000 --> 00:00:0{end}\nGood morning.\n" }
+
+fn with_short_film(scene: fn()) {
+  with_film(() => {
+    write_file("a.srt", short_film("2,000"))
+    scene()
+  })
+}
+
+fn top_line(editor: HostProcess) -> Text { screen(editor).lines()[0] }
+
+test "W saves under another name, and w saves there from then on" with scenarios {
+  with_short_film(() => {
+    editor = open("a.srt")
+    press(editor, ".Wb.srt\r", "Saved")
+    expect read_file("b.srt") == short_film("2,100") and top_line(editor).starts_with(" b.srt ")
+    press(editor, ".", "unsaved")
+    press(editor, "w", "Saved")
+    expect read_file("b.srt") == short_film("2,200")
+    editor.type_text("q")
+    expect editor.wait_for_exit(5s) == 0 and read_file("a.srt") == short_film("2,000")
+  })
+}
+
+test "a W that fails or is declined changes nothing" with scenarios {
+  with_short_film(() => {
+    editor = open("a.srt")
+    press(editor, ".Wnope/b.srt\r", "Not saved to nope/b.srt: its folder doesn't exist.")
+    press(editor, "W.\r", "it isn't a file")
+    press(editor, "W\r", "Type the name")
+    press(editor, "b.srt\x1b", "w save")
+    press(editor, "Wnotes.txt\r", "Replace it?")
+    press(editor, each("n", "\x1b", "\x03"), "w save")
+    expect top_line(editor).starts_with(" a.srt ") and top_line(editor).contains("unsaved")
+    press(editor, "w", "Saved")
+    expect read_file("a.srt") == short_film("2,100")
+    expect read_file("notes.txt") == "Hi" and read_file("b.srt") is none
+  })
+}
+
+test "W asks about any other file, whatever is in it, and replaces it after a yes" with scenarios {
+  with_short_film(() => {
+    contents = each("", "Hi", short_film("2,000"), short_film("2,100"))
+    write_file("b.srt", contents)
+    editor = open("a.srt")
+    press(editor, ".Wb.srt\r", "Replace it?")
+    expect read_file("b.srt") == contents
+    press(editor, "y", "Saved")
+    expect read_file("b.srt") == short_film("2,100") and top_line(editor).starts_with(" b.srt ")
+    press(editor, "Wa.srt\r", "Replace it?")
+    expect read_file("a.srt") == short_film("2,000")
+  })
+}
+
+test "W asks about the present file only if another program has changed it" with scenarios {
+  with_short_film(() => {
+    editor = open("a.srt")
+    name = each("a.srt", "./a.srt")
+    press(editor, ".W{name}\r", "Saved")
+    write_file("a.srt", "Changed")
+    press(editor, "W{name}\r", "Replace them?")
+    expect read_file("a.srt") == "Changed"
+  })
+}
+
+test "W keeps the format and the encoding, whatever the name is" with scenarios {
+  with_film(() => {
+    encoding = Encoding { charset: :utf16_big, line_ending: "\r\n" }
+    write_file("wide.srt", encoding.encode(film))
+    press(open("wide.srt"), "]Wb.vtt\r", "Saved")
+    expect read_file_bytes("b.vtt") == encoding.encode(nudged_film)
+  })
+}
+
+test "when two editors take one new name at once, one of them is asked" with scenarios {
+  with_film(() => {
+    editors = [open(), open()]
+    editors[0].type_text("]Wb.srt\r")
+    editors[1].type_text(".Wb.srt\r")
+    expect becomes_true(
+      5s,
+      () => editors.count(editor => screen(editor).contains("Saved")) == 1
+        and editors.count(editor => screen(editor).contains("Replace it?")) == 1,
+    )
   })
 }
 

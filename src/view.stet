@@ -27,7 +27,7 @@ pub fn show(edit app: App) {
 
 fn title_bar(app: App) {
   ui.row(gap: 2, padding: (1, 0), style: Style { reverse: true }, () => {
-    ui.label(app.name, style: Style { bold: true }, width: :fill)
+    ui.label(app.name(), style: Style { bold: true }, width: :fill)
     if app.is_modified { ui.label("unsaved") }
     ui.label("step {app.step.label}")
     ui.label("{app.selected + 1}/{app.track.cues.size}")
@@ -93,7 +93,6 @@ fn warning_count(look: Look, count: Int, label: Str) {
 const key_hints = "? help  [ ] start  , . end  s split  m merge  a pin  n warning  w save  q quit"
 const split_prompt = "Split at which word?  ←→ choose  Enter split  Esc cancel"
 const quit_prompt = "Save before quitting?  y save  n discard  Esc stay"
-const overwrite_prompt = "The file on disk has contents that you didn't open. Replace them?  y/n"
 
 fn status_line(edit app: App) {
   if app.notice is some(notice) {
@@ -110,6 +109,6 @@ fn status_line(edit app: App) {
     }
     :reading_help => help.show()
     :confirming_quit => ui.text(quit_prompt, style: emphasis)
-    :confirming_overwrite(_) => ui.text(overwrite_prompt, style: emphasis)
+    :confirming_overwrite(conflict, _) => ui.text("{conflict.question}  y/n", style: emphasis)
   }
 }

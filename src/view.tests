@@ -19,7 +19,7 @@ type Editor { app: App, session: ui.Session }
 fn Editor.new(take cues: List<Cue>) -> Editor {
   layout = document.parse("1\n00:00:00,000 --> 00:00:01,000\n").layout
   Editor {
-    app: App("film.srt", cues, Destination("film.srt", layout, []), speed.default_limit),
+    app: App(cues, Destination("film.srt", layout, []), speed.default_limit),
     session: ui.Session.new((80, 24)),
   }
 }
@@ -376,7 +376,7 @@ test "if a file opens, then whatever edits are accepted can be saved" (
   opened = document.parse(file) catch _ { return }
   destination = Destination("film.srt", opened.layout, [])
   var editor = Editor {
-    app: App("film.srt", opened.cues, destination, speed.default_limit),
+    app: App(opened.cues, destination, speed.default_limit),
     session: ui.Session.new((80, 24)),
   }
 
