@@ -50,6 +50,10 @@ that it's spoken, such as `1.5` or `1:02:03.4`. Enter alone pins it where it is.
 Everything between two anchors stretches evenly, and what's before the first or after the last
 slides along with it. So to mend a wrong frame rate, pin the very first subtitle and the very last.
 
+**If the terminal is closed,** or a signal ends the editor, unsaved edits go to a new file beside the
+place to save: `film.rescued.srt` for `film.srt`, or if that's taken `film.rescued-2.srt`, and so on.
+If that folder can't be written to, they go in the working folder. The editor prints the name.
+
 ## Limits
 - An anchor keeps its length, even where that makes an overlap.
 - `< i>` is text. `<door slams>` is a tag, so it's saved, but isn't shown or counted.

@@ -303,6 +303,9 @@ pub fn App.save(edit self, saving: Saving = Saving {}, overwrite: Bool = false) 
   if saving.then_quit { @mode = :finished }
 }
 
+// Keeps the edits in a new file, when there's no chance to ask about them. Returns its path.
+pub fn App.rescue(self) -> Path { @destination.rescue(@track.cues) }
+
 pub fn App.quit(edit self) {
   claim (@mode is :finished) == cue.have_same_content(@track.cues, @saved.value)
 

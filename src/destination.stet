@@ -101,3 +101,39 @@ pub fn Destination.save(edit self, cues: [Cue], overwrite: Bool, new_name: Str? 
 fn is_same_place(a: Path, b: Path) -> Bool {
   (io.real_path(a) == io.real_path(b)) catch _ { false }
 }
+
+// Writes what a save would to a new file beside the destination, or else in the working folder.
+// Returns that file's path.
+pub fn Destination.rescue(self, cues: [Cue]) -> Path {
+  // No file that exists is replaced or changed.
+  claim never uses files except [io.save_new]
+  claim before io.save_new(_, written, _) { written == @layout.value.write(cues) }
+  claim if succeeds { io.save_new(result) returned _ }
+
+  bytes = @layout.value.write(cues)
+  name = @name()
+  folder = copy @path.display().trim_suffix(name)
+  save_under_free_name(folder, name, bytes) catch _ { save_under_free_name("", name, bytes) }
+}
+
+// `folder` is empty, or ends with its slash.
+fn save_under_free_name(folder: Str, name: Str, bytes: [u8]) -> Path {
+  var number = 1
+  loop {
+    path = system.any_path(folder + rescue_name(name, number))
+    io.save_new(path, bytes, save_wait) catch io.Error { reason: :exists, .. } {
+      number += 1
+      continue
+    }
+
+    return path
+  }
+}
+
+fn rescue_name(name: Str, number: Int) -> Text {
+  mark = if number == 1 { "rescued" } else { "rescued-{number}" }
+  match name.cut_last('.') {
+    (stem, some(extension)) if not stem.is_empty() => "{stem}.{mark}.{extension}"
+    else => "{name}.{mark}"
+  }
+}

@@ -12,8 +12,8 @@ import ./document
 import ./speed
 import ./view
 
-// Nothing is written except by a save, which reads its bytes back first.
-claim never uses files except [files.read, Destination.save]
+// Nothing is written except by a save or a rescue, which read their bytes back first.
+claim never uses files except [files.read, Destination.save, Destination.rescue]
 
 // Edits the timing of the subtitles in FILE, which is SubRip (.srt) or WebVTT (.vtt).
 data Options {
@@ -33,14 +33,27 @@ const time_to_stop = 5s
 fn run_on_screen(edit app: App) -> ui.Ending {
   options = ui.Options { uses_mouse: false, uses_alt: false }
   (ending, received) = terminal.full_screen(time_to_stop, screen => with ScreenIo = screen.io() {
-    ui.run(edit app, options, (edit draft, edit provider) => with ui.View = edit provider {
+    ended = ui.run(edit app, options, (edit draft, edit provider) => with ui.View = edit provider {
       view.show(edit draft)
     })
+
+    // This is done here, where a second signal is still caught.
+    if ended is :interrupted and app.is_modified { as_cleanup(() => rescue(app)) }
+    ended
   })
 
   // If a signal stopped the program, it exits by that signal once main has returned.
   if received is some(signal) { Signals.exit_with_signal(signal) }
   ending
+}
+
+// The log is shown once the screen has been left.
+fn rescue(app: App) {
+  path = app.rescue() catch e {
+    return Log.line("retime: couldn't rescue the unsaved edits: {e}")
+  }
+
+  Log.line("retime: the unsaved edits are in {path}")
 }
 
 fn main() -> u8 {
@@ -61,9 +74,5 @@ fn main() -> u8 {
     return io.report(1, "retime: can't use the terminal: {e}")
   }
 
-  match ending {
-    :quit => 0
-    :interrupted if app.is_modified => io.report(1, "retime: stopped with edits that weren't saved")
-    :interrupted => 1
-  }
+  if ending is :quit { 0 } else { 1 }
 }

@@ -1,4 +1,5 @@
 // These tests run the real main on a simulated machine, with a terminal and a disk.
+import unix
 import extra/tui
 import server/scenarios {
   CommandResult, HostProcess, becomes_true, main_host, read_file, read_file_bytes, run_command,
@@ -223,13 +224,94 @@ test "when two editors take one new name at once, one of them is asked" with sce
   })
 }
 
-test "a signal leaves the file alone, and says that edits were lost" with scenarios {
+// Ends the editor by a signal, or else by closing its terminal, and returns what it printed.
+fn interrupt(editor: HostProcess, signal: unix.SignalKind? = none) -> Text {
+  if signal is some(kind) { editor.signal(kind) } else { editor.close_input() }
+  expect editor.wait_for_exit(10s) is some(code) and code != 0
+  editor.stderr() + editor.terminal_output()
+}
+
+fn file_names() -> List<Text> {
+  var names = List<Text>()
+  main_host().edit_disk(disk => names = disk.files.keys().sorted())
+  names
+}
+
+test "each interruption rescues the edits to a new file, and says where" with scenarios {
+  with_short_film(() => {
+    first = open("a.srt")
+    press(first, ".", "02.100")
+    expect interrupt(first).contains("a.rescued.srt")
+    second = open("a.srt")
+    press(second, "..", "02.200")
+    expect interrupt(second, each(:term, :hup, :int, :quit)).contains("a.rescued-2.srt")
+    expect read_file("a.srt") == short_film("2,000")
+    expect read_file("a.rescued.srt") == short_film("2,100")
+    expect read_file("a.rescued-2.srt") == short_film("2,200")
+  })
+}
+
+test "edits are rescued while a question is being asked" with scenarios {
+  with_film(() => {
+    editor = open()
+    (keys, shown) = each(("q", "Save before"), ("Wb", "Save as"), ("s", "Split"), ("?", "Keys"))
+    press(editor, "]" + keys, shown)
+    _ = interrupt(editor, :term)
+    expect read_file("film.rescued.srt") == nudged_film
+  })
+}
+
+test "nothing is rescued if there's no unsaved edit" with scenarios {
+  with_film(() => {
+    names = file_names()
+    editor = open()
+    (keys, shown) = each(("j", "▶ 2"), ("]uj", "▶ 2"), ("]w", "Saved"))
+    press(editor, keys, shown)
+    _ = interrupt(editor, each(none, :term))
+    expect file_names() == names
+  })
+}
+
+test "quitting by a key rescues nothing" with scenarios {
+  with_film(() => {
+    names = file_names()
+    editor = open()
+    editor.type_text("]" + each("q", "\x03") + each("n", "y"))
+    expect editor.wait_for_exit(5s) == 0 and file_names() == names
+  })
+}
+
+test "a rescue is beside the place to save, even after W" with scenarios {
+  with_film(() => {
+    write_file("done/other.srt", "")
+    (arguments, keys) = each(("film.srt -o done/b.srt", "w"), ("film.srt", "Wdone/b.srt\r"))
+    editor = open(arguments)
+    press(editor, keys, "Saved")
+    press(editor, "]", "unsaved")
+    expect interrupt(editor, :term).contains("done/b.rescued.srt")
+    expect read_file("done/b.rescued.srt") == nudged_film
+  })
+}
+
+test "a rescue that can't be written leaves the file alone, and says so" with scenarios {
   with_film(() => {
     editor = open()
     press(editor, "]", "unsaved")
-    editor.signal(:term)
-    expect editor.wait_for_exit(10s) is not none and read_file("film.srt") == film
-    expect (editor.stderr() + editor.terminal_output()).contains("weren't saved")
+    main_host().edit_disk(disk => disk.free_bytes = 0)
+    expect interrupt(editor, :term).contains("couldn't rescue the unsaved edits")
+    expect read_file("film.srt") == film and read_file("film.rescued.srt") is none
+  })
+}
+
+test "when two editors are ended at once, each one's edits are rescued" with scenarios {
+  with_short_film(() => {
+    editors = [open("a.srt"), open("a.srt")]
+    press(editors[0], ".", "02.100")
+    press(editors[1], "..", "02.200")
+    for editor in editors { editor.signal(:hup) }
+    for editor in editors { expect editor.wait_for_exit(10s) is not none }
+    rescued = ["a.rescued.srt", "a.rescued-2.srt"].filter_map(name => read_file("./{name}"))
+    expect rescued.sorted() == [short_film("2,100"), short_film("2,200")]
   })
 }
 

@@ -1,0 +1,71 @@
+#!/usr/bin/env python3
+# Ends the built program by real signals and by closing a real terminal, and looks for the edit.
+import fcntl, os, pty, select, signal, struct, termios
+
+film = b"1\n00:00:01,000 --> 00:00:02,000\nHello\n"
+edited = film.replace(b"02,000", b"02,100")
+
+
+def read_until(terminal, expected):
+    """Returns the output up to `expected`, or all of it if that's None."""
+    output = b""
+    while expected is None or expected not in output:
+        assert select.select([terminal], [], [], 60)[0], f"it hangs after {output}"
+        try:
+            chunk = os.read(terminal, 65536)
+        except OSError:  # Linux reports the end of a terminal's output as an error.
+            chunk = b""
+        if not chunk:
+            assert expected is None, f"it ended after {output}"
+            break
+        output += chunk
+    return output
+
+
+def start(has_edit):
+    child, terminal = pty.fork()
+    if child == 0:
+        fcntl.ioctl(0, termios.TIOCSWINSZ, struct.pack("HHHH", 24, 80, 0, 0))
+        for kind in endings:  # Whatever runs this script may be ignoring some of them.
+            signal.signal(kind, signal.SIG_DFL)
+        os.execve(os.environ["PROGRAM"], ["retime", "a.srt"], {"TERM": "xterm"})
+
+    read_until(terminal, b"Start")
+    if has_edit:
+        os.write(terminal, b".\x0c")  # Ctrl-L asks for the whole screen.
+        read_until(terminal, b"unsaved")
+    return child, terminal
+
+
+def check(child, kind, has_edit):
+    status = os.waitpid(child, 0)[1]
+    assert os.WIFSIGNALED(status) and os.WTERMSIG(status) == kind, f"{kind!r}: status {status}"
+    files = {}
+    for name in os.listdir():
+        if name.endswith(".srt"):
+            with open(name, "rb") as file:
+                files[name] = file.read()
+    assert files == {"a.srt": film, **({"a.rescued.srt": edited} if has_edit else {})}, (kind, files)
+    if has_edit:
+        os.remove("a.rescued.srt")
+
+
+endings = [signal.SIGTERM, signal.SIGHUP, signal.SIGINT, signal.SIGQUIT]
+
+with open("a.srt", "wb") as file:
+    file.write(film)
+
+for has_edit in [True, False]:
+    child, terminal = start(has_edit)
+    os.close(terminal)
+    check(child, signal.SIGHUP, has_edit)
+
+    for kind in endings:
+        child, terminal = start(has_edit)
+        os.kill(child, kind)
+
+        # The name has to come after the editor's screen has gone, or nobody would see it.
+        after_screen = read_until(terminal, None).split(b"\x1b[?1049l")[-1]
+        assert (b"a.rescued.srt" in after_screen) == has_edit, (kind, after_screen)
+        check(child, kind, has_edit)
+        os.close(terminal)
