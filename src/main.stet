@@ -4,7 +4,10 @@
 import cli
 import io
 import screen_io { ScreenIo }
+import sockets
+import tasks
 import terminal
+import unix
 import extra/term_ui as ui
 import ./app { App }
 import ./destination { Destination }
@@ -29,22 +32,35 @@ Options is cli.Cli {
 // How long the program has to finish after a signal such as SIGTERM.
 const time_to_stop = 5s
 
+// The signals that end a program and can be caught, apart from the four that `full_screen` catches.
+const other_signals = unix.SignalKind.all.filter(
+  kind => kind.can_be_received
+    and kind is not (:term | :int | :hup | :quit)
+    and kind is not (:winch | :chld | :cont | :tstp)
+)
+
 // Takes over the terminal, runs the view until it ends, and then puts the terminal back.
 fn run_on_screen(edit app: App) -> ui.Ending {
-  options = ui.Options { uses_mouse: false, uses_alt: false }
-  (ending, received) = terminal.full_screen(time_to_stop, screen => with ScreenIo = screen.io() {
-    ended = ui.run(edit app, options, (edit draft, edit provider) => with ui.View = edit provider {
-      view.show(edit draft)
-    })
+  ((ending, other), received) = sockets.receive_signals(other_signals, others => {
+    terminal.full_screen(time_to_stop, screen => with ScreenIo = screen.io() {
+      outcome = tasks.race(() => run_view(edit app), () => others.next())
 
-    // This is done here, where a second signal is still caught.
-    if ended is :interrupted and app.is_modified { as_cleanup(() => rescue(app)) }
-    ended
+      // This is done here, where a second signal is still caught.
+      if outcome.0 is :interrupted and app.is_modified { as_cleanup(() => rescue(app)) }
+      outcome
+    })
   })
 
   // If a signal stopped the program, it exits by that signal once main has returned.
-  if received is some(signal) { Signals.exit_with_signal(signal) }
+  if (received else other) is some(signal) { Signals.exit_with_signal(signal) }
   ending
+}
+
+fn run_view(edit app: App) -> ui.Ending {
+  options = ui.Options { uses_mouse: false, uses_alt: false }
+  ui.run(edit app, options, (edit draft, edit provider) => with ui.View = edit provider {
+    view.show(edit draft)
+  })
 }
 
 // The log is shown once the screen has been left.

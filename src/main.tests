@@ -1,5 +1,4 @@
 // These tests run the real main on a simulated machine, with a terminal and a disk.
-import unix
 import extra/tui
 import server/scenarios {
   CommandResult, HostProcess, becomes_true, main_host, read_file, read_file_bytes, run_command,
@@ -244,7 +243,7 @@ test "each interruption rescues the edits to a new file, and says where" with sc
     expect interrupt(first).contains("a.rescued.srt")
     second = open("a.srt")
     press(second, "..", "02.200")
-    expect interrupt(second, each(:term, :hup, :int, :quit)).contains("a.rescued-2.srt")
+    expect interrupt(second, each(:term, :hup, :int, :quit, :usr1)).contains("a.rescued-2.srt")
     expect read_file("a.srt") == short_film("2,000")
     expect read_file("a.rescued.srt") == short_film("2,100")
     expect read_file("a.rescued-2.srt") == short_film("2,200")

@@ -50,7 +50,8 @@ def check(child, kind, has_edit):
         os.remove("a.rescued.srt")
 
 
-endings = [signal.SIGTERM, signal.SIGHUP, signal.SIGINT, signal.SIGQUIT]
+names = "TERM HUP INT QUIT USR1 USR2 ALRM VTALRM PROF XCPU IO PWR RTMIN RTMAX"
+endings = [getattr(signal, f"SIG{name}") for name in names.split()]
 
 with open("a.srt", "wb") as file:
     file.write(film)
@@ -69,3 +70,13 @@ for has_edit in [True, False]:
         assert (b"a.rescued.srt" in after_screen) == has_edit, (kind, after_screen)
         check(child, kind, has_edit)
         os.close(terminal)
+
+# These don't end a program, so they mustn't end the editor.
+child, terminal = start(True)
+for kind in [signal.SIGWINCH, signal.SIGCHLD, signal.SIGCONT, signal.SIGURG]:
+    os.kill(child, kind)
+os.write(terminal, b"w")
+read_until(terminal, b"Saved")
+os.write(terminal, b"q")
+read_until(terminal, None)
+assert os.waitpid(child, 0)[1] == 0 and not os.path.exists("a.rescued.srt")
