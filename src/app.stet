@@ -4,6 +4,7 @@ import ./cue { Cue, Edge }
 import ./destination { Conflict, Destination, Unusable }
 import ./dividing { Halves }
 import ./document { Unreadable }
+import ./file_format { Format }
 import ./history { History, Version }
 import ./speed
 import ./timecode
@@ -96,6 +97,8 @@ pub fn App.name(self) -> Text { @destination.name() }
 
 pub fn App.cue(self) -> read Cue { @track.cues[@selected] }
 
+pub fn App.format(self) -> Format { @cue().caption.format }
+
 // Moves the selection, which stops at the first and the last subtitle.
 pub fn App.move_by(edit self, count: Int) {
   @select((@selected + count).clamp(0, @track.cues.size - 1))
@@ -170,20 +173,27 @@ pub fn App.nudge(edit self, edge: Edge, direction: Direction) {
 
 // Starts choosing a word to split at, and offers a line break, or else the word nearest the middle.
 pub fn App.begin_split(edit self) {
-  word = dividing.best_word(@cue().caption.text)
+  word = dividing.best_word(@cue().caption.text, @format())
     else return @complain("A subtitle needs two words to be split.")
   @mode = :splitting(word)
 }
 
 pub fn App.choose_word(edit self, word: Int) {
-  @mode = :splitting(word.clamp(0, dividing.word_starts(@cue().caption.text).size - 1))
+  @mode = :splitting(word.clamp(0, dividing.word_starts(@cue().caption.text, @format()).size - 1))
 }
 
-pub fn App.halves(self, word: Size) -> Halves { dividing.divide_at_word(@cue().caption.text, word) }
+pub fn App.halves(self, word: Size) -> Halves {
+  dividing.divide_at_word(@cue().caption.text, word, @format())
+}
 
 pub fn App.split(edit self, word: Size) {
   claim @track.cues == old @track.cues or any second in @track.cues[@selected + 1..] {
-    dividing.is_divided((old self).cue().caption.text, @cue().caption.text, second.caption.text)
+    dividing.is_divided(
+      (old self).cue().caption.text,
+      @cue().caption.text,
+      second.caption.text,
+      (old self).format(),
+    )
   }
 
   (index, halves) = (@selected, @halves(word))

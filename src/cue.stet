@@ -1,14 +1,18 @@
 // One subtitle, which the file formats call a cue.
+import ./file_format { Format }
 import ./markup
 import ./timecode { Time }
 
-// A cue's text, with its tags, and the number of characters that a viewer sees of it.
-pub type Caption { pub readonly text: Text, pub readonly length: Size }
-  claim @length == markup.visible_length(@text)
+// A cue's text, with its tags, the format whose markup that is, and the number of characters that a
+// viewer sees of it.
+pub type Caption { pub readonly text: Text, pub readonly format: Format, pub readonly length: Size }
+  claim @length == markup.visible_length(@text, @format)
 
-pub fn Caption.new(text: Str) -> Frozen<Caption> {
-  Frozen.of(Caption { text, length: markup.visible_length(text) })
+pub fn Caption.new(text: Str, format: Format) -> Frozen<Caption> {
+  Frozen.of(Caption { text, format, length: markup.visible_length(text, format) })
 }
+
+pub fn Caption.visible_line(self) -> Text { markup.visible_line(@text, @format) }
 
 // How the file wrote a cue, apart from its text. It's kept so that saving changes only what was
 // edited.
@@ -40,8 +44,14 @@ pub data Cue {
   source: Frozen<Source>,
 }
 
-pub fn Cue.new(start: Time, end: Time, text: Str, take source: Source = Source {}) -> Cue {
-  Cue { start, end, caption: Caption.new(text), source: Frozen.of(source) }
+pub fn Cue.new(
+  start: Time,
+  end: Time,
+  text: Str,
+  take source: Source = Source {},
+  format: Format = :subrip,
+) -> Cue {
+  Cue { start, end, caption: Caption.new(text, format), source: Frozen.of(source) }
 }
 
 pub fn Cue.duration(self) -> Int { @end - @start }
@@ -53,7 +63,10 @@ pub fn Cue.time_of(self, edge: Edge) -> Time {
 }
 
 pub spec fn looks_the_same(a: Cue, b: Cue) -> Bool {
-  a.start == b.start and a.end == b.end and a.caption.text == b.caption.text
+  a.start == b.start
+    and a.end == b.end
+    and a.caption.text == b.caption.text
+    and a.caption.format == b.caption.format
 }
 
 // True if a viewer couldn't tell the two lists apart.

@@ -2,7 +2,6 @@
 import unicode
 import extra/tui { Frame, Style }
 import ./app { App }
-import ./markup
 import ./palette
 import ./speed
 import ./timecode
@@ -35,7 +34,7 @@ pub fn draw(edit frame: Frame, app: App) {
       end: timecode.format(cue.end),
       speed: speed.describe(cue),
       signs: look.sign,
-      text: markup.visible_line(cue.caption.text),
+      text: cue.caption.visible_line(),
     }
 
     is_selected = index == app.selected

@@ -2,6 +2,7 @@
 part proofs/dividing
 
 import unicode
+import ./file_format { Format }
 import ./markup { Piece, seen }
 
 // The two texts that a split would make.
@@ -9,17 +10,17 @@ pub data Halves { first: Text, second: Text }
 
 // Returns the byte offset of each word but the first. None is inside a tag, between a letter and
 // its accents, or between a word and the end of its ruby, which is a reading printed above it.
-pub fn word_starts(text: Str) -> List<Size> {
-  claim every offset in result { markup.is_clean_cut(text, offset) }
+pub fn word_starts(text: Str, format: Format) -> List<Size> {
+  claim every offset in result { markup.is_clean_cut(text, offset, format) }
 
   var visible = "", offset: Size = 0, offsets = Map<Int, Size>()
   var is_in_ruby = false, awaits_reading = false
-  pieces = markup.pieces(text)
+  pieces = markup.pieces(text, format)
   for at, piece in pieces {
     invariant offset == markup.sources_of(pieces[..at]).size
-    invariant every _, cut in offsets { markup.is_clean_cut(text, cut) }
+    invariant every _, cut in offsets { markup.is_clean_cut(text, cut, format) }
 
-    proof markup.cut_is_clean(pieces, [], at)
+    proof markup.cut_is_clean(pieces, [], at, format)
     match piece.kind {
       :opening("ruby") => is_in_ruby = true
       :closing("ruby") => (is_in_ruby, awaits_reading) = (false, false)
@@ -122,17 +123,17 @@ fn needs_no_space_after(char: Char) -> Bool {
 
 // Returns the position among `word_starts` of the best one to split at. That starts a line if any
 // does, and is otherwise the nearest to the middle.
-pub fn best_word(text: Str) -> Size? {
+pub fn best_word(text: Str, format: Format) -> Size? {
   var places = List<Place>(), letters = 0, word_start: Size = 0
-  for offset in word_starts(text) {
+  for offset in word_starts(text, format) {
     word = text[word_start..offset]
-    letters += markup.visible_length(word)
-    starts_line = markup.visible_text(word).trim_end_chars(" ").ends_with("\n")
+    letters += markup.visible_length(word, format)
+    starts_line = markup.visible_text(word, format).trim_end_chars(" ").ends_with("\n")
     places.push(Place { letters_before: letters, starts_line })
     word_start = offset
   }
 
-  letters += markup.visible_length(text[word_start..])
+  letters += markup.visible_length(text[word_start..], format)
   places
     .find_min_by(place => (not place.starts_line, (2 * place.letters_before - letters).abs()))
     .map(position => Size(position))
@@ -141,18 +142,18 @@ pub fn best_word(text: Str) -> Size? {
 data Place { letters_before: Int, starts_line: Bool }
 
 // `word` is a position among the text's `word_starts`.
-pub fn divide_at_word(text: Str, word: Size) -> Halves {
-  claim is_divided(text, result.first, result.second)
+pub fn divide_at_word(text: Str, word: Size, format: Format) -> Halves {
+  claim is_divided(text, result.first, result.second, format)
 
-  divide(text, word_starts(text)[word])
+  divide(text, word_starts(text, format)[word], format)
 }
 
 // A viewer sees all of the text in its halves, in order, but for any spaces between the two.
-pub spec fn is_divided(text: [u8], first: [u8], second: [u8]) -> Bool {
-  whole = seen(text)
+pub spec fn is_divided(text: [u8], first: [u8], second: [u8], format: Format) -> Bool {
+  whole = seen(text, format)
   any cut in 0..=whole.size {
-    is_without_end_spaces(seen(first), whole[..cut])
-      and has_only_gained_a_mark(seen(second), whole[cut..])
+    is_without_end_spaces(seen(first, format), whole[..cut])
+      and has_only_gained_a_mark(seen(second, format), whole[cut..], format)
   }
 }
 
@@ -165,21 +166,25 @@ spec fn is_spaces(text: [u8]) -> Bool {
   is_utf8(text) and every code in utf8_chars(text) { is_blank_char(code) }
 }
 
-spec fn has_only_gained_a_mark(longer: [u8], text: [u8]) -> Bool {
+spec fn has_only_gained_a_mark(longer: [u8], text: [u8], format: Format) -> Bool {
   longer == text
     or longer == "\u{200f}" + text
     or longer == "\u{202b}" + text
     or longer == "\u{2067}" + text
-    or longer == seen("&rlm;") + text
+    or longer == seen("&rlm;", format) + text
 }
 
 // `offset` is one of the text's `word_starts`. The space before that word is dropped.
-pub fn divide(text: Str, offset: Size) -> Halves {
+pub fn divide(text: Str, offset: Size, format: Format) -> Halves {
   require offset <= text.size
-  claim is_without_end_spaces(seen(result.first), seen(text.bytes[..offset]))
-  claim has_only_gained_a_mark(seen(result.second), seen(text.bytes[offset..]))
+  claim is_without_end_spaces(seen(result.first, format), seen(text.bytes[..offset], format))
+  claim has_only_gained_a_mark(
+    seen(result.second, format),
+    seen(text.bytes[offset..], format),
+    format,
+  )
 
-  before = markup.pieces(text[..offset])
+  before = markup.pieces(text[..offset], format)
   last_seen = end_of_words(before)
 
   // Of the tags between the two words, those that close something stay with the first.
@@ -193,31 +198,32 @@ pub fn divide(text: Str, offset: Size) -> Halves {
   styles = lasting_styles(words + between[..closers])
   (first, mark) = (sources(words) + sources(between[..closers]), direction_mark(before))
   second = sources(styles + between[closers..]) + text[offset..]
-  proof end_spaces_can_go(before, last_seen + 1)
-  proof markup.tags_are_not_seen(between[..closers], [])
+  proof end_spaces_can_go(before, last_seen + 1, format)
+  proof markup.tags_are_not_seen(between[..closers], [], format)
   proof markup.sealed_text_is_seen_alone(
     markup.sources_of(words),
     markup.sources_of(between[..closers]),
+    format,
   )
-  proof markup.tags_are_not_seen(styles + between[closers..], text.bytes[offset..])
-  proof mark_is_seen_alone(mark, second)
-  Halves { first: closed(first, styles), second: mark + second }
+  proof markup.tags_are_not_seen(styles + between[closers..], text.bytes[offset..], format)
+  proof mark_is_seen_alone(mark, second, format)
+  Halves { first: closed(first, styles, format), second: mark + second }
 }
 
 // The second text goes on a new line, after closing any tag such as <i> that the first left open.
-pub fn join(first: Str, second: Str) -> Text {
-  claim is_joined(first, second, result)
+pub fn join(first: Str, second: Str, format: Format) -> Text {
+  claim is_joined(first, second, result, format)
 
   if first.is_empty() or second.is_empty() { return "{first}{second}" }
-  above = closed(first, lasting_styles(markup.pieces(first)))
-  proof markup.lines_are_seen_alone(above, second)
+  above = closed(first, lasting_styles(markup.pieces(first, format)), format)
+  proof markup.lines_are_seen_alone(above, second, format)
   "{above}\n{second}"
 }
 
 // A viewer sees all of both texts, and a line break keeps their words apart.
-pub spec fn is_joined(first: [u8], second: [u8], joined: [u8]) -> Bool {
+pub spec fn is_joined(first: [u8], second: [u8], joined: [u8], format: Format) -> Bool {
   if first.is_empty() or second.is_empty() { return joined == first + second }
-  seen(joined) == seen(first) + "\n" + seen(second)
+  seen(joined, format) == seen(first, format) + "\n" + seen(second, format)
 }
 
 // Returns the position of the last piece that's neither a tag nor a space. A line that has only
@@ -270,15 +276,15 @@ fn lasting_styles(pieces: [Piece]) -> List<Piece> {
 }
 
 // Returns the text with a closing tag for each of the styles that has one.
-fn closed(text: Str, styles: [Piece]) -> Text {
+fn closed(text: Str, styles: [Piece], format: Format) -> Text {
   proved require markup.are_tags(styles)
-  claim seen(result) == seen(text)
+  claim seen(result, format) == seen(text, format)
 
   var whole = copy text
   for _, style in reverse styles {
     if style.kind is :opening(name) {
-      proof markup.closing_tag_is_not_seen(name)
-      proof markup.sealed_text_is_seen_alone(whole, "</" + name.bytes + ">")
+      proof markup.closing_tag_is_not_seen(name, format)
+      proof markup.sealed_text_is_seen_alone(whole, "</" + name.bytes + ">", format)
       whole.add("</{name}>")
     }
   }

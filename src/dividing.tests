@@ -1,82 +1,96 @@
 import ./sample_text { Part, seen_of, text_of, words_of }
 
-fn all_splits(text: Str) -> List<Text> {
-  word_starts(text).map(offset => {
-    halves = divide(text, offset)
+fn all_splits(text: Str, format: Format) -> List<Text> {
+  word_starts(text, format).map(offset => {
+    halves = divide(text, offset, format)
     "{halves.first}|{halves.second}"
   })
 }
 
 test "a text divides at each word, and the space is dropped" {
-  expect all_splits("A  well-known\nface.") == ["A|well-known\nface.", "A  well-known|face."]
-  expect all_splits(each("", "One", " One\u{a0}word ! ", "<i> Alone </i>\n\u{200f}")).is_empty()
+  format = each(Format.all)
+  expect all_splits("A  well-known\nface.", format)
+    == ["A|well-known\nface.", "A  well-known|face."]
+  expect all_splits(each("", "One", " One\u{a0}word ! ", "<i> Alone </i>\n\u{200f}"), format)
+    .is_empty()
 }
 
 test "scripts with no spaces divide too, but not before punctuation or an accent" {
-  expect all_splits("你好。走") == ["你|好。走", "你好。|走"]
-  expect all_splits("か\u{3099}き") == ["か\u{3099}|き"]
-  expect all_splits("ดีมา") == ["ดี|มา", "ดีม|า"]
-  expect all_splits("안녕 친구") == ["안녕|친구"]
+  format = each(Format.all)
+  expect all_splits("你好。走", format) == ["你|好。走", "你好。|走"]
+  expect all_splits("か\u{3099}き", format) == ["か\u{3099}|き"]
+  expect all_splits("ดีมา", format) == ["ดี|มา", "ดีม|า"]
+  expect all_splits("안녕 친구", format) == ["안녕|친구"]
 }
 
 test "punctuation stays with its word" {
-  expect all_splits("« Oui ? » ¿Qué?") == ["« Oui ? »|¿Qué?"]
-  expect all_splits("茶「ちょっとー」OK")
+  format = each(Format.all)
+  expect all_splits("« Oui ? » ¿Qué?", format) == ["« Oui ? »|¿Qué?"]
+  expect all_splits("茶「ちょっとー」OK", format)
     == ["茶|「ちょっとー」OK", "茶「ちょっ|とー」OK", "茶「ちょっとー」|OK"]
-  expect all_splits("ሰላም፡ዓለም") == ["ሰላም፡|ዓለም"]
+  expect all_splits("ሰላም፡ዓለም", format) == ["ሰላም፡|ዓለም"]
 }
 
 test "German's quotation marks and Turkish's percent sign don't hold two words together" {
-  expect all_splits("»Nein!« »Doch!«") == ["»Nein!«|»Doch!«"]
-  expect all_splits("Tam %50") == ["Tam|%50"]
+  format = each(Format.all)
+  expect all_splits("»Nein!« »Doch!«", format) == ["»Nein!«|»Doch!«"]
+  expect all_splits("Tam %50", format) == ["Tam|%50"]
 }
 
 test "a word isn't parted from the reading that's printed above it" {
-  expect all_splits("<ruby>東京<rt>とうきょう</rt></ruby>へ")
+  format = each(Format.all)
+  expect all_splits("<ruby>東京<rt>とうきょう</rt></ruby>へ", format)
     == ["<ruby>東京<rt>とうきょう</rt></ruby>|へ"]
 }
 
 test "both halves keep their styles" {
-  expect all_splits("\{\\an8}<i><font color=\"dark red\">a b</font></i>") == [
+  format = each(Format.all)
+  expect all_splits("\{\\an8}<i><font color=\"dark red\">a b</font></i>", format) == [
     "\{\\an8}<i><font color=\"dark red\">a</font></i>|\{\\an8}<i><font color=\"dark red\">b</font></i>",
   ]
-  expect all_splits("<v Mary Ann>a b") == ["<v Mary Ann>a</v>|<v Mary Ann>b"]
-  expect all_splits("<i>a\n</i> <b>b</b>") == ["<i>a</i>|<b>b</b>"]
-  expect all_splits("כן\n\u{202b}לא") == ["כן|\u{202b}לא"]
-  expect all_splits("\u{202b}שלום לך!") == ["\u{202b}שלום|\u{202b}לך!"]
+  expect all_splits("<v Mary Ann>a b", format) == ["<v Mary Ann>a</v>|<v Mary Ann>b"]
+  expect all_splits("<i>a\n</i> <b>b</b>", format) == ["<i>a</i>|<b>b</b>"]
+  expect all_splits("כן\n\u{202b}לא", format) == ["כן|\u{202b}לא"]
+  expect all_splits("\u{202b}שלום לך!", format) == ["\u{202b}שלום|\u{202b}לך!"]
 }
 
 test "a direction mark stays with its word, even after a script that needs no space" {
-  expect all_splits("字\n\u{202b}לא") == ["字|\u{202b}לא"]
+  format = each(Format.all)
+  expect all_splits("字\n\u{202b}לא", format) == ["字|\u{202b}לא"]
 }
 
 test "neither half is left with a blank line at the cut" {
-  expect all_splits("a\n\u{200b}b") == ["a|b"]
-  expect all_splits("a \u{2060}\nb") == ["a \u{2060}|b"]
+  format = each(Format.all)
+  expect all_splits("a\n\u{200b}b", format) == ["a|b"]
+  expect all_splits("a \u{2060}\nb", format) == ["a \u{2060}|b"]
 
   // This joiner is part of the word.
-  expect all_splits("അവന്\u{200d}\n\u{200b}b") == ["അവന്\u{200d}|b"]
+  expect all_splits("അവന്\u{200d}\n\u{200b}b", format) == ["അവന്\u{200d}|b"]
 }
 
 test "words aren't swallowed by a tag that a split would finish" {
-  expect all_splits("\{\\oh\n<b }></b>no") == ["\{\\oh|<b }></b>no"]
-  expect all_splits("<i><oh.\n\{\\>}</i>no") == ["<i><oh.</i>|<i>\{\\>}</i>no"]
+  format = each(Format.all)
+  expect all_splits("\{\\oh\n<b }></b>no", format) == ["\{\\oh|<b }></b>no"]
+  expect all_splits("<i><oh.\n\{\\>}</i>no", format) == ["<i><oh.</i>|<i>\{\\>}</i>no"]
 }
 
 test "a line break is the best place to split, and then the middle" {
-  expect best_word("One\n<i>two three four five</i>") == 0
-  expect best_word("One two three four five") == 2
-  expect best_word("One") is none
+  format = each(Format.all)
+  expect best_word("One\n<i>two three four five</i>", format) == 0
+  expect best_word("One two three four five", format) == 2
+  expect best_word("One", format) is none
 }
 
 test "the middle of a whole transcript is found in time" {
-  expect best_word("word ".repeat(40_000)) == 19_999
+  format = each(Format.all)
+  expect best_word("word ".repeat(40_000), format) == 19_999
 }
 
 test "joining puts each text on its own line, in its own style" {
-  expect join("<i>a</i>", "b") == "<i>a</i>\nb"
-  expect join("<v Ann>a", "b") == "<v Ann>a</v>\nb"
-  expect join("", "b") == "b" and join("a", "") == "a"
+  format = each(Format.all)
+  expect join("<i>a</i>", "b", format) == "<i>a</i>\nb"
+  expect join("<v Ann>a", "b", format) == "<v Ann>a</v>\nb"
+  expect join("", "b", format) == "b" and join("a", "", format) == "a"
 }
 
 fn has_letters(text: Str) -> Bool {
@@ -84,23 +98,26 @@ fn has_letters(text: Str) -> Bool {
 }
 
 test "no word is lost, cut in two or run into another" (parts: List<Part>) {
+  format = each(Format.all)
   text = text_of(parts.first_items(30))
-  for offset in word_starts(text) {
-    Halves { first, second } = divide(text, offset)
+  for offset in word_starts(text, format) {
+    Halves { first, second } = divide(text, offset, format)
     expect has_letters(first) and has_letters(second)
     expect words_of(first) + words_of(second) == words_of(text)
-    expect words_of(join(first, second)) == words_of(text)
+    expect words_of(join(first, second, format)) == words_of(text)
   }
 }
 
 test "any two texts are joined with all of their words" (first: List<Part>, second: List<Part>) {
-  expect words_of(join(text_of(first), text_of(second)))
+  format = each(Format.all)
+  expect words_of(join(text_of(first), text_of(second), format))
     == words_of(text_of(first)) + words_of(text_of(second))
 }
 
 test "every word but the first is offered, whatever tags are around it" (
   words: List<(Part, Part, Bool)>,
 ) {
+  format = each(Format.all)
   var text = "", count = 0
   for (word, tag, ends_line) in words.filter(((word, _, _)) => word.length > 0).first_items(12) {
     style = if tag.seen.is_empty() { tag.text } else { "" }
@@ -108,7 +125,7 @@ test "every word but the first is offered, whatever tags are around it" (
     count += 1
   }
 
-  expect word_starts(text).size == max(count - 1, 0)
+  expect word_starts(text, format).size == max(count - 1, 0)
 }
 
 // How languages set punctuation around a word.
@@ -133,13 +150,14 @@ table Punctuated | text: Str {
 test "a text divides between its words and nowhere else, however they're punctuated" (
   words: List<Punctuated>,
 ) {
+  format = each(Format.all)
   texts = words.first_items(8).map(word => copy word.text)
   var expected = List<Text>()
   for cut in 1..texts.size {
     expected.push("{texts[..cut].join(" ")}|{texts[cut..].join(" ")}")
   }
 
-  expect all_splits(texts.join(" ")) == expected
+  expect all_splits(texts.join(" "), format) == expected
 }
 
 // Each is one word to a reader. WebVTT lets </ruby> end a reading.
@@ -154,16 +172,18 @@ table Annotated | text: Str {
 test "a text with ruby divides only between whole words, and each keeps just its own tags" (
   words: List<Annotated>,
 ) {
+  format = each(Format.all)
   texts = words.first_items(8).map(word => copy word.text)
   var expected = List<Text>()
   for cut in 1..texts.size {
     expected.push("{texts[..cut].join("")}|{texts[cut..].join("")}")
   }
 
-  expect all_splits(texts.join("")) == expected
+  expect all_splits(texts.join(""), format) == expected
 }
 
 test "ruby that has several readings divides after each" {
-  expect all_splits("<ruby>東<rt>とう</rt>京<rt>きょう</rt></ruby>")
+  format = each(Format.all)
+  expect all_splits("<ruby>東<rt>とう</rt>京<rt>きょう</rt></ruby>", format)
     == ["<ruby>東<rt>とう</rt></ruby>|<ruby>京<rt>きょう</rt></ruby>"]
 }

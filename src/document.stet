@@ -4,12 +4,8 @@ part file_lines, proofs/document
 import unicode
 import ./cue { Cue, Source }
 import ./encoding { Encoding }
+import ./file_format { Format }
 import ./timing_line
-
-table Format | decimal_mark: Str {
-  subrip     | ","
-  webvtt     | "."
-}
 
 // All that a file has apart from its cues.
 pub type Layout {
@@ -61,7 +57,7 @@ fn parse_text(text: Str, take file_encoding: Encoding) -> Document {
 
     if timing_line.is_timing(line) {
       timing_rows.push(row)
-    } else if timing_line.has_digits_of_times(line) and format.expects_times(lines, row) {
+    } else if timing_line.has_digits_of_times(line) and expects_times(format, lines, row) {
       fail ReadError.bad_timing(row + 1)
     }
   }
@@ -69,7 +65,7 @@ fn parse_text(text: Str, take file_encoding: Encoding) -> Document {
   first_row = timing_rows.first() else fail ReadError.no_subtitles
 
   (head, first_label) =
-    format.cut_label(lines[..first_row], none, line_above(lines, timing_rows.get(1)))
+    cut_label(format, lines[..first_row], none, line_above(lines, timing_rows.get(1)))
   var cues = List<Cue>(), labels: List<Text> = [first_label], notes = "", tail = ""
   spec var blocks: List<Block> = []
   for position, row in timing_rows {
@@ -94,13 +90,13 @@ fn parse_text(text: Str, take file_encoding: Encoding) -> Document {
     var body = lines[row + 1..]
     if timing_rows.get(position + 1) is some(next_row) {
       next = line_above(lines, timing_rows.get(position + 2))
-      (above_label, label) = format.cut_label(lines[row + 1..next_row], labels[position], next)
+      (above_label, label) = cut_label(format, lines[row + 1..next_row], labels[position], next)
       body = above_label
       labels.push(label)
     }
 
-    text_rows = format.text_rows(body)
-    cues.push(Cue(timing.start, timing.end, format.cue_text(body[..text_rows]), source))
+    text_rows = count_text_rows(format, body)
+    cues.push(Cue(timing.start, timing.end, cue_text(format, body[..text_rows]), source, format))
     spec block = Block {
       cue: cues[position],
       label: labels[position].bytes,
@@ -124,22 +120,22 @@ fn parse_text(text: Str, take file_encoding: Encoding) -> Document {
 }
 
 // True if this row is where a cue's times belong, and not its text, its identifier or a comment.
-fn Format.expects_times(self, lines: [Str], row: Size) -> Bool {
+fn expects_times(format: Format, lines: [Str], row: Size) -> Bool {
   if lines.get(row + 1) is some(below) and timing_line.is_timing(below) { return false }
   label = lines.get(row - 1) else ""
-  if @ends_block(label) { return true }
+  if ends_block(format, label) { return true }
   if timing_line.is_timing(label) { return false }
 
   above = lines.get(row - 2) else ""
-  match self {
-    :webvtt => @ends_block(above) and not label.starts_with("NOTE")
-    :subrip =>
-      @ends_block(above) or (number_in(label) is not none and not timing_line.is_timing(above))
+  match format {
+    :webvtt => ends_block(format, above) and not label.starts_with("NOTE")
+    :subrip => ends_block(format, above)
+      or (number_in(label) is not none and not timing_line.is_timing(above))
   }
 }
 
-fn Format.ends_block(self, line: Str) -> Bool {
-  if self is :webvtt { line.is_empty() } else { line.is_blank() }
+fn ends_block(format: Format, line: Str) -> Bool {
+  if format is :webvtt { line.is_empty() } else { line.is_blank() }
 }
 
 // Each line of a tail starts with its line break.
@@ -153,16 +149,16 @@ fn as_tail(lines: [Str]) -> Text {
 
 // Takes a cue's number or identifier off the end of the lines above its times. `previous` is that
 // of the cue before, if there is one, and `next` is what may be that of the cue after.
-fn Format.cut_label(self, lines: [Str], previous: Str?, next: Str) -> ([Str], Str) {
+fn cut_label(format: Format, lines: [Str], previous: Str?, next: Str) -> ([Str], Str) {
   from lines
   claim lines_in(lines) == lines_in(result.0) + lines_of(result.1)
 
-  kept = if self is :webvtt { lines } else { without_blank_end(lines) }
+  kept = if format is :webvtt { lines } else { without_blank_end(lines) }
   proof blank_lines_can_go(lines[kept.size..])
   proof lines_can_be_cut(lines, kept.size)
   last = kept.last() else return (lines, "")
   above = kept[..kept.size - 1]
-  is_label = match self {
+  is_label = match format {
     // The first line that isn't blank is the header, even if times follow it.
     :webvtt => above.last() == ""
       and not last.is_blank()
@@ -194,17 +190,17 @@ fn line_above(lines: [Str], timing_row: Int?) -> Str {
 }
 
 // Returns how many of the lines below a cue's times are its text. In WebVTT an empty line ends it.
-fn Format.text_rows(self, lines: [Str]) -> Size {
-  end = if self is :webvtt { lines.find("") else lines.size } else { lines.size }
+fn count_text_rows(format: Format, lines: [Str]) -> Size {
+  end = if format is :webvtt { lines.find("") else lines.size } else { lines.size }
   without_blank_end(lines[..end]).size
 }
 
 // In WebVTT, a first line that has only a space is part of the text, and moves the rest down.
-fn Format.cue_text(self, lines: [Str]) -> Text {
+fn cue_text(format: Format, lines: [Str]) -> Text {
   claim lines_of(result) == lines_in(lines)
 
   proof joining_keeps_lines(lines)
-  if self is :webvtt { lines.join("\n") } else { paragraph(lines) }
+  if format is :webvtt { lines.join("\n") } else { paragraph(lines) }
 }
 
 // Files that were joined together have a byte-order mark before a number.

@@ -143,7 +143,7 @@ test "nothing is written that would be read as something else" {
     ("One", Source { notes: "NOTE\n" }),
     ("One\n00:01.000 --> 00:02.000", Source {}),
   )
-  opened.cues[each(0, 1)] = Cue(0, 1000, text, source)
+  opened.cues[each(0, 1)] = Cue(0, 1000, text, source, :webvtt)
   expect opened.layout.write(opened.cues) fails Unreadable {}
 }
 
@@ -211,9 +211,14 @@ test "a jumbled file can be saved after any splits and merges" (
       :split(cue, word) => {
         index = cue % track.cues.size
         text = copy track.cues[index].caption.text
-        starts = dividing.word_starts(text)
+        starts = dividing.word_starts(text, opened.layout.format)
         if starts.is_empty() { continue }
-        _ = track.split(index, dividing.divide(text, starts[word % starts.size])) catch _ { 0 }
+        _ = track.split(
+          index,
+          dividing.divide(text, starts[word % starts.size], opened.layout.format),
+        ) catch _ {
+          0
+        }
       }
     }
   }

@@ -3,6 +3,7 @@ part seen, proofs/markup
 
 import html
 import unicode
+import ./file_format { Format }
 
 pub type Kind =
   | character(Char)
@@ -23,13 +24,14 @@ const paired_tags = [
 const letters = ascii_set_where(c => c is 'a'..='z' | 'A'..='Z')
 const reference_characters = ascii_set_where(c => c is 'a'..='z' | 'A'..='Z' | '0'..='9' | '#')
 
-pub fn pieces(text: Str) -> List<Piece> {
-  claim sources_of(result) == text.bytes and are_read_before(result, [])
+pub fn pieces(text: Str, format: Format) -> List<Piece> {
+  claim sources_of(result) == text.bytes and are_read_before(result, [], format)
   claim every piece in result { is_well_formed(piece) }
 
   var found = List<Piece>(), rest = text
   while rest.decode_char(0) is some((char, size)) {
-    invariant sources_of(found) + rest.bytes == text.bytes and are_read_before(found, rest.bytes)
+    invariant sources_of(found) + rest.bytes == text.bytes
+      and are_read_before(found, rest.bytes, format)
 
     special = match char {
       '<' => angle_tag(rest)
@@ -41,7 +43,7 @@ pub fn pieces(text: Str) -> List<Piece> {
     piece = special else Piece { source: rest[..size], kind: :character(char) }
     prove piece.source.bytes + rest.bytes[piece.source.size..] == rest.bytes
     prove is_well_formed(piece)
-    prove is_read_before(piece, rest.bytes[piece.source.size..])
+    prove is_read_before(piece, rest.bytes[piece.source.size..], format)
     rest = rest[piece.source.size..]
     found.push(piece)
   }
@@ -153,12 +155,12 @@ pub fn Piece.add_visible_text(self, edit text: Text) {
 }
 
 // Returns the text without its tags.
-pub fn visible_text(text: Str) -> Text {
-  claim result == seen(text)
+pub fn visible_text(text: Str, format: Format) -> Text {
+  claim result == seen(text, format)
 
   var visible = ""
-  found = pieces(text)
-  proof pieces_are_seen(found, [])
+  found = pieces(text, format)
+  proof pieces_are_seen(found, [], format)
   for at, piece in found {
     invariant visible.bytes == seen_in(found[..at])
 
@@ -169,28 +171,30 @@ pub fn visible_text(text: Str) -> Text {
 }
 
 // Returns the text without its tags, for a place that has only one row.
-pub fn visible_line(text: Str) -> Text { visible_text(text).trim().replace("\n", " / ") }
+pub fn visible_line(text: Str, format: Format) -> Text {
+  visible_text(text, format).trim().replace("\n", " / ")
+}
 
 // Counts the characters that a viewer has to read. A letter is one with all of its accents, and so
 // is the space between two words. A line break, and space at either end of a line, aren't counted.
-pub fn visible_length(text: Str) -> Size {
+pub fn visible_length(text: Str, format: Format) -> Size {
   // Tags, accents, invisible marks and line breaks add nothing, and a letter is never overlooked.
-  claim result <= seen(text).parts('\n').sum(line => letters_and_spaces(line))
-  claim (result > 0) == seen(text).parts('\n').any(line => has_letter(line))
+  claim result <= seen(text, format).parts('\n').sum(line => letters_and_spaces(line))
+  claim (result > 0) == seen(text, format).parts('\n').any(line => has_letter(line))
 
   // In plain English, the count is exact.
-  claim if seen(text).parts('\n').all(line => is_tidy_ascii(line)) {
-    result == seen(text).parts('\n').sum(line => line.size)
+  claim if seen(text, format).parts('\n').all(line => is_tidy_ascii(line)) {
+    result == seen(text, format).parts('\n').sum(line => line.size)
   }
 
-  length_of(visible_text(text))
+  length_of(visible_text(text, format))
 }
 
 // However a text is styled, its length is the same.
-pub proof fn tags_are_not_counted(styled: Str, plain: Str) {
-  require seen(styled) == seen(plain)
-  claim if visible_length(styled) returns length {
-    if visible_length(plain) returns other { length == other }
+pub proof fn tags_are_not_counted(styled: Str, plain: Str, format: Format) {
+  require seen(styled, format) == seen(plain, format)
+  claim if visible_length(styled, format) returns length {
+    if visible_length(plain, format) returns other { length == other }
   }
 }
 

@@ -1,6 +1,7 @@
 import ./sample_text { Part, text_of }
 
 test "styling tags aren't seen" {
+  format = each(Format.all)
   styled = each(
     "<i>Hello</i>",
     "<B><font color=\"#ff0000\" face=Arial>He</font>llo</b>",
@@ -9,58 +10,69 @@ test "styling tags aren't seen" {
     "\{i}Hello\{/i}\{Y:b}",
     "<blink>Hello<br/>",
   )
-  expect visible_text(styled) == "Hello" and visible_length(styled) == 5
+  expect visible_text(styled, format) == "Hello" and visible_length(styled, format) == 5
 }
 
 test "a closing tag may have a space after its slash, as translation services write it" {
-  expect visible_length(each("<i>Hello</ i>", "<font color = \"# ff0000\"> Hello </ font>")) == 5
-  expect visible_text("a </ 3 > b") == "a </ 3 > b"
+  format = each(Format.all)
+  expect visible_length(each("<i>Hello</ i>", "<font color = \"# ff0000\"> Hello </ font>"), format)
+    == 5
+  expect visible_text("a </ 3 > b", format) == "a </ 3 > b"
 }
 
 test "text that only looks like a tag is seen" {
+  format = each(Format.all)
   plain = each("I <3 you >_<", "a < b > c", "<Привет>", "\{sighs}", "R&D; a&b &#;", "<i", "<a\nb>")
-  expect visible_text(plain) == plain
+  expect visible_text(plain, format) == plain
 }
 
 test "a character reference is one character, and never starts a tag" {
-  expect visible_text("&lt;i&gt;Q&amp;A&#233;&#x21;") == "<i>Q&Aé!"
-  expect visible_length("&lrm;e&#x301;") == 1
+  format = each(Format.all)
+  expect visible_text("&lt;i&gt;Q&amp;A&#233;&#x21;", format) == "<i>Q&Aé!"
+  expect visible_length("&lrm;e&#x301;", format) == 1
 }
 
 test "a character is counted once, however it's stored" {
-  expect visible_length(each("Việt", "Vie\u{323}\u{302}t", "Vie<i>\u{323}</i>\u{302}t")) == 4
-  expect visible_length(each("한국", unicode.nfd("한국"))) == 2
-  expect visible_length(each("كتب", "كَتَبَ", "\u{202b}كتب\u{202c}")) == 3
-  expect visible_length("👩‍👩‍👧🇧🇷") == 2
+  format = each(Format.all)
+  expect visible_length(each("Việt", "Vie\u{323}\u{302}t", "Vie<i>\u{323}</i>\u{302}t"), format)
+    == 4
+  expect visible_length(each("한국", unicode.nfd("한국")), format) == 2
+  expect visible_length(each("كتب", "كَتَبَ", "\u{202b}كتب\u{202c}"), format) == 3
+  expect visible_length("👩‍👩‍👧🇧🇷", format) == 2
 }
 
 test "an accent with no letter under it isn't counted" {
-  expect visible_length(each("\u{301}a", "a \u{301}", "a\n<i>\u{301}</i>")) == 1
+  format = each(Format.all)
+  expect visible_length(each("\u{301}a", "a \u{301}", "a\n<i>\u{301}</i>"), format) == 1
 }
 
 test "spaces count only between words" {
-  expect visible_length("a b") == 3
-  expect visible_length("\u{200f} a <i> b </i>\n c\u{200b}") == 4
-  expect visible_length(each("", " ", "<i></i>")) == 0
+  format = each(Format.all)
+  expect visible_length("a b", format) == 3
+  expect visible_length("\u{200f} a <i> b </i>\n c\u{200b}", format) == 4
+  expect visible_length(each("", " ", "<i></i>"), format) == 0
 }
 
 test "pieces add up to their text" (parts: List<Text>) {
+  format = each(Format.all)
   text = parts.join(each("<", "&", "<i>", "}"))
-  expect pieces(text).map(piece => piece.source).join("") == text
+  expect pieces(text, format).map(piece => piece.source).join("") == text
 }
 
 test "neither tags nor the way that accents are stored change a length" (chars: List<Char>) {
+  format = each(Format.all)
   var plain = "", styled = ""
   for char in chars.filter(char => char is not ('<' | '{' | '&')) {
     plain.push_char(char)
     styled.add("<font color=red>{char}</font>\{\\i1}")
   }
 
-  expect visible_length(styled) == visible_length(plain)
-  expect visible_length(unicode.nfd(styled)) == visible_length(unicode.nfc(plain))
+  expect visible_length(styled, format) == visible_length(plain, format)
+  expect visible_length(unicode.nfd(styled), format) == visible_length(unicode.nfc(plain), format)
 }
 
 test "a text is as long as its letters and the spaces between its words" (parts: List<Part>) {
+  format = each(Format.all)
   var expected = 0
   for line in parts.split_where(part => part is :newline) {
     words = line
@@ -70,6 +82,6 @@ test "a text is as long as its letters and the spaces between its words" (parts:
     expected += words.sum() + max(words.size - 1, 0)
   }
 
-  expect visible_length(text_of(parts)) == expected
-  expect visible_length(unicode.nfc(text_of(parts))) == expected
+  expect visible_length(text_of(parts), format) == expected
+  expect visible_length(unicode.nfc(text_of(parts)), format) == expected
 }

@@ -3,16 +3,16 @@
 part of markup
 
 // The text without its tags, and with each reference replaced by what it stands for.
-pub spec fn seen(text: [u8]) -> [u8] {
+pub spec fn seen(text: [u8], format: Format) -> [u8] {
   decreases text.size
 
   if text.is_empty() { return [] }
-  size = piece_size(text)
-  seen_piece(text[..size]) + seen(text[size..])
+  size = piece_size(text, format)
+  seen_piece(text[..size], format) + seen(text[size..], format)
 }
 
 // The size of the tag or the reference that the text starts with, or else 1.
-spec fn piece_size(text: [u8]) -> Int {
+spec fn piece_size(text: [u8], _format: Format) -> Int {
   claim 1 <= result <= max(text.size, 1)
 
   bracketed = bracketed_size(text)
@@ -26,7 +26,7 @@ spec fn piece_size(text: [u8]) -> Int {
   }
 }
 
-spec fn seen_piece(source: [u8]) -> [u8] {
+spec fn seen_piece(source: [u8], _format: Format) -> [u8] {
   if is_tag(source) { return [] }
   if meaning(source) is some(text) { text.bytes } else { source }
 }
@@ -96,19 +96,19 @@ spec fn meaning(source: [u8]) -> Text? {
 }
 
 // Text that has no <, { or & is seen just as it's written, whatever follows it.
-pub proof fn plain_text_is_seen(plain: [u8], rest: [u8]) {
+pub proof fn plain_text_is_seen(plain: [u8], rest: [u8], format: Format) {
   require every byte in plain { byte is not ('<' | '{' | '&') }
-  claim seen(plain + rest) == plain + seen(rest)
+  claim seen(plain + rest, format) == plain + seen(rest, format)
 
-  if plain.size > 0 { plain_text_is_seen(plain[1..], rest) }
+  if plain.size > 0 { plain_text_is_seen(plain[1..], rest, format) }
 }
 
 // A tag after such text adds nothing to what's seen, and hides nothing that follows.
-pub proof fn a_tag_is_not_seen(plain: [u8], tag: [u8], rest: [u8]) {
+pub proof fn a_tag_is_not_seen(plain: [u8], tag: [u8], rest: [u8], format: Format) {
   require is_tag(tag), every byte in plain { byte is not ('<' | '{' | '&') }
-  claim seen(plain + tag + rest) == seen(plain + rest)
+  claim seen(plain + tag + rest, format) == seen(plain + rest, format)
 
-  plain_text_is_seen(plain, tag + rest)
+  plain_text_is_seen(plain, tag + rest, format)
 }
 
 spec fn has_letter(text: [u8]) -> Bool { utf8_chars(text).any(code => is_letter(code)) }
@@ -139,8 +139,8 @@ spec fn is_tidy_ascii(line: [u8]) -> Bool {
 }
 
 // No tag or reference reaches from one line to the next.
-pub proof fn lines_are_seen_alone(above: [u8], below: [u8]) {
-  claim seen(above + "\n" + below) == seen(above) + "\n" + seen(below)
+pub proof fn lines_are_seen_alone(above: [u8], below: [u8], format: Format) {
+  claim seen(above + "\n" + below, format) == seen(above, format) + "\n" + seen(below, format)
 
-  sealed_text_is_seen_alone(above, "\n" + below)
+  sealed_text_is_seen_alone(above, "\n" + below, format)
 }

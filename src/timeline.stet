@@ -2,7 +2,6 @@
 import unicode
 import extra/tui { Frame, Style }
 import ./app { App }
-import ./markup
 import ./palette { Look }
 import ./timecode
 import ./viewport { Window }
@@ -73,7 +72,7 @@ fn draw_block(edit frame: Frame, app: App, block: Block) {
   width = block.right - block.left
   var label = "▏"
   if width > 1 {
-    text = markup.visible_line(app.track.cues[block.index].caption.text)
+    text = app.track.cues[block.index].caption.visible_line()
     label.add(unicode.fit("{block.look.sign}{text}", width - 1, ellipsis: ""))
   }
 

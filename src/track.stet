@@ -111,8 +111,8 @@ pub fn Track.split(edit self, index: Size, halves: Halves) -> Size {
 
   whole = copy @cues[index]
   if whole.duration() < 2 { fail Refusal.no_time_left }
-  first = Caption.new(halves.first)
-  second = Caption.new(halves.second)
+  first = Caption.new(halves.first, whole.caption.format)
+  second = Caption.new(halves.second, whole.caption.format)
   share = whole.duration().mul_div(first.length, max(first.length + second.length, 1), :half_even)
     else panic("a share is no more than the whole")
   middle = whole.start + share.clamp(1, whole.duration() - 1)  // Each half needs some time.
@@ -130,6 +130,7 @@ spec fn is_split(whole: Cue, first: Cue, second: Cue, halves: Halves) -> Bool {
     and first.end == second.start < second.end == whole.end
     and first.caption.text == halves.first
     and second.caption.text == halves.second
+    and first.caption.format == second.caption.format == whole.caption.format
     and first.is_anchor == whole.is_anchor
     and not second.is_anchor
 }
@@ -149,8 +150,11 @@ pub fn Track.merge(edit self, index: Size) {
   claim fails == (index == (old @cues).size - 1 or (old @cues)[index + 1].is_anchor)
   claim if fails { @cues == old @cues }
   claim if succeeds {
-    @cues[index].caption.text
-      == dividing.join((old @cues)[index].caption.text, (old @cues)[index + 1].caption.text)
+    @cues[index].caption.text == dividing.join(
+      (old @cues)[index].caption.text,
+      (old @cues)[index + 1].caption.text,
+      @cues[index].caption.format,
+    )
   }
 
   claim if succeeds {
@@ -164,10 +168,11 @@ pub fn Track.merge(edit self, index: Size) {
   first = copy @cues[index]
   second = copy @cues.get(index + 1) else fail Refusal.nothing_next
   if second.is_anchor { fail Refusal.is_pinned }
+  format = first.caption.format
   @cues[index] = Cue {
     ..first,
     end: max(first.end, second.end),
-    caption: Caption.new(dividing.join(first.caption.text, second.caption.text)),
+    caption: Caption.new(dividing.join(first.caption.text, second.caption.text, format), format),
     source: Frozen.of(first.source.value.merged_with(second.source.value, second.end > first.end)),
   }
 
@@ -178,7 +183,10 @@ spec fn is_merged(first: Cue, second: Cue, merged: Cue) -> Bool {
   merged.start == first.start
     and merged.end == max(first.end, second.end)
     and merged.is_anchor == first.is_anchor
-    and dividing.is_joined(first.caption.text, second.caption.text, merged.caption.text)
+    and merged.caption.format == first.caption.format
+    and dividing.is_joined(
+      first.caption.text, second.caption.text, merged.caption.text, merged.caption.format,
+    )
     and merged.source.start == first.source.start
     and merged.source.end == (if second.end > first.end { second } else { first }).source.end
     and merged.source.settings == first.source.settings

@@ -5,6 +5,7 @@ import extra/tui { Frame, Run, Style }
 import ./app { App }
 import ./cue_list
 import ./dividing { Halves }
+import ./file_format { Format }
 import ./help
 import ./keys
 import ./markup
@@ -45,10 +46,10 @@ fn timeline_and_list(edit frame: Frame, app: App) {
 const max_text_rows = 6
 
 fn selected_text(app: App) {
-  if app.mode is :splitting(word) { return split_preview(app.halves(word)) }
+  if app.mode is :splitting(word) { return split_preview(app.halves(word), app.format()) }
 
   // Most subtitles have two lines, and keeping room for those stops the list from jumping about.
-  text = markup.visible_text(app.cue().caption.text)
+  text = markup.visible_text(app.cue().caption.text, app.format())
   padded = if text.has('\n') { text } else { "{text}\n " }
   ui.column(height: :at_most(max_text_rows), padding: (2, 0), () => ui.text(padded))
 }
@@ -57,8 +58,9 @@ fn selected_text(app: App) {
 const preview_lines = 2
 const preview_columns = 60
 
-fn split_preview(halves: Halves) {
-  (first, second) = (markup.visible_text(halves.first), markup.visible_text(halves.second))
+fn split_preview(halves: Halves, format: Format) {
+  first = markup.visible_text(halves.first, format)
+  second = markup.visible_text(halves.second, format)
   (above, below) = (first.lines(), second.lines())
   before =
     above.last_items(preview_lines).map(line => unicode.truncate_start(line, preview_columns))

@@ -403,7 +403,9 @@ test "the words on both sides of a split are on the screen, however long the tex
   text = "{lead}right {after.0.text.repeat(after.1)}"
   var editor = Editor([Cue(0, 1000, text)])
   editor.session.resize((40 + size.0, 12 + size.1))
-  editor.app.choose_word(dividing.word_starts(text).find(lead.size) else panic("it's a word"))
+  editor.app.choose_word(
+    dividing.word_starts(text, :subrip).find(lead.size) else panic("it's a word")
+  )
   expect editor.press("").words().list().join(" ").contains("left ┃ right")
 }
 

@@ -9,14 +9,14 @@ spec fn is_mark(text: [u8]) -> Bool {
     or text == "&rlm;"
 }
 
-proof fn mark_is_seen_alone(mark: [u8], text: [u8]) {
+proof fn mark_is_seen_alone(mark: [u8], text: [u8], format: Format) {
   require is_mark(mark)
-  claim has_only_gained_a_mark(seen(mark + text), seen(text))
+  claim has_only_gained_a_mark(seen(mark + text, format), seen(text, format), format)
 
   if mark == "&rlm;" {
-    markup.rlm_is_seen_alone(text)
+    markup.rlm_is_seen_alone(text, format)
   } else {
-    markup.plain_text_is_seen(mark, text)
+    markup.plain_text_is_seen(mark, text, format)
   }
 }
 
@@ -24,16 +24,16 @@ spec fn is_tag_or_space(piece: Piece) -> Bool {
   markup.is_well_formed(piece) and (piece.is_tag() or is_blank(piece))
 }
 
-proof fn end_spaces_can_go(pieces: [Piece], kept: Int) {
-  require markup.are_read_before(pieces, []), 0 <= kept <= pieces.size
+proof fn end_spaces_can_go(pieces: [Piece], kept: Int, format: Format) {
+  require markup.are_read_before(pieces, [], format), 0 <= kept <= pieces.size
   require every piece in pieces[kept..] { is_tag_or_space(piece) }
   claim is_without_end_spaces(
-    seen(markup.sources_of(pieces[..kept])),
-    seen(markup.sources_of(pieces)),
+    seen(markup.sources_of(pieces[..kept]), format),
+    seen(markup.sources_of(pieces), format),
   )
 
-  markup.pieces_can_be_cut(pieces, [], kept)
-  markup.pieces_are_seen(pieces, [])
+  markup.pieces_can_be_cut(pieces, [], kept, format)
+  markup.pieces_are_seen(pieces, [], format)
   only_spaces_are_seen(pieces[kept..])
   prove markup.seen_in(pieces) == markup.seen_in(pieces[..kept]) + markup.seen_in(pieces[kept..])
 }

@@ -14,15 +14,16 @@ pub spec fn seen_of(piece: Piece) -> [u8] {
 }
 
 // These are the pieces that a text starts with, if `rest` follows them.
-pub spec fn are_read_before(pieces: [Piece], rest: [u8]) -> Bool {
+pub spec fn are_read_before(pieces: [Piece], rest: [u8], format: Format) -> Bool {
   last = pieces.last() else return true
-  is_read_before(last, rest)
-    and are_read_before(pieces[..pieces.size - 1], last.source.bytes + rest)
+  is_read_before(last, rest, format)
+    and are_read_before(pieces[..pieces.size - 1], last.source.bytes + rest, format)
 }
 
-pub spec fn is_read_before(piece: Piece, rest: [u8]) -> Bool {
+pub spec fn is_read_before(piece: Piece, rest: [u8], format: Format) -> Bool {
   source = piece.source.bytes
-  is_well_formed(piece) and (piece.kind is not :character(_) or piece_size(source + rest) == 1)
+  is_well_formed(piece)
+    and (piece.kind is not :character(_) or piece_size(source + rest, format) == 1)
 }
 
 pub spec fn is_well_formed(piece: Piece) -> Bool {
@@ -42,90 +43,90 @@ pub spec fn is_name(name: [u8]) -> Bool {
 }
 
 // What follows a tag or a reference doesn't change how it's read.
-proof fn stands_alone(source: [u8], rest: [u8]) {
+proof fn stands_alone(source: [u8], rest: [u8], format: Format) {
   require is_tag(source) or meaning(source) is not none
-  claim piece_size(source + rest) == source.size
-  claim seen(source + rest) == seen_piece(source) + seen(rest)
+  claim piece_size(source + rest, format) == source.size
+  claim seen(source + rest, format) == seen_piece(source, format) + seen(rest, format)
 }
 
-proof fn piece_is_seen(piece: Piece, rest: [u8]) {
-  require is_read_before(piece, rest)
-  claim seen(piece.source.bytes + rest) == seen_of(piece) + seen(rest)
+proof fn piece_is_seen(piece: Piece, rest: [u8], format: Format) {
+  require is_read_before(piece, rest, format)
+  claim seen(piece.source.bytes + rest, format) == seen_of(piece) + seen(rest, format)
 
   source = piece.source.bytes
   if piece.kind is :character(_) {
-    plain_text_is_seen(source[1..], rest)
+    plain_text_is_seen(source[1..], rest, format)
   } else {
-    stands_alone(source, rest)
+    stands_alone(source, rest, format)
   }
 }
 
-pub proof fn pieces_are_seen(pieces: [Piece], rest: [u8]) {
-  require are_read_before(pieces, rest)
-  claim seen(sources_of(pieces) + rest) == seen_in(pieces) + seen(rest)
+pub proof fn pieces_are_seen(pieces: [Piece], rest: [u8], format: Format) {
+  require are_read_before(pieces, rest, format)
+  claim seen(sources_of(pieces) + rest, format) == seen_in(pieces) + seen(rest, format)
 
   if pieces.last() is some(last) {
     before = pieces[..pieces.size - 1]
-    pieces_are_seen(before, last.source.bytes + rest)
-    piece_is_seen(last, rest)
+    pieces_are_seen(before, last.source.bytes + rest, format)
+    piece_is_seen(last, rest, format)
   }
 }
 
 // The first pieces of a text are those of the shorter text that they add up to.
-pub proof fn pieces_can_be_cut(pieces: [Piece], rest: [u8], count: Int) {
-  require are_read_before(pieces, rest), 0 <= count <= pieces.size
-  claim seen(sources_of(pieces[..count])) == seen_in(pieces[..count])
+pub proof fn pieces_can_be_cut(pieces: [Piece], rest: [u8], count: Int, format: Format) {
+  require are_read_before(pieces, rest, format), 0 <= count <= pieces.size
+  claim seen(sources_of(pieces[..count]), format) == seen_in(pieces[..count])
 
   if count < pieces.size {
     before = pieces[..pieces.size - 1]
-    pieces_can_be_cut(before, pieces[pieces.size - 1].source.bytes + rest, count)
+    pieces_can_be_cut(before, pieces[pieces.size - 1].source.bytes + rest, count, format)
   } else {
-    rest_can_go(pieces, [], rest)
-    pieces_are_seen(pieces, [])
+    rest_can_go(pieces, [], rest, format)
+    pieces_are_seen(pieces, [], format)
   }
 }
 
-proof fn rest_can_go(pieces: [Piece], kept: [u8], rest: [u8]) {
-  require are_read_before(pieces, kept + rest)
-  claim are_read_before(pieces, kept)
+proof fn rest_can_go(pieces: [Piece], kept: [u8], rest: [u8], format: Format) {
+  require are_read_before(pieces, kept + rest, format)
+  claim are_read_before(pieces, kept, format)
 
   if pieces.last() is some(last) {
-    rest_can_go(pieces[..pieces.size - 1], last.source.bytes + kept, rest)
+    rest_can_go(pieces[..pieces.size - 1], last.source.bytes + kept, rest, format)
   }
 }
 
 // A text can be cut between any two pieces, without changing what's seen on either side.
-pub proof fn cut_is_clean(pieces: [Piece], rest: [u8], count: Int) {
-  require are_read_before(pieces, rest), 0 <= count <= pieces.size
-  claim is_clean_cut(sources_of(pieces) + rest, sources_of(pieces[..count]).size)
+pub proof fn cut_is_clean(pieces: [Piece], rest: [u8], count: Int, format: Format) {
+  require are_read_before(pieces, rest, format), 0 <= count <= pieces.size
+  claim is_clean_cut(sources_of(pieces) + rest, sources_of(pieces[..count]).size, format)
 
   if count < pieces.size {
     before = pieces[..pieces.size - 1]
     last = pieces[pieces.size - 1]
-    cut_is_clean(before, last.source.bytes + rest, count)
+    cut_is_clean(before, last.source.bytes + rest, count, format)
   } else {
-    pieces_can_be_cut(pieces, rest, count)
-    pieces_are_seen(pieces, rest)
+    pieces_can_be_cut(pieces, rest, count, format)
+    pieces_are_seen(pieces, rest, format)
   }
 }
 
-pub spec fn is_clean_cut(text: [u8], at: Int) -> Bool {
-  0 <= at <= text.size and seen(text) == seen(text[..at]) + seen(text[at..])
+pub spec fn is_clean_cut(text: [u8], at: Int, format: Format) -> Bool {
+  0 <= at <= text.size and seen(text, format) == seen(text[..at], format) + seen(text[at..], format)
 }
 
 pub spec fn are_tags(pieces: [Piece]) -> Bool {
   every piece in pieces { is_well_formed(piece) and is_tag(piece.source) }
 }
 
-pub proof fn tags_are_not_seen(tags: [Piece], rest: [u8]) {
+pub proof fn tags_are_not_seen(tags: [Piece], rest: [u8], format: Format) {
   require are_tags(tags)
-  claim seen(sources_of(tags) + rest) == seen(rest)
+  claim seen(sources_of(tags) + rest, format) == seen(rest, format)
   claim sources_of(tags).is_empty() or sources_of(tags)[0] is '<' | '{'
 
   if tags.last() is some(last) {
     before = tags[..tags.size - 1]
-    tags_are_not_seen(before, last.source.bytes + rest)
-    stands_alone(last.source, rest)
+    tags_are_not_seen(before, last.source.bytes + rest, format)
+    stands_alone(last.source, rest, format)
   }
 }
 
@@ -137,15 +138,15 @@ pub spec fn is_sealed(text: [u8]) -> Bool {
       and bracketed_size(['{'] + text) == 0)
 }
 
-pub proof fn sealed_text_is_seen_alone(text: [u8], sealed: [u8]) {
+pub proof fn sealed_text_is_seen_alone(text: [u8], sealed: [u8], format: Format) {
   require is_sealed(sealed)
-  claim seen(text + sealed) == seen(text) + seen(sealed)
+  claim seen(text + sealed, format) == seen(text, format) + seen(sealed, format)
   decreases text.size
 
   if text.size > 0 and sealed.size > 0 {
-    size = piece_size(text)
+    size = piece_size(text, format)
     sealed_text_closes_nothing(text, sealed)
-    sealed_text_is_seen_alone(text[size..], sealed)
+    sealed_text_is_seen_alone(text[size..], sealed, format)
   }
 }
 
@@ -155,9 +156,9 @@ proof fn sealed_text_closes_nothing(text: [u8], sealed: [u8]) {
   claim (text + sealed)[..reference_size(text + sealed)] == text[..reference_size(text)]
 }
 
-pub proof fn closing_tag_is_not_seen(name: [u8]) {
+pub proof fn closing_tag_is_not_seen(name: [u8], format: Format) {
   require is_name(name)
-  claim is_sealed("</" + name + ">") and seen("</" + name + ">").is_empty()
+  claim is_sealed("</" + name + ">") and seen("</" + name + ">", format).is_empty()
 }
 
 proof fn chars_have_codes(text: Str) {
@@ -181,18 +182,18 @@ proof fn ascii_is_letter_or_space(text: [u8]) {
 }
 
 // Even if HTML's table lacked it, this would be read the same wherever it stood.
-pub proof fn rlm_is_seen_alone(rest: [u8]) {
-  claim seen("&rlm;" + rest) == seen("&rlm;") + seen(rest)
+pub proof fn rlm_is_seen_alone(rest: [u8], format: Format) {
+  claim seen("&rlm;" + rest, format) == seen("&rlm;", format) + seen(rest, format)
 
   if meaning("&rlm;") is none {
     prove reference_size("&rlm;" + rest) == 5 and ("&rlm;" + rest)[..5] == "&rlm;"
     prove ("&rlm;" + rest)[1..] == "rlm;" + rest
-    plain_text_is_seen("rlm;", rest)
-    plain_text_is_seen("rlm;", [])
-    prove seen("&rlm;" + rest) == "&" + seen("rlm;" + rest)
-    prove seen("&rlm;") == "&" + seen("rlm;")
+    plain_text_is_seen("rlm;", rest, format)
+    plain_text_is_seen("rlm;", [], format)
+    prove seen("&rlm;" + rest, format) == "&" + seen("rlm;" + rest, format)
+    prove seen("&rlm;", format) == "&" + seen("rlm;", format)
   } else {
-    stands_alone("&rlm;", rest)
-    stands_alone("&rlm;", [])
+    stands_alone("&rlm;", rest, format)
+    stands_alone("&rlm;", [], format)
   }
 }
