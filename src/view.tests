@@ -24,6 +24,20 @@ fn Editor.new(take cues: List<Cue>) -> Editor {
   }
 }
 
+fn Editor.open(file: Str) -> Editor {
+  opened = document.parse(file)
+  Editor {
+    app: App(opened.cues, Destination("film.srt", opened.layout, []), speed.default_limit),
+    session: ui.Session.new((80, 24)),
+  }
+}
+
+// Saves, and returns the file.
+fn Editor.saved(edit self) -> Text {
+  expect @press("w").contains("Saved")
+  Fs.files["film.srt"].utf8_lossy()
+}
+
 fn Editor.frame(edit self) -> tui.Frame {
   @session.render((edit provider) => with ui.View = edit provider { show(edit @app) })
 }
@@ -175,6 +189,39 @@ test "a split starts at the line break, and is made at the chosen word" {
   _ = editor.press("\r")
   expect editor.app.track.cues[1..3]
     == [Cue(4000, 4737, "<i>Did you</i>"), Cue(4737, 6000, "<i>sleep\nat all?</i>")]
+}
+
+const escaped_film = """
+  1
+  00:00:01.000 --> 00:00:02.000
+  12345678\\N123456789
+
+  2
+  00:00:03.000 --> 00:00:04.000
+  12345678\\h12345678
+
+  """
+
+test "SubRip's escapes are counted as a line break and a space, and are saved as written" {
+  var editor = Editor.open(escaped_film)
+  screen = editor.press("")
+  expect screen.count(" 17.0 ") == 2 and screen.contains("» 0 over")
+  expect editor.saved() == escaped_film
+}
+
+test "in WebVTT, SubRip's escapes are text" {
+  var editor = Editor.open("WEBVTT\n\n{escaped_film}")
+  screen = editor.press("")
+  expect screen.contains(" 19.0 »") and screen.contains(" 18.0 »")
+}
+
+test "SubRip's <br> is shown as a line break, and a split there drops it" {
+  var editor = Editor.open("1\n00:00:01,000 --> 00:00:02,100\nHello<br>friend\n")
+  screen = editor.press("")
+  expect screen.contains("Hello / friend") and screen.lines().any(line => line.trim() == "friend")
+  _ = editor.press("s\r")
+  expect editor.saved()
+    == "1\n00:00:01,000 --> 00:00:01,500\nHello\n\n2\n00:00:01,500 --> 00:00:02,100\nfriend\n"
 }
 
 test "the place of a split can be seen in a long speech" {
@@ -373,13 +420,7 @@ test "if a file opens, then whatever edits are accepted can be saved" (
     file.add("{i + 1}\n0:0:{i} --> 0:0:{i + 1}\n{text}\n\n")
   }
 
-  opened = document.parse(file) catch _ { return }
-  destination = Destination("film.srt", opened.layout, [])
-  var editor = Editor {
-    app: App(opened.cues, destination, speed.default_limit),
-    session: ui.Session.new((80, 24)),
-  }
-
+  var editor = Editor.open(file) catch _ { return }
   _ = editor.press(cuts.first_items(6).map(cut => cut.keys).join(""))
   expect editor.press("w").contains("Saved")
 }
