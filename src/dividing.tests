@@ -187,3 +187,36 @@ test "ruby that has several readings divides after each" {
   expect all_splits("<ruby>東<rt>とう</rt>京<rt>きょう</rt></ruby>", format)
     == ["<ruby>東<rt>とう</rt></ruby>|<ruby>京<rt>きょう</rt></ruby>"]
 }
+
+// SubRip's other ways to write a character.
+table Spacing | text: Str | plain: Str {
+  escape      | "\\N"     | "\n"
+  tag         | "<br>"    | "\n"
+  closed_tag  | "<BR/>"   | "\n"
+  spaced_tag  | "<Br />"  | "\n"
+  hard_space  | "\\h"     | "\u{a0}"
+}
+
+fn plainly(text: Str) -> Text {
+  var plain = copy text
+  for spacing in Spacing.all { plain = plain.replace(spacing.text, spacing.plain) }
+  plain
+}
+
+type Written = part(Part) | spacing(Spacing)
+
+test "however a line break or a no-break space is written, it's shown, counted and split alike" (
+  items: List<Written>,
+) {
+  text = items.first_items(20)
+    .map(item => match item {
+      :part(part) => copy part.text
+      :spacing(spacing) => copy spacing.text
+    })
+    .join("")
+  plain = plainly(text)
+  expect markup.visible_text(text, :subrip) == markup.visible_text(plain, :subrip)
+  expect markup.visible_length(text, :subrip) == markup.visible_length(plain, :subrip)
+  expect all_splits(text, :subrip).map(split => plainly(split)) == all_splits(plain, :subrip)
+  expect best_word(text, :subrip) == best_word(plain, :subrip)
+}

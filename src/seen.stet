@@ -2,7 +2,7 @@
 // shares only HTML's table of references with the code that it judges.
 part of markup
 
-// The text without its tags, and with each reference replaced by what it stands for.
+// The text without its tags, and with each reference and spacing replaced by what it stands for.
 pub spec fn seen(text: [u8], format: Format) -> [u8] {
   decreases text.size
 
@@ -11,8 +11,8 @@ pub spec fn seen(text: [u8], format: Format) -> [u8] {
   seen_piece(text[..size], format) + seen(text[size..], format)
 }
 
-// The size of the tag or the reference that the text starts with, or else 1.
-spec fn piece_size(text: [u8], _format: Format) -> Int {
+// The size of the tag, the reference or the spacing that the text starts with, or else 1.
+spec fn piece_size(text: [u8], format: Format) -> Int {
   claim 1 <= result <= max(text.size, 1)
 
   bracketed = bracketed_size(text)
@@ -21,14 +21,30 @@ spec fn piece_size(text: [u8], _format: Format) -> Int {
     bracketed
   } else if meaning(text[..named]) is not none {
     named
+  } else if text.size >= 2 and spacing(text[..2], format) is not none {
+    2
   } else {
     1
   }
 }
 
-spec fn seen_piece(source: [u8], _format: Format) -> [u8] {
+spec fn seen_piece(source: [u8], format: Format) -> [u8] {
+  if spacing(source, format) is some(char) { return "{char}".bytes }
   if is_tag(source) { return [] }
   if meaning(source) is some(text) { text.bytes } else { source }
+}
+
+// SubRip has other ways to write a line break and a no-break space.
+pub spec fn spacing(source: [u8], format: Format) -> Char? {
+  if format is not :subrip { return none }
+  match source {
+    ['\\', 'h'] => '\u{a0}'
+    ['\\', 'N'] => '\n'
+    ['<', 'b' | 'B', 'r' | 'R', '>'] => '\n'
+    ['<', 'b' | 'B', 'r' | 'R', '/', '>'] => '\n'
+    ['<', 'b' | 'B', 'r' | 'R', ' ', '/', '>'] => '\n'
+    else => none
+  }
 }
 
 // A tag's brackets are on one line, with no others of their kind between them.
@@ -95,17 +111,23 @@ spec fn meaning(source: [u8]) -> Text? {
   }
 }
 
-// Text that has no <, { or & is seen just as it's written, whatever follows it.
+spec fn is_plain(text: [u8], format: Format) -> Bool {
+  every byte in text {
+    byte is not ('<' | '{' | '&') and (byte != '\\' or format is :webvtt)
+  }
+}
+
+// Plain text is seen just as it's written, whatever follows it.
 pub proof fn plain_text_is_seen(plain: [u8], rest: [u8], format: Format) {
-  require every byte in plain { byte is not ('<' | '{' | '&') }
+  require is_plain(plain, format)
   claim seen(plain + rest, format) == plain + seen(rest, format)
 
   if plain.size > 0 { plain_text_is_seen(plain[1..], rest, format) }
 }
 
-// A tag after such text adds nothing to what's seen, and hides nothing that follows.
+// Unless it's a line break, a tag after such text adds nothing to what's seen, and hides nothing.
 pub proof fn a_tag_is_not_seen(plain: [u8], tag: [u8], rest: [u8], format: Format) {
-  require is_tag(tag), every byte in plain { byte is not ('<' | '{' | '&') }
+  require is_tag(tag), spacing(tag, format) is none, is_plain(plain, format)
   claim seen(plain + tag + rest, format) == seen(plain + rest, format)
 
   plain_text_is_seen(plain, tag + rest, format)
