@@ -19,6 +19,9 @@ None.
 - A space between words counts as one character. A line break, and space at the end of a line, don't.
 - Anything shaped like `<name …>` is a tag, even if no format defines it, and so are `</ i>` and
   `{\…}`. `&amp;` and its like are one character, in SubRip too.
+- In SubRip, `\N` is a line break, and so are `<br>`, `<br/>` and `<br />`, which may be in capitals.
+  `\h` is a no-break space. They're shown, counted and split as such, so a split drops any at the
+  cut. Otherwise they're saved as written. In WebVTT, `<br>` is a tag and the other two are text.
 - A subtitle that's exactly at the limit passes. One that ends at or before its start is too fast,
   unless it has nothing to read. Two that only touch don't overlap.
 

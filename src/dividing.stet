@@ -25,7 +25,7 @@ pub fn word_starts(text: Str, format: Format) -> List<Size> {
       :opening("ruby") => is_in_ruby = true
       :closing("ruby") => (is_in_ruby, awaits_reading) = (false, false)
       :closing("rt") => awaits_reading = false
-      :character(_) | :reference(_) => {
+      :character(_) | :reference(_) | :spacing(_) => {
         if not awaits_reading { offsets[visible.size] = offset }
         awaits_reading = is_in_ruby
       }
@@ -195,7 +195,7 @@ pub fn divide(text: Str, offset: Size, format: Format) -> Halves {
   if markup.could_close(sources(between[..closers])) { closers = 0 }
 
   words = before[..last_seen + 1]
-  styles = lasting_styles(words + between[..closers])
+  styles = lasting_styles(words + between[..closers], format)
   (first, mark) = (sources(words) + sources(between[..closers]), direction_mark(before))
   second = sources(styles + between[closers..]) + text[offset..]
   proof end_spaces_can_go(before, last_seen + 1, format)
@@ -215,7 +215,7 @@ pub fn join(first: Str, second: Str, format: Format) -> Text {
   claim is_joined(first, second, result, format)
 
   if first.is_empty() or second.is_empty() { return "{first}{second}" }
-  above = closed(first, lasting_styles(markup.pieces(first, format)), format)
+  above = closed(first, lasting_styles(markup.pieces(first, format), format), format)
   proof markup.lines_are_seen_alone(above, second, format)
   "{above}\n{second}"
 }
@@ -235,13 +235,17 @@ fn end_of_words(pieces: [Piece]) -> Int {
   last = pieces.find_last_where(piece => not piece.is_tag() and not is_blank(piece))
     else panic("there's a word before each word start")
   after = pieces[last + 1..]
-  line = after[..after.find_where(piece => piece.source == "\n") else after.size]
+  line = after[..after.find_where(piece => piece.is_line_break()) else after.size]
   last + 1 + (line.find_last_where(piece => not piece.is_tag() and not is_space(piece)) else -1)
 }
 
-fn is_blank(piece: Piece) -> Bool { piece.kind is :character(_) and piece.source.is_blank() }
+fn is_blank(piece: Piece) -> Bool {
+  piece.kind is :spacing(_) or (piece.kind is :character(_) and piece.source.is_blank())
+}
 
-fn is_space(piece: Piece) -> Bool { piece.kind is :character(char) and char.is_space() }
+fn is_space(piece: Piece) -> Bool {
+  piece.kind is :character(char) | :spacing(char) and char.is_space()
+}
 
 fn sources(pieces: [Piece]) -> Text {
   claim result == markup.sources_of(pieces)
@@ -252,9 +256,9 @@ fn sources(pieces: [Piece]) -> Text {
 }
 
 // Returns the tags that still apply after these pieces.
-fn lasting_styles(pieces: [Piece]) -> List<Piece> {
-  proved require every piece in pieces { markup.is_well_formed(piece) }
-  claim markup.are_tags(result)
+fn lasting_styles(pieces: [Piece], format: Format) -> List<Piece> {
+  proved require every piece in pieces { markup.is_well_formed(piece, format) }
+  claim markup.are_tags(result, format)
 
   var open = List<Piece>()
   for piece in pieces {
@@ -268,7 +272,7 @@ fn lasting_styles(pieces: [Piece]) -> List<Piece> {
         // WebVTT lets the last </rt> be left out.
         if name == "ruby" { open.retain(tag => tag.kind is not :opening("rt")) }
       }
-      :character(_) | :reference(_) | :other_tag => {}
+      :character(_) | :reference(_) | :spacing(_) | :other_tag => {}
     }
   }
 
@@ -277,7 +281,7 @@ fn lasting_styles(pieces: [Piece]) -> List<Piece> {
 
 // Returns the text with a closing tag for each of the styles that has one.
 fn closed(text: Str, styles: [Piece], format: Format) -> Text {
-  proved require markup.are_tags(styles)
+  proved require markup.are_tags(styles, format)
   claim seen(result, format) == seen(text, format)
 
   var whole = copy text
@@ -297,7 +301,7 @@ fn closed(text: Str, styles: [Piece], format: Format) -> Text {
 fn direction_mark(before: [Piece]) -> Text {
   claim is_mark(result)
 
-  line_start = (before.find_last_where(piece => piece.source == "\n") else -1) + 1
+  line_start = (before.find_last_where(piece => piece.is_line_break()) else -1) + 1
   opener = before[line_start..].first_where(piece => not piece.is_tag()) else return ""
   if opener.source is "\u{200f}" | "\u{202b}" | "\u{2067}" | "&rlm;" { opener.source } else { "" }
 }

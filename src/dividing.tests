@@ -68,6 +68,10 @@ test "neither half is left with a blank line at the cut" {
   expect all_splits("അവന്\u{200d}\n\u{200b}b", format) == ["അവന്\u{200d}|b"]
 }
 
+test "a split drops SubRip's line break only at the cut" {
+  expect all_splits("a\\Nb<BR>c\\hd", :subrip) == ["a|b<BR>c\\hd", "a\\Nb|c\\hd"]
+}
+
 test "words aren't swallowed by a tag that a split would finish" {
   format = each(Format.all)
   expect all_splits("\{\\oh\n<b }></b>no", format) == ["\{\\oh|<b }></b>no"]

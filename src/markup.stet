@@ -8,6 +8,7 @@ import ./file_format { Format }
 pub type Kind =
   | character(Char)
   | reference(Text)  // such as &amp;, with what it stands for
+  | spacing(Char)    // SubRip's \N, <br> or \h, with the line break or the space that it is
   | opening(Text)    // such as <font color="red">, with its name in lower case
   | closing(Text)
   | override   // such as {\an8}, which lasts to the end of the subtitle
@@ -26,7 +27,7 @@ const reference_characters = ascii_set_where(c => c is 'a'..='z' | 'A'..='Z' | '
 
 pub fn pieces(text: Str, format: Format) -> List<Piece> {
   claim sources_of(result) == text.bytes and are_read_before(result, [], format)
-  claim every piece in result { is_well_formed(piece) }
+  claim every piece in result { is_well_formed(piece, format) }
 
   var found = List<Piece>(), rest = text
   while rest.decode_char(0) is some((char, size)) {
@@ -34,15 +35,16 @@ pub fn pieces(text: Str, format: Format) -> List<Piece> {
       and are_read_before(found, rest.bytes, format)
 
     special = match char {
-      '<' => angle_tag(rest)
+      '<' => angle_tag(rest, format)
       '{' => brace_tag(rest)
       '&' => reference(rest)
+      '\\' if format is :subrip => escape(rest)
       else => none
     }
 
     piece = special else Piece { source: rest[..size], kind: :character(char) }
     prove piece.source.bytes + rest.bytes[piece.source.size..] == rest.bytes
-    prove is_well_formed(piece)
+    prove is_well_formed(piece, format)
     prove is_read_before(piece, rest.bytes[piece.source.size..], format)
     rest = rest[piece.source.size..]
     found.push(piece)
@@ -61,17 +63,23 @@ fn enclosed(text: Str, stops: AsciiSet, closer: u8) -> Str? {
 }
 
 // A tag starts with a name or a time, so "I <3 you" and "a < b > c" are plain text.
-fn angle_tag(text: Str) -> Piece? {
+fn angle_tag(text: Str, format: Format) -> Piece? {
   proved require text.bytes.first() == '<'
   claim (result is not none) == is_tag(text.bytes[..bracketed_size(text)])
   claim if result is some(piece) {
-    piece.source == text.bytes[..bracketed_size(text)] and piece.is_tag() and is_well_formed(piece)
+    piece.source == text.bytes[..bracketed_size(text)]
+      and (piece.is_tag() or piece.kind is :spacing(_))
+      and is_well_formed(piece, format)
   }
 
   source = try enclosed(text, ascii_set("<>\n"), '>')
   inner = source[1..source.size - 1]
   if inner.has(':') and inner.trim_chars(ascii_set("0123456789:.")).is_empty() {
     return Piece { source, kind: :other_tag }
+  }
+
+  if format is :subrip and inner.lower_ascii() is "br" | "br/" | "br /" {
+    return Piece { source, kind: :spacing('\n') }
   }
 
   // Translation services turn </i> into </ i>.
@@ -97,7 +105,7 @@ fn brace_tag(text: Str) -> Piece? {
   proved require text.bytes.first() == '{'
   claim (result is not none) == is_tag(text.bytes[..bracketed_size(text)])
   claim if result is some(piece) {
-    piece.source == text.bytes[..bracketed_size(text)] and piece.is_tag() and is_well_formed(piece)
+    piece.source == text.bytes[..bracketed_size(text)] and piece.kind is :override
   }
 
   source = try enclosed(text, ascii_set("\{}\n"), '}')
@@ -107,6 +115,15 @@ fn brace_tag(text: Str) -> Piece? {
     or inner.starts_with("c:$")
     or ["b", "i", "u", "s"].has(inner.trim_prefix("/"))
   if is_tag { Piece { source, kind: :override } } else { none }
+}
+
+// SubRip files borrow these from SubStation too.
+fn escape(text: Str) -> Piece? {
+  match text.bytes {
+    ['\\', 'N', ..] => Piece { source: text[..2], kind: :spacing('\n') }
+    ['\\', 'h', ..] => Piece { source: text[..2], kind: :spacing('\u{a0}') }
+    else => none
+  }
 }
 
 fn reference(text: Str) -> Piece? {
@@ -142,13 +159,17 @@ pub fn could_close(tags: Str) -> Bool {
     or enclosed("\{{tags}", ascii_set("\{}\n"), '}') is not none
 }
 
-pub fn Piece.is_tag(self) -> Bool { @kind is not (:character(_) | :reference(_)) }
+pub fn Piece.is_tag(self) -> Bool { @kind is not (:character(_) | :reference(_) | :spacing(_)) }
+
+pub fn Piece.is_line_break(self) -> Bool { @kind is :character('\n') | :spacing('\n') }
 
 pub fn Piece.add_visible_text(self, edit text: Text) {
-  claim if is_well_formed(self) { text.bytes == (old text).bytes + seen_of(self) }
+  claim every format: Format {
+    if is_well_formed(self, format) { text.bytes == (old text).bytes + seen_of(self) }
+  }
 
   match @kind {
-    :character(char) => text.push_char(char)
+    :character(char) | :spacing(char) => text.push_char(char)
     :reference(meaning) => text.add(meaning)
     :opening(_) | :closing(_) | :override | :other_tag => {}
   }

@@ -8,9 +8,15 @@ test "styling tags aren't seen" {
     "<v.loud Mary Ann><c.yellow>Hel<00:00:01.500>lo",
     "\{\\an8\\pos(10,20)}Hello",
     "\{i}Hello\{/i}\{Y:b}",
-    "<blink>Hello<br/>",
+    "<blink>Hello<wbr/>",
   )
   expect visible_text(styled, format) == "Hello" and visible_length(styled, format) == 5
+}
+
+test "only SubRip has other line breaks, and only these" {
+  expect visible_text("a\\Nb<br>c<BR/>d<br />e\\hf", :subrip) == "a\nb\nc\nd\ne\u{a0}f"
+  expect visible_text("a\\Nb<br>c<BR/>d<br />e\\hf", :webvtt) == "a\\Nbcde\\hf"
+  expect visible_text("\\n\\H</br><bra>\{\\N}\\", :subrip) == "\\n\\H\\"
 }
 
 test "a closing tag may have a space after its slash, as translation services write it" {
@@ -63,6 +69,7 @@ test "neither tags nor the way that accents are stored change a length" (chars: 
   format = each(Format.all)
   var plain = "", styled = ""
   for char in chars.filter(char => char is not ('<' | '{' | '&')) {
+    if format is :subrip and plain.ends_with("\\") and char is 'N' | 'h' { continue }
     plain.push_char(char)
     styled.add("<font color=red>{char}</font>\{\\i1}")
   }

@@ -9,6 +9,7 @@ pub spec fn seen_of(piece: Piece) -> [u8] {
   match piece.kind {
     :character(_) => piece.source.bytes
     :reference(text) => text.bytes
+    :spacing(char) => "{char}".bytes
     else => []
   }
 }
@@ -22,29 +23,34 @@ pub spec fn are_read_before(pieces: [Piece], rest: [u8], format: Format) -> Bool
 
 pub spec fn is_read_before(piece: Piece, rest: [u8], format: Format) -> Bool {
   source = piece.source.bytes
-  is_well_formed(piece)
+  is_well_formed(piece, format)
     and (piece.kind is not :character(_) or piece_size(source + rest, format) == 1)
 }
 
-pub spec fn is_well_formed(piece: Piece) -> Bool {
+pub spec fn is_well_formed(piece: Piece, format: Format) -> Bool {
   source = piece.source.bytes
   match piece.kind {
     :character(char) => source == "{char}"
       and source.size > 0
       and every byte in source[1..] { byte >= 128 }
     :reference(text) => meaning(source) == text
-    :opening(name) => is_tag(source) and is_name(name)
-    else => is_tag(source)
+    :spacing(char) => spacing(source, format) == char
+    :opening(name) => is_hidden(source, format) and is_name(name)
+    else => is_hidden(source, format)
   }
+}
+
+spec fn is_hidden(source: [u8], format: Format) -> Bool {
+  is_tag(source) and spacing(source, format) is none
 }
 
 pub spec fn is_name(name: [u8]) -> Bool {
   name.size > 0 and every byte in name { byte is 'a'..='z' }
 }
 
-// What follows a tag or a reference doesn't change how it's read.
+// What follows a tag, a reference or a spacing doesn't change how it's read.
 proof fn stands_alone(source: [u8], rest: [u8], format: Format) {
-  require is_tag(source) or meaning(source) is not none
+  require is_tag(source) or meaning(source) is not none or spacing(source, format) is not none
   claim piece_size(source + rest, format) == source.size
   claim seen(source + rest, format) == seen_piece(source, format) + seen(rest, format)
 }
@@ -114,12 +120,14 @@ pub spec fn is_clean_cut(text: [u8], at: Int, format: Format) -> Bool {
   0 <= at <= text.size and seen(text, format) == seen(text[..at], format) + seen(text[at..], format)
 }
 
-pub spec fn are_tags(pieces: [Piece]) -> Bool {
-  every piece in pieces { is_well_formed(piece) and is_tag(piece.source) }
+pub spec fn are_tags(pieces: [Piece], format: Format) -> Bool {
+  every piece in pieces {
+    is_well_formed(piece, format) and is_hidden(piece.source, format)
+  }
 }
 
 pub proof fn tags_are_not_seen(tags: [Piece], rest: [u8], format: Format) {
-  require are_tags(tags)
+  require are_tags(tags, format)
   claim seen(sources_of(tags) + rest, format) == seen(rest, format)
   claim sources_of(tags).is_empty() or sources_of(tags)[0] is '<' | '{'
 
