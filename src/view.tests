@@ -257,6 +257,16 @@ test "m merges with the next subtitle, and both can be undone" {
   expect editor.app.track.cues == sample().app.track.cues
 }
 
+test "a merge lets neither text restyle the other" {
+  (first, second, merged) = each(
+    (`{\i1}one`, `{\an8}two`, [`{\i1}one{\i0}`, "two"]),
+    (`{\an8}one`, `{\an8\b1}two`, [`{\an8}one`, `{\b1}two`]),
+  )
+  var editor = Editor.open("1\n0:0:1 --> 0:0:2\n{first}\n\n2\n0:0:2 --> 0:0:3\n{second}\n")
+  _ = editor.press("m")
+  expect editor.saved() == "1\n0:0:1 --> 0:0:3\n{merged.join("\n")}\n"
+}
+
 test "pinning two subtitles stretches the one between, and can be undone" {
   var editor = sample()
   expect editor.press("a\r").contains("moved 0 other subtitles") and not editor.app.is_modified
