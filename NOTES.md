@@ -34,6 +34,12 @@ None.
   line there that has only zero-width characters.
 - A merge puts the texts on separate lines. It keeps the settings that follow the first subtitle's
   times, and in WebVTT its identifier, or the second's if the first has none.
+- In either format, a merge switches off any of `\i`, `\b`, `\u` and `\s` that the first text leaves
+  on, at that text's end. A weight such as `\b700` counts as on, and `\r` switches all four off. It
+  drops the second's `\an` codes, and any braces or line that this leaves empty. Other codes stay as
+  written, even `{i}` and `\a6`.
+- If dropping those braces would turn words into markup, as in `<{\an8}Help me>`, they stay as `{\}`.
+  If that would too, the line stays as written.
 - A split or a merge is refused if the result couldn't be saved, as when it puts a tag which ends in
   `-->` next to dialogue such as `10:30:00`.
 - An anchor's end can be nudged, and it can be split or take in the next subtitle. It has to be

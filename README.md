@@ -97,7 +97,9 @@ Each proof is about the calls that return. None says that the editor can't crash
 **Words**
 - A split's halves show all that the subtitle showed, in order. It drops only spaces and zero-width
   characters at the cut, and adds only a direction mark. Choosing where a word starts is only tested.
-- A merge shows all of both texts, with a line break between them, and keeps both comments.
+- A merge shows all of both texts, with a line break between them, and keeps both comments. If the
+  second has an `\an` code, that covers only the lines that aren't blank, and it rests on a check,
+  made at each such merge, that dropping the code hides nothing.
 - Once a file is decoded, reading it keeps every line that isn't blank, whole and in order, as part of
   the head, a subtitle or the tail. Telling dialogue from numbers, settings, comments and damaged
   times is only tested.
@@ -118,6 +120,7 @@ open. The same check is made at each split and merge, which is refused if it fai
 - A letter that's stored as several others counts once, as in Korean, Hindi or a joined emoji.
 - A split never cuts a letter in two, nor a word in a script that has spaces, nor a word from its
   ruby reading. Both halves keep their styles.
+- A merge switches off the styles that the first text leaves on, and drops the second's `\an` codes.
 - Decoding and encoding UTF-8, UTF-16 and line endings, and reading and spelling a time. Those are
   shared by the save and its check.
 - A file that opens can be saved, and the editor doesn't start if the place to save isn't a file or

@@ -97,6 +97,23 @@ test "joining puts each text on its own line, in its own style" {
   expect join("", "b", format) == "b" and join("a", "", format) == "a"
 }
 
+test "joining leaves other codes as they're written" {
+  other = each(`{\a6}b`, `{\pos(1,2)\t(0,9,\an8\i1)}b`, `{y:i}b`, `{\}b`, `b\an8\i1`)
+  expect join(other, other, each(Format.all)) == "{other}\n{other}"
+}
+
+test "a position that's dropped leaves no blank line" {
+  format = each(Format.all)
+  expect join("a", each("\{\\an8} \nb", "b\n\{\\an8}"), format) == "a\nb"
+  expect join("a", `{\an8}`, format) == "a" and join("", `{\an8}b`, format) == "b"
+}
+
+test "words aren't swallowed by markup that a dropped position would finish" {
+  (left, right) = each(("<", "Help me>"), ("R&", "amp;"), (`Yes\`, "No"), (`{`, `\oh}`))
+  expect join("a", "{left}\{\\an8}{right}", :subrip) == "a\n{left}\{\\}{right}"
+  expect join("a", `<Help {\an8<}me>`, :subrip) == "a\n" + `<Help {\an8<}me>`
+}
+
 fn has_letters(text: Str) -> Bool {
   Part.all.any(part => part.length > 0 and seen_of(text).contains(part.seen))
 }

@@ -3,7 +3,7 @@ part of document
 
 spec fn lines_in(parts: [Str]) -> [[u8]] { parts.flat_map(part => lines_of(part)) }
 
-proof fn lines_add_up(above: [u8], below: [u8]) {
+pub proof fn lines_add_up(above: [u8], below: [u8]) {
   claim lines_of(above + "\n" + below) == lines_of(above) + lines_of(below)
 }
 
@@ -23,7 +23,7 @@ proof fn splitting_keeps_lines(text: Str, lines: [Str]) {
   joining_keeps_lines(lines)
 }
 
-proof fn blank_text_has_no_lines(text: [u8]) {
+pub proof fn blank_text_has_no_lines(text: [u8]) {
   require is_blank(text)
   claim lines_of(text).is_empty()
   decreases text.size
