@@ -279,6 +279,37 @@ test "pinning two subtitles stretches the one between, and can be undone" {
   expect editor.press("u").contains("3  00:00:07.000") and editor.press("").contains("◆ 1 pinned")
 }
 
+const sung_film = """
+  WEBVTT
+
+  00:00:01.000 --> 00:00:03.000
+  Never <00:02.000>again
+
+  00:00:05.000 --> 00:00:07.000
+  Not <00:00:06.000>once
+
+  00:00:09.000 --> 00:00:10.000
+  End
+
+  """
+
+test "a pin stretches the word times of the subtitles that it moves, and can be undone" {
+  var editor = Editor.open(sung_film)
+  _ = editor.press("a\rjja17\r")
+  saved = editor.saved()
+  expect saved.contains("\nNever <00:02.000>again\n")
+  expect saved.contains("00:00:09.000 --> 00:00:13.000\nNot <00:00:11.000>once\n")
+  _ = editor.press("u")
+  expect editor.saved() == sung_film
+}
+
+test "word times slide with their subtitles" {
+  var editor = Editor.open(sung_film)
+  _ = editor.press("a11\r")
+  saved = editor.saved()
+  expect saved.contains("Never <00:00:12.000>again") and saved.contains("Not <00:00:16.000>once")
+}
+
 test "a time that can't be pinned stays to be corrected" {
   var editor = sample()
   expect editor.press("a\rja1:xx\r").contains("Type a time")
