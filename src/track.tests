@@ -1,4 +1,6 @@
 import ./document
+import ./file_format { Format }
+import ./sample_text { Part }
 
 fn track_of(times: [(Time, Time)]) -> Track {
   Track(times.map(((start, end)) => Cue(start, end, "at {start}")))
@@ -148,4 +150,54 @@ test "a cue that ends before it starts doesn't stop a pin" {
   var track = track_of([(5000, 6000), (7000, 0)])
   track.pin(0, 4000)
   expect track.times() == [(4000, 5000), (6000, 0)]
+}
+
+// The range is small, so that times often tie, and land on an edge or outside their cue.
+type Tick = Int where 0 <= it <= 40
+
+data Sung { start: Tick, end: Tick, words: List<(Tick, Part)> }
+
+fn short_tag(time: Int) -> Text { "<00:00.{time.zero_pad(3)}>" }
+
+// Tries every moment of the moved cue. Of two that are as near, the later wins.
+fn nearest_to_share(time: Int, before: Cue, after: Cue) -> Int {
+  if (before.start, before.end) == (after.start, after.end) { return time }
+  if before.duration() <= 0 { return after.start }
+  List.filled_by(after.duration() + 1, i => after.end - i).min_by(moment => {
+    ((moment - after.start) * before.duration() - (time - before.start) * after.duration()).abs()
+  }) else panic("a cue keeps some time")
+}
+
+test "a pin keeps each word time's share of its cue, and changes nothing else in a text" (
+  songs: [Sung; 3],
+  target: Tick,
+) {
+  format = each(Format.all)
+  sorted = songs.sorted_by(song => song.start)
+  words = sorted.map(song => song.words.first_items(5).filter(((_, part)) => part is not :other))
+  var track = Track(List.filled_by(3, i => {
+    text = words[i].map(((time, part)) => short_tag(time) + part.text).join("")
+    Cue(sorted[i].start, sorted[i].end, text, format: format)
+  }))
+
+  before = copy track.cues
+  anchor = each(0..3)
+  track.pin(anchor, before[anchor].start)
+  track.pin(each(0..3), target) catch _ { return }
+  for i, cue in track.cues {
+    expected = words[i].map(((time, part)) => {
+      moved = if format is :webvtt { nearest_to_share(time, before[i], cue) } else { time }
+      (if moved == time { short_tag(time) } else { "<00:00:00.{moved.zero_pad(3)}>" }) + part.text
+    })
+
+    expect cue.caption.text == expected.join("")
+  }
+}
+
+test "nudges, splits and merges leave word times as written" {
+  var track = Track([Cue(1000, 3000, "a<00:01.500>b <00:02.000>c", format: :webvtt)])
+  track.nudge(0, each(:start, :end), 700)
+  _ = track.split(0, dividing.divide_at_word(track.cues[0].caption.text, 0, :webvtt))
+  track.merge(0)
+  expect track.cues[0].caption.text == "a<00:01.500>b\n<00:02.000>c"
 }
