@@ -13,6 +13,8 @@ None.
 7. Undo brings back exactly what I had.
 8. A rescue never replaces or changes a file that exists, and `W` never replaces another file without
    asking.
+9. A pin changes nothing in a text but its word times. Those that were in order stay in order, and
+   all that it moves lie within their subtitle.
 
 ## Other rules
 **Warnings**
@@ -46,6 +48,10 @@ None.
   unpinned before its start is nudged or it's merged into the one before.
 - A pin is refused if it would reach or pass another anchor, or if the subtitle starts together with
   one and would move. Subtitles that would slide to before 0:00 are squeezed in after it instead.
+- When a pin moves a WebVTT subtitle's start or end, each word time keeps its share of the length, to
+  the nearest millisecond, with a half going later. One that lay outside goes to the nearer edge, or
+  to the start if the subtitle ends at or before its start. One that moves is written in full, and any
+  other keeps its spelling. `<10:30>` isn't a word time. Nudges, splits and merges leave them as written.
 - Unpinning moves nothing. Anchors aren't saved, since neither format has a place for them.
 
 **Files**

@@ -49,6 +49,7 @@ reading speed in characters a second, which is 17 by default.
 that it's spoken, such as `1.5` or `1:02:03.4`. Enter alone pins it where it is. Then pin a late one.
 Everything between two anchors stretches evenly, and what's before the first or after the last
 slides along with it. So to mend a wrong frame rate, pin the very first subtitle and the very last.
+WebVTT's times for single words, such as `<00:00:02.000>`, stretch and slide with their subtitle.
 
 **If the terminal is closed,** or a signal ends the editor, unsaved edits go to a new file beside the
 place to save: `film.rescued.srt` for `film.srt`, or if that's taken `film.rescued-2.srt`, and so on.
@@ -72,8 +73,12 @@ Each proof is about the calls that return. None says that the editor can't crash
 - A pin puts every other start and end in proportion between it and the neighboring anchor, to the
   nearest millisecond, and moves none that's beyond that anchor. On a side with no anchor they slide
   by as much as the pin, or are put in proportion from 0:00 if the first subtitle would slide past
-  that. An end is held back only to leave its subtitle a millisecond, or to stay at 0:00 or later. A
-  pin changes no text.
+  that. An end is held back only to leave its subtitle a millisecond, or to stay at 0:00 or later.
+- A pin changes no text, except inside tags that are shaped like a time, in a WebVTT subtitle that
+  it moves.
+- The new time that's worked out for a word is within its subtitle, keeps its share to the nearest
+  millisecond, and passes no other. Finding each word time and writing the new one there is only
+  tested.
 - A pin that would reach or pass another anchor is refused. One that wouldn't is accepted, unless the
   subtitle starts together with an anchor, it ends before it starts, it's pinned at 0:00 with another
   before it, or the times are near their limit.

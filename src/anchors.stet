@@ -20,7 +20,7 @@ pub fn Track.pin(edit self, index: Size, target: Time) {
 
   // Each cue keeps its place and its words, and some time on the screen.
   claim every i, cue in old @cues {
-    @cues[i].caption == cue.caption
+    keeps_text(cue, @cues[i])
       and @cues[i].source == cue.source
       and (i == index or @cues[i].is_anchor == cue.is_anchor)
       and (cue.duration() <= 0 or @cues[i].duration() > 0)
@@ -92,6 +92,16 @@ pub fn Track.pin(edit self, index: Size, target: Time) {
   proof keeps_all_in_order(plan)
 
   @cues = cues
+}
+
+// Only word times may change, and only in a WebVTT cue that has moved.
+spec fn keeps_text(before: Cue, after: Cue) -> Bool {
+  if before.caption.format is :subrip or (before.start == after.start and before.end == after.end) {
+    return after.caption == before.caption
+  }
+
+  after.caption.format is :webvtt
+    and markup.untimed(after.caption.text) == markup.untimed(before.caption.text)
 }
 
 spec fn is_beyond(cue: Cue, i: Int, anchor: Cue, a: Int, pinned: Int) -> Bool {
@@ -211,7 +221,8 @@ fn plan_stretch(cues: [Cue], index: Size, target: Time) -> Stretch {
 }
 
 spec fn is_stretched(before: Cue, after: Cue, plan: Stretch) -> Bool {
-  after == Cue { ..before, start: after.start, end: after.end }
+  after == Cue { ..before, start: after.start, end: after.end, caption: after.caption }
+    and keeps_text(before, after)
     and after.start == plan.apply(before.start)
     and after.end
       == if before.is_anchor {
@@ -235,11 +246,24 @@ fn stretched(cue: Cue, plan: Stretch) -> Cue {
     max(plan.apply(cue.end), 0)  // A stray end at 0:00 mustn't stop the film from sliding earlier.
   }
 
-  Cue {
-    ..cue,
+  moved_to(cue, Span {
     start: Time.of(start) else fail Refusal.outside_film,
     end: Time.of(end) else fail Refusal.outside_film,
+  })
+}
+
+// A WebVTT cue takes its word times along.
+fn moved_to(cue: Cue, span: Span) -> Cue {
+  claim result == Cue { ..cue, start: span.start, end: span.end, caption: result.caption }
+  claim keeps_text(cue, result)
+
+  var moved = Cue { ..cue, start: span.start, end: span.end }
+  before = Span { start: cue.start, end: cue.end }
+  if cue.caption.format is :webvtt and span != before and word_times.could_be_in(cue.caption.text) {
+    moved.caption = Caption.new(word_times.retimed(cue.caption.text, before, span), :webvtt)
   }
+
+  moved
 }
 
 // The cue stays where it is, but may be stretched from now on.

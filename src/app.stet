@@ -239,7 +239,7 @@ fn App.change(edit self, make: fn(edit Track) fails Refusal) {
   var changed = copy @track
   make(edit changed) catch refusal { return @complain(refusal.message) }
 
-  // Only a split or a merge changes any text. Finding out at the next save would be too late.
+  // Only a split or a merge rearranges text. Finding out at the next save would be too late.
   if changed.cues.size != @track.cues.size and not @destination.can_hold(changed.cues) {
     return @complain("That couldn't be saved, since some of the text would be read as times.")
   }

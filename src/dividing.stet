@@ -283,7 +283,7 @@ fn lasting_styles(pieces: [Piece], format: Format) -> List<Piece> {
         // WebVTT lets the last </rt> be left out.
         if name == "ruby" { open.retain(tag => tag.kind is not :opening("rt")) }
       }
-      :character(_) | :reference(_) | :spacing(_) | :other_tag => {}
+      :character(_) | :reference(_) | :spacing(_) | :time | :other_tag => {}
     }
   }
 

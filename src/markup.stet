@@ -12,7 +12,8 @@ pub type Kind =
   | opening(Text)    // such as <font color="red">, with its name in lower case
   | closing(Text)
   | override   // such as {\an8}, which lasts to the end of the subtitle
-  | other_tag  // such as <00:01.500>, or one that no format defines
+  | time       // such as <00:01.500>
+  | other_tag  // one that no format defines
 
 // The sources of a text's pieces add up to that text.
 pub data Piece { source: Str, kind: Kind }
@@ -75,7 +76,7 @@ fn angle_tag(text: Str, format: Format) -> Piece? {
   source = try enclosed(text, ascii_set("<>\n"), '>')
   inner = source[1..source.size - 1]
   if inner.has(':') and inner.trim_chars(ascii_set("0123456789:.")).is_empty() {
-    return Piece { source, kind: :other_tag }
+    return Piece { source, kind: :time }
   }
 
   if format is :subrip and inner.lower_ascii() is "br" | "br/" | "br /" {
@@ -171,7 +172,7 @@ pub fn Piece.add_visible_text(self, edit text: Text) {
   match @kind {
     :character(char) | :spacing(char) => text.push_char(char)
     :reference(meaning) => text.add(meaning)
-    :opening(_) | :closing(_) | :override | :other_tag => {}
+    :opening(_) | :closing(_) | :override | :time | :other_tag => {}
   }
 }
 

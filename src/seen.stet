@@ -69,6 +69,23 @@ spec fn is_time(inside: [u8]) -> Bool {
   inside.has(':') and every byte in inside { byte is '0'..='9' | ':' | '.' }
 }
 
+pub spec fn is_time_tag(source: [u8]) -> Bool {
+  source is ['<', .., '>'] and is_time(source[1..source.size - 1])
+}
+
+// The text with <:> for each tag that's shaped like a time, and every other byte as it is.
+pub spec fn untimed(text: [u8]) -> [u8] {
+  decreases text.size
+
+  if text.is_empty() { return [] }
+  size = bracketed_size(text)
+  if is_time_tag(text[..size]) {
+    "<:>" + untimed(text[size..])
+  } else {
+    text[..1] + untimed(text[1..])
+  }
+}
+
 // As in <i>, </i>, </ i>, <c.yellow> and <font color="red">.
 spec fn is_named(inside: [u8]) -> Bool {
   label = if inside.starts_with("/ ") {

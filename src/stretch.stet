@@ -50,7 +50,7 @@ pub fn Stretch.apply(self, time: Time) -> Int {
 }
 
 // Returns the place in `new_span` that `offset` has in `old_span`.
-fn scaled(offset: Time, old_span: Time, new_span: Time) -> Time {
+pub fn scaled(offset: Time, old_span: Time, new_span: Time) -> Time {
   require offset < old_span
   claim result <= new_span
 

@@ -37,7 +37,7 @@ pub fn has_digits_of_times(line: Str) -> Bool {
   }
 }
 
-fn is_time_shaped(text: Str) -> Bool {
+pub fn is_time_shaped(text: Str) -> Bool {
   inner = text.trim_chars(separators)
   inner.has(':') and inner.bytes.count(byte => separators.has(byte)) >= 2
 }

@@ -3,8 +3,10 @@ part anchors
 
 import ./cue { Caption, Cue, Edge, Source }
 import ./dividing { Halves }
+import ./markup
 import ./stretch { Stretch }
 import ./timecode { Time }
+import ./word_times { Span }
 
 pub spec fn is_in_order(cues: [Cue]) -> Bool {
   every i in 0..cues.size {

@@ -36,6 +36,7 @@ pub spec fn is_well_formed(piece: Piece, format: Format) -> Bool {
     :reference(text) => meaning(source) == text
     :spacing(char) => spacing(source, format) == char
     :opening(name) => is_hidden(source, format) and is_name(name)
+    :time => is_hidden(source, format) and is_time_tag(source)
     else => is_hidden(source, format)
   }
 }
@@ -167,6 +168,29 @@ proof fn sealed_text_closes_nothing(text: [u8], sealed: [u8]) {
 pub proof fn closing_tag_is_not_seen(name: [u8], format: Format) {
   require is_name(name)
   claim is_sealed("</" + name + ">") and seen("</" + name + ">", format).is_empty()
+}
+
+// A time is found whatever is around it.
+pub proof fn time_is_blanked(before: [u8], tag: [u8], after: [u8]) {
+  require is_time_tag(tag)
+  claim untimed(before + tag + after) == untimed(before) + "<:>" + untimed(after)
+  decreases before.size
+
+  whole = before + tag + after
+  size = bracketed_size(before)
+  if before.is_empty() {
+    prove bracketed_size(whole) == tag.size
+    prove whole[..tag.size] == tag and whole[tag.size..] == after
+  } else if is_time_tag(before[..size]) {
+    prove bracketed_size(whole) == size
+    prove whole[..size] == before[..size] and whole[size..] == before[size..] + tag + after
+    time_is_blanked(before[size..], tag, after)
+  } else {
+    prove if before[0] == '<' { bracketed_size(whole) == size }
+    prove not is_time_tag(whole[..bracketed_size(whole)])
+    prove whole[1..] == before[1..] + tag + after
+    time_is_blanked(before[1..], tag, after)
+  }
 }
 
 proof fn chars_have_codes(text: Str) {
