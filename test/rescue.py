@@ -1,6 +1,6 @@
 #!/usr/bin/env python3
 # Ends the built program by real signals and by closing a real terminal, and looks for the edit.
-import fcntl, os, pty, select, signal, struct, termios
+import fcntl, os, pty, select, signal, struct, termios, time
 
 film = b"1\n00:00:01,000 --> 00:00:02,000\nHello\n"
 edited = film.replace(b"02,000", b"02,100")
@@ -70,6 +70,16 @@ for has_edit in [True, False]:
         assert (b"a.rescued.srt" in after_screen) == has_edit, (kind, after_screen)
         check(child, kind, has_edit)
         os.close(terminal)
+
+# A terminal that has frozen, as over a dead connection, holds up the editor while it draws.
+child, terminal = start(True)
+for _ in range(200):
+    os.write(terminal, b"\x0c")
+    time.sleep(0.005)
+os.kill(child, signal.SIGTERM)
+time.sleep(7)
+os.close(terminal)
+check(child, signal.SIGTERM, True)
 
 # These don't end a program, so they mustn't end the editor.
 child, terminal = start(True)
