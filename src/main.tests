@@ -224,9 +224,9 @@ test "when two editors take one new name at once, one of them is asked" with sce
 }
 
 // Ends the editor by a signal, or else by closing its terminal, and returns what it printed.
-fn interrupt(editor: HostProcess, signal: unix.SignalKind? = none) -> Text {
+fn interrupt(editor: HostProcess, signal: unix.SignalKind? = none, wait: Duration = 10s) -> Text {
   if signal is some(kind) { editor.signal(kind) } else { editor.close_input() }
-  expect editor.wait_for_exit(10s) is some(code) and code != 0
+  expect editor.wait_for_exit(wait) is some(code) and code != 0
   editor.stderr() + editor.terminal_output()
 }
 
@@ -299,6 +299,17 @@ test "a rescue that can't be written leaves the file alone, and says so" with sc
     main_host().edit_disk(disk => disk.free_bytes = 0)
     expect interrupt(editor, :term).contains("couldn't rescue the unsaved edits")
     expect read_file("film.srt") == film and read_file("film.rescued.srt") is none
+  })
+}
+
+test "a rescue is finished however long it takes" with scenarios {
+  with_film(() => {
+    editor = open()
+    press(editor, "]", "unsaved")
+    main_host().set_disk_fault(:slow(each(1s, 10s, 1m)))
+    printed = interrupt(editor, each(none, :term, :hup, :usr1), wait: 10m)
+    expect printed.contains("are in film.rescued.srt")
+    expect read_file("film.rescued.srt") == nudged_film
   })
 }
 
