@@ -81,3 +81,5 @@ None.
   place to save, or else in the working folder. `.rescued` goes before the name's last extension, or
   at its end if it has none. The editor prints the name or the failure. Quitting by a key rescues
   nothing.
+- After a signal, the editor waits as long as it takes for a slow disk, or for a frozen terminal to
+  wake or close, and doesn't end until the rescue has been made or has failed.

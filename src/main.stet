@@ -29,8 +29,9 @@ Options is cli.Cli {
   file as "FILE", output as "-o --output", cps as "--cps SPEED"
 }
 
-// How long the program has to finish after a signal such as SIGTERM.
-const time_to_stop = 5s
+// How long the program has to finish after a signal such as SIGTERM. With any limit, a frozen
+// terminal or a slow disk could end it before its edits were rescued.
+const time_to_stop = forever
 
 // The signals that end a program and can be caught, apart from the four that `full_screen` catches.
 const other_signals = unix.SignalKind.all.filter(
@@ -46,7 +47,10 @@ fn run_on_screen(edit app: App) -> ui.Ending {
       outcome = tasks.race(() => run_view(edit app), () => others.next())
 
       // This is done here, where a second signal is still caught.
-      if outcome.0 is :interrupted and app.is_modified { as_cleanup(() => rescue(app)) }
+      if outcome.0 is :interrupted and app.is_modified {
+        tasks.uncanceled(time_to_stop, () => rescue(app))
+      }
+
       outcome
     })
   })
