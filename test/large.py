@@ -1,7 +1,7 @@
 #!/usr/bin/env python3
 # Runs each kind of edit through the built program on a file some thirty times the size of a film's,
 # and checks what's saved against arithmetic done here.
-import fcntl, os, pty, re, select, struct, sys, termios, time
+import fcntl, os, pty, re, select, signal, struct, sys, termios, time
 
 count = int(sys.argv[1]) if len(sys.argv) > 1 else 50_000
 
@@ -18,6 +18,14 @@ def film(times):
     return "".join(cues).encode("utf-16")
 
 
+def song(delay):
+    cues = (
+        f"\n{stamp(start)} --> {stamp(start + 2000)}\nNever <{stamp(start + 500)}>again\n"
+        for start in range(delay, delay + count * 3000, 3000)
+    )
+    return ("WEBVTT\n" + "".join(cues).replace(",", ".")).encode()
+
+
 def press(keys, expected):
     began = time.monotonic()
     # Only the cells that change are sent, so Ctrl-L asks for the whole screen.
@@ -29,24 +37,37 @@ def press(keys, expected):
     print(f"{time.monotonic() - began:6.2f} s  {keys[:30]!r}")
 
 
-def saved():
-    with open("film.srt", "rb") as file:
+def saved(name="film.srt"):
+    with open(name, "rb") as file:
         return file.read()
 
 
+def start_editor(name, contents):
+    with open(name, "wb") as file:
+        file.write(contents)
+
+    child, terminal = pty.fork()
+    if child == 0:
+        fcntl.ioctl(0, termios.TIOCSWINSZ, struct.pack("HHHH", 24, 80, 0, 0))
+        os.execve(os.environ["PROGRAM"], ["retime", name], {"TERM": "xterm", "LANG": "C.UTF-8"})
+
+    output = b""
+    while b"Start" not in output:  # Keys that are typed before it starts would be read as a line.
+        output += os.read(terminal, 65536)
+    return child, terminal
+
+
+def exit_code():
+    try:
+        while os.read(terminal, 65536):
+            pass
+    except OSError:  # Linux reports the end of a terminal's output as an error.
+        pass
+    return os.waitstatus_to_exitcode(os.waitpid(child, 0)[1])
+
+
 times = [(i * 3000, i * 3000 + 2000) for i in range(count)]
-with open("film.srt", "wb") as file:
-    file.write(film(times))
-
-child, terminal = pty.fork()
-if child == 0:
-    fcntl.ioctl(0, termios.TIOCSWINSZ, struct.pack("HHHH", 24, 80, 0, 0))
-    os.execve(os.environ["PROGRAM"], ["retime", "film.srt"], {"TERM": "xterm", "LANG": "C.UTF-8"})
-
-output = b""
-while b"Start" not in output:  # Keys that are typed before it starts would be read as a line.
-    output += os.read(terminal, 65536)
-
+child, terminal = start_editor("film.srt", film(times))
 press("n", "no warnings")
 press("-" * 12 + "a\r", "which moved 0 ")
 
@@ -62,9 +83,14 @@ press("w", "Saved")
 assert saved() == film(times)
 
 os.write(terminal, b"q")
-try:
-    while os.read(terminal, 65536):
-        pass
-except OSError:  # Linux reports the end of a terminal's output as an error.
-    pass
-assert os.waitpid(child, 0)[1] == 0
+assert exit_code() == 0
+
+# A pin takes every word time along. That's saved under another name, and a second pin is rescued.
+child, terminal = start_editor("song.vtt", song(0))
+press("a10\r", f"which moved {count - 1:,} ")
+press("Wlater.vtt\r", "Saved")
+press("a20\r", "Pinned at 00:00:20")
+os.kill(child, signal.SIGTERM)
+assert exit_code() == -signal.SIGTERM
+for name, delay in [("song.vtt", 0), ("later.vtt", 10_000), ("later.rescued.vtt", 20_000)]:
+    assert saved(name) == song(delay), name
