@@ -61,6 +61,7 @@ If that folder can't be written to, they go in the working folder. The editor pr
 - Thai, Lao, Khmer and Burmese split at any letter, so the suggested place may be inside a word.
 - A line of no-break spaces is blank, so saving drops one that's below a text.
 - A save replaces the file, which breaks a hard link.
+- Nothing is rescued after SIGKILL, SIGSTKFLT, or a signal that reports a crash, such as SIGABRT.
 
 ## What's proved
 Each proof is about the calls that return. None says that the editor can't crash.
@@ -93,7 +94,8 @@ Each proof is about the calls that return. None says that the editor can't crash
 - A subtitle has an overlap warning just when it shares some time with another, and a speed warning
   just when its count of characters is over the limit for its time. The warnings are never out of
   date.
-- Tags don't change that count. src/seen.stet says what a tag is, apart from the code that finds them.
+- Tags don't change that count, and SubRip's `\N`, `<br>` and `\h` are counted as the line break or
+  the space that they stand for. src/seen.stet says what each is, apart from the code that finds them.
 - The count is never more than the letters and spaces that a viewer sees, so separately stored
   accents, invisible marks and line breaks add nothing to it. It's zero just when there's no letter,
   and it's exact for ASCII words with single spaces. Which characters are accents, and what `&eacute;`
@@ -112,14 +114,21 @@ Each proof is about the calls that return. None says that the editor can't crash
   identifier and text, whole and in order. It adds only lines of times, and SubRip's numbers. A time
   that you didn't change is spelled as it was, unless it's a start as short as `1.5` or `1:02`.
   Encoding that text and spelling a new time aren't proved, but are checked as below.
-- Only a save writes a file. One that fails loses no edit and doesn't end the editor, and quitting
-  asks first just when a time or a text differs from what was last opened or saved.
 
-## What's checked on every save
+**Files**
+- Only a save or a rescue writes a file. A save that fails loses no edit, keeps the place to save and
+  doesn't end the editor. Quitting asks first just when a time or a text differs from what was last
+  opened or saved.
+- A rescue writes what a save would, and only to a file that it creates. Its name, and when it's
+  made, are only tested.
+- A save, even by `W`, replaces no file but the place to save, unless it's told that it may. Telling
+  whether two names are the same place, and asking you first, are only tested.
+
+## What's checked on every save and rescue
 The new file is read back before it's written. It must give the same format, times and texts, and in
 WebVTT the same header, comments, identifiers and settings. That uses the editor's own reader, which
-is proved to lose and invent no line. If anything differs, nothing is written and the editor stays
-open. The same check is made at each split and merge, which is refused if it fails.
+is proved to lose and invent no line. If anything differs, nothing is written, and after a save
+the editor stays open. The same check is made at each split and merge, which is refused if it fails.
 
 ## What's only tested
 - A letter that's stored as several others counts once, as in Korean, Hindi or a joined emoji.
@@ -132,5 +141,7 @@ open. The same check is made at each split and merge, which is refused if it fai
   has no folder.
 - A tidy file that wasn't edited is saved byte for byte, a crash or a failing disk leaves the old
   file or the new one, and another program's changes aren't replaced without asking.
+- A closed terminal or a signal rescues unsaved edits, even on a slow disk, and quitting by a key
+  doesn't.
 - That each key makes the edit that it should, the screen, a file of 50,000 subtitles, and a subtitle
   of 20,000 words.
