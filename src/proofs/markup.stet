@@ -178,17 +178,10 @@ pub proof fn time_is_blanked(before: [u8], tag: [u8], after: [u8]) {
 
   whole = before + tag + after
   size = bracketed_size(before)
-  if before.is_empty() {
-    prove bracketed_size(whole) == tag.size
-    prove whole[..tag.size] == tag and whole[tag.size..] == after
-  } else if is_time_tag(before[..size]) {
+  if is_time_tag(before[..size]) {
     prove bracketed_size(whole) == size
-    prove whole[..size] == before[..size] and whole[size..] == before[size..] + tag + after
     time_is_blanked(before[size..], tag, after)
-  } else {
-    prove if before[0] == '<' { bracketed_size(whole) == size }
-    prove not is_time_tag(whole[..bracketed_size(whole)])
-    prove whole[1..] == before[1..] + tag + after
+  } else if not before.is_empty() {
     time_is_blanked(before[1..], tag, after)
   }
 }

@@ -35,11 +35,7 @@ proof fn blank_text_shows_no_line(text: Str, format: Format) {
 
   if text.is_blank() {
     prove every at, byte in text.bytes { byte >= 128 or is_blank_char(byte) } by {
-      if byte < 128 {
-        utf8_chars_cut(text, at)
-        prove utf8_chars(text.bytes[at..])[0] == byte
-        prove utf8_chars(text)[utf8_chars(text.bytes[..at]).size] == byte
-      }
+      if byte < 128 { utf8_chars_cut(text, at) }
     }
 
     markup.plain_text_is_seen(text, [], format)
