@@ -15,6 +15,11 @@ None.
    asking.
 9. A pin changes nothing in a text but its word times. Those that were in order stay in order, and
    all that it moves lie within their subtitle.
+10. A fit never gives any subtitle a kind of warning that it didn't have, and never takes away time
+    that a subtitle needs.
+11. A fit changes no subtitle that had no warning, moves no anchor's start, and changes no text, word
+    time or pin.
+12. Repeating a fit straight away changes nothing.
 
 ## Other rules
 **Warnings**
@@ -26,6 +31,32 @@ None.
   cut. Otherwise they're saved as written. In WebVTT, `<br>` is a tag and the other two are text.
 - A subtitle that's exactly at the limit passes. One that ends at or before its start is too fast,
   unless it has nothing to read. Two that only touch don't overlap.
+- A subtitle is too brief if it lasts less than the least duration. It's too close if any later in the
+  list, even one with no time on the screen, starts at its end or less than the least gap after it.
+- Those two limits are from 0 to 10 seconds, with up to three decimals after a point or a comma. 0
+  switches the warning off, even for a subtitle that ends before it starts. As with the reading
+  speed, an empty answer keeps the limit, and a bad one stays to be corrected.
+- The list and the timeline show every sign that applies, in the order `×»!~`. Where subtitles share
+  a column, an overlap or a speed warning hides a blue one. The counts for the least duration and gap
+  have a row of their own, while either is on. The counts and the list of keys fit in 80 by 24.
+
+**Fitting**
+- A subtitle needs the fewest whole milliseconds, at least one, in which it's neither too fast nor too
+  brief. Its latest end is the next start less the gap, or for the last, the greatest time allowed.
+- An end that's past the latest end comes back to it. If the subtitle lacks time, its end moves later
+  by that much, but not past the latest end.
+- If it still lacks time, its start moves earlier by all of that, or not at all. It moves only if
+  that's 0.5 s or less, it isn't an anchor, and the new start is at least the gap after every earlier
+  subtitle's end, and before neither 0:00 nor the previous start.
+- If the result is shorter than the subtitle was and shorter than it needs, the subtitle stays as it was.
+- Where one subtitle's time lies wholly within another's, shared edges included, a fit changes neither.
+  Nor does it change one that ends at or before its start, which is within no other. These still bound
+  their neighbors.
+- A subtitle with no warning stays as it is even if it's past its latest end, as when one with no time
+  on the screen starts during it. `F` is `f` on each in turn, so that includes one whose only warning
+  went when an earlier one was fitted.
+- A fit keeps the selection, and is one step to undo, or none if it changed nothing. Its report counts
+  over the whole file.
 
 **Editing**
 - A nudge is refused if it would take a start past a neighbor's start, a time below zero, or all of
