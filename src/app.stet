@@ -6,11 +6,12 @@ import ./dividing { Halves }
 import ./document { Unreadable }
 import ./file_format { Format }
 import ./history { History, Version }
+import ./seconds
 import ./speed
 import ./timecode
 import ./track { Refusal, Track, is_in_order }
 import ./viewport { Viewport }
-import ./warnings { Warning }
+import ./warnings { Limits, Warning }
 
 // How far one key moves an edge.
 pub table Step | ms: i32 | label: Str | next: Step {
@@ -26,6 +27,7 @@ pub data Notice { text: Text, is_problem: Bool = false }
 // Something that the translator answers by typing.
 pub table Question | prompt: Str {
   speed_limit      | "Reading speed, in characters a second:"
+  least_duration   | "Least duration, in seconds (0 is off):"
   pin_time         | "Pin this subtitle's start at (h:mm:ss.mmm):"
   time_to_show     | "Go to (h:mm:ss):"
   file_name        | "Save as:"
@@ -48,7 +50,7 @@ pub type App {
   pub readonly track: Track,
   pub readonly selected: Size = 0,
   pub readonly step: Step = :tenth,
-  pub readonly limit: speed.Limit,
+  pub readonly limits: Limits,
   pub readonly warnings: List<Warning>,  // one for each cue
   pub readonly is_modified: Bool = false,
   pub viewport: Viewport,
@@ -60,7 +62,7 @@ pub type App {
   saved: Frozen<List<Cue>>,
 }
   // The warnings are never out of date.
-  claim @warnings == warnings.find(@track, @limit)
+  claim @warnings == warnings.find(@track, @limits)
   claim @is_modified == not cue.have_same_content(@track.cues, @saved.value)
   claim every version in @history.earlier(@track.cues) { is_in_order(version) }
   claim every version in @history.later(@track.cues) { is_in_order(version) }
@@ -71,7 +73,7 @@ pub spec fn App.earlier(self) -> [[Cue]] { @history.earlier(@track.cues) }
 // What they had before each undo that can still be redone.
 pub spec fn App.later(self) -> [[Cue]] { @history.later(@track.cues) }
 
-pub fn App.new(take cues: List<Cue>, take destination: Destination, limit: speed.Limit) -> App {
+pub fn App.new(take cues: List<Cue>, take destination: Destination, limits: Limits) -> App {
   require cues.size > 0
 
   notice: Notice? = if cues.is_sorted_by(cue => cue.start) {
@@ -83,10 +85,10 @@ pub fn App.new(take cues: List<Cue>, take destination: Destination, limit: speed
   track = Track(cues)
   saved = Frozen.of(copy track.cues)
   App {
-    warnings: warnings.find(track, limit),
+    warnings: warnings.find(track, limits),
     viewport: Viewport(track.cues[0]),
     track,
-    limit,
+    limits,
     notice,
     destination,
     saved,
@@ -137,19 +139,29 @@ pub fn App.ask(edit self, question: Question) {
 // What an empty answer means.
 pub fn App.default_answer(self, question: Question) -> Text {
   match question {
-    :speed_limit => "{@limit}"
+    :speed_limit => "{@limits.speed}"
+    :least_duration => "{@limits.least}"
     :pin_time | :time_to_show => timecode.format(@cue().start)
     :file_name => ""
   }
 }
 
 const time_hint = "Type a time such as 1:02:03.5, 2:03 or 123."
+const speed_hint = "Type a speed such as 17 or 12.5."
+const seconds_hint = "Type seconds from 0 to 10, with up to three decimals, such as 0.833."
 
 // An answer that's refused stays on the screen, to be corrected. A save has its own outcomes.
 pub fn App.submit(edit self, question: Question) {
   answer = if @answer.is_blank() { @default_answer(question) } else { copy @answer.trim() }
   match question {
-    :speed_limit => @set_limit(answer)
+    :speed_limit => {
+      limit = speed.parse_limit(answer) else return @complain(speed_hint)
+      @set_limits(Limits { ..@limits, speed: limit })
+    }
+    :least_duration => {
+      least = seconds.parse(answer) else return @complain(seconds_hint)
+      @set_limits(Limits { ..@limits, least })
+    }
     :pin_time => @pin(timecode.parse(answer) else return @complain(time_hint))
     :time_to_show => @go_to_time(timecode.parse(answer) else return @complain(time_hint))
     :file_name if answer.is_empty() => @complain("Type the name of a file.")
@@ -159,9 +171,9 @@ pub fn App.submit(edit self, question: Question) {
   if not @has_problem() { @mode = :browsing }
 }
 
-fn App.set_limit(edit self, answer: Str) {
-  @limit = speed.parse_limit(answer) else return @complain("Type a speed such as 17 or 12.5.")
-  @warnings = warnings.find(@track, @limit)
+fn App.set_limits(edit self, limits: Limits) {
+  @limits = limits
+  @warnings = warnings.find(@track, @limits)
 }
 
 pub fn App.nudge(edit self, edge: Edge, direction: Direction) {
@@ -246,7 +258,7 @@ fn App.change(edit self, make: fn(edit Track) fails Refusal) {
 
   @history.record(@track.cues, changed.cues, @selected)
   @track = changed
-  (@warnings, @is_modified) = review(@track, @limit, @saved.value)
+  (@warnings, @is_modified) = review(@track, @limits, @saved.value)
 }
 
 pub fn App.undo(edit self) {
@@ -259,7 +271,7 @@ pub fn App.undo(edit self) {
 
   version = @history.undo(@track.cues) else return @complain("There's nothing to undo.")
   @track = Track(version.cues)
-  (@warnings, @is_modified) = review(@track, @limit, @saved.value)
+  (@warnings, @is_modified) = review(@track, @limits, @saved.value)
   @select(version.selected)
 }
 
@@ -273,13 +285,13 @@ pub fn App.redo(edit self) {
 
   version = @history.redo(@track.cues) else return @complain("There's nothing to redo.")
   @track = Track(version.cues)
-  (@warnings, @is_modified) = review(@track, @limit, @saved.value)
+  (@warnings, @is_modified) = review(@track, @limits, @saved.value)
   @select(version.selected)
 }
 
 // Returns the track's warnings, and whether it has anything to save.
-fn review(track: Track, limit: speed.Limit, saved: [Cue]) -> (List<Warning>, Bool) {
-  (warnings.find(track, limit), not cue.have_same_content(track.cues, saved))
+fn review(track: Track, limits: Limits, saved: [Cue]) -> (List<Warning>, Bool) {
+  (warnings.find(track, limits), not cue.have_same_content(track.cues, saved))
 }
 
 pub fn App.save(edit self, saving: Saving = Saving {}, overwrite: Bool = false) {

@@ -33,7 +33,7 @@ pub fn draw(edit frame: Frame, app: App) {
       start: timecode.format(cue.start),
       end: timecode.format(cue.end),
       speed: speed.describe(cue),
-      signs: look.sign,
+      signs: palette.signs_of(app.warnings[index]),
       text: cue.caption.visible_line(),
     }
 
@@ -48,5 +48,8 @@ fn Row.format(self, app: App) -> Text {
   time_width = timecode.format(cues[cues.size - 1].end).size
   number = @number.pad_start("{cues.size}".size)
   times = "{@start.pad_end(time_width)}  {@end.pad_end(time_width)}"
-  "{number} {@pin}{times} {unicode.pad_start(@speed, 5)} {unicode.pad_end(@signs, 2)} {@text}"
+
+  // There's room for the sign of each warning that's switched on.
+  signs = unicode.pad_end(@signs, if app.limits.least.ms > 0 { 3 } else { 2 })
+  "{number} {@pin}{times} {unicode.pad_start(@speed, 5)} {signs} {@text}"
 }

@@ -18,6 +18,7 @@ const keys = [
   ("a", "Pin as an anchor at a time, and stretch the rest to fit"),
   ("x", "Unpin"),
   ("c", "Choose the reading speed"),
+  ("D", "Choose the least duration"),
   ("u r", "Undo or redo"),
   ("w  Ctrl-S", "Save"),
   ("W", "Save under another name"),

@@ -49,6 +49,7 @@ fn handle_browsing(edit app: App, key: Key) -> Bool {
     :char('n') => app.go_to_warning(:later)
     :char('N') => app.go_to_warning(:earlier)
     :char('c') => app.ask(:speed_limit)
+    :char('D') => app.ask(:least_duration)
     :char('[') => app.nudge(:start, :earlier)
     :char(']') => app.nudge(:start, :later)
     :char(',') => app.nudge(:end, :earlier)

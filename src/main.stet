@@ -1,4 +1,4 @@
-// retime FILE [-o FILE] [--cps SPEED]
+// retime FILE [-o FILE] [--cps SPEED] [--least SECONDS]
 //
 // Edits the timing of a subtitle file, on the whole terminal.
 import cli
@@ -12,8 +12,10 @@ import extra/term_ui as ui
 import ./app { App }
 import ./destination { Destination }
 import ./document
+import ./seconds { Seconds }
 import ./speed
 import ./view
+import ./warnings { Limits }
 
 // Nothing is written except by a save or a rescue, which read their bytes back first.
 claim never uses files except [files.read, Destination.save, Destination.rescue]
@@ -23,10 +25,11 @@ data Options {
   file: cli.File,
   output: cli.File?,  // save to this file, and leave the one that was opened alone
   cps: speed.Limit = speed.default_limit,  // warn above this many characters a second
+  least: Seconds = seconds.zero,  // warn if a subtitle lasts less than this, unless it's 0
 }
 
 Options is cli.Cli {
-  file as "FILE", output as "-o --output", cps as "--cps SPEED"
+  file as "FILE", output as "-o --output", cps as "--cps SPEED", least as "--least SECONDS"
 }
 
 // How long the program has to finish after a signal such as SIGTERM. With any limit, a frozen
@@ -89,7 +92,7 @@ fn main() -> u8 {
   }
 
   file = Destination(target.path(), opened.layout, bytes)
-  var app = App(opened.cues, file, options.cps)
+  var app = App(opened.cues, file, Limits { speed: options.cps, least: options.least })
   ending = run_on_screen(edit app) catch e {
     return io.report(1, "retime: can't use the terminal: {e}")
   }

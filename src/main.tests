@@ -331,3 +331,10 @@ test "--cps sets the reading speed" with scenarios {
     expect run_command("film.srt --cps 0").exit_code == 2
   })
 }
+
+test "--least sets the least duration" with scenarios {
+  with_film(() => {
+    expect screen(open("film.srt --least 2.5")).contains("! 2 shorter than 2.5 s")
+    expect run_command("film.srt --least {each("10.001", "0.0835", "-1", "x")}").exit_code == 2
+  })
+}

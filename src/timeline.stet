@@ -5,6 +5,7 @@ import ./app { App }
 import ./palette { Look }
 import ./timecode
 import ./viewport { Window }
+import ./warnings { Warning }
 
 const label_row = 0
 const ruler_row = 1
@@ -53,7 +54,7 @@ fn draw_cues(edit frame: Frame, app: App, window: Window) {
     shared_end = min(cue.end, lane_ends.max() else 0)
     if cue.start < shared_end and window.columns_of(cue.start, shared_end) is some((left, right)) {
       style = Style { color: Look.overlapping.color, bold: true }
-      frame.put(left, ruler_row, Look.overlapping.sign.repeat(right - left), style)
+      frame.put(left, ruler_row, palette.overlap_sign.repeat(right - left), style)
     }
 
     lane = lane_ends.find_where(end => end <= cue.start) else lane_count - 1
@@ -73,7 +74,8 @@ fn draw_block(edit frame: Frame, app: App, block: Block) {
   var label = "▏"
   if width > 1 {
     text = app.track.cues[block.index].caption.visible_line()
-    label.add(unicode.fit("{block.look.sign}{text}", width - 1, ellipsis: ""))
+    signs = palette.signs_of(app.warnings[block.index])
+    label.add(unicode.fit("{signs}{text}", width - 1, ellipsis: ""))
   }
 
   color: tui.Color = if block.look is :fine { :cyan } else { block.look.color }
@@ -97,19 +99,21 @@ fn draw_selection(edit frame: Frame, app: App, window: Window) {
 // The whole film on one row, with its warnings and the part that the timeline shows.
 fn draw_map(edit frame: Frame, app: App, window: Window) {
   scale = map_scale(app, window)
-  var looks: List<Look?> = List.filled(window.columns, none)
+  var marks: List<Warning?> = List.filled(window.columns, none)
   for index, cue in app.track.cues {
-    look = palette.look_of(app.warnings[index])
-    edit worst = looks[cue.start / scale]
-    if Int(look) >= Int(worst else Look.fine) { worst = look }
+    warning = app.warnings[index]
+    edit worst = marks[cue.start / scale]
+    worst_look = palette.look_of(worst else Warning {})
+    if Int(palette.look_of(warning)) >= Int(worst_look) { worst = warning }
   }
 
   first_shown = window.first * window.scale / scale
   last_shown = (window.first + window.columns) * window.scale / scale
-  for column, worst in looks {
+  for column, worst in marks {
     is_shown = first_shown <= column <= last_shown
-    look = worst else Look.fine
-    sign = if worst is none { " " } else if look is :fine { "·" } else { look.sign.first_chars(1) }
+    warning = worst else Warning {}
+    (look, signs) = (palette.look_of(warning), palette.signs_of(warning))
+    sign = if worst is none { " " } else if look is :fine { "·" } else { signs.first_chars(1) }
     frame.put(column, map_row, sign, Style {
       color: look.color,
       reverse: is_shown,

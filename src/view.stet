@@ -9,8 +9,9 @@ import ./file_format { Format }
 import ./help
 import ./keys
 import ./markup
-import ./palette { Look }
+import ./palette
 import ./timeline
+import ./warnings { Warning }
 
 const muted = Style { dim: true }
 const emphasis = Style { bold: true, color: :cyan }
@@ -76,20 +77,28 @@ fn split_preview(halves: Halves, format: Format) {
 // This is also the key to the colors.
 fn counts(app: App) {
   ui.row(gap: 3, () => {
-    warning_count(:overlapping, app.warnings.count(warning => warning.overlaps), "overlapping")
+    overlapping = app.warnings.count(warning => warning.overlaps)
+    warning_count(Warning { overlaps: true }, overlapping, "overlapping")
     too_fast = app.warnings.count(warning => warning.is_too_fast)
-    warning_count(:too_fast, too_fast, "over {app.limit} c/s")
+    warning_count(Warning { is_too_fast: true }, too_fast, "over {app.limits.speed} c/s")
     anchors = app.track.cues.count(cue => cue.is_anchor)
     ui.label(
       "{palette.anchor_sign} {anchors} pinned",
       style: if anchors == 0 { muted } else { palette.anchor_style },
     )
   })
+
+  // One row of 80 columns has no room for more.
+  least = app.limits.least
+  if least.ms > 0 {
+    too_brief = app.warnings.count(warning => warning.is_too_brief)
+    warning_count(Warning { is_too_brief: true }, too_brief, "shorter than {least} s")
+  }
 }
 
-fn warning_count(look: Look, count: Int, label: Str) {
-  style = if count == 0 { muted } else { Style { color: look.color } }
-  ui.label("{look.sign} {count} {label}", style: style)
+fn warning_count(kind: Warning, count: Int, label: Str) {
+  style = if count == 0 { muted } else { Style { color: palette.look_of(kind).color } }
+  ui.label("{palette.signs_of(kind)} {count} {label}", style: style)
 }
 
 const key_hints = "? help  [ ] start  , . end  s split  m merge  a pin  n warning  w save  q quit"

@@ -4,7 +4,7 @@ import ./cue { Cue }
 import ./destination { Destination }
 import ./document
 import ./sample_text
-import ./speed
+import ./warnings { Limits }
 
 with Fs, Disk, FileInfo, FileControl = FakeDisk.new()
 
@@ -19,7 +19,7 @@ type Editor { app: App, session: ui.Session }
 fn Editor.new(take cues: List<Cue>) -> Editor {
   layout = document.parse("1\n00:00:00,000 --> 00:00:01,000\n").layout
   Editor {
-    app: App(cues, Destination("film.srt", layout, []), speed.default_limit),
+    app: App(cues, Destination("film.srt", layout, []), Limits {}),
     session: ui.Session.new((80, 24)),
   }
 }
@@ -27,7 +27,7 @@ fn Editor.new(take cues: List<Cue>) -> Editor {
 fn Editor.open(file: Str) -> Editor {
   opened = document.parse(file)
   Editor {
-    app: App(opened.cues, Destination("film.srt", opened.layout, []), speed.default_limit),
+    app: App(opened.cues, Destination("film.srt", opened.layout, []), Limits {}),
     session: ui.Session.new((80, 24)),
   }
 }
@@ -150,6 +150,40 @@ test "n and N go around the warnings" {
   expect editor.press("c6\rn").contains("▶ 2")
   expect editor.press("n").contains("▶ 1")
   expect editor.press("N").contains("▶ 2")
+}
+
+test "the least duration can be chosen, and is counted while it's on" {
+  var editor = sample()
+  expect not editor.press("").contains("shorter than")
+  expect editor.press("D2\r").contains("! 0 shorter than 2 s")
+  expect editor.press("D2.001\r").contains("! 3 shorter than 2.001 s")
+  expect editor.press("n").contains("▶ 2  00:00:04.000  00:00:06.000  10.0 !   Did")
+  expect editor.press(each("D\r", "D5\x1b")).contains("shorter than 2.001 s")
+  expect not editor.press("D0\r").contains("!") and not editor.app.is_modified
+}
+
+test "bad seconds stay to be corrected" {
+  var editor = sample()
+  expect editor.press("D" + each("10.001", "0.0835", "-1", "x") + "\r").contains("Type seconds")
+  expect editor.app.limits == Limits {}
+  expect editor.press("\x1510\r").contains("than 10 s")
+}
+
+// Returns the color of this text in the timeline's first lane, on the map and in the list's first
+// row.
+fn Editor.colors_of(edit self, text: Str) -> List<tui.Color?> {
+  rows = @frame().runs()
+  [3, timeline.height, timeline.height + 2].map(
+    row => rows[row].first_where(run => run.text.contains(text))?.style.color
+  )
+}
+
+test "a subtitle that's only too brief is blue, in the list, on the timeline and on the map" {
+  var editor = Editor([Cue(1000, 1900, "Yes"), Cue(4000, 6000, "No")])
+  _ = editor.press("D1\r")
+  expect editor.colors_of("!") == [:blue, :blue, :blue]
+  expect editor.press("c3\r").count("»!") == 2
+  expect editor.colors_of("»") == [:yellow, :yellow, :yellow]
 }
 
 // Returns the timeline's rows, apart from its map.

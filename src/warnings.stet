@@ -1,19 +1,33 @@
 // Finds the subtitles that need the translator's attention.
 import ./cue { Cue }
+import ./seconds { Seconds }
 import ./speed
 import ./track { Track }
 
-pub data Warning { overlaps: Bool = false, is_too_fast: Bool = false }
+// What the subtitles are held to. A time of zero switches its warning off.
+pub data Limits {
+  speed: speed.Limit = speed.default_limit,
+  least: Seconds = seconds.zero,  // the least duration
+}
 
-pub fn Warning.is_raised(self) -> Bool { @overlaps or @is_too_fast }
+pub data Warning { overlaps: Bool = false, is_too_fast: Bool = false, is_too_brief: Bool = false }
+
+pub fn Warning.is_raised(self) -> Bool { @overlaps or @is_too_fast or @is_too_brief }
 
 // Both are on the screen at some moment. One may start just as the other ends.
 spec fn are_shown_together(a: Cue, b: Cue) -> Bool { max(a.start, b.start) < min(a.end, b.end) }
 
 // Returns a Warning for each cue.
-pub fn find(track: Track, limit: speed.Limit) -> List<Warning> {
+pub fn find(track: Track, limits: Limits) -> List<Warning> {
   claim result.size == track.cues.size
-  claim every i, cue in track.cues { result[i].is_too_fast == speed.is_too_fast(cue, limit) }
+  claim every i, cue in track.cues {
+    result[i].is_too_fast == speed.is_too_fast(cue, limits.speed)
+  }
+
+  claim every i, cue in track.cues {
+    result[i].is_too_brief == (limits.least.ms != 0 and cue.end - cue.start < limits.least.ms)
+  }
+
   claim every i, cue in track.cues {
     result[i].overlaps
       == any j in 0..track.cues.size { j != i and are_shown_together(cue, track.cues[j]) }
@@ -23,9 +37,12 @@ pub fn find(track: Track, limit: speed.Limit) -> List<Warning> {
   later = overlaps_later(track)
   List.filled_by(track.cues.size, i => Warning {
     overlaps: earlier[i] or later[i],
-    is_too_fast: speed.is_too_fast(track.cues[i], limit),
+    is_too_fast: speed.is_too_fast(track.cues[i], limits.speed),
+    is_too_brief: is_too_brief(track.cues[i], limits.least),
   })
 }
+
+fn is_too_brief(cue: Cue, least: Seconds) -> Bool { least.ms > 0 and cue.duration() < least.ms }
 
 // A long cue may cover many short ones, so comparing neighbors isn't enough.
 fn overlaps_earlier(track: Track) -> List<Bool> {
