@@ -28,6 +28,7 @@ pub data Notice { text: Text, is_problem: Bool = false }
 pub table Question | prompt: Str {
   speed_limit      | "Reading speed, in characters a second:"
   least_duration   | "Least duration, in seconds (0 is off):"
+  least_gap        | "Least gap, in seconds (0 is off):"
   pin_time         | "Pin this subtitle's start at (h:mm:ss.mmm):"
   time_to_show     | "Go to (h:mm:ss):"
   file_name        | "Save as:"
@@ -141,6 +142,7 @@ pub fn App.default_answer(self, question: Question) -> Text {
   match question {
     :speed_limit => "{@limits.speed}"
     :least_duration => "{@limits.least}"
+    :least_gap => "{@limits.gap}"
     :pin_time | :time_to_show => timecode.format(@cue().start)
     :file_name => ""
   }
@@ -161,6 +163,10 @@ pub fn App.submit(edit self, question: Question) {
     :least_duration => {
       least = seconds.parse(answer) else return @complain(seconds_hint)
       @set_limits(Limits { ..@limits, least })
+    }
+    :least_gap => {
+      gap = seconds.parse(answer) else return @complain(seconds_hint)
+      @set_limits(Limits { ..@limits, gap })
     }
     :pin_time => @pin(timecode.parse(answer) else return @complain(time_hint))
     :time_to_show => @go_to_time(timecode.parse(answer) else return @complain(time_hint))

@@ -50,6 +50,6 @@ fn Row.format(self, app: App) -> Text {
   times = "{@start.pad_end(time_width)}  {@end.pad_end(time_width)}"
 
   // There's room for the sign of each warning that's switched on.
-  signs = unicode.pad_end(@signs, if app.limits.least.ms > 0 { 3 } else { 2 })
+  signs = unicode.pad_end(@signs, 2 + [app.limits.least, app.limits.gap].count(time => time.ms > 0))
   "{number} {@pin}{times} {unicode.pad_start(@speed, 5)} {signs} {@text}"
 }

@@ -18,7 +18,7 @@ const keys = [
   ("a", "Pin as an anchor at a time, and stretch the rest to fit"),
   ("x", "Unpin"),
   ("c", "Choose the reading speed"),
-  ("D", "Choose the least duration"),
+  ("D G", "Choose the least duration or the least gap"),
   ("u r", "Undo or redo"),
   ("w  Ctrl-S", "Save"),
   ("W", "Save under another name"),

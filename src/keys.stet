@@ -50,6 +50,7 @@ fn handle_browsing(edit app: App, key: Key) -> Bool {
     :char('N') => app.go_to_warning(:earlier)
     :char('c') => app.ask(:speed_limit)
     :char('D') => app.ask(:least_duration)
+    :char('G') => app.ask(:least_gap)
     :char('[') => app.nudge(:start, :earlier)
     :char(']') => app.nudge(:start, :later)
     :char(',') => app.nudge(:end, :earlier)

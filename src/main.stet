@@ -1,4 +1,4 @@
-// retime FILE [-o FILE] [--cps SPEED] [--least SECONDS]
+// retime FILE [-o FILE] [--cps SPEED] [--least SECONDS] [--gap SECONDS]
 //
 // Edits the timing of a subtitle file, on the whole terminal.
 import cli
@@ -26,10 +26,15 @@ data Options {
   output: cli.File?,  // save to this file, and leave the one that was opened alone
   cps: speed.Limit = speed.default_limit,  // warn above this many characters a second
   least: Seconds = seconds.zero,  // warn if a subtitle lasts less than this, unless it's 0
+  gap: Seconds = seconds.zero,  // warn if the gap after a subtitle is less than this, unless it's 0
 }
 
 Options is cli.Cli {
-  file as "FILE", output as "-o --output", cps as "--cps SPEED", least as "--least SECONDS"
+  file as "FILE",
+  output as "-o --output",
+  cps as "--cps SPEED",
+  least as "--least SECONDS",
+  gap as "--gap SECONDS"
 }
 
 // How long the program has to finish after a signal such as SIGTERM. With any limit, a frozen
@@ -92,7 +97,8 @@ fn main() -> u8 {
   }
 
   file = Destination(target.path(), opened.layout, bytes)
-  var app = App(opened.cues, file, Limits { speed: options.cps, least: options.least })
+  var app =
+    App(opened.cues, file, Limits { speed: options.cps, least: options.least, gap: options.gap })
   ending = run_on_screen(edit app) catch e {
     return io.report(1, "retime: can't use the terminal: {e}")
   }

@@ -332,9 +332,11 @@ test "--cps sets the reading speed" with scenarios {
   })
 }
 
-test "--least sets the least duration" with scenarios {
+test "--least and --gap set the least duration and the least gap" with scenarios {
   with_film(() => {
     expect screen(open("film.srt --least 2.5")).contains("! 2 shorter than 2.5 s")
-    expect run_command("film.srt --least {each("10.001", "0.0835", "-1", "x")}").exit_code == 2
+    expect screen(open("film.srt --gap 1.5")).contains("~ 1 closer than 1.5 s")
+    option = each("--least", "--gap")
+    expect run_command("film.srt {option} {each("10.001", "0.0835", "-1", "x")}").exit_code == 2
   })
 }

@@ -9,7 +9,7 @@ pub const anchor_style = Style { color: :green, bold: true }
 // In order of how much each needs to be noticed.
 pub table Look | color: Color {
   fine         | :usual
-  tight        | :blue
+  tight        | :blue  // too brief or too close, and nothing worse
   too_fast     | :yellow
   overlapping  | :red
   both         | :magenta
@@ -29,5 +29,6 @@ pub fn signs_of(warning: Warning) -> Text {
   if warning.overlaps { signs.add(overlap_sign) }
   if warning.is_too_fast { signs.add("»") }
   if warning.is_too_brief { signs.add("!") }
+  if warning.is_too_close { signs.add("~") }
   signs
 }

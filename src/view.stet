@@ -89,11 +89,18 @@ fn counts(app: App) {
   })
 
   // One row of 80 columns has no room for more.
-  least = app.limits.least
-  if least.ms > 0 {
-    too_brief = app.warnings.count(warning => warning.is_too_brief)
-    warning_count(Warning { is_too_brief: true }, too_brief, "shorter than {least} s")
-  }
+  ui.row(gap: 3, () => {
+    (least, gap) = (app.limits.least, app.limits.gap)
+    if least.ms > 0 {
+      too_brief = app.warnings.count(warning => warning.is_too_brief)
+      warning_count(Warning { is_too_brief: true }, too_brief, "shorter than {least} s")
+    }
+
+    if gap.ms > 0 {
+      too_close = app.warnings.count(warning => warning.is_too_close)
+      warning_count(Warning { is_too_close: true }, too_close, "closer than {gap} s")
+    }
+  })
 }
 
 fn warning_count(kind: Warning, count: Int, label: Str) {

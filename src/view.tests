@@ -162,9 +162,21 @@ test "the least duration can be chosen, and is counted while it's on" {
   expect not editor.press("D0\r").contains("!") and not editor.app.is_modified
 }
 
+test "the least gap can be chosen, and is counted while it's on" {
+  var editor = sample()
+  expect editor.press("").lines()[22].contains("overlapping")
+  expect editor.press("G1\r").contains("~ 0 closer than 1 s")
+  expect editor.press("G1.001\r").contains("~ 2 closer than 1.001 s")
+  expect editor.press("N").contains("▶ 2  00:00:04.000  00:00:06.000  10.0 ~   Did")
+  expect editor.colors_of("~") == [:blue, :blue, :blue]
+  expect editor.press(each("G\r", "G5\x1b")).contains("closer than 1.001 s")
+  expect not editor.press("G0\r").contains("~") and not editor.app.is_modified
+}
+
 test "bad seconds stay to be corrected" {
   var editor = sample()
-  expect editor.press("D" + each("10.001", "0.0835", "-1", "x") + "\r").contains("Type seconds")
+  expect editor.press(each("D", "G") + each("10.001", "0.0835", "-1", "x") + "\r")
+    .contains("Type seconds")
   expect editor.app.limits == Limits {}
   expect editor.press("\x1510\r").contains("than 10 s")
 }
@@ -184,6 +196,36 @@ test "a subtitle that's only too brief is blue, in the list, on the timeline and
   expect editor.colors_of("!") == [:blue, :blue, :blue]
   expect editor.press("c3\r").count("»!") == 2
   expect editor.colors_of("»") == [:yellow, :yellow, :yellow]
+}
+
+test "the list shows every sign that applies, and its texts stay in line" {
+  var editor = Editor([Cue(0, 500, "Much too fast"), Cue(400, 3000, "B"), Cue(550, 3000, "C")])
+  screen = editor.press("D1\rG0.1\r")
+  expect screen.contains("26.0 ×»!~ Much too fast") and screen.contains(" 0.4 ×    B")
+  expect editor.colors_of("×") == [:magenta, :magenta, :magenta]
+}
+
+test "blue hides no worse warning when subtitles share a column, and isn't hidden itself" {
+  (text, color): (Str, tui.Color) = each(("Much too fast", :yellow), ("", :blue))
+  var editor = Editor([
+    Cue(0, 100, text),
+    Cue(200, 300, ""),
+    Cue(400, 2000, ""),
+    Cue(60_000_000, 60_002_000, ""),
+  ])
+  _ = editor.press("jjD1\r" + "-".repeat(20))
+  expect editor.frame().runs()[each(3, timeline.height)][0].style.color == color
+}
+
+test "the largest counts and the whole list of keys fit in 80 by 24" {
+  var editor = Editor(List.filled_by(10_001, i => Cue { ..Cue(i, i + 2, "Fast"), is_anchor: true }))
+  screen = editor.press("c999.9\rD9.999\rG9.999\r")
+  expect screen.contains("× 10001 overlapping   » 10001 over 999.9 c/s   ◆ 10001 pinned")
+  expect screen.contains("! 10001 shorter than 9.999 s   ~ 9999 closer than 9.999 s")
+  listed = editor.press("?")
+  expect ["Previous or next", "least duration or the least gap", "Quit"].all(
+    text => listed.contains(text)
+  )
 }
 
 // Returns the timeline's rows, apart from its map.

@@ -8,11 +8,19 @@ import ./track { Track }
 pub data Limits {
   speed: speed.Limit = speed.default_limit,
   least: Seconds = seconds.zero,  // the least duration
+  gap: Seconds = seconds.zero,    // the least gap
 }
 
-pub data Warning { overlaps: Bool = false, is_too_fast: Bool = false, is_too_brief: Bool = false }
+pub data Warning {
+  overlaps: Bool = false,
+  is_too_fast: Bool = false,
+  is_too_brief: Bool = false,
+  is_too_close: Bool = false,
+}
 
-pub fn Warning.is_raised(self) -> Bool { @overlaps or @is_too_fast or @is_too_brief }
+pub fn Warning.is_raised(self) -> Bool {
+  @overlaps or @is_too_fast or @is_too_brief or @is_too_close
+}
 
 // Both are on the screen at some moment. One may start just as the other ends.
 spec fn are_shown_together(a: Cue, b: Cue) -> Bool { max(a.start, b.start) < min(a.end, b.end) }
@@ -29,6 +37,11 @@ pub fn find(track: Track, limits: Limits) -> List<Warning> {
   }
 
   claim every i, cue in track.cues {
+    result[i].is_too_close
+      == any j in i + 1..track.cues.size { 0 <= track.cues[j].start - cue.end < limits.gap.ms }
+  }
+
+  claim every i, cue in track.cues {
     result[i].overlaps
       == any j in 0..track.cues.size { j != i and are_shown_together(cue, track.cues[j]) }
   }
@@ -39,10 +52,22 @@ pub fn find(track: Track, limits: Limits) -> List<Warning> {
     overlaps: earlier[i] or later[i],
     is_too_fast: speed.is_too_fast(track.cues[i], limits.speed),
     is_too_brief: is_too_brief(track.cues[i], limits.least),
+    is_too_close: is_too_close(track, i, limits.gap),
   })
 }
 
 fn is_too_brief(cue: Cue, least: Seconds) -> Bool { least.ms > 0 and cue.duration() < least.ms }
+
+// The cue may overlap any number of later ones, so the next isn't always the one to look at.
+fn is_too_close(track: Track, index: Size, gap: Seconds) -> Bool {
+  require index < track.cues.size
+
+  if gap.ms == 0 { return false }
+  end = track.cues[index].end
+  later = track.cues[index + 1..]
+  later.get(later.partition_point(cue => cue.start < end)) is some(nearest)
+    and nearest.start < end + gap.ms
+}
 
 // A long cue may cover many short ones, so comparing neighbors isn't enough.
 fn overlaps_earlier(track: Track) -> List<Bool> {
