@@ -35,6 +35,11 @@ pub fn is_too_fast(cue: Cue, limit: Limit) -> Bool {
   cue.caption.length > 0 and (tenths_of(cue) else return true) > limit.tenths
 }
 
+// The fewest milliseconds in which the cue wouldn't be too fast.
+pub fn time_to_read(cue: Cue, limit: Limit) -> Int {
+  (cue.caption.length * 10 * timecode.second).ceil_div(limit.tenths)
+}
+
 // Returns none if the cue is never on the screen. It rounds up, so that a speed which is shown as
 // the limit is never over it.
 fn tenths_of(cue: Cue) -> Int? {

@@ -89,7 +89,7 @@ fn overlaps_earlier(track: Track) -> List<Bool> {
   found
 }
 
-fn overlaps_later(track: Track) -> List<Bool> {
+pub fn overlaps_later(track: Track) -> List<Bool> {
   claim result.size == track.cues.size
   claim every i, cue in track.cues {
     result[i] == any j in i + 1..track.cues.size { are_shown_together(cue, track.cues[j]) }
