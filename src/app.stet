@@ -5,6 +5,7 @@ import ./destination { Conflict, Destination, Unusable }
 import ./dividing { Halves }
 import ./document { Unreadable }
 import ./file_format { Format }
+import ./fitting
 import ./history { History, Version }
 import ./seconds
 import ./speed
@@ -244,6 +245,25 @@ pub fn App.unpin(edit self) {
   if not @cue().is_anchor { return @complain("This subtitle isn't pinned.") }
   index = @selected
   @change((edit track) => track.unpin(index))
+}
+
+pub fn App.fit_selected(edit self) { @fit(@selected, @selected + 1) }
+
+pub fn App.fit_all(edit self) { @fit(0, @track.cues.size) }
+
+fn App.fit(edit self, first: Size, end: Size) {
+  limits = @limits
+  before = copy @track.cues
+  @change((edit track) => track = fitting.fit(track, first, end, limits))
+
+  var count = 0
+  for i, cue in @track.cues {
+    if (cue.start, cue.end) != (before[i].start, before[i].end) { count += 1 }
+  }
+
+  changed = count.with_noun("subtitle", "subtitles")
+  left = @warnings.count(warning => warning.is_raised()).with_commas()
+  @notice = Notice { text: "Changed {changed}. {left} left with warnings." }
 }
 
 // Every edit goes through here.

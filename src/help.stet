@@ -19,6 +19,7 @@ const keys = [
   ("x", "Unpin"),
   ("c", "Choose the reading speed"),
   ("D G", "Choose the least duration or the least gap"),
+  ("f F", "Fit this subtitle, or all of them, to those limits"),
   ("u r", "Undo or redo"),
   ("w  Ctrl-S", "Save"),
   ("W", "Save under another name"),

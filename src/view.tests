@@ -223,7 +223,7 @@ test "the largest counts and the whole list of keys fit in 80 by 24" {
   expect screen.contains("× 10001 overlapping   » 10001 over 999.9 c/s   ◆ 10001 pinned")
   expect screen.contains("! 10001 shorter than 9.999 s   ~ 9999 closer than 9.999 s")
   listed = editor.press("?")
-  expect ["Previous or next", "least duration or the least gap", "Quit"].all(
+  expect ["Previous or next", "the least gap", "to those limits", "Quit"].all(
     text => listed.contains(text)
   )
 }
@@ -400,6 +400,101 @@ test "an anchor's start is locked until it's unpinned" {
   expect editor.press("x]").contains("1  00:00:01.100")
 }
 
+// Each subtitle is given by its start, its end and its count of characters.
+fn for_client(lines: [(u16, u16, Size)], limits: Str = "c10\rD1\rG0.1\r") -> Editor {
+  var editor = Editor(lines.map(((from, to, length)) => Cue(from, to, "a".repeat(length))))
+  _ = editor.press(limits)
+  editor
+}
+
+const rough_film: List<(u16, u16, Size)> = [
+  (1000, 1500, 4),
+  (3000, 5000, 10),
+  (5000, 6000, 20),
+  (9000, 10_000, 10),
+  (10_100, 11_100, 5),
+]
+
+fn Editor.times(self) -> List<(Int, Int)> { @app.track.cues.map(cue => (cue.start, cue.end)) }
+
+// Returns the signs in each row of the list.
+fn Editor.signs(edit self) -> List<Text> {
+  @press("")
+    .lines()[timeline.height + 2..]
+    .first_items(@app.track.cues.size)
+    .map(
+      row => row.words()
+        .filter(word => "×»!~".chars.any(sign => word.starts_with("{sign}")))
+        .join("")
+    )
+}
+
+test "F mends the whole file, in one step to undo" {
+  var editor = for_client(rough_film)
+  opened = editor.times()
+  expect editor.signs() == ["!", "~", "»", "", ""]
+  expect editor.color_of(each("00:00:01.000", "00:00:03.000")) == :blue
+  for number in [2, 3, 1, 2] { expect editor.press("n").contains("▶ {number}") }
+  expect editor.press("F").contains("Changed 3 subtitles. 0 left with warnings.")
+  expect editor.times() == [(1000, 2000), (3000, 4900), (5000, 7000)] + opened[3..]
+  expect editor.app.selected == 1 and editor.app.is_modified
+  expect editor.press("F").contains("Changed 0 subtitles. 0 left with warnings.")
+  expect not editor.press("u").contains("unsaved") and editor.times() == opened
+  expect editor.press("u").contains("nothing to undo")
+}
+
+test "f mends only the selected subtitle, and counts the warnings in the whole file" {
+  var editor = for_client(rough_film), expected = editor.times()
+  expected[2] = (5000, 7000)
+  expect editor.press("jjf").contains("Changed 1 subtitle. 2 left with warnings.")
+  expect editor.times() == expected and editor.app.selected == 2
+
+  // One that changes nothing leaves that to be redone.
+  expect editor.press("ujf").contains("Changed 0 subtitles. 3 left with warnings.")
+  _ = editor.press("r")
+  expect editor.times() == expected
+}
+
+test "a new limit marks subtitles at once" {
+  var editor = for_client(rough_film, "c10\r")
+  expect editor.signs() == ["", "", "»", "", ""]
+  _ = editor.press("D1\r")
+  expect editor.signs() == ["!", "", "»", "", ""]
+  _ = editor.press("G0.101\r")
+  expect editor.signs() == ["!", "~", "»", "~", ""]
+}
+
+test "a fit that can mend nothing says so, and leaves nothing to undo" {
+  var editor = for_client([(1000, 4000, 25), (3000, 6000, 10)])
+  expect editor.press("F").contains("Changed 0 subtitles. 2 left with warnings.")
+  expect editor.press("u").contains("nothing to undo")
+}
+
+test "a sign over dialogue isn't fitted, and still bounds its neighbors" {
+  (sign_end, start, report) = each(
+    (u16(9000), 9100, "Changed 1 subtitle. 3 left"),
+    (u16(9001), 9500, "Changed 0 subtitles. 4 left"),
+  )
+  var editor = for_client([
+    (1000, sign_end, 5),
+    (2000, 3000, 20),
+    (9500, 10_200, 11),
+    (10_300, 12_000, 5),
+    (20_000, 20_000, 5),
+  ])
+  var expected = editor.times()
+  expected[2] = (start, 10_200)
+  expect editor.signs() == ["×", "×»", "»!", "", "»!"]
+  expect editor.press("F").contains(report) and editor.times() == expected
+}
+
+test "a fit goes by what a viewer sees, and nothing but the new time is saved differently" {
+  text = "<i>De\u{301}ja\u{300}</i> <00:01.200>vu, non ?"
+  var editor = Editor.open("WEBVTT\n\n00:01.000 --> 00:01.500\n{text}\n")
+  _ = editor.press("f")
+  expect editor.saved() == "WEBVTT\n\n00:01.000 --> 00:00:01.824\n{text}\n"
+}
+
 test "g goes to the subtitle at a time" {
   var editor = sample()
   expect editor.press("g0:05\r").contains("▶ 2")
@@ -440,6 +535,9 @@ table Stroke | keys: Str {
   pin_middle | "a6.5\r"
   pin_last   | "a999999:59:50\r"
   unpin      | "x"
+  limits     | "D0.833\rG0.083\r"
+  fit        | "f"
+  fit_all    | "F"
   undo       | "u"
   redo       | "r"
   help       | "?"
@@ -484,7 +582,12 @@ test "after any keys on any screen, every word is saved and all can be undone" (
       :undo => position = max(position - 1, 0)
       :redo => position = min(position + 1, versions.size - 1)
       else => {
-        expect anchors.all(anchor => cues.has(anchor))
+        // Only F may move the end of an anchor that isn't selected.
+        expect anchors.all(
+          anchor => cues.any(
+            cue => cue == anchor or (stroke is :fit_all and cue == Cue { ..anchor, end: cue.end })
+          )
+        )
         if cues != versions[position] {
           position += 1
           versions = versions[..position] + [copy cues]
