@@ -42,14 +42,15 @@ def saved(name="film.srt"):
         return file.read()
 
 
-def start_editor(name, contents):
+def start_editor(name, contents, options=()):
     with open(name, "wb") as file:
         file.write(contents)
 
     child, terminal = pty.fork()
     if child == 0:
         fcntl.ioctl(0, termios.TIOCSWINSZ, struct.pack("HHHH", 24, 80, 0, 0))
-        os.execve(os.environ["PROGRAM"], ["retime", name], {"TERM": "xterm", "LANG": "C.UTF-8"})
+        arguments = ["retime", name, *options]
+        os.execve(os.environ["PROGRAM"], arguments, {"TERM": "xterm", "LANG": "C.UTF-8"})
 
     output = b""
     while b"Start" not in output:  # Keys that are typed before it starts would be read as a line.
@@ -94,3 +95,26 @@ os.kill(child, signal.SIGTERM)
 assert exit_code() == -signal.SIGTERM
 for name, delay in [("song.vtt", 0), ("later.vtt", 10_000), ("later.rescued.vtt", 20_000)]:
     assert saved(name) == song(delay), name
+
+# Every subtitle is too brief, and the first of each pair has to move both of its edges.
+limits = ["--cps", "50", "--least", "0.833", "--gap", "0.083"]
+starts = [500 + i // 2 * 3000 + i % 2 * 800 for i in range(count)]
+times = [(start, start + 500) for start in starts]
+fitted = [
+    (start, start + 833) if i % 2 or i == count - 1 else (start - 116, start + 717)
+    for i, start in enumerate(starts)
+]
+child, terminal = start_editor("film.srt", film(times), limits)
+press("F", f"Changed {count:,} subtitles. 0 left")
+press("w", "Saved")
+assert saved() == film(fitted)
+press("F", "Changed 0 subtitles. 0 left")
+press("u\x1b[Ff", f"Changed 1 subtitle. {count - 1:,} left")
+os.write(terminal, b"qn")
+assert exit_code() == 0
+
+# Each overlaps all the others and covers none, so comparing those that overlap would take very long.
+child, terminal = start_editor("film.srt", film((i, i + count + 1000) for i in range(count)), limits)
+press("F", f"Changed 0 subtitles. {count:,} left")
+os.write(terminal, b"q")
+assert exit_code() == 0
