@@ -1,10 +1,13 @@
 // Mends the warnings that timing alone can.
+part proofs/fitting
+
 import ./cue { Cue }
-import ./nesting
+import ./fit_rules { fit_in_turn, fit_one, is_left_alone, may_start_at, need }
+import ./nesting { is_nested }
 import ./speed
 import ./timecode
-import ./track { Track }
-import ./warnings { Limits, Warning }
+import ./track { Track, is_in_order }
+import ./warnings { Limits, Warning, warning_at }
 
 // The furthest that a start may move, in milliseconds.
 const max_lead = 500
@@ -12,6 +15,7 @@ const max_lead = 500
 // Fits each cue from `first` up to `end` in turn.
 pub fn fit(track: Track, first: Size, end: Size, limits: Limits) -> Track {
   require end <= track.cues.size
+  claim result.cues == fit_in_turn(track.cues, first, end, limits)
 
   // Fitting a cue changes none of these for a later one, except that it may stop overlapping it.
   nested = nesting.find(track)
@@ -21,13 +25,26 @@ pub fn fit(track: Track, first: Size, end: Size, limits: Limits) -> Track {
   gap = limits.gap.ms
   var cues = copy track.cues, earliest_start = 0
   for i in 0..end {
+    invariant cues == fit_in_turn(track.cues, first, i, limits)
+    invariant is_in_order(cues) and is_clear_before(track.cues, cues, i)
+    invariant is_earliest_start(cues, i, earliest_start, limits)
+
+    spec before = cues
+    proof turn_is_foreseen(track.cues, cues, i, earliest_start, limits)
+    proof turn_clears_the_way(track.cues, cues, i, limits)
+
     cue = track.cues[i]
     overlaps = overlaps_later[i] or cue.start + gap < earliest_start
     warning = Warning { ..found[i], overlaps }
+    prove if cue.duration() > 0 { warning == warning_at(cues, i, limits) }
     if i >= first and cue.duration() > 0 and not nested[i] and warning.is_raised() {
       latest_end = if i + 1 < cues.size { cues[i + 1].start - gap } else { timecode.max_time }
       cues[i] = fitted(cue, time_needed(cue, limits), earliest_start, latest_end)
+      prove cues[i] == fit_one(before, i, limits)
     }
+
+    prove cues
+      == if i >= first { before.with_item_at(i, fit_one(before, i, limits)) } else { before }
 
     earliest_start = max(earliest_start, max(cues[i].start, cues[i].end + gap))
   }
@@ -36,6 +53,8 @@ pub fn fit(track: Track, first: Size, end: Size, limits: Limits) -> Track {
 }
 
 fn time_needed(cue: Cue, limits: Limits) -> Int {
+  claim result == need(cue, limits)
+
   max(max(speed.time_to_read(cue, limits.speed), limits.least.ms), 1)
 }
 

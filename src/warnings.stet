@@ -23,28 +23,25 @@ pub fn Warning.is_raised(self) -> Bool {
 }
 
 // Both are on the screen at some moment. One may start just as the other ends.
-spec fn are_shown_together(a: Cue, b: Cue) -> Bool { max(a.start, b.start) < min(a.end, b.end) }
+pub spec fn are_shown_together(a: Cue, b: Cue) -> Bool { max(a.start, b.start) < min(a.end, b.end) }
+
+pub spec fn warning_at(cues: [Cue], i: Int, limits: Limits) -> Warning {
+  require 0 <= i < cues.size
+
+  cue = cues[i]
+  Warning {
+    overlaps: any j in 0..cues.size { j != i and are_shown_together(cue, cues[j]) },
+    is_too_fast: cue.caption.length > 0
+      and cue.caption.length * 10_000 > limits.speed.tenths * (cue.end - cue.start),
+    is_too_brief: limits.least.ms != 0 and cue.end - cue.start < limits.least.ms,
+    is_too_close: any j in i + 1..cues.size { 0 <= cues[j].start - cue.end < limits.gap.ms },
+  }
+}
 
 // Returns a Warning for each cue.
 pub fn find(track: Track, limits: Limits) -> List<Warning> {
   claim result.size == track.cues.size
-  claim every i, cue in track.cues {
-    result[i].is_too_fast == speed.is_too_fast(cue, limits.speed)
-  }
-
-  claim every i, cue in track.cues {
-    result[i].is_too_brief == (limits.least.ms != 0 and cue.end - cue.start < limits.least.ms)
-  }
-
-  claim every i, cue in track.cues {
-    result[i].is_too_close
-      == any j in i + 1..track.cues.size { 0 <= track.cues[j].start - cue.end < limits.gap.ms }
-  }
-
-  claim every i, cue in track.cues {
-    result[i].overlaps
-      == any j in 0..track.cues.size { j != i and are_shown_together(cue, track.cues[j]) }
-  }
+  claim every i in 0..result.size { result[i] == warning_at(track.cues, i, limits) }
 
   earlier = overlaps_earlier(track)
   later = overlaps_later(track)
