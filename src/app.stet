@@ -252,6 +252,10 @@ pub fn App.fit_selected(edit self) { @fit(@selected, @selected + 1) }
 pub fn App.fit_all(edit self) { @fit(0, @track.cues.size) }
 
 fn App.fit(edit self, first: Size, end: Size) {
+  require end <= @track.cues.size
+  claim @track == fitting.fit(old @track, first, end, @limits)
+  claim @selected == old @selected and @limits == old @limits
+
   limits = @limits
   before = copy @track.cues
   @change((edit track) => track = fitting.fit(track, first, end, limits))

@@ -2,7 +2,7 @@
 import ./cue { Cue }
 import ./nesting { is_nested }
 import ./timecode
-import ./warnings { Limits, warning_at }
+import ./warnings { Limits, Warning, warning_at }
 
 // The fewest milliseconds, and at least one, in which the cue is neither too fast nor too brief.
 pub spec fn need(cue: Cue, limits: Limits) -> Int {
@@ -57,4 +57,22 @@ pub spec fn fit_in_turn(cues: [Cue], first: Int, end: Int, limits: Limits) -> [C
   if end <= first { return cues }
   before = fit_in_turn(cues, first, end - 1, limits)
   before.with_item_at(end - 1, fit_one(before, end - 1, limits))
+}
+
+// These are from the translator's side, and don't look at the rules above.
+pub spec fn does_no_harm(before: [Cue], after: [Cue], limits: Limits) -> Bool {
+  after.size == before.size and every i, cue in before {
+    after[i] == Cue { ..cue, start: after[i].start, end: after[i].end }
+      and (not cue.is_anchor or after[i].start == cue.start)
+      and after[i].duration() >= min(cue.duration(), need(cue, limits))
+      and (warning_at(before, i, limits).is_raised() or after[i] == cue)
+      and has_nothing_new(warning_at(before, i, limits), warning_at(after, i, limits))
+  }
+}
+
+pub spec fn has_nothing_new(before: Warning, after: Warning) -> Bool {
+  (before.overlaps or not after.overlaps)
+    and (before.is_too_fast or not after.is_too_fast)
+    and (before.is_too_brief or not after.is_too_brief)
+    and (before.is_too_close or not after.is_too_close)
 }

@@ -2,7 +2,7 @@
 part proofs/fitting
 
 import ./cue { Cue }
-import ./fit_rules { fit_in_turn, fit_one, is_left_alone, may_start_at, need }
+import ./fit_rules { does_no_harm, fit_in_turn, fit_one, is_left_alone, may_start_at, need }
 import ./nesting { is_nested }
 import ./speed
 import ./timecode
@@ -16,6 +16,9 @@ const max_lead = 500
 pub fn fit(track: Track, first: Size, end: Size, limits: Limits) -> Track {
   require end <= track.cues.size
   claim result.cues == fit_in_turn(track.cues, first, end, limits)
+  claim does_no_harm(track.cues, result.cues, limits) by {
+    all_are_harmless(track.cues, first, end, limits)
+  }
 
   // Fitting a cue changes none of these for a later one, except that it may stop overlapping it.
   nested = nesting.find(track)
@@ -50,6 +53,15 @@ pub fn fit(track: Track, first: Size, end: Size, limits: Limits) -> Track {
   }
 
   Track(cues)
+}
+
+pub proof fn repeating_changes_nothing(track: Track, first: Size, end: Size, limits: Limits) {
+  require end <= track.cues.size
+  claim fit(fit(track, first, end, limits), first, end, limits).cues
+    == fit(track, first, end, limits).cues
+
+  all_are_settled(track.cues, first, end, limits)
+  settled_cues_stay(fit_in_turn(track.cues, first, end, limits), first, end, limits)
 }
 
 fn time_needed(cue: Cue, limits: Limits) -> Int {
