@@ -1,7 +1,8 @@
 # retime
 
 A full-screen terminal editor for the timing of subtitles. Nudge, split, merge and stretch them
-along a zoomable timeline that marks overlaps, and lines that pass too quickly to read.
+along a zoomable timeline that marks overlaps, and lines that pass too quickly to read. Give it a
+client's timing rules, and it mends what timing alone can.
 
 ```
 0:01      0:02      0:03      0:04      0:05      0:06      0:07      0:08
@@ -17,6 +18,7 @@ along a zoomable timeline that marks overlaps, and lines that pass too quickly t
 ```
 
 An overlap is red (×), a subtitle that's too fast is yellow (»), and one that's both is magenta.
+One that's only too brief (!), or too close to a later one (~), is blue.
 An anchor has a ◆. The row of dots is a map of the whole film.
 
 ## Running it
@@ -26,7 +28,8 @@ An anchor has a ◆. The row of dots is a map of the whole film.
 
 It opens SubRip (.srt) and WebVTT (.vtt) files in UTF-8, or in UTF-16 with a byte-order mark, and
 saves in the format and encoding that it opened. Without `-o` it saves over the file. `--cps` is the
-reading speed in characters a second, which is 17 by default.
+reading speed in characters a second, which is 17 by default. `--least` is the least duration and
+`--gap` the least gap, in seconds from 0 to 10. Each is 0 by default, which switches its warning off.
 
 | Keys | What they do |
 |-|-|
@@ -41,6 +44,8 @@ reading speed in characters a second, which is 17 by default.
 | `m` | Merge with the next |
 | `a` `x` | Pin as an anchor, or unpin |
 | `c` | Choose the reading speed |
+| `D` `G` | Choose the least duration or the least gap |
+| `f` `F` | Fit this subtitle, or all of them, to those limits |
 | `u` `r` | Undo or redo |
 | `w` `W` | Save, or save under another name, where `w` saves from then on |
 | `q` `?` | Quit, or list the keys |
@@ -50,6 +55,17 @@ that it's spoken, such as `1.5` or `1:02:03.4`. Enter alone pins it where it is.
 Everything between two anchors stretches evenly, and what's before the first or after the last
 slides along with it. So to mend a wrong frame rate, pin the very first subtitle and the very last.
 WebVTT's times for single words, such as `<00:00:02.000>`, stretch and slide with their subtitle.
+
+**To meet a client's rules,** start with their limits. These are the usual ones:
+
+    tmp/main samples/lighthouse.srt -o tmp/mine.srt --least 0.833 --gap 0.083
+
+Press `F`, and the editor says `Changed 3 subtitles. 1 left with warnings.` Then `n` takes you to
+what's left, and one `u` takes the whole fit back. A fit brings an end back to keep the gap, or moves
+it later to give the time that a subtitle needs. If that isn't enough, it moves the start earlier, but
+only if half a second or less will do, there's room, and the subtitle isn't an anchor. It leaves alone
+a subtitle that has no warning or no time on the screen, and two of which one lies wholly within the
+other, since that's usually a sign over dialogue.
 
 **If the terminal is closed,** or a signal ends the editor, unsaved edits go to a new file beside the
 place to save: `film.rescued.srt` for `film.srt`, or if that's taken `film.rescued-2.srt`, and so on.
@@ -67,8 +83,8 @@ If that folder can't be written to, they go in the working folder. The editor pr
 Each proof is about the calls that return. None says that the editor can't crash.
 
 **Times**
-- The subtitles are always in order of their starts, and no nudge, split, merge or pin takes all of
-  a subtitle's time away.
+- The subtitles are always in order of their starts, and no nudge, split, merge, pin or fit takes
+  all of a subtitle's time away.
 - A pinned subtitle starts at exactly the time that it's given and keeps its length, and no later pin
   of another moves either of its edges. No nudge, split or merge moves an anchor's start.
 - A pin puts every other start and end in proportion between it and the neighboring anchor, to the
@@ -92,14 +108,24 @@ Each proof is about the calls that return. None says that the editor can't crash
 
 **Warnings**
 - A subtitle has an overlap warning just when it shares some time with another, and a speed warning
-  just when its count of characters is over the limit for its time. The warnings are never out of
-  date.
+  just when its count of characters is over the limit for its time. It's too brief just when it lasts
+  less than a least duration that's on, and too close just when a later one starts at its end or less
+  than the gap after. The warnings are never out of date.
 - Tags don't change that count, and SubRip's `\N`, `<br>` and `\h` are counted as the line break or
   the space that they stand for. src/seen.stet says what each is, apart from the code that finds them.
 - The count is never more than the letters and spaces that a viewer sees, so separately stored
   accents, invisible marks and line breaks add nothing to it. It's zero just when there's no letter,
   and it's exact for ASCII words with single spaces. Which characters are accents, and what `&eacute;`
   means, come from the libraries' tables.
+
+**Fitting**
+- A fit gives exactly the times that the rules in NOTES.md do, taking each subtitle in turn.
+  src/fit_rules.stet states those rules, apart from the code that follows them.
+- It never gives any subtitle a kind of warning that it didn't have, and never takes away time that a
+  subtitle needs.
+- It changes no subtitle that had no warning, no anchor's start, and no text, word time or pin. It
+  keeps the selection.
+- Repeating a fit straight away changes nothing.
 
 **Words**
 - A split's halves show all that the subtitle showed, in order. It drops only spaces and zero-width
@@ -143,5 +169,6 @@ the editor stays open. The same check is made at each split and merge, which is 
   file or the new one, and another program's changes aren't replaced without asking.
 - A closed terminal or a signal rescues unsaved edits, even on a slow disk, and quitting by a key
   doesn't.
+- Reading the limits that you type, and the counts in a fit's report.
 - That each key makes the edit that it should, the screen, a file of 50,000 subtitles, and a subtitle
   of 20,000 words.
