@@ -24,7 +24,7 @@ pub spec fn may_start_at(cues: [Cue], i: Int, time: Int, limits: Limits) -> Bool
   }
 }
 
-pub spec fn is_left_alone(cues: [Cue], i: Int, limits: Limits) -> Bool {
+spec fn is_left_alone(cues: [Cue], i: Int, limits: Limits) -> Bool {
   require 0 <= i < cues.size
 
   cues[i].end <= cues[i].start or is_nested(cues, i) or not warning_at(cues, i, limits).is_raised()
@@ -59,7 +59,7 @@ pub spec fn fit_in_turn(cues: [Cue], first: Int, end: Int, limits: Limits) -> [C
   before.with_item_at(end - 1, fit_one(before, end - 1, limits))
 }
 
-// These are from the translator's side, and don't look at the rules above.
+// This is from the translator's side, and doesn't depend on the steps that a fit takes.
 pub spec fn does_no_harm(before: [Cue], after: [Cue], limits: Limits) -> Bool {
   after.size == before.size and every i, cue in before {
     after[i] == Cue { ..cue, start: after[i].start, end: after[i].end }
@@ -70,7 +70,7 @@ pub spec fn does_no_harm(before: [Cue], after: [Cue], limits: Limits) -> Bool {
   }
 }
 
-pub spec fn has_nothing_new(before: Warning, after: Warning) -> Bool {
+spec fn has_nothing_new(before: Warning, after: Warning) -> Bool {
   (before.overlaps or not after.overlaps)
     and (before.is_too_fast or not after.is_too_fast)
     and (before.is_too_brief or not after.is_too_brief)

@@ -2,7 +2,7 @@
 part proofs/fitting
 
 import ./cue { Cue }
-import ./fit_rules { does_no_harm, fit_in_turn, fit_one, is_left_alone, may_start_at, need }
+import ./fit_rules { does_no_harm, fit_in_turn, fit_one, may_start_at, need }
 import ./nesting { is_nested }
 import ./speed
 import ./timecode
@@ -30,24 +30,21 @@ pub fn fit(track: Track, first: Size, end: Size, limits: Limits) -> Track {
   for i in 0..end {
     invariant cues == fit_in_turn(track.cues, first, i, limits)
     invariant is_in_order(cues) and is_clear_before(track.cues, cues, i)
+
+    // It's the gap after every earlier end, so it also tells whether one of those overlaps this.
     invariant is_earliest_start(cues, i, earliest_start, limits)
 
     spec before = cues
     proof turn_is_foreseen(track.cues, cues, i, earliest_start, limits)
-    proof turn_clears_the_way(track.cues, cues, i, limits)
 
     cue = track.cues[i]
     overlaps = overlaps_later[i] or cue.start + gap < earliest_start
     warning = Warning { ..found[i], overlaps }
-    prove if cue.duration() > 0 { warning == warning_at(cues, i, limits) }
     if i >= first and cue.duration() > 0 and not nested[i] and warning.is_raised() {
       latest_end = if i + 1 < cues.size { cues[i + 1].start - gap } else { timecode.max_time }
       cues[i] = fitted(cue, time_needed(cue, limits), earliest_start, latest_end)
       prove cues[i] == fit_one(before, i, limits)
     }
-
-    prove cues
-      == if i >= first { before.with_item_at(i, fit_one(before, i, limits)) } else { before }
 
     earliest_start = max(earliest_start, max(cues[i].start, cues[i].end + gap))
   }

@@ -36,7 +36,6 @@ fn with_earlier(track: Track) -> List<Bool> {
 
   var found = List.filled(track.cues.size, false), last_start: Time? = none, last_end = 0
   for i, cue in track.cues {
-    invariant found.size == track.cues.size and every j in i..found.size { not found[j] }
     invariant every j in 0..i {
       if track.cues[j].duration() > 0 {
         last_start is some(start) and track.cues[j].start <= start and track.cues[j].end <= last_end
@@ -66,7 +65,6 @@ fn with_later(track: Track) -> List<Bool> {
   var found = List.filled(track.cues.size, false)
   var next_start: Time? = none, first_end = timecode.max_time + 1
   for i, cue in reverse track.cues {
-    invariant found.size == track.cues.size and every j in 0..i { not found[j] }
     invariant every j in i..found.size {
       if track.cues[j].duration() > 0 {
         next_start is some(start)

@@ -33,22 +33,11 @@ proof fn turn_is_foreseen(opened: [Cue], cues: [Cue], i: Int, earliest: Int, lim
   claim every time: Int { may_start_at(cues, i, time, limits) == (time >= earliest) }
 }
 
-proof fn turn_clears_the_way(opened: [Cue], cues: [Cue], i: Int, limits: Limits) {
-  require 0 <= i < cues.size, is_in_order(cues), is_clear_before(opened, cues, i)
-  require is_nested(cues, i) == is_nested(opened, i)
-  claim is_in_order(cues.with_item_at(i, fit_one(cues, i, limits)))
-  claim is_clear_before(opened, cues.with_item_at(i, fit_one(cues, i, limits)), i + 1)
-}
-
 proof fn one_is_harmless(cues: [Cue], i: Int, limits: Limits) {
   require 0 <= i < cues.size, is_in_order(cues)
 
   spec after = cues.with_item_at(i, fit_one(cues, i, limits))
   claim is_in_order(after) and does_no_harm(cues, after, limits)
-
-  prove every j in 0..cues.size {
-    fit_rules.has_nothing_new(warning_at(cues, j, limits), warning_at(after, j, limits))
-  }
 }
 
 proof fn all_are_harmless(cues: [Cue], first: Int, end: Int, limits: Limits) {
@@ -63,13 +52,6 @@ proof fn all_are_harmless(cues: [Cue], first: Int, end: Int, limits: Limits) {
   }
 }
 
-proof fn one_is_settled(cues: [Cue], i: Int, limits: Limits) {
-  require 0 <= i < cues.size
-
-  spec after = cues.with_item_at(i, fit_one(cues, i, limits))
-  claim fit_one(after, i, limits) == after[i]
-}
-
 // A later start only moves into room that the earlier cue had no use for.
 proof fn stays_settled(cues: [Cue], earlier: Int, i: Int, limits: Limits) {
   require 0 <= earlier < i < cues.size, is_in_order(cues)
@@ -77,13 +59,6 @@ proof fn stays_settled(cues: [Cue], earlier: Int, i: Int, limits: Limits) {
 
   spec after = cues.with_item_at(i, fit_one(cues, i, limits))
   claim fit_one(after, earlier, limits) == after[earlier]
-
-  one_is_harmless(cues, i, limits)
-  prove if is_nested(cues, earlier) { is_nested(after, earlier) }
-  prove if is_left_alone(cues, earlier, limits) { is_left_alone(after, earlier, limits) }
-  prove every time: Int {
-    may_start_at(after, earlier, time, limits) == may_start_at(cues, earlier, time, limits)
-  }
 }
 
 proof fn all_are_settled(cues: [Cue], first: Int, end: Int, limits: Limits) {
@@ -96,7 +71,6 @@ proof fn all_are_settled(cues: [Cue], first: Int, end: Int, limits: Limits) {
     spec before = fit_in_turn(cues, first, end - 1, limits)
     all_are_harmless(cues, first, end - 1, limits)
     all_are_settled(cues, first, end - 1, limits)
-    one_is_settled(before, end - 1, limits)
     prove every i in first..end - 1 { fit_one(after, i, limits) == after[i] } by {
       stays_settled(before, i, end - 1, limits)
     }
