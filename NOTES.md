@@ -1,7 +1,9 @@
 # Notes
 
 ## Open questions
-None.
+- Should a shift take anchors along? The ticket moves every subtitle from the selected one on, and
+  doesn't mention anchors, which rule 1 keeps where they're pinned. Leaving just the anchors behind
+  would change the time between starts. So for now a shift that would move an anchor is refused.
 
 ## Rules that must always hold
 1. An anchor stays exactly where I pinned it.
@@ -20,6 +22,9 @@ None.
 11. A fit changes no subtitle that had no warning, moves no anchor's start, and changes no text, word
     time or pin.
 12. Repeating a fit straight away changes nothing.
+13. A shift changes no subtitle's length, and no subtitle before the selected one.
+14. From the selected subtitle on, a shift keeps the time from each start to the next exactly as it was.
+15. A refused shift changes nothing.
 
 ## Other rules
 **Warnings**
@@ -56,7 +61,17 @@ None.
   on the screen starts during it. `F` is `f` on each in turn, so that includes one whose only warning
   went when an earlier one was fitted.
 - A fit keeps the selection, and is one step to undo, or none if it changed nothing. Its report counts
-  over the whole file.
+  over the whole file. It may leave a word time after an end.
+
+**Shifting**
+- An offset is a time as at `g`, with at most one `-` or `+` right in front of it. A bad or refused
+  answer stays to be corrected.
+- A shift is refused if it would move an anchor, take a start or an end before 0:00 or past the
+  greatest time allowed, or take the selected subtitle's start before the previous one's. It may make
+  any warning. An earlier subtitle in the list stays, even if it starts together with the selected one.
+- Zero, or an empty answer, is never refused, changes nothing and reports `Shifted 0 subtitles.`
+- Word times go along as they do for a pin, so one that lay outside its subtitle goes to an edge.
+- A shift keeps the selection in view, and is one step to undo, or none if it changed nothing.
 
 **Editing**
 - A nudge is refused if it would take a start past a neighbor's start, a time below zero, or all of
