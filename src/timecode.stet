@@ -10,6 +10,9 @@ pub const max_time = 1_000_000 * hour - 1
 // Milliseconds from the start of the film.
 pub type Time = Int where 0 <= it <= max_time
 
+// Milliseconds to move a time by. It's negative for earlier.
+pub type Offset = Int where -max_time <= it <= max_time
+
 // Reads 1:02:03.450, 2:03,45 or 123. The first field may pass 59, and digits after the thousandths
 // are ignored.
 pub fn parse(text: Str) -> Time? {

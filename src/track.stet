@@ -5,7 +5,7 @@ import ./cue { Caption, Cue, Edge, Source }
 import ./dividing { Halves }
 import ./markup
 import ./stretch { Stretch }
-import ./timecode { Time }
+import ./timecode { Offset, Time }
 import ./word_times { Span }
 
 pub spec fn is_in_order(cues: [Cue]) -> Bool {
@@ -84,6 +84,25 @@ spec fn is_nudged(before: Cue, after: Cue, edge: Edge, delta: Int) -> Bool {
   after == Cue { ..before, start: after.start, end: after.end }
     and after.start == before.start + (if edge is :start { delta } else { 0 })
     and after.end == before.end + (if edge is :end { delta } else { 0 })
+}
+
+// Moves the cue at `first`, and all those after it, by `offset` milliseconds.
+pub fn Track.shift(edit self, first: Size, offset: Offset) {
+  require first < @cues.size
+
+  if offset == 0 { return }
+  if @cues[first..].any(cue => cue.is_anchor) { fail Refusal.is_pinned }
+
+  var cues = copy @cues
+  for i in first..cues.size {
+    cues[i] = moved_to(cues[i], Span {
+      start: Time.of(cues[i].start + offset) else fail Refusal.outside_film,
+      end: Time.of(cues[i].end + offset) else fail Refusal.outside_film,
+    })
+  }
+
+  if first > 0 and cues[first].start < cues[first - 1].start { fail Refusal.out_of_order }
+  @cues = cues
 }
 
 // Makes two cues of one. They share its time by how much there is to read in each, and meet

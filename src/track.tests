@@ -201,3 +201,51 @@ test "nudges, splits and merges leave word times as written" {
   track.merge(0)
   expect track.cues[0].caption.text == "a<00:01.500>b\n<00:02.000>c"
 }
+
+test "a shift goes by the list, even among cues that start together" {
+  var track = track_of([(100, 200), (100, 300), (100, 50)])
+  expect track.shift(1, -1) fails :out_of_order
+  track.shift(1, 20)
+  expect track.times() == [(100, 200), (120, 320), (120, 70)]
+}
+
+test "a shift takes no edge outside the film, whichever cue has it" {
+  var track = track_of([(100, timecode.max_time - 5), (200, 10), (300, 400)])
+  before = copy track.cues
+  expect track.shift(0, each(-11, 6, -timecode.max_time, timecode.max_time)) fails :outside_film
+  expect track.cues == before
+  track.shift(0, each(-10, 5))
+}
+
+test "a shift moves no anchor" {
+  var track = every_ten_seconds()
+  track.pin(2, 30_000)
+  expect track.shift(each(0..3), each(-1, 1)) fails :is_pinned
+  track.shift(0, 0)
+  track.shift(3, -10_000)
+  expect track.starts() == [10_000, 20_000, 30_000, 30_000, 40_000]
+}
+
+test "a shift takes word times along as a pin does, and changes nothing else in a text" (
+  song: Sung,
+  target: Tick,
+) {
+  format = each(Format.all)
+  words = song.words.first_items(5).filter(((_, part)) => part is not :other)
+  text = words.map(((time, part)) => short_tag(time) + part.text).join("")
+  before = Cue(song.start, song.end, text, format: format)
+  var track = Track([before])
+  offset = target - song.start
+  if song.end + offset < 0 {
+    expect track.shift(0, offset) fails :outside_film
+    return
+  }
+
+  track.shift(0, offset)
+  expected = words.map(((time, part)) => {
+    moved = if format is :webvtt { nearest_to_share(time, before, track.cues[0]) } else { time }
+    (if moved == time { short_tag(time) } else { "<00:00:00.{moved.zero_pad(3)}>" }) + part.text
+  })
+
+  expect track.cues == [Cue(target, song.end + offset, expected.join(""), format: format)]
+}

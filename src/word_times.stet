@@ -1,4 +1,4 @@
-// WebVTT's times for single words, such as <00:02.000>, which go along with a cue that's stretched.
+// WebVTT's times for single words, such as <00:02.000>, which go along with a cue that's moved.
 import ./markup { Piece, untimed }
 import ./stretch
 import ./timecode { Time }
