@@ -43,6 +43,7 @@ reading speed in characters a second, which is 17 by default. `--least` is the l
 | `s` | Split. Choose a word with the arrows, and press Enter |
 | `m` | Merge with the next |
 | `a` `x` | Pin as an anchor, or unpin |
+| `o` | Shift this subtitle and the rest by an offset |
 | `c` | Choose the reading speed |
 | `D` `G` | Choose the least duration or the least gap |
 | `f` `F` | Fit this subtitle, or all of them, to those limits |
@@ -55,6 +56,11 @@ that it's spoken, such as `1.5` or `1:02:03.4`. Enter alone pins it where it is.
 Everything between two anchors stretches evenly, and what's before the first or after the last
 slides along with it. So to mend a wrong frame rate, pin the very first subtitle and the very last.
 WebVTT's times for single words, such as `<00:00:02.000>`, stretch and slide with their subtitle.
+
+**If a scene was cut or a break added,** select the first subtitle that's off, press `o`, and type the
+amount, such as `2.5` for later or `-1:30` for earlier. That subtitle and all those after it move by
+that much, with their word times. A shift is refused if it would take a time outside the film, put the
+subtitles out of order or move an anchor, so first unpin any anchors from there on, with `x`.
 
 **To meet a client's rules,** start with their limits. These are the usual ones:
 

@@ -31,6 +31,7 @@ pub table Question | prompt: Str {
   least_duration   | "Least duration, in seconds (0 is off):"
   least_gap        | "Least gap, in seconds (0 is off):"
   pin_time         | "Pin this subtitle's start at (h:mm:ss.mmm):"
+  offset           | "Shift this subtitle and the rest by (h:mm:ss.mmm, - for earlier):"
   time_to_show     | "Go to (h:mm:ss):"
   file_name        | "Save as:"
 }
@@ -145,11 +146,13 @@ pub fn App.default_answer(self, question: Question) -> Text {
     :least_duration => "{@limits.least}"
     :least_gap => "{@limits.gap}"
     :pin_time | :time_to_show => timecode.format(@cue().start)
+    :offset => "0"
     :file_name => ""
   }
 }
 
 const time_hint = "Type a time such as 1:02:03.5, 2:03 or 123."
+const offset_hint = "Type an offset such as 2.5, +1:30 or -0.04."
 const speed_hint = "Type a speed such as 17 or 12.5."
 const seconds_hint = "Type seconds from 0 to 10, with up to three decimals, such as 0.833."
 
@@ -170,6 +173,7 @@ pub fn App.submit(edit self, question: Question) {
       @set_limits(Limits { ..@limits, gap })
     }
     :pin_time => @pin(timecode.parse(answer) else return @complain(time_hint))
+    :offset => @shift(timecode.parse_offset(answer) else return @complain(offset_hint))
     :time_to_show => @go_to_time(timecode.parse(answer) else return @complain(time_hint))
     :file_name if answer.is_empty() => @complain("Type the name of a file.")
     :file_name => return @save(Saving { new_name: answer })
@@ -245,6 +249,16 @@ pub fn App.unpin(edit self) {
   if not @cue().is_anchor { return @complain("This subtitle isn't pinned.") }
   index = @selected
   @change((edit track) => track.unpin(index))
+}
+
+fn App.shift(edit self, offset: timecode.Offset) {
+  index = @selected
+  @change((edit track) => track.shift(index, offset))
+  if @has_problem() { return }
+
+  count = if offset == 0 { 0 } else { @track.cues.size - index }
+  @notice = Notice { text: "Shifted {count.with_noun("subtitle", "subtitles")}." }
+  @select(index)
 }
 
 pub fn App.fit_selected(edit self) { @fit(@selected, @selected + 1) }

@@ -17,6 +17,7 @@ const keys = [
   ("m", "Merge with the next"),
   ("a", "Pin as an anchor at a time, and stretch the rest to fit"),
   ("x", "Unpin"),
+  ("o", "Shift this subtitle and the rest by an offset"),
   ("c", "Choose the reading speed"),
   ("D G", "Choose the least duration or the least gap"),
   ("f F", "Fit this subtitle, or all of them, to those limits"),

@@ -60,6 +60,7 @@ fn handle_browsing(edit app: App, key: Key) -> Bool {
     :char('m') => app.merge()
     :char('a') => app.ask(:pin_time)
     :char('x') => app.unpin()
+    :char('o') => app.ask(:offset)
     :char('f') => app.fit_selected()
     :char('F') => app.fit_all()
     :char('u') => app.undo()

@@ -30,6 +30,12 @@ pub fn parse(text: Str) -> Time? {
   Time.of(seconds * second + try parse_fraction(fraction else "0"))
 }
 
+// Reads a time that may have a sign in front, such as -2.5 or +1:30.
+pub fn parse_offset(text: Str) -> Offset? {
+  if text.strip_prefix("-") is some(time) { return -(try parse(time)) }
+  try parse(text.trim_prefix("+"))
+}
+
 fn parse_fraction(digits: Str) -> Time? {
   if not is_number(digits) { return none }
   Time.of(try digits.first_bytes(3).pad_end(3, '0').parse_digits(10))

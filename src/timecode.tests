@@ -19,5 +19,15 @@ test "a time reads back as it was written" (time: Time) {
   expect parse(format_briefly(time)) == time
 }
 
+test "an offset is a time, which a minus makes earlier" (time: Time) {
+  expect parse_offset(each("", "+") + format_briefly(time)) == time
+  expect parse_offset("-" + format_briefly(time)) == -time
+}
+
+test "an offset has at most one sign, right in front" {
+  expect parse_offset(each("", "-", "+", "--1", "++1", "+-1", "-+1", "- 1", "1-", "1:-30")) is none
+  expect parse_offset(each("", "-") + "1000000:00:00") is none
+}
+
 expect format(3_723_004, ",") == "01:02:03,004"
 expect format_briefly(120_000) == "2:00" and format_briefly(3_723_400) == "1:02:03.4"
