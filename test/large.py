@@ -96,6 +96,17 @@ assert exit_code() == -signal.SIGTERM
 for name, delay in [("song.vtt", 0), ("later.vtt", 10_000), ("later.rescued.vtt", 20_000)]:
     assert saved(name) == song(delay), name
 
+# So does a shift. The first one here is refused only at the very last end.
+child, terminal = start_editor("song.vtt", song(0))
+press(f"o{stamp(1_000_000 * 3_600_000 - (count * 3000 - 1000))}\r", "outside the film")
+press("\x151:30\r", f"Shifted {count:,} subtitles.")
+press("o-2.5\r", "00:01:27.500")
+press("w", "Saved")
+assert saved("song.vtt") == song(87_500)
+press("uuu", "nothing to undo")
+os.write(terminal, b"qy")
+assert exit_code() == 0 and saved("song.vtt") == song(0)
+
 # Every subtitle is too brief, and the first of each pair has to move both of its edges.
 limits = ["--cps", "50", "--least", "0.833", "--gap", "0.083"]
 starts = [500 + i // 2 * 3000 + i % 2 * 800 for i in range(count)]
