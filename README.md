@@ -89,8 +89,8 @@ If that folder can't be written to, they go in the working folder. The editor pr
 Each proof is about the calls that return. None says that the editor can't crash.
 
 **Times**
-- The subtitles are always in order of their starts, and no nudge, split, merge, pin or fit takes
-  all of a subtitle's time away.
+- The subtitles are always in order of their starts, and no nudge, split, merge, pin, shift or fit
+  takes all of a subtitle's time away.
 - A pinned subtitle starts at exactly the time that it's given and keeps its length, and no later pin
   of another moves either of its edges. No nudge, split or merge moves an anchor's start.
 - A pin puts every other start and end in proportion between it and the neighboring anchor, to the
@@ -110,6 +110,11 @@ Each proof is about the calls that return. None says that the editor can't crash
   unless that would leave one with none.
 - A nudge, a split or a merge leaves every other subtitle as it was. One that's refused changes
   nothing, and nor does a refused pin.
+- A shift moves each start and end from the selected subtitle on by exactly the offset, so it keeps
+  every length, and the time from each of those starts to the next. It changes no earlier subtitle
+  and no anchor, and no text except inside WebVTT's tags that are shaped like a time.
+- A shift is refused just when it would move an anchor, take a time outside the film or put the starts
+  out of order. Then it changes no subtitle, and nor does a shift of zero.
 - Undo and redo bring back exactly the subtitles that you had, after any number of edits.
 
 **Warnings**
@@ -175,6 +180,7 @@ the editor stays open. The same check is made at each split and merge, which is 
   file or the new one, and another program's changes aren't replaced without asking.
 - A closed terminal or a signal rescues unsaved edits, even on a slow disk, and quitting by a key
   doesn't.
-- Reading the limits that you type, and the counts in a fit's report.
+- Reading the limits and offsets that you type, and the counts in a fit's or a shift's report.
+- A shift takes word times along, and keeps the selection in view.
 - That each key makes the edit that it should, the screen, a file of 50,000 subtitles, and a subtitle
   of 20,000 words.

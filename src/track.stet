@@ -89,12 +89,31 @@ spec fn is_nudged(before: Cue, after: Cue, edge: Edge, delta: Int) -> Bool {
 // Moves the cue at `first`, and all those after it, by `offset` milliseconds.
 pub fn Track.shift(edit self, first: Size, offset: Offset) {
   require first < @cues.size
+  claim succeeds == has_room_to_shift(old @cues, first, offset)
+  claim if fails or offset == 0 { @cues == old @cues }
+  claim @cues.size == (old @cues).size
+  claim every i in first..@cues.size {
+    if succeeds { is_shifted((old @cues)[i], @cues[i], offset) }
+  }
+
+  // No length changes, and nor does an anchor or an earlier cue.
+  claim every i, cue in old @cues { @cues[i].duration() == cue.duration() }
+  claim every i, cue in old @cues {
+    if cue.is_anchor or i < first { @cues[i] == cue }
+  }
+
+  // The rest of the film keeps its rhythm.
+  claim every i in first + 1..@cues.size {
+    @cues[i].start - @cues[i - 1].start == (old @cues)[i].start - (old @cues)[i - 1].start
+  }
 
   if offset == 0 { return }
   if @cues[first..].any(cue => cue.is_anchor) { fail Refusal.is_pinned }
 
   var cues = copy @cues
   for i in first..cues.size {
+    invariant every j in first..i { is_shifted(@cues[j], cues[j], offset) }
+
     cues[i] = moved_to(cues[i], Span {
       start: Time.of(cues[i].start + offset) else fail Refusal.outside_film,
       end: Time.of(cues[i].end + offset) else fail Refusal.outside_film,
@@ -103,6 +122,25 @@ pub fn Track.shift(edit self, first: Size, offset: Offset) {
 
   if first > 0 and cues[first].start < cues[first - 1].start { fail Refusal.out_of_order }
   @cues = cues
+}
+
+spec fn has_room_to_shift(cues: [Cue], first: Size, offset: Int) -> Bool {
+  first < cues.size and every i, cue in cues {
+    if i < first {
+      cue.start <= cues[first].start + offset
+    } else {
+      0 <= min(cue.start, cue.end) + offset
+        and max(cue.start, cue.end) + offset <= timecode.max_time
+        and (offset == 0 or not cue.is_anchor)
+    }
+  }
+}
+
+spec fn is_shifted(before: Cue, after: Cue, offset: Int) -> Bool {
+  after == Cue { ..before, start: after.start, end: after.end, caption: after.caption }
+    and after.start == before.start + offset
+    and after.end == before.end + offset
+    and keeps_text(before, after)
 }
 
 // Makes two cues of one. They share its time by how much there is to read in each, and meet
