@@ -29,6 +29,8 @@ pub fn fit(track: Track, first: Size, end: Size, limits: Limits) -> Track {
   var cues = copy track.cues, earliest_start = 0
   for i in 0..end {
     invariant cues == fit_in_turn(track.cues, first, i, limits)
+
+    // This is why what was found out before the pass still holds at each cue's turn.
     invariant is_in_order(cues) and is_clear_before(track.cues, cues, i)
 
     // It's the gap after every earlier end, so it also tells whether one of those overlaps this.
