@@ -86,25 +86,28 @@ If that folder can't be written to, they go in the working folder. The editor pr
 - Nothing is rescued after SIGKILL, SIGSTKFLT, or a signal that reports a crash, such as SIGABRT.
 
 ## What's proved
-Each proof is about the calls that return. None says that the editor can't crash.
+These proofs are about the edits, the warnings and the files. That a key makes the right edit, with the
+time that you typed, and that the screen shows the result, are only tested. No proof says that the
+editor can't crash.
 
 **Times**
 - The subtitles are always in order of their starts, and no nudge, split, merge, pin, shift or fit
   takes all of a subtitle's time away.
-- A pinned subtitle starts at exactly the time that it's given and keeps its length, and no later pin
-  of another moves either of its edges. No nudge, split or merge moves an anchor's start.
-- A pin puts every other start and end in proportion between it and the neighboring anchor, to the
-  nearest millisecond, and moves none that's beyond that anchor. On a side with no anchor they slide
-  by as much as the pin, or are put in proportion from 0:00 if the first subtitle would slide past
-  that. An end is held back only to leave its subtitle a millisecond, or to stay at 0:00 or later.
+- A pin starts its subtitle at exactly the time that it's given, keeps its length, and moves no other
+  anchor. A nudge, a split, a merge or a fit may move an anchor's end, but never its start.
+- A pin stretches the times between it and the neighboring anchor evenly, to the nearest millisecond,
+  and moves no time beyond that anchor. On a side with no anchor, the times slide by as much as the
+  pin. If the first subtitle would slide to before 0:00, they're squeezed evenly from 0:00 instead.
+  An anchor's end isn't stretched. Any other end is held back only to leave its subtitle a millisecond,
+  or to stay at 0:00 or later.
 - A pin changes no text, except inside tags that are shaped like a time, in a WebVTT subtitle that
   it moves.
-- The new time that's worked out for a word is within its subtitle, keeps its share to the nearest
-  millisecond, and passes no other. Finding each word time and writing the new one there is only
-  tested.
-- A pin that would reach or pass another anchor is refused. One that wouldn't is accepted, unless the
-  subtitle starts together with an anchor, it ends before it starts, it's pinned at 0:00 with another
-  before it, or the times are near their limit.
+- When a pin or a shift moves a subtitle, each word's new time is within it, keeps its share of the
+  length to the nearest millisecond, and passes no other word's. One that lay outside, as it may after
+  a split or a fit, goes to an edge. Finding and rewriting the word times in the text is only tested.
+- A pin that would reach or pass another anchor is refused. Any other is accepted, except perhaps if
+  the subtitle starts together with an anchor, ends before it starts or is pinned at 0:00 with another
+  before it, or if the times are near their limit.
 - A nudge is accepted just when it has room, as NOTES.md describes, and moves one edge by its step.
 - A split shares out the time by the two halves' counts of characters, to the nearest millisecond,
   unless that would leave one with none.
@@ -122,16 +125,17 @@ Each proof is about the calls that return. None says that the editor can't crash
   just when its count of characters is over the limit for its time. It's too brief just when it lasts
   less than a least duration that's on, and too close just when a later one starts at its end or less
   than the gap after. The warnings are never out of date.
-- Tags don't change that count, and SubRip's `\N`, `<br>` and `\h` are counted as the line break or
-  the space that they stand for. src/seen.stet says what each is, apart from the code that finds them.
-- The count is never more than the letters and spaces that a viewer sees, so separately stored
-  accents, invisible marks and line breaks add nothing to it. It's zero just when there's no letter,
-  and it's exact for ASCII words with single spaces. Which characters are accents, and what `&eacute;`
-  means, come from the libraries' tables.
+- Tags such as `<i>`, `{\an8}` and `{y:i}` don't change the count of characters. SubRip's `\N` and
+  `<br>` count as a line break, and `\h` as a space. src/seen.stet says just what a tag is. Any other
+  styling, such as `{f:Arial}` or a tag that's broken over two lines, is counted as text.
+- The count is never more than the letters and spaces that a viewer sees, leaving out separately
+  stored accents, invisible marks and line breaks. It's zero just when there's no letter. It's proved
+  exact only for ASCII words with single spaces, so for other text, that it isn't too low is only
+  tested. Which characters are accents, and what `&eacute;` means, come from the libraries' tables.
 
 **Fitting**
 - A fit gives exactly the times that the rules in NOTES.md do, taking each subtitle in turn.
-  src/fit_rules.stet states those rules, apart from the code that follows them.
+  src/fit_rules.stet states those rules for the proof.
 - It never gives any subtitle a kind of warning that it didn't have, and never takes away time that a
   subtitle needs.
 - It changes no subtitle that had no warning, no anchor's start, and no text, word time or pin. It
@@ -142,15 +146,17 @@ Each proof is about the calls that return. None says that the editor can't crash
 - A split's halves show all that the subtitle showed, in order. It drops only spaces and zero-width
   characters at the cut, and adds only a direction mark. Choosing where a word starts is only tested.
 - A merge shows all of both texts, with a line break between them, and keeps both comments. If the
-  second has an `\an` code, that covers only the lines that aren't blank, and it rests on a check,
-  made at each such merge, that dropping the code hides nothing.
-- Once a file is decoded, reading it keeps every line that isn't blank, whole and in order, as part of
-  the head, a subtitle or the tail. Telling dialogue from numbers, settings, comments and damaged
-  times is only tested.
-- The text that's saved has every such line of the head, the tail, and each subtitle's comments,
-  identifier and text, whole and in order. It adds only lines of times, and SubRip's numbers. A time
-  that you didn't change is spelled as it was, unless it's a start as short as `1.5` or `1:02`.
-  Encoding that text and spelling a new time aren't proved, but are checked as below.
+  second has an `\an` code, blank lines may go, and each such merge checks that dropping the code
+  hides no word.
+- Those two rules are about the words that are shown. What becomes of the tags is only tested.
+- Once a file is decoded, reading it keeps every line that isn't blank, whole and in order. Telling
+  dialogue from numbers, settings, comments and damaged times is only tested.
+- Saving writes every such line of each subtitle's text, identifier and comments, and of what's above
+  the first subtitle and below the last, whole and in order. In WebVTT it adds only the lines of times.
+  What it writes for SubRip's numbers is only tested. Encoding the text and spelling a new time are
+  checked at each save, as below.
+- A time that you didn't change is saved with the spelling that was noted when the file was opened,
+  unless it's a start as short as `1.5` or `1:02`. Noting that spelling is only tested.
 
 **Files**
 - Only a save or a rescue writes a file. A save that fails loses no edit, keeps the place to save and
@@ -182,5 +188,4 @@ the editor stays open. The same check is made at each split and merge, which is 
   doesn't.
 - Reading the limits and offsets that you type, and the counts in a fit's or a shift's report.
 - A shift takes word times along, and keeps the selection in view.
-- That each key makes the edit that it should, the screen, a file of 50,000 subtitles, and a subtitle
-  of 20,000 words.
+- A file of 50,000 subtitles, and a subtitle of 20,000 words.
