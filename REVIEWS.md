@@ -60,3 +60,61 @@ Each of these was seen. They look deliberate, or no rule covers them, but they c
   off before the second text.
 - **`00:00:03,1000` is read as 3.1 s,** with no warning, though a tool that rounded up would mean 4 s.
   A shift then writes it that way.
+
+## 2027-01-06, a second look, of 68c65b3
+
+### What was tried
+All of it was on the built program, in a pseudo-terminal, and aimed at what the review above left out.
+- About 15,000 untidy files, with stray numbers, blank lines, broken tags and invisible characters. Each
+  that opened got 20 random keys and was saved. None caused a panic. Some showed bug 1, and in 6,000
+  with no stray line that starts like a time, every one that opened could be saved.
+- Keys typed ahead, pastes, odd key codes, and control characters in a text or a file's name.
+- Two editors on one file, saving or being rescued at the same moment. A file renamed while open. `W` to
+  a dangling link, a loop of links, a hard link, a pipe and a folder.
+- Correcting a pin, merging a split again, voices, ruby, right-to-left text, and comments in unsorted files.
+- Sessions of up to 2,000 edits, and single texts of up to 50,000 odd characters.
+
+A read-only file wasn't properly tried, since the review's user could write to any file.
+
+### Bugs
+Both need a SubRip file that's slightly damaged.
+1. **A file can open with no warning, and then be neither saved nor rescued.**
+   - Input: a file with a stray time right above a line of times,
+     `1\n00:00:01,000 --> 00:00:02,000\nHi\n\n2\n00:00:03,000\n00:00:03,000 --> 00:00:04,000\nBye\n`.
+     Press `.` and `w`, and then close the terminal. It's the same if the stray line is
+     `00:00:03,000 00:00:04,000`, as when a damaged line was retyped below itself.
+   - Right: the file is refused at the start, with the line's number, or else the edit is saved.
+     README.md says that a file that opens can be saved.
+   - Seen: `w`, `W` and saving at `q` all say `Not saved: it wouldn't open again as it is.`, and name no
+     line or subtitle. Closing the terminal makes no rescue, so the edit is lost. After SIGTERM it prints
+     `couldn't rescue the unsaved edits: Unreadable`.
+2. **A subtitle's number becomes the previous one's dialogue if an invisible character is beside it.**
+   - Input: `1\n00:00:01,000 --> 00:00:02,000\nSeventeen letters\n\n2\u{a0}\n` and then
+     `00:00:03,000 --> 00:00:04,000\nBye\n`. That's a no-break space after the `2`. A direction mark
+     (U+200E, U+200F or U+202B) or U+200B beside it is misread too. A byte-order mark in front isn't.
+   - Right: the first subtitle has 17 characters and no warning, and `2` is the second's number. NOTES.md
+     says that a number between a blank line and a line of times is that subtitle's number.
+   - Seen: the first reads `Seventeen letters /  / 2`, and is marked as too fast at 18.0. `F` moves its end
+     to 2.059. Even with no edit, `w` puts a blank line between the number and its times. `s`, Enter and
+     `w` save a new subtitle, from 1.944 to 2.000, whose text is `2`.
+
+### For the owner to decide
+Each of these was seen. They follow the rules, or no rule covers them, but they could hurt a user.
+- **Correcting a mistyped pin by pinning again leaves the earlier subtitles crushed.** With 2 s subtitles
+  at 1:00, 5:00 and 10:30, pin the third at `10.31` by mistake, and then at `10:31`. The first two are now
+  at 10:21.672 and 10:25.600, and last 33 and 32 ms. The first pin squeezed them, and the second only slid
+  them. They're marked as too fast, and `u` before the second pin avoids it, but no message mentions a squeeze.
+- **Dialogue in `<<` and `>>` is taken for a tag, so a fit can take away the time to read it.**
+  `<<Bonjour tout le monde, dit-il>>` is shown as `<>`. If it runs from 1 to 4 s and the next from 1.2 to
+  5 s, `F` cuts it to 0.2 s and says `0 left with warnings.` With `«` and `»` it's left alone.
+  `<www.example.com>` is hidden too. This is README.md's limit about `<door slams>`.
+- **WebVTT text below an empty line is hidden, and a merge moves it.** In
+  `WEBVTT\n\n00:01.000 --> 00:02.000\n\nHello there\n\n00:03.000 --> 00:04.000\nBye\n`, the first subtitle
+  is empty, with no warning. After `m` and `w`, `Hello there` is above its times.
+- **In WebVTT, a line with just a space doesn't end a subtitle,** though NOTES.md says that it counts as
+  blank. With `A\n \n2\n` above the next times, the identifier `2` is counted as dialogue, and a save puts
+  an empty line below it. That follows the format, so perhaps only NOTES.md should change.
+- **Sorting leaves the first subtitle's comment behind.** If a WebVTT file begins with `NOTE check B` and
+  B, and an earlier A follows, the saved file has that comment above A. Other comments move with their subtitle.
+- **A contrived text is slow.** With a space and U+200F 10,000 times between two words, a split, a merge
+  and a save took 14 s together. The other long texts took 0.2 s at most.
