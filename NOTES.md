@@ -1,9 +1,7 @@
 # Notes
 
 ## Open questions
-- Should a shift take anchors along? The ticket moves every subtitle from the selected one on, and
-  doesn't mention anchors, which rule 1 keeps where they're pinned. Leaving just the anchors behind
-  would change the time between starts. So for now a shift that would move an anchor is refused.
+None.
 
 ## Rules that must always hold
 1. An anchor stays exactly where I pinned it.

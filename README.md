@@ -84,6 +84,10 @@ If that folder can't be written to, they go in the working folder. The editor pr
 - A line of no-break spaces is blank, so saving drops one that's below a text.
 - A save replaces the file, which breaks a hard link.
 - Nothing is rescued after SIGKILL, SIGSTKFLT, or a signal that reports a crash, such as SIGABRT.
+- Nothing is rescued if the file's name has no room for `.rescued`.
+- A comment or dialogue with `->` between two times is taken for damaged times, while some damaged or
+  cut-off times are read as dialogue.
+- Undo a mistyped pin before pinning again, since it may have squeezed the earlier subtitles.
 
 ## What's proved
 These proofs are about the edits, the warnings and the files. That a key makes the right edit, with the
