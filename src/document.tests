@@ -41,6 +41,14 @@ test "times that a translation service has damaged are reported" {
   expect parse(file) fails :bad_timing(6)
 }
 
+test "a stray time right above a line of times is reported" {
+  stray = each("00:00:03,000", "00:00:03,000 00:00:04,000")
+  (hi, bye) = ("00:00:01,000 --> 00:00:02,000\nHi\n", "00:00:03,000 --> 00:00:04,000\nBye\n")
+  expect parse("1\n{hi}\n2\n{stray}\n{bye}") fails :bad_timing(6)
+  expect parse("{hi}\n{stray}\n{bye}") fails :bad_timing(4)
+  expect parse("1\n00:00:01,000\n00:00:01,000 --> 00:00:02,000\nHi\n") fails :bad_timing(2)
+}
+
 fn saved_again(file: [u8]) -> List<u8> {
   opened = parse(file)
   opened.layout.write(opened.cues)

@@ -326,6 +326,24 @@ test "a file that wouldn't read back isn't saved, and the edits aren't lost" {
   expect not Fs.files.has("film.srt") and editor.app.cue().start == 100
 }
 
+test "a lone time that's dialogue or an identifier doesn't keep an edit from being saved" {
+  (file, end_time, nudged) = each(
+    (
+      "1\n00:00:01,000 --> 00:00:03,000\n00:00:03,000\n\n2\n00:00:04,000 --> 00:00:05,000\nBye\n",
+      "--> 00:00:03,000",
+      "--> 00:00:03,100",
+    ),
+    (
+      "WEBVTT\n\n00:00:03.000\n00:00:03.000 --> 00:00:04.000\nBye\n",
+      "--> 00:00:04.000",
+      "--> 00:00:04.100",
+    ),
+  )
+  var editor = Editor.open(file)
+  _ = editor.press(".")
+  expect editor.saved() == file.replace(end_time, nudged)
+}
+
 test "m merges with the next subtitle, and both can be undone" {
   var editor = sample()
   expect editor.press("jm").contains("▶ 2  00:00:04.000  00:00:09.000")
