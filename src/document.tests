@@ -243,6 +243,44 @@ test "a damaged file is refused, or else can be saved" (position: u16, new_byte:
   expect parse(opened.layout.write(opened.cues)).cues == opened.cues
 }
 
+// What each of these is taken for depends on the lines around it, which a save may tidy.
+table Neighbor | text: Str {
+  empty        | ""
+  space        | " "
+  number       | "2"
+  comment      | "NOTE pun"
+  lone_time    | "00:00:03,000"
+}
+
+// Returns every run of up to `count` of those lines.
+fn runs_of_lines(count: Size) -> List<Text> {
+  if count == 0 { return [""] }
+  var runs: List<Text> = [""]
+  for rest in runs_of_lines(count - 1) {
+    for line in Neighbor.all { runs.push("{line.text}\n{rest}") }
+  }
+
+  runs
+}
+
+test "wherever a lone time stands, the file is refused at that line, or an edit can be saved" {
+  (early, late) = ("0:0:1 --> 0:0:2\n", "0:0:3 --> 0:0:4\n")
+  parts = [each("", "WEBVTT\n"), each(early, late), early]
+  at = each(0..=parts.size)
+  above = each("", " \n") + parts[..at].join("")
+  for lines in runs_of_lines(4) {
+    file = above + lines + parts[at..].join("")
+    opened = parse(file) catch e {
+      expect e is :bad_timing(number) and file.lines()[number - 1] == Neighbor.lone_time.text
+      continue
+    }
+
+    var track = Track(opened.cues)
+    track.nudge(0, :end, 100)
+    _ = opened.layout.write(track.cues) catch _ { panic("this can't be saved: {file}") }
+  }
+}
+
 const spoken_words = ["Where", "were", "you?", "JOHN:", "Out.", "你好", "时间:现在", "10:30"]
 
 // Each text is one of the words, or two of them.
