@@ -23,6 +23,7 @@ None.
 13. A shift changes no subtitle's length, and no subtitle before the selected one.
 14. From the selected subtitle on, a shift keeps the time from each start to the next exactly as it was.
 15. A refused shift changes nothing.
+16. If a file opens, nothing in it keeps my edits from being saved or rescued.
 
 ## Other rules
 **Warnings**
@@ -103,7 +104,8 @@ None.
   hours, and only settings such as `align:start` may follow them on their line.
 - A line that has lost its arrow or its colons still counts as damaged times if it starts with the
   digits of a time, to the thousandths, and stands below a blank line or a subtitle's number or
-  identifier. Anywhere else it's dialogue.
+  identifier. That's so even right above good times, unless it's their identifier in WebVTT. Anywhere
+  else it's dialogue.
 - In SubRip, a number between a blank line and a line of times is that subtitle's number. Unless the
   subtitle before has none, so is a number with blank lines on both sides, and one right above the
   times that's in sequence with the number before or after. Any other is dialogue.

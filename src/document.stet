@@ -120,22 +120,26 @@ fn parse_text(text: Str, take file_encoding: Encoding) -> Document {
 }
 
 // True if this row is where a cue's times belong, and not its text, its identifier or a comment.
+// A save's tidying must never make this true of a line, or the file wouldn't read back.
 fn expects_times(format: Format, lines: [Str], row: Size) -> Bool {
-  if lines.get(row + 1) is some(below) and timing_line.is_timing(below) { return false }
-  label = lines.get(row - 1) else ""
-  if ends_block(format, label) { return true }
-  if timing_line.is_timing(label) { return false }
+  label = lines.get(row - 1) else return true
+  is_identifier =
+    format is :webvtt and label.is_empty() and timing_line.is_timing(lines.get(row + 1) else "")
+  if is_identifier or timing_line.is_timing(label) { return false }
+  if starts_block(format, lines, row) { return true }
 
-  above = lines.get(row - 2) else ""
   match format {
-    :webvtt => ends_block(format, above) and not label.starts_with("NOTE")
-    :subrip => ends_block(format, above)
-      or (number_in(label) is not none and not timing_line.is_timing(above))
+    :webvtt => starts_block(format, lines, row - 1) and not label.starts_with("NOTE")
+    :subrip => starts_block(format, lines, row - 1)
+      or (number_in(label) is not none and not timing_line.is_timing(lines[row - 2]))
   }
 }
 
-fn ends_block(format: Format, line: Str) -> Bool {
-  if format is :webvtt { line.is_empty() } else { line.is_blank() }
+// True if this row is at the top of the file, or below blank lines. In WebVTT one of those has to
+// be empty, since a text may have a line of spaces.
+fn starts_block(format: Format, lines: [Str], row: Size) -> Bool {
+  gap = lines[without_blank_end(lines[..row]).size..row]
+  gap.size == row or gap.any(line => format is :subrip or line.is_empty())
 }
 
 // Each line of a tail starts with its line break.

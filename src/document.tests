@@ -49,6 +49,11 @@ test "a stray time right above a line of times is reported" {
   expect parse("1\n00:00:01,000\n00:00:01,000 --> 00:00:02,000\nHi\n") fails :bad_timing(2)
 }
 
+test "in WebVTT, a stray time that can't be an identifier is reported" {
+  above = each("\n\n\nWEBVTT\n", "WEBVTT\n\n\nintro\n", "WEBVTT\n\n \n \n", "\n\n \nWEBVTT\n")
+  expect parse("{above}00:00:03.000\n{each("", "\n")}0:0:3 --> 0:0:4\nBye\n") fails :bad_timing(5)
+}
+
 fn saved_again(file: [u8]) -> List<u8> {
   opened = parse(file)
   opened.layout.write(opened.cues)
