@@ -37,6 +37,26 @@ test "German's quotation marks and Turkish's percent sign don't hold two words t
   expect all_splits("Tam %50", format) == ["Tam|%50"]
 }
 
+test "a speaker's dash stays with its word" {
+  format = each(Format.all)
+  expect all_splits("- Ready? - Absolutely.", format) == ["- Ready?|- Absolutely."]
+  expect all_splits("— Да.\n– Нет.", format) == ["— Да.|– Нет."]
+  expect all_splits("<i>- Oui.</i>\n- <i>Non.</i>", format) == ["<i>- Oui.</i>|- <i>Non.</i>"]
+  expect all_splits("-再见", format) == ["-再|见"]
+  expect all_splits(each("- Non.", "-- Non.", "- - Non.", "——再"), format).is_empty()
+}
+
+test "other dashes divide like words" {
+  format = each(Format.all)
+  expect word_starts("He came - and left", format).size == 4
+  expect all_splits("- Oui\net - non", format)
+    == ["- Oui|et - non", "- Oui\net|- non", "- Oui\net -|non"]
+  expect all_splits("- Oui - \nnon", format) == ["- Oui|- \nnon", "- Oui -|non"]
+  expect all_splits("-\nNon", format) == ["-|Non"]
+  expect all_splits("- Wait— no", format) == ["- Wait—|no"]
+  expect all_splits("-好 -走", format) == ["-好|-走", "-好 -|走"]
+}
+
 test "a word isn't parted from the reading that's printed above it" {
   format = each(Format.all)
   expect all_splits("<ruby>東京<rt>とうきょう</rt></ruby>へ", format)

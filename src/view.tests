@@ -268,6 +268,25 @@ test "a split starts at the line break, and is made at the chosen word" {
     == [Cue(4000, 4737, "<i>Did you</i>"), Cue(4737, 6000, "<i>sleep\nat all?</i>")]
 }
 
+fn with_text(text: Str) -> Editor { Editor.open("1\n00:00:01,000 --> 00:00:03,000\n{text}\n") }
+
+fn Editor.texts(self) -> List<Text> { @app.track.cues.map(cue => copy cue.caption.text) }
+
+test "a split leaves each speaker's dash with the speech" {
+  french = "- Tu as la clé ?\n- Non."
+  (text, arrow, first, middle, second) = each(
+    ("- Ready? - Absolutely.", "", "- Ready?", 1762, "- Absolutely."),
+    (french, left, "- Tu", 1381, "as la clé ?\n- Non."),
+    (french, right, "- Tu as la clé ?", 2455, "- Non."),
+  )
+  var editor = with_text(text)
+  _ = editor.press("s{arrow.repeat(9)}\r")
+  expect editor.texts() == [first, second] and editor.times() == [(1000, middle), (middle, 3000)]
+
+  editor = with_text("- Non.")
+  expect editor.press("s").contains("A subtitle needs two words to be split.")
+}
+
 const escaped_film = """
   1
   00:00:01.000 --> 00:00:02.000
