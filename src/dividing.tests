@@ -201,6 +201,47 @@ test "a text divides between its words and nowhere else, however they're punctua
   expect all_splits(texts.join(" "), format) == expected
 }
 
+table Spoken | text: Str    | is_dash: Bool {
+  hyphen     | "-"          | true
+  en_dash    | "–"          | true
+  em_dash    | "—"          | true
+  named_dash | "&mdash;"    | true
+  compound   | "well-known" | false
+  broken_off | "Я—"         | false
+  han        | "好"         | false
+  hebrew     | "כן"         | false
+  quoted     | "¿Qué?"      | false
+}
+
+// What's around a word and isn't seen. A word starts after its tags, and before its mark.
+table Dress | tag: Str    | mark: Str  | after: Str {
+  bare      | ""          | ""         | ""
+  italic    | "<i>"       | ""         | "</i>"
+  indented  | "\{\\an8} " | ""         | ""
+  marked    | ""          | "\u{202b}" | "\u{202c}"
+  padded    | ""          | ""         | "\u{a0}"
+}
+
+test "dialogue divides at each word, but for one that follows a speaker's dash" (
+  lines: [List<(Spoken, Dress)>; 3],
+) {
+  (format, line_break) = each((Format.webvtt, "\n"), (:subrip, "\n"), (:subrip, "<br>"))
+  var text = "", expected = List<Size>()
+  for line in lines {
+    for at, (word, dress) in line.first_items(5) {
+      if at > 0 { text.add(" ") }
+      text.add(dress.tag)
+      is_held = at > 0 and line[0].0.is_dash and line[at - 1].0.is_dash
+      if not is_held { expected.push(text.size) }
+      text.add("{dress.mark}{word.text}{dress.after}")
+    }
+
+    text.add(line_break)
+  }
+
+  expect word_starts(text, format) == expected[min(1, expected.size)..]
+}
+
 // Each is one word to a reader. WebVTT lets </ruby> end a reading.
 table Annotated | text: Str {
   plain         | "へ"

@@ -763,6 +763,7 @@ table Filler | text: Str {
   chinese    | "字幕"
   marked     | "\u{200f}כן "
   styled     | "<i>a</i> "
+  dashed     | "- a "
 }
 
 type Repeats = Size where it <= 300
