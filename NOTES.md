@@ -24,6 +24,7 @@ None.
 14. From the selected subtitle on, a shift keeps the time from each start to the next exactly as it was.
 15. A refused shift changes nothing.
 16. If a file opens, nothing in it keeps my edits from being saved or rescued.
+17. A split never parts a speaker's dash from its word.
 
 ## Other rules
 **Warnings**
@@ -79,6 +80,9 @@ None.
   their styles. Chinese and Japanese split between characters, and Thai, Lao, Khmer and Burmese at
   any letter, but a word stays with its `<ruby>` reading. It drops the spaces at the cut, and any
   line there that has only zero-width characters.
+- The word that a speaker's dash stays with may be anything visible but another dash, even `...` or
+  `♪`. Spaces and invisible marks may come before a dash that begins a line. A dash with no word after
+  it on its line splits like a word.
 - A merge puts the texts on separate lines. It keeps the settings that follow the first subtitle's
   times, and in WebVTT its identifier, or the second's if the first has none.
 - In either format, a merge switches off any of `\i`, `\b`, `\u` and `\s` that the first text leaves

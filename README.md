@@ -62,6 +62,10 @@ amount, such as `2.5` for later or `-1:30` for earlier. That subtitle and all th
 that much, with their word times. A shift is refused if it would take a time outside the film, put the
 subtitles out of order or move an anchor, so first unpin any anchors from there on, with `x`.
 
+**When you split dialogue,** a dash (`-`, `–` or `—`) that begins a line stays with the next word on
+that line, and so does any later dash between spaces on such a line. That's so in any script, and tags
+make no difference. `- Ready? - Absolutely.` splits only into `- Ready?` and `- Absolutely.`
+
 **To meet a client's rules,** start with their limits. These are the usual ones:
 
     tmp/main samples/lighthouse.srt -o tmp/mine.srt --least 0.833 --gap 0.083

@@ -42,6 +42,7 @@ pub fn word_starts(text: Str, format: Format) -> List<Size> {
 
 fn visible_word_starts(text: Str) -> List<Int> {
   var starts = List<Int>(), offset = 0, last_ink: Char? = none, gap: Gap = :nothing
+  var speech: Speech = :line_start
   for grapheme in unicode.graphemes(text) {
     char = grapheme.chars.first() else panic("a grapheme is never empty")
     if char == '\n' {
@@ -53,7 +54,8 @@ fn visible_word_starts(text: Str) -> List<Int> {
       has_ink = markup.has_ink(grapheme)
       leads_word =
         has_ink or (gap is :space | :line_break and markup.has_ink(text[offset..].cut('\n').0))
-      is_held = gap is :space and holds_together(text[..offset], text[offset..])
+      is_held = speech is :awaiting_word
+        or (gap is :space and holds_together(text[..offset], text[offset..]))
       could_start = leads_word and not is_held
       if could_start and last_ink is some(previous) and starts_word(previous, gap, char) {
         starts.push(offset)
@@ -63,6 +65,7 @@ fn visible_word_starts(text: Str) -> List<Int> {
       gap = if has_ink or gap is :nothing { :nothing } else { :leading_mark }
     }
 
+    speech = speech_after(speech, sign_of(char, grapheme))
     offset += grapheme.size
   }
 
@@ -71,6 +74,35 @@ fn visible_word_starts(text: Str) -> List<Int> {
 
 // What's between two characters.
 type Gap = nothing | space | line_break | leading_mark
+
+// How far a line has got, for keeping a speaker's dash with its word. That's a dash which begins a
+// line, or a later one between spaces on such a line.
+type Speech = line_start | no_speaker | awaiting_word | in_word | after_space | after_spaced_dash
+
+table speech_after(speech: Speech, next: Sign) -> Speech {
+  _                          | :line_break     => :line_start
+  _                          | :invisible      => speech
+  :line_start                | :space          => :line_start
+  :line_start                | :dash           => :awaiting_word
+  :line_start or :no_speaker | _               => :no_speaker
+  :awaiting_word             | :space or :dash => :awaiting_word
+  :after_spaced_dash         | :space          => :awaiting_word
+  :after_space               | :dash           => :after_spaced_dash
+  _                          | :space          => :after_space
+  _                          | _               => :in_word
+}
+
+type Sign = line_break | space | dash | invisible | other
+
+// `char` is the grapheme's first.
+fn sign_of(char: Char, grapheme: Str) -> Sign {
+  if char == '\n' { return :line_break }
+  if char.is_space() or is_breaking_space(char) { return :space }
+  if is_dash(char) { return :dash }
+  if markup.has_ink(grapheme) { :other } else { :invisible }
+}
+
+fn is_dash(char: Char) -> Bool { char is '-' | '–' | '—' }
 
 fn is_breaking_space(char: Char) -> Bool {
   char == '\u{200b}' or (char.is_space() and char is not ('\u{a0}' | '\u{2007}' | '\u{202f}'))
@@ -94,7 +126,8 @@ fn could_end_quote(text: Str) -> Bool {
   var rest = text
   last = rest.next_back() else return false
   not last.is_space()
-    and last is not ('\'' | '’' | '-' | '–' | '—')
+    and not is_dash(last)
+    and last is not ('\'' | '’')
     and unicode.category(last) is not (:open_punctuation | :format)
 }
 
