@@ -363,6 +363,20 @@ test "a lone time that's dialogue or an identifier doesn't keep an edit from bei
   expect editor.saved() == file.replace(end_time, nudged)
 }
 
+test "a number with an invisible character beside it isn't taken for dialogue" {
+  one = each("1", "\u{200f}1")
+  two = each("2", "2\u{a0}", "\u{200f}2", "\u{202b}2\u{202c}", "2\u{200b}")
+  bye = "00:00:03,000 --> 00:00:04,000\nBye\n"
+  file = "{one}\n00:00:01,000 --> 00:00:02,000\nSeventeen letters\n\n{two}\n{bye}"
+  var editor = Editor.open(file)
+  expect editor.press("").contains(" 17.0 ") and editor.signs() == ["", ""]
+  expect editor.saved() == file
+  _ = editor.press("s\r")
+  expect editor.saved()
+    == "1\n00:00:01,000 --> 00:00:01,562\nSeventeen\n\n"
+      + "2\n00:00:01,562 --> 00:00:02,000\nletters\n\n3\n{bye}"
+}
+
 test "m merges with the next subtitle, and both can be undone" {
   var editor = sample()
   expect editor.press("jm").contains("▶ 2  00:00:04.000  00:00:09.000")
