@@ -396,3 +396,45 @@ test "in a file with no numbers, dialogue isn't taken for one" (texts: List<Dial
   file = kept.map(dialogue => "0:0:1 --> 0:0:2\n{dialogue.text}\n").join(gap)
   expect parse(file).cues.map(cue => copy cue.caption.text) == kept.map(line => copy line.text)
 }
+
+table Unseen      | text: Str {
+  no_break_space  | "\u{a0}"
+  narrow_space    | "\u{202f}"
+  figure_space    | "\u{2007}"
+  left_to_right   | "\u{200e}"
+  right_to_left   | "\u{200f}"
+  arabic_mark     | "\u{61c}"
+  embedding       | "\u{202b}"
+  isolate_end     | "\u{2069}"
+  zero_width      | "\u{200b}"
+  joiner          | "\u{200d}"
+  word_joiner     | "\u{2060}"
+  soft_hyphen     | "\u{ad}"
+  byte_order_mark | "\u{feff}"
+}
+
+// Returns a file's cues and numbers, or else why it's refused.
+fn reading_of(file: Str) -> (List<Cue>, List<Text>, ReadError?) {
+  opened = parse(file) catch e { return ([], [], e) }
+  expect opened.layout.write(opened.cues) succeeds
+  numbers = opened.layout.numbers.map(
+    number => copy unicode.trim_where(number, char => not char.is_digit())
+  )
+  (opened.cues, numbers, none)
+}
+
+test "a file is read the same, whatever invisible characters are beside its numbers" (
+  cues: [(Spacing, List<Unseen>, List<Unseen>, Dialogue); 3],
+) {
+  last_times = each("0:0:1 --> 0:0:2", "00:00:01,000 00:00:02,000")
+  var plain = "", marked = ""
+  for i, (spacing, before, after, dialogue) in cues {
+    (left, right) = (before.map(c => c.text).join(""), after.map(c => c.text).join(""))
+    times = if i == cues.size - 1 { last_times } else { "0:0:1 --> 0:0:2" }
+    rest = "\n{spacing.below_number}{times}\n{spacing.below_times}{dialogue.text}\n"
+    plain.add("{spacing.above_number}{i + 1}{rest}")
+    marked.add("{spacing.above_number}{left}{i + 1}{right}{rest}")
+  }
+
+  expect reading_of(marked) == reading_of(plain)
+}
