@@ -25,6 +25,7 @@ None.
 15. A refused shift changes nothing.
 16. If a file opens, nothing in it keeps my edits from being saved or rescued.
 17. A split never parts a speaker's dash from its word.
+18. Invisible characters beside a subtitle's number change no subtitle's text, times or warnings.
 
 ## Other rules
 **Warnings**
@@ -112,7 +113,8 @@ None.
   else it's dialogue.
 - In SubRip, a number between a blank line and a line of times is that subtitle's number. Unless the
   subtitle before has none, so is a number with blank lines on both sides, and one right above the
-  times that's in sequence with the number before or after. Any other is dialogue.
+  times that's in sequence with the number before or after. Any other is dialogue. Spaces and
+  zero-width characters beside a number make no difference, and are saved with it.
 - Subtitles that are out of order are sorted when the file is opened, and saved that way.
 - A line that has only spaces, no-break spaces and zero-width characters counts as blank.
 - Saving tidies a file to one blank line between subtitles, one kind of line ending and one space on

@@ -5,6 +5,7 @@ import unicode
 import ./cue { Cue, Source }
 import ./encoding { Encoding }
 import ./file_format { Format }
+import ./markup
 import ./timing_line
 
 // All that a file has apart from its cues.
@@ -207,8 +208,11 @@ fn cue_text(format: Format, lines: [Str]) -> Text {
   if format is :webvtt { lines.join("\n") } else { paragraph(lines) }
 }
 
-// Files that were joined together have a byte-order mark before a number.
-fn number_in(label: Str) -> Int? { label.trim_prefix("\u{feff}").trim().parse_digits(10) }
+// What can't be seen is passed over, such as a direction mark, or the byte-order mark of a file
+// that was joined to another.
+fn number_in(label: Str) -> Int? {
+  unicode.trim_where(label, char => not markup.has_ink("{char}")).parse_digits(10)
+}
 
 fn without_blank_end(lines: [Str]) -> [Str] {
   last = lines.find_last_where(line => not line.is_blank()) else return lines[..0]
