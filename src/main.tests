@@ -210,6 +210,43 @@ test "W keeps the format and the encoding, whatever the name is" with scenarios 
   })
 }
 
+const web_film = "WEBVTT\n\n00:00:01.000 --> 00:00:02.000\nGood morning.\n"
+
+test "W refuses the other format's extension, and changes nothing" with scenarios {
+  with_short_film(() => {
+    (name, contents) = (each("f.vtt", "f.VTT"), each(none, "Hi"))
+    if contents is some(text) { write_file("./{name}", text) }
+    editor = open("a.srt")
+    press(editor, ".W{name}\r", "Not saved to {name}: the editor doesn't convert")
+    expect top_line(editor).contains("unsaved") and not screen(editor).contains("Replace")
+    press(editor, "w", "Saved")
+    expect read_file("a.srt") == short_film("2,100") and read_file("./{name}") == contents
+  })
+}
+
+test "it doesn't start if the output has the other format's extension" with scenarios {
+  with_short_film(() => {
+    editor = start_command("a.srt -o f.vtt", has_terminal: true)
+    expect editor.wait_for_exit(5s) == 1 and read_file("f.vtt") is none
+    expect editor.terminal_output().contains("can't save to f.vtt: the editor doesn't convert")
+  })
+}
+
+test "a file that came with the other format's extension is saved and rescued" with scenarios {
+  with_film(() => {
+    write_file("a.srt", web_film)
+    editor = open("a.srt")
+    press(editor, ".w", "Saved")
+    press(editor, ".", "02.200")
+    press(editor, "Wb.srt\r", "Saved")
+    press(editor, ".", "02.300")
+    _ = interrupt(editor)
+    expect read_file("a.srt") == web_film.replace("02.000", "02.100")
+    expect read_file("b.srt") == web_film.replace("02.000", "02.200")
+    expect read_file("b.rescued.srt") == web_film.replace("02.000", "02.300")
+  })
+}
+
 test "when two editors take one new name at once, one of them is asked" with scenarios {
   with_film(() => {
     editors = [open(), open()]
