@@ -5,6 +5,7 @@ import server/scenarios {
   start_command, write_file,
 }
 import ./encoding { Encoding }
+import ./file_format { Format }
 
 const film = """
   1
@@ -244,6 +245,46 @@ test "a file that came with the other format's extension is saved and rescued" w
     expect read_file("a.srt") == web_film.replace("02.000", "02.100")
     expect read_file("b.srt") == web_film.replace("02.000", "02.200")
     expect read_file("b.rescued.srt") == web_film.replace("02.000", "02.300")
+  })
+}
+
+// The end of a name, and the format that it promises.
+table Suffix | text: Str  | promised: Format? {
+  srt        | ".srt"     | :subrip
+  vtt        | ".vtt"     | :webvtt
+  loud_srt   | ".vtt.SRT" | :subrip
+  mixed_vtt  | ".srt.Vtt" | :webvtt
+  txt        | ".txt"     | none
+  backup     | ".vtt.bak" | none
+  no_point   | "srt"      | none
+}
+
+type Route = option | key | key_after_option
+
+test "a name may promise the wrong format only if the opened file's did" with scenarios {
+  with_film(() => {
+    (format, contents) = each((Format.subrip, film), (Format.webvtt, web_film))
+    (opened, chosen) = (each(Suffix.srt, :mixed_vtt, :txt), each(Suffix.all))
+    (source, name) = ("a{opened.text}", "f{chosen.text}")
+    write_file("./{source}", contents)
+    route = each(Route.all)
+    options = match route {
+      :option => " -o {name}"
+      :key => ""
+      :key_after_option => " -o between"
+    }
+
+    editor = start_command(source + options, has_terminal: true)
+    expect becomes_true(5s, () => screen(editor).contains("Good") or editor.exit_code() == 1)
+    if editor.exit_code() is none {
+      editor.type_text(if route is :option { "w" } else { "W{name}\r" })
+    }
+
+    is_allowed =
+      chosen.promised is none or chosen.promised == format or chosen.promised == opened.promised
+    answer = if is_allowed { "Saved" } else { "doesn't convert" }
+    expect becomes_true(5s, () => screen(editor).contains(answer))
+    expect read_file("./{name}") == if is_allowed { contents } else { none }
   })
 }
 
