@@ -31,6 +31,9 @@ saves in the format and encoding that it opened. Without `-o` it saves over the 
 reading speed in characters a second, which is 17 by default. `--least` is the least duration and
 `--gap` the least gap, in seconds from 0 to 10. Each is 0 by default, which switches its warning off.
 
+It doesn't convert, so `W` and `-o` refuse a name that ends in the other format's extension, in capitals
+or not, unless the opened file's own name does.
+
 | Keys | What they do |
 |-|-|
 | arrows, `k` `j`, PgUp, PgDn, Home, End | Move between subtitles |

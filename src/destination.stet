@@ -4,12 +4,14 @@ import io
 import system
 import ./cue { Cue }
 import ./document { Layout }
+import ./file_format { Format, promised_by }
 
 pub type Destination {
   path: Path,
   layout: Frozen<Layout>,
   // The bytes that the editor last read or wrote, and so the only ones that it may replace unasked.
   known: Frozen<List<u8>>,
+  opened_as: Format?,  // what the opened file's name promised, rightly or not
 }
 
 // Saving would destroy something that the editor hasn't seen, such as a word that was corrected in
@@ -22,19 +24,23 @@ pub table Conflict | question: Str {
 // How long to wait for another program's save of the same file.
 const save_wait = 2s
 
-// Why no save to a path could work.
-pub type Unusable = not_a_file | no_folder
+// Why a path can't be the place to save.
+pub type Unusable = not_a_file | no_folder | other_format
 
 pub Unusable is Shown {
   fn text(self) -> LogLine {
     match self {
       :not_a_file => "it isn't a file"
       :no_folder => "its folder doesn't exist"
+      :other_format => "the editor doesn't convert between SubRip and WebVTT"
     }
   }
 }
 
-pub fn check_place(path: Path) {
+pub fn Destination.check_place(self, path: Path) {
+  promised = promised_by(name_of(path)) else @layout.format
+  if promised != @layout.format and promised != @opened_as { fail Unusable.other_format }
+
   is_file = io.stat(path).map(found => found.kind is :file) else true
   if not is_file or name_of(path) is "" | "." | ".." { fail Unusable.not_a_file }
 
@@ -49,8 +55,14 @@ fn name_of(path: Path) -> Text {
   whole.cut_last('/').1 else whole
 }
 
-pub fn Destination.new(path: Path, take layout: Layout, take opened: List<u8>) -> Destination {
-  Destination { path, layout: Frozen.of(layout), known: Frozen.of(opened) }
+pub fn Destination.new(
+  path: Path,
+  take layout: Layout,
+  take opened: List<u8>,
+  opened_from: Path,
+) -> Destination {
+  opened_as = promised_by(name_of(opened_from))
+  Destination { path, layout: Frozen.of(layout), known: Frozen.of(opened), opened_as }
 }
 
 pub fn Destination.name(self) -> Text { name_of(@path) }
@@ -73,7 +85,7 @@ pub fn Destination.save(edit self, cues: [Cue], overwrite: Bool, new_name: Str? 
   }
 
   path = if new_name is some(name) { system.any_path(name) } else { copy @path }
-  if new_name is not none { check_place(path) }
+  if new_name is not none { @check_place(path) }
   bytes = @layout.value.write(cues)
   if overwrite or new_name is none or is_same_place(path, @path) {
     io.update(path, wait: save_wait, current => {

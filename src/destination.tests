@@ -16,7 +16,7 @@ fn lengthen_and_save() {
   bytes = io.read("film.srt")
   var opened = document.parse(bytes)
   opened.cues[0].end = 3000
-  var file = Destination("film.srt", opened.layout, bytes)
+  var file = Destination("film.srt", opened.layout, bytes, "film.srt")
   file.save(opened.cues, overwrite: false)
 }
 
@@ -35,7 +35,7 @@ test "a symbolic link to the present file is that file, and a hard link is anoth
   file_details.make_symlink("film.srt", "soft.srt")
   file_details.make_hard_link("film.srt", "hard.srt")
   opened = document.parse(after)
-  var file = Destination("film.srt", opened.layout, copy before.bytes)
+  var file = Destination("film.srt", opened.layout, copy before.bytes, "film.srt")
   expect file.save(opened.cues, overwrite: false, new_name: "hard.srt") fails :taken
   file.save(opened.cues, overwrite: false, new_name: "soft.srt")
   expect io.read_text("film.srt") == after and io.read_text("hard.srt") == before
@@ -43,7 +43,7 @@ test "a symbolic link to the present file is that file, and a hard link is anoth
 
 fn rescue_beside(path: Path) -> Text {
   opened = document.parse(after)
-  Destination(path, opened.layout, []).rescue(opened.cues).display()
+  Destination(path, opened.layout, [], "film.srt").rescue(opened.cues).display()
 }
 
 test "a rescue's mark goes before the name's last extension" {

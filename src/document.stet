@@ -10,7 +10,7 @@ import ./timing_line
 
 // All that a file has apart from its cues.
 pub type Layout {
-  format: Format,
+  pub readonly format: Format,
   encoding: Encoding,
   head: Text,           // what's above the first cue, such as WebVTT's header and styles
   numbers: List<Text>,  // SubRip's number for each cue, which is empty if it had none

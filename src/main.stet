@@ -92,11 +92,11 @@ fn main() -> u8 {
   }
 
   target = options.output else options.file
-  destination.check_place(target.path()) catch e {
+  file = Destination(target.path(), opened.layout, bytes, options.file.path())
+  file.check_place(target.path()) catch e {
     return io.report(1, "retime: can't save to {target}: {e}. Name a file with -o")
   }
 
-  file = Destination(target.path(), opened.layout, bytes)
   var app =
     App(opened.cues, file, Limits { speed: options.cps, least: options.least, gap: options.gap })
   ending = run_on_screen(edit app) catch e {

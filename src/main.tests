@@ -202,12 +202,12 @@ test "W asks about the present file only if another program has changed it" with
   })
 }
 
-test "W keeps the format and the encoding, whatever the name is" with scenarios {
+test "W keeps the format and the encoding, under a name that promises no format" with scenarios {
   with_film(() => {
     encoding = Encoding { charset: :utf16_big, line_ending: "\r\n" }
     write_file("wide.srt", encoding.encode(film))
-    press(open("wide.srt"), "]Wb.vtt\r", "Saved")
-    expect read_file_bytes("b.vtt") == encoding.encode(nudged_film)
+    press(open("wide.srt"), "]Wf.txt\r", "Saved")
+    expect read_file_bytes("f.txt") == encoding.encode(nudged_film)
   })
 }
 

@@ -20,7 +20,7 @@ type Editor { app: App, session: ui.Session }
 fn Editor.new(take cues: List<Cue>) -> Editor {
   layout = document.parse("1\n00:00:00,000 --> 00:00:01,000\n").layout
   Editor {
-    app: App(cues, Destination("film.srt", layout, []), Limits {}),
+    app: App(cues, Destination("film.srt", layout, [], "film.srt"), Limits {}),
     session: ui.Session.new((80, 24)),
   }
 }
@@ -28,7 +28,7 @@ fn Editor.new(take cues: List<Cue>) -> Editor {
 fn Editor.open(file: Str) -> Editor {
   opened = document.parse(file)
   Editor {
-    app: App(opened.cues, Destination("film.srt", opened.layout, []), Limits {}),
+    app: App(opened.cues, Destination("film.srt", opened.layout, [], "film.srt"), Limits {}),
     session: ui.Session.new((80, 24)),
   }
 }
