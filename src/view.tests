@@ -287,6 +287,19 @@ test "a split leaves each speaker's dash with the speech" {
   expect editor.press("s").contains("A subtitle needs two words to be split.")
 }
 
+test "both halves of a split stay where the subtitle was placed" {
+  (text, first, second) = each(
+    (`Hello there{\an8}`, `{\an8}Hello`, `there{\an8}`),
+    ("Hello\n\{\\an8\\i1}there", `{\an8}Hello`, `{\an8\i1}there`),
+    (`{\an8}Hello {\an2}there`, `{\an8}Hello`, `{\an8}{\an2}there`),
+  )
+  var editor = with_text(text)
+  _ = editor.press("s\r")
+  expect editor.texts() == [first, second] and editor.times() == [(1000, 2000), (2000, 3000)]
+  _ = editor.press("u")
+  expect editor.texts() == [text]
+}
+
 const escaped_film = """
   1
   00:00:01.000 --> 00:00:02.000
