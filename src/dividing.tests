@@ -385,3 +385,25 @@ test "after a merge each word has the styles that it had, in the first text's po
   // A player would take a blank line for the end of the subtitle.
   expect joined.is_empty() or joined.split('\n').all(line => not line.is_blank())
 }
+
+test "after a split each word has the styles that it had, in the position that it had" (
+  runs: [List<Styled>; 3],
+) {
+  format = each(Format.all)
+  text = runs.map(items => styled_text(items)).join(each("x ", "</i>x\n<i>"))
+  whole = play(text)
+  for offset in word_starts(text, format) {
+    halves = divide(text, offset, format)
+    (first, second) = (play(halves.first), play(halves.second))
+    expect first.styles + second.styles == whole.styles
+
+    // A player goes by the first position, wherever it stands.
+    expect first.positions.first() == whole.positions.first()
+    expect second.positions.first() == whole.positions.first()
+
+    // That's the only code that comes back across the cut.
+    before = play(text[..offset])
+    expect first.others == before.others.first_items(first.others.size)
+    expect first.positions.size <= max(before.positions.size, 1)
+  }
+}
