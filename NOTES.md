@@ -24,7 +24,8 @@ None.
 14. From the selected subtitle on, a shift keeps the time from each start to the next exactly as it was.
 15. A refused shift changes nothing.
 16. If a file opens, nothing in it keeps my edits from being saved or rescued.
-17. A split never parts a speaker's dash from its word.
+17. A split never parts a speaker's dash from its word, and both halves stay where the subtitle was
+    placed.
 18. Invisible characters beside a subtitle's number change no subtitle's text, times or warnings.
 
 ## Other rules
@@ -84,6 +85,8 @@ None.
 - The word that a speaker's dash stays with may be anything visible but another dash, even `...` or
   `♪`. Spaces and invisible marks may come before a dash that begins a line. A dash with no word after
   it on its line splits like a word.
+- In either format, if a subtitle's first `\an` code goes to the second half, the first half begins
+  with that code too, without any others that share its braces.
 - A merge puts the texts on separate lines. It keeps the settings that follow the first subtitle's
   times, and in WebVTT its identifier, or the second's if the first has none.
 - In either format, a merge switches off any of `\i`, `\b`, `\u` and `\s` that the first text leaves

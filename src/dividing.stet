@@ -241,7 +241,8 @@ pub fn divide(text: Str, offset: Size, format: Format) -> Halves {
   )
   proof markup.tags_are_not_seen(styles + between[closers..], text.bytes[offset..], format)
   proof mark_is_seen_alone(mark, second, format)
-  Halves { first: closed(first, styles, format), second: mark + second }
+  placed = override_codes.placed_as(closed(first, styles, format), text, format)
+  Halves { first: placed, second: mark + second }
 }
 
 // The second text goes on a new line, in the first's position, after ending any style such as <i>

@@ -1,4 +1,4 @@
-// The codes in a tag such as {\an8\i1}, whose effects would outlast their text in a merge.
+// The codes in a tag such as {\an8\i1}, and how a merge or a split keeps them with their text.
 part proofs/override_codes
 
 import ./document
@@ -12,10 +12,20 @@ const letters = ascii_set_where(c => c is 'a'..='z' | 'A'..='Z')
 
 // A code runs to the next backslash, unless that's in its parentheses, as in \t(0,500,\fs40).
 fn codes_in(piece: Piece) -> List<Code> {
+  claim if markup.is_tag(piece.source) {
+    every code in result { can_stand_alone(code.source) }
+  }
+
   if piece.kind is not :override or not piece.source.starts_with("\{\\") { return [] }
 
   var codes = List<Code>(), start = 1, depth = 0
   for at in 2..piece.source.size {
+    invariant if markup.is_tag(piece.source) {
+      1 <= start < at
+        and (at == piece.source.size or piece.source[start] == '\\')
+        and every code in codes { can_stand_alone(code.source) }
+    }
+
     byte = piece.source[at]
     if byte == '(' { depth += 1 }
     if byte == ')' and depth > 0 { depth -= 1 }
@@ -58,6 +68,30 @@ pub fn switched_off(text: Str, format: Format) -> Text {
   }
 
   whole
+}
+
+// Returns a part of a text, with the whole text's \an code in front if it has none of its own.
+pub fn placed_as(part: Str, whole: Str, format: Format) -> Text {
+  claim seen(result, format) == seen(part, format)
+
+  tag = position_tag(whole, format) else return part
+  if position_tag(part, format) is not none { return part }
+  proof markup.a_tag_is_not_seen([], tag, part, format)
+  tag + part
+}
+
+// Returns the first \an code, in braces of its own. A player goes by that one, wherever it stands.
+fn position_tag(text: Str, format: Format) -> Text? {
+  claim if result is some(tag) { markup.is_tag(tag) and tag[0] == '{' }
+
+  if not text.contains("\\an") { return none }
+  for piece in markup.pieces(text, format) {
+    for code in codes_in(piece) {
+      if code.name == "an" { return "\{{code.source}}" }
+    }
+  }
+
+  none
 }
 
 // Drops the \an codes, and any braces or line that they leave empty. A player would take a blank

@@ -8,6 +8,11 @@ proof fn switch_is_not_seen(text: [u8], style: Style, format: Format) {
   markup.sealed_text_is_seen_alone(text, style.off, format)
 }
 
+// In braces of its own, such a code is a tag.
+spec fn can_stand_alone(code: [u8]) -> Bool {
+  code.first() == '\\' and every byte in code { byte is not ('{' | '}' | '\n') }
+}
+
 spec fn lines_seen_in(texts: [Text], format: Format) -> [[u8]] {
   texts.flat_map(text => lines_seen(text, format))
 }
