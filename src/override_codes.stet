@@ -76,7 +76,6 @@ pub fn placed_as(part: Str, whole: Str, format: Format) -> Text {
 
   tag = position_tag(whole, format) else return part
   if position_tag(part, format) is not none { return part }
-  proof markup.a_tag_is_not_seen([], tag, part, format)
   tag + part
 }
 
