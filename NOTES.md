@@ -1,7 +1,10 @@
 # Notes
 
 ## Open questions
-None.
+- Should `\pos`, `\move` or `\a6` after a split's cut go to the first half too? They place a subtitle in
+  some players, but the ticket gives it only `\an`, without the codes beside it. So for now they don't.
+- Should a later dash with no space after it be a speaker's, as in Chinese `-你好 -再见`? The rule asks
+  for spaces on both sides, so for now that text can still be split after its second dash.
 
 ## Rules that must always hold
 1. An anchor stays exactly where I pinned it.

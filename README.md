@@ -187,12 +187,13 @@ the editor stays open. The same check is made at each split and merge, which is 
 ## What's only tested
 - A letter that's stored as several others counts once, as in Korean, Hindi or a joined emoji.
 - A split never cuts a letter in two, nor a word in a script that has spaces, nor a word from its
-  ruby reading. Both halves keep their styles.
+  ruby reading or a speaker's dash. Both halves keep their styles, and the position that `\an` gives.
+- Invisible characters beside a SubRip number don't change how the file is read.
 - A merge switches off the styles that the first text leaves on, and drops the second's `\an` codes.
 - Decoding and encoding UTF-8, UTF-16 and line endings, and reading and spelling a time. Those are
   shared by the save and its check.
 - A file that opens can be saved, and the editor doesn't start if the place to save isn't a file or
-  has no folder.
+  has no folder. `W` and `-o` refuse the other format's extension.
 - A tidy file that wasn't edited is saved byte for byte, a crash or a failing disk leaves the old
   file or the new one, and another program's changes aren't replaced without asking.
 - A closed terminal or a signal rescues unsaved edits, even on a slow disk, and quitting by a key
