@@ -1,10 +1,7 @@
 # Notes
 
 ## Open questions
-- Should `\pos`, `\move` or `\a6` after a split's cut go to the first half too? They place a subtitle in
-  some players, but the ticket gives it only `\an`, without the codes beside it. So for now they don't.
-- Should a later dash with no space after it be a speaker's, as in Chinese `-你好 -再见`? The rule asks
-  for spaces on both sides, so for now that text can still be split after its second dash.
+None.
 
 ## Rules that must always hold
 1. An anchor stays exactly where I pinned it.
@@ -16,22 +13,24 @@
 7. Undo brings back exactly what I had.
 8. A rescue never replaces or changes a file that exists, and `W` never replaces another file without
    asking.
-9. A pin changes nothing in a text but its word times. Those that were in order stay in order, and
-   all that it moves lie within their subtitle.
+9. Only a pin or a shift changes word times, and it changes nothing else in a text. Those that were in
+   order stay in order, and all that it moves lie within their subtitle.
 10. A fit never gives any subtitle a kind of warning that it didn't have, and never takes away time
     that a subtitle needs.
-11. A fit changes no subtitle that had no warning, moves no anchor's start, and changes no text, word
-    time or pin.
+11. A fit changes no subtitle that had no warning, and no text or pin.
 12. Repeating a fit straight away changes nothing.
 13. A shift changes no subtitle's length, and no subtitle before the selected one.
 14. From the selected subtitle on, a shift keeps the time from each start to the next exactly as it was.
 15. A refused shift changes nothing.
 16. If a file opens, nothing in it keeps my edits from being saved or rescued.
-17. A split never parts a speaker's dash from its word, and both halves stay where the subtitle was
-    placed.
+17. A split never parts a speaker's dash from its word, and both halves stay where the subtitle's first
+    `\an` code placed it. Only that code comes back across the cut, to the front of the first half.
+    `\pos`, `\move`, `\a6` and any others in its braces don't.
 18. Invisible characters beside a subtitle's number change no subtitle's text, times or warnings.
 
 ## Other rules
+These are the ones that neither SPEC.md nor README.md gives.
+
 **Warnings**
 - A space between words counts as one character. A line break, and space at the end of a line, don't.
 - Anything shaped like `<name …>` is a tag, even if no format defines it, and so are `</ i>` and
@@ -41,14 +40,34 @@
   cut. Otherwise they're saved as written. In WebVTT, `<br>` is a tag and the other two are text.
 - A subtitle that's exactly at the limit passes. One that ends at or before its start is too fast,
   unless it has nothing to read. Two that only touch don't overlap.
-- A subtitle is too brief if it lasts less than the least duration. It's too close if any later in the
-  list, even one with no time on the screen, starts at its end or less than the least gap after it.
-- Those two limits are from 0 to 10 seconds, with up to three decimals after a point or a comma. 0
-  switches the warning off, even for a subtitle that ends before it starts. As with the reading
-  speed, an empty answer keeps the limit, and a bad one stays to be corrected.
+- Any later subtitle in the list can make one too close, even if it has no time on the screen.
+- The least duration and gap have up to three decimals, after a point or a comma. At 0, not even a
+  subtitle that ends before it starts is too brief.
 - The list and the timeline show every sign that applies, in the order `×»!~`. Where subtitles share
   a column, an overlap or a speed warning hides a blue one. The counts for the least duration and gap
   have a row of their own, while either is on. The counts and the list of keys fit in 80 by 24.
+
+**Typed answers**
+- A bad limit, time or offset stays to be corrected, and so does one whose pin or shift is refused.
+- An empty answer keeps the reading speed, the least duration or the least gap.
+- An offset is a time as at `g`, with at most one `-` or `+` right in front of it. Zero, or an empty
+  answer, is never refused, changes nothing and reports `Shifted 0 subtitles.`
+
+**Changing times**
+- A nudge is refused if it would take a start past a neighbor's start, a time below zero, or all of
+  a subtitle's time.
+- A nudge or a shift may make any warning.
+- A shift goes by the list, so an earlier subtitle stays even if it starts together with the selected
+  one. It keeps the selection in view.
+- A shift or a fit is one step to undo, or none if it changed nothing.
+- A pin is refused if the subtitle starts together with another anchor and would move.
+- An anchor's end can be nudged, and it can be split or take in the next subtitle. It has to be
+  unpinned before its start is nudged or it's merged into the one before.
+- Unpinning moves nothing. Anchors aren't saved, since neither format has a place for them.
+- When a pin or a shift moves a WebVTT subtitle's start or end, each word time keeps its share of the
+  length, to the nearest millisecond, with a half going later. One that lay outside, as it may after
+  another edit, goes to the nearer edge, or to the start if the subtitle ends at or before its start.
+  One that moves is written in full, and any other keeps its spelling. `<10:30>` isn't a word time.
 
 **Fitting**
 - A subtitle needs the fewest whole milliseconds, at least one, in which it's neither too fast nor too
@@ -65,54 +84,27 @@
 - A subtitle with no warning stays as it is even if it's past its latest end, as when one with no time
   on the screen starts during it. `F` is `f` on each in turn, so that includes one whose only warning
   went when an earlier one was fitted.
-- A fit keeps the selection, and is one step to undo, or none if it changed nothing. Its report counts
-  over the whole file. It may leave a word time after an end.
+- A fit's report counts over the whole file.
 
-**Shifting**
-- An offset is a time as at `g`, with at most one `-` or `+` right in front of it. A bad or refused
-  answer stays to be corrected.
-- A shift is refused if it would move an anchor, take a start or an end before 0:00 or past the
-  greatest time allowed, or take the selected subtitle's start before the previous one's. It may make
-  any warning. An earlier subtitle in the list stays, even if it starts together with the selected one.
-- Zero, or an empty answer, is never refused, changes nothing and reports `Shifted 0 subtitles.`
-- Word times go along as they do for a pin, so one that lay outside its subtitle goes to an edge.
-- A shift keeps the selection in view, and is one step to undo, or none if it changed nothing.
-
-**Editing**
-- A nudge is refused if it would take a start past a neighbor's start, a time below zero, or all of
-  a subtitle's time. It may make an overlap.
-- A split shares out the time by the visible characters in each half, with no gap. Both halves keep
-  their styles. Chinese and Japanese split between characters, and Thai, Lao, Khmer and Burmese at
-  any letter, but a word stays with its `<ruby>` reading. It drops the spaces at the cut, and any
-  line there that has only zero-width characters.
+**Splitting and merging**
+- A split leaves no gap between its halves. It drops the spaces at the cut, and any line there that
+  has only zero-width characters. Chinese and Japanese split between characters.
 - The word that a speaker's dash stays with may be anything visible but another dash, even `...` or
   `♪`. Spaces and invisible marks may come before a dash that begins a line. A dash with no word after
-  it on its line splits like a word.
-- In either format, if a subtitle's first `\an` code goes to the second half, the first half begins
-  with that code too, without any others that share its braces.
-- A merge puts the texts on separate lines. It keeps the settings that follow the first subtitle's
-  times, and in WebVTT its identifier, or the second's if the first has none.
+  it on its line splits like a word. A later dash with no space after it isn't a speaker's, so
+  `-你好 -再见` can be split after its second dash.
+- A merge keeps the settings that follow the first subtitle's times, and in WebVTT its identifier, or
+  the second's if the first has none.
 - In either format, a merge switches off any of `\i`, `\b`, `\u` and `\s` that the first text leaves
   on, at that text's end. A weight such as `\b700` counts as on, and `\r` switches all four off. It
   drops the second's `\an` codes, and any braces or line that this leaves empty. Other codes stay as
   written, even `{i}` and `\a6`.
 - If dropping those braces would turn words into markup, as in `<{\an8}Help me>`, they stay as `{\}`.
   If that would too, the line stays as written.
-- A split or a merge is refused if the result couldn't be saved, as when it puts a tag which ends in
-  `-->` next to dialogue such as `10:30:00`.
-- An anchor's end can be nudged, and it can be split or take in the next subtitle. It has to be
-  unpinned before its start is nudged or it's merged into the one before.
-- A pin is refused if it would reach or pass another anchor, or if the subtitle starts together with
-  one and would move. Subtitles that would slide to before 0:00 are squeezed in after it instead.
-- When a pin moves a WebVTT subtitle's start or end, each word time keeps its share of the length, to
-  the nearest millisecond, with a half going later. One that lay outside goes to the nearer edge, or
-  to the start if the subtitle ends at or before its start. One that moves is written in full, and any
-  other keeps its spelling. `<10:30>` isn't a word time. Nudges, splits and merges leave them as written.
-- Unpinning moves nothing. Anchors aren't saved, since neither format has a place for them.
 
 **Files**
-- A file in another encoding, or with a damaged line of times, isn't opened. Times go up to 999,999
-  hours, and only settings such as `align:start` may follow them on their line.
+- A file with a damaged line of times isn't opened. Times go up to 999,999 hours, and only settings
+  such as `align:start` may follow them on their line.
 - A line that has lost its arrow or its colons still counts as damaged times if it starts with the
   digits of a time, to the thousandths, and stands below a blank line or a subtitle's number or
   identifier. That's so even right above good times, unless it's their identifier in WebVTT. Anywhere
@@ -120,24 +112,16 @@
 - In SubRip, a number between a blank line and a line of times is that subtitle's number. Unless the
   subtitle before has none, so is a number with blank lines on both sides, and one right above the
   times that's in sequence with the number before or after. Any other is dialogue. Spaces and
-  zero-width characters beside a number make no difference, and are saved with it.
+  zero-width characters beside a number are saved with it.
+- A line that has only spaces, no-break spaces and zero-width characters counts as blank. But in
+  WebVTT, only an empty line ends a subtitle's text.
 - Subtitles that are out of order are sorted when the file is opened, and saved that way.
-- A line that has only spaces, no-break spaces and zero-width characters counts as blank.
 - Saving tidies a file to one blank line between subtitles, one kind of line ending and one space on
   each side of `-->`. SubRip's numbers start again from 1 if the number of subtitles has changed.
   A subtitle that had no number gets one if the text above it would be read as its number.
 - If a merge brings together two times as short as those in `1 --> 4`, the start is written in full.
-- The editor doesn't start if the place to save is a folder, a pipe or a device, or if its folder
-  doesn't exist.
-- Saving asks first if the file has contents that the editor didn't read or write. Quitting asks
-  about unsaved edits.
 - `W` saves under a name that's taken from the working folder, with no meaning for `~`. It asks
   about any file but the present place to save, even one with the same contents, a hard link or the
-  file that was opened. Then that's the place to save, and the top line has its name without its
-  folder. If it's canceled or fails, nothing changes.
-- A closed terminal, or a signal that can be caught, rescues unsaved edits to a new file beside the
-  place to save, or else in the working folder. `.rescued` goes before the name's last extension, or
-  at its end if it has none. The editor prints the name or the failure. Quitting by a key rescues
-  nothing.
-- After a signal, the editor waits as long as it takes for a slow disk, or for a frozen terminal to
-  wake or close, and doesn't end until the rescue has been made or has failed.
+  file that was opened. Then the top line has the new name without its folder. If it's canceled or
+  fails, nothing changes.
+- In a rescue's name, `.rescued` goes before the last extension, or at the end if there's none.
