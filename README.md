@@ -86,10 +86,16 @@ If that folder can't be written to, they go in the working folder. The editor pr
 
 ## Limits
 - An anchor keeps its length, even where that makes an overlap.
-- `< i>` is text. `<door slams>` is a tag, so it's saved, but isn't shown or counted.
+- `< i>` is text. `<door slams>` is a tag, so it's saved, but isn't shown or counted. `<<Salut>>` is
+  taken to hold a tag too.
+- A merge lets a color code run on into the second text.
+- A time's digits after the thousandths are ignored.
+- In WebVTT, text below an empty line is taken for a comment, and sorting leaves the first comment at
+  the top.
 - Thai, Lao, Khmer and Burmese split at any letter, so the suggested place may be inside a word.
 - A line of no-break spaces is blank, so saving drops one that's below a text.
 - A save replaces the file, which breaks a hard link.
+- A rescue or `W` makes its new file with the usual permissions, even if the original was private.
 - Nothing is rescued after SIGKILL, SIGSTKFLT, or a signal that reports a crash, such as SIGABRT.
 - Nothing is rescued if the file's name has no room for `.rescued`.
 - A comment or dialogue with `->` between two times is taken for damaged times, while some damaged or
