@@ -1,67 +1,17 @@
 // These tests type at the editor and read its screen, with no terminal.
 import system { FakeDisk }
 import ./cue { Cue }
-import ./destination { Destination }
 import ./document
 import ./sample_text
 import ./timecode
 import ./warnings { Limits }
+import ./key_tests/driver { Editor, down, end, left, right, up }
+import ./key_tests/films {
+  awkward_cues, escaped_film, for_client, rough_film, sample, sung_film, uncut_film, uncut_times,
+  with_text,
+}
 
 with Fs, Disk, FileInfo, FileControl = FakeDisk.new()
-
-const up = "\x1b[A"
-const down = "\x1b[B"
-const left = "\x1b[D"
-const right = "\x1b[C"
-const end = "\x1b[F"
-
-type Editor { app: App, session: ui.Session }
-
-fn Editor.new(take cues: List<Cue>) -> Editor {
-  layout = document.parse("1\n00:00:00,000 --> 00:00:01,000\n").layout
-  Editor {
-    app: App(cues, Destination("film.srt", layout, [], "film.srt"), Limits {}),
-    session: ui.Session.new((80, 24)),
-  }
-}
-
-fn Editor.open(file: Str) -> Editor {
-  opened = document.parse(file)
-  Editor {
-    app: App(opened.cues, Destination("film.srt", opened.layout, [], "film.srt"), Limits {}),
-    session: ui.Session.new((80, 24)),
-  }
-}
-
-// Saves, and returns the file.
-fn Editor.saved(edit self) -> Text {
-  expect @press("w").contains("Saved")
-  Fs.files["film.srt"].utf8_lossy()
-}
-
-fn Editor.frame(edit self) -> tui.Frame {
-  @session.render((edit provider) => with ui.View = edit provider { show(edit @app) })
-}
-
-// Types the keys, and returns the text on the screen.
-fn Editor.press(edit self, typed: Str) -> Text {
-  @session.send_keys(typed, uses_alt: false)
-  @frame().text()
-}
-
-// Returns the color of the last place on the screen that has this text.
-fn Editor.color_of(edit self, text: Str) -> tui.Color? {
-  runs = @frame().runs().flatten()
-  runs.last_where(run => run.text.contains(text))?.style.color
-}
-
-fn sample() -> Editor {
-  Editor([
-    Cue(1000, 3000, "Good morning."),
-    Cue(4000, 6000, "<i>Did you sleep\nat all?</i>"),
-    Cue(7000, 9000, "Not a wink."),
-  ])
-}
 
 test "the list shows each subtitle's times and text" {
   var editor = sample()
@@ -182,15 +132,6 @@ test "bad seconds stay to be corrected" {
   expect editor.press("\x1510\r").contains("than 10 s")
 }
 
-// Returns the color of this text in the timeline's first lane, on the map and in the list's first
-// row.
-fn Editor.colors_of(edit self, text: Str) -> List<tui.Color?> {
-  rows = @frame().runs()
-  [3, timeline.height, timeline.height + 2].map(
-    row => rows[row].first_where(run => run.text.contains(text))?.style.color
-  )
-}
-
 test "a subtitle that's only too brief is blue, in the list, on the timeline and on the map" {
   var editor = Editor([Cue(1000, 1900, "Yes"), Cue(4000, 6000, "No")])
   _ = editor.press("D1\r")
@@ -229,11 +170,6 @@ test "the largest counts and the whole list of keys fit in 80 by 24" {
   )
 }
 
-// Returns the timeline's rows, apart from its map.
-fn Editor.timeline(edit self, typed: Str) -> List<Text> {
-  @press(typed).lines()[1..timeline.height].map(line => copy line.trim_end())
-}
-
 test "the timeline shows each subtitle at its time, and marks the time that two share" {
   var editor = sample()
   expect editor.timeline("t..") == [
@@ -268,10 +204,6 @@ test "a split starts at the line break, and is made at the chosen word" {
     == [Cue(4000, 4737, "<i>Did you</i>"), Cue(4737, 6000, "<i>sleep\nat all?</i>")]
 }
 
-fn with_text(text: Str) -> Editor { Editor.open("1\n00:00:01,000 --> 00:00:03,000\n{text}\n") }
-
-fn Editor.texts(self) -> List<Text> { @app.track.cues.map(cue => copy cue.caption.text) }
-
 test "a split leaves each speaker's dash with the speech" {
   french = "- Tu as la clé ?\n- Non."
   (text, arrow, first, middle, second) = each(
@@ -299,17 +231,6 @@ test "both halves of a split stay where the subtitle was placed" {
   _ = editor.press("u")
   expect editor.texts() == [text]
 }
-
-const escaped_film = """
-  1
-  00:00:01.000 --> 00:00:02.000
-  12345678\\N123456789
-
-  2
-  00:00:03.000 --> 00:00:04.000
-  12345678\\h12345678
-
-  """
 
 test "SubRip's escapes are counted as a line break and a space, and are saved as written" {
   var editor = Editor.open(escaped_film)
@@ -420,20 +341,6 @@ test "pinning two subtitles stretches the one between, and can be undone" {
   expect editor.press("u").contains("3  00:00:07.000") and editor.press("").contains("◆ 1 pinned")
 }
 
-const sung_film = """
-  WEBVTT
-
-  00:00:01.000 --> 00:00:03.000
-  Never <00:02.000>again
-
-  00:00:05.000 --> 00:00:07.000
-  Not <00:00:06.000>once
-
-  00:00:09.000 --> 00:00:10.000
-  End
-
-  """
-
 test "a pin stretches the word times of the subtitles that it moves, and can be undone" {
   var editor = Editor.open(sung_film)
   _ = editor.press("a\rjja17\r")
@@ -463,35 +370,6 @@ test "an anchor's start is locked until it's unpinned" {
   expect editor.press("x").contains("isn't pinned")
   expect editor.press("a\r]").contains("Unpin it first")
   expect editor.press("x]").contains("1  00:00:01.100")
-}
-
-// Each subtitle is given by its start, its end and its count of characters.
-fn for_client(lines: [(u16, u16, Size)], limits: Str = "c10\rD1\rG0.1\r") -> Editor {
-  var editor = Editor(lines.map(((from, to, length)) => Cue(from, to, "a".repeat(length))))
-  _ = editor.press(limits)
-  editor
-}
-
-const rough_film: List<(u16, u16, Size)> = [
-  (1000, 1500, 4),
-  (3000, 5000, 10),
-  (5000, 6000, 20),
-  (9000, 10_000, 10),
-  (10_100, 11_100, 5),
-]
-
-fn Editor.times(self) -> List<(Int, Int)> { @app.track.cues.map(cue => (cue.start, cue.end)) }
-
-// Returns the signs in each row of the list.
-fn Editor.signs(edit self) -> List<Text> {
-  @press("")
-    .lines()[timeline.height + 2..]
-    .first_items(@app.track.cues.size)
-    .map(
-      row => row.words()
-        .filter(word => "×»!~".chars.any(sign => word.starts_with("{sign}")))
-        .join("")
-    )
 }
 
 test "F mends the whole file, in one step to undo" {
@@ -559,10 +437,6 @@ test "a fit goes by what a viewer sees, and nothing but the new time is saved di
   _ = editor.press("f")
   expect editor.saved() == "WEBVTT\n\n00:01.000 --> 00:00:01.824\n{text}\n"
 }
-
-const uncut_times: List<(Int, Int)> = [(1000, 2000), (3000, 5000), (6000, 8000), (10_000, 11_000)]
-
-fn uncut_film() -> Editor { Editor(uncut_times.map(((from, to)) => Cue(from, to, "Hi"))) }
 
 test "o shifts the selected subtitle and the rest, in one step to undo" {
   var editor = uncut_film()
@@ -680,18 +554,6 @@ table Stroke | keys: Str {
   undo       | "u"
   redo       | "r"
   help       | "?"
-}
-
-// It has a tie, an overlap, a backward cue and an empty one.
-fn awkward_cues() -> List<Cue> {
-  [
-    Cue(0, 1, "Subtitles by <b>Ana Lu</b>"),
-    Cue(1000, 9000, "\{\\an8}出口はこちら"),
-    Cue(1000, 3000, "<i>Cafe\u{301} ou\nthe\u{301} ?"),
-    Cue(5000, 4000, "\u{202b}مساء الخير"),
-    Cue(6000, 7000, ""),
-    Cue(9000, 9900, "In 1984"),
-  ]
 }
 
 // Overlapping cues can interleave when they're split, so this ignores the order.
