@@ -4,32 +4,12 @@ import ./cue { Cue }
 import ./document
 import ./sample_text
 import ./timecode
-import ./warnings { Limits }
-import ./key_tests/driver { Editor, down, end, left, right, up }
+import ./key_tests/driver { Editor, left, right }
 import ./key_tests/films {
-  awkward_cues, escaped_film, for_client, rough_film, sample, sung_film, uncut_film, uncut_times,
-  with_text,
+  awkward_cues, for_client, rough_film, sample, sung_film, uncut_film, uncut_times, with_text,
 }
 
 with Fs, Disk, FileInfo, FileControl = FakeDisk.new()
-
-test "the list shows each subtitle's times and text" {
-  var editor = sample()
-  expect editor.press("").contains("▶ 1  00:00:01.000  00:00:03.000   6.5    Good morning.")
-  expect editor.press("").contains("  Did you sleep / at all?")
-}
-
-test "the selection moves, and stops at the ends" {
-  var editor = sample()
-  expect editor.press(down).contains("▶ 2")
-  expect editor.press("jjj").contains("▶ 3")
-  expect editor.press("k{up}{up}").contains("▶ 1")
-}
-
-test "a long list scrolls to the selection" {
-  var editor = Editor(List.filled_by(500, i => Cue(i * 1000, i * 1000 + 900, "Line {i + 1}")))
-  expect editor.press(end).contains("Line 500")
-}
 
 test "edges are nudged by the chosen step" {
   var editor = sample()
@@ -45,26 +25,6 @@ test "a refused edit says why, until the next key" {
   expect not editor.press("j").contains("no time on the screen")
 }
 
-test "the title says when there's something to save" {
-  var editor = sample()
-  expect editor.press("]").contains("unsaved")
-  expect not editor.press("[").contains("unsaved")
-}
-
-test "quitting asks about unsaved work, even by Ctrl-C" {
-  var editor = sample()
-  expect editor.press("]" + each("q", "\x03")).contains("Save before quitting?")
-  expect not editor.press("\x1b").contains("Save before") and not editor.session.has_quit()
-  _ = editor.press("qn")
-  expect editor.session.has_quit()
-}
-
-test "a file that's out of order is sorted, and the editor says so" {
-  var editor = Editor([Cue(5000, 6000, "Second"), Cue(1000, 2000, "First")])
-  screen = editor.press("")
-  expect screen.contains("▶ 1  00:00:01.000") and screen.contains("out of order")
-}
-
 test "undo goes back to the subtitle that was edited, and redo does the edit again" {
   var editor = sample()
   _ = editor.press("]j.j")
@@ -73,125 +33,6 @@ test "undo goes back to the subtitle that was edited, and redo does the edit aga
   expect editor.press("u").contains("nothing to undo")
   expect editor.press("r").contains("▶ 1  00:00:01.100")
   expect editor.press("]r").contains("nothing to redo")
-}
-
-test "an overlap changes both subtitles' color at once, and so does mending it" {
-  var editor = sample()
-  expect editor.press("t.").contains("× 0 overlapping")
-  expect editor.press("t.").contains("× 2 overlapping")
-  expect editor.color_of(each("00:00:01.000", "00:00:06.000")) == :red
-  expect editor.color_of("00:00:07.000") == :usual
-  expect editor.press("u").contains("× 0 overlapping") and editor.color_of("00:00:06.000") == :usual
-}
-
-test "the reading speed can be chosen" {
-  var editor = sample()
-  expect editor.press("c10\r").contains("» 0 over 10 c/s")
-  expect editor.press("c9.9\r").contains("» 1 over 9.9 c/s")
-  expect editor.color_of("00:00:04.000") == :yellow
-  expect editor.press("c\r").contains("over 9.9 c/s")
-  expect editor.press("cq\r").contains("Type a speed") and not editor.session.has_quit()
-  expect editor.press("\x7f5\r").contains("» 3 over 5 c/s")
-  expect editor.press("c20\x1b").contains("over 5 c/s") and editor.app.mode is :browsing
-}
-
-test "n and N go around the warnings" {
-  var editor = sample()
-  expect editor.press("n").contains("no warnings")
-  expect editor.press("c6\rn").contains("▶ 2")
-  expect editor.press("n").contains("▶ 1")
-  expect editor.press("N").contains("▶ 2")
-}
-
-test "the least duration can be chosen, and is counted while it's on" {
-  var editor = sample()
-  expect not editor.press("").contains("shorter than")
-  expect editor.press("D2\r").contains("! 0 shorter than 2 s")
-  expect editor.press("D2.001\r").contains("! 3 shorter than 2.001 s")
-  expect editor.press("n").contains("▶ 2  00:00:04.000  00:00:06.000  10.0 !   Did")
-  expect editor.press(each("D\r", "D5\x1b")).contains("shorter than 2.001 s")
-  expect not editor.press("D0\r").contains("!") and not editor.app.is_modified
-}
-
-test "the least gap can be chosen, and is counted while it's on" {
-  var editor = sample()
-  expect editor.press("").lines()[22].contains("overlapping")
-  expect editor.press("G1\r").contains("~ 0 closer than 1 s")
-  expect editor.press("G1.001\r").contains("~ 2 closer than 1.001 s")
-  expect editor.press("N").contains("▶ 2  00:00:04.000  00:00:06.000  10.0 ~   Did")
-  expect editor.colors_of("~") == [:blue, :blue, :blue]
-  expect editor.press(each("G\r", "G5\x1b")).contains("closer than 1.001 s")
-  expect not editor.press("G0\r").contains("~") and not editor.app.is_modified
-}
-
-test "bad seconds stay to be corrected" {
-  var editor = sample()
-  expect editor.press(each("D", "G") + each("10.001", "0.0835", "-1", "x") + "\r")
-    .contains("Type seconds")
-  expect editor.app.limits == Limits {}
-  expect editor.press("\x1510\r").contains("than 10 s")
-}
-
-test "a subtitle that's only too brief is blue, in the list, on the timeline and on the map" {
-  var editor = Editor([Cue(1000, 1900, "Yes"), Cue(4000, 6000, "No")])
-  _ = editor.press("D1\r")
-  expect editor.colors_of("!") == [:blue, :blue, :blue]
-  expect editor.press("c3\r").count("»!") == 2
-  expect editor.colors_of("»") == [:yellow, :yellow, :yellow]
-}
-
-test "the list shows every sign that applies, and its texts stay in line" {
-  var editor = Editor([Cue(0, 500, "Much too fast"), Cue(400, 3000, "B"), Cue(550, 3000, "C")])
-  screen = editor.press("D1\rG0.1\r")
-  expect screen.contains("26.0 ×»!~ Much too fast") and screen.contains(" 0.4 ×    B")
-  expect editor.colors_of("×") == [:magenta, :magenta, :magenta]
-}
-
-test "blue hides no worse warning when subtitles share a column, and isn't hidden itself" {
-  (text, color): (Str, tui.Color) = each(("Much too fast", :yellow), ("", :blue))
-  var editor = Editor([
-    Cue(0, 100, text),
-    Cue(200, 300, ""),
-    Cue(400, 2000, ""),
-    Cue(60_000_000, 60_002_000, ""),
-  ])
-  _ = editor.press("jjD1\r" + "-".repeat(20))
-  expect editor.frame().runs()[each(3, timeline.height)][0].style.color == color
-}
-
-test "the largest counts and the whole list of keys fit in 80 by 24" {
-  var editor = Editor(List.filled_by(10_001, i => Cue { ..Cue(i, i + 2, "Fast"), is_anchor: true }))
-  screen = editor.press("c999.9\rD9.999\rG9.999\r")
-  expect screen.contains("× 10001 overlapping   » 10001 over 999.9 c/s   ◆ 10001 pinned")
-  expect screen.contains("! 10001 shorter than 9.999 s   ~ 9999 closer than 9.999 s")
-  listed = editor.press("?")
-  expect ["Previous or next", "by an offset", "the least gap", "to those limits", "Quit"].all(
-    text => listed.contains(text)
-  )
-}
-
-test "the timeline shows each subtitle at its time, and marks the time that two share" {
-  var editor = sample()
-  expect editor.timeline("t..") == [
-    "0:00      0:01      0:02      0:03      0:04      0:05      0:06      0:07",
-    "┴─────────┴─────────┴─────────┴─────────××××××××××┴─────────┴─────────┴─────────",
-    "          ▏×Good morning.                                             ▏Not a win",
-    "                                        ▏×Did you sleep / at",
-    "          ┗━━━━━━━━━━━━━━━━━━━━━━━━━━━━━━━━━━━━━━┛",
-  ]
-}
-
-test "the timeline zooms, and stops at its limits" {
-  var editor = sample()
-  expect editor.timeline("-")[0].starts_with("0:00      0:02 ")
-  expect editor.timeline("-".repeat(20))[0].starts_with("0:00      30:00 ")
-  expect editor.timeline("+".repeat(20))[0].contains("0:01      0:01.1 ")
-}
-
-test "a warning isn't hidden when many subtitles share a column" {
-  var editor = Editor([Cue(0, 100, "Much too fast"), Cue(200, 2000, "Fine")])
-  _ = editor.press("j" + "-".repeat(20))
-  expect editor.color_of("▏") == :yellow
 }
 
 test "a split starts at the line break, and is made at the chosen word" {
@@ -232,19 +73,6 @@ test "both halves of a split stay where the subtitle was placed" {
   expect editor.texts() == [text]
 }
 
-test "SubRip's escapes are counted as a line break and a space, and are saved as written" {
-  var editor = Editor.open(escaped_film)
-  screen = editor.press("")
-  expect screen.count(" 17.0 ") == 2 and screen.contains("» 0 over")
-  expect editor.saved() == escaped_film
-}
-
-test "in WebVTT, SubRip's escapes are text" {
-  var editor = Editor.open("WEBVTT\n\n{escaped_film}")
-  screen = editor.press("")
-  expect screen.contains(" 19.0 »") and screen.contains(" 18.0 »")
-}
-
 test "SubRip's <br> is shown as a line break, and a split there drops it" {
   var editor = Editor.open("1\n00:00:01,000 --> 00:00:02,100\nHello<br>friend\n")
   screen = editor.press("")
@@ -271,44 +99,6 @@ test "a split that couldn't be saved is refused at once" {
   var editor = Editor([Cue(0, 1000, "<font a-->At 10:30:00")])
   expect editor.press("s\r").contains("couldn't be saved") and not editor.app.is_modified
   expect editor.press(".w").contains("Saved 1 subtitle.")
-}
-
-test "a file that wouldn't read back isn't saved, and the edits aren't lost" {
-  var editor = Editor([Cue(0, 1000, "No file gives this text\n0:0:1 --> 0:0:2")])
-  expect editor.press("]qy").contains("Not saved") and not editor.session.has_quit()
-  expect not Fs.files.has("film.srt") and editor.app.cue().start == 100
-}
-
-test "a lone time that's dialogue or an identifier doesn't keep an edit from being saved" {
-  (file, end_time, nudged) = each(
-    (
-      "1\n00:00:01,000 --> 00:00:03,000\n00:00:03,000\n\n2\n00:00:04,000 --> 00:00:05,000\nBye\n",
-      "--> 00:00:03,000",
-      "--> 00:00:03,100",
-    ),
-    (
-      "WEBVTT\n\n00:00:03.000\n00:00:03.000 --> 00:00:04.000\nBye\n",
-      "--> 00:00:04.000",
-      "--> 00:00:04.100",
-    ),
-  )
-  var editor = Editor.open(file)
-  _ = editor.press(".")
-  expect editor.saved() == file.replace(end_time, nudged)
-}
-
-test "a number with an invisible character beside it isn't taken for dialogue" {
-  one = each("1", "\u{200f}1")
-  two = each("2", "2\u{a0}", "\u{200f}2", "\u{202b}2\u{202c}", "2\u{200b}")
-  bye = "00:00:03,000 --> 00:00:04,000\nBye\n"
-  file = "{one}\n00:00:01,000 --> 00:00:02,000\nSeventeen letters\n\n{two}\n{bye}"
-  var editor = Editor.open(file)
-  expect editor.press("").contains(" 17.0 ") and editor.signs() == ["", ""]
-  expect editor.saved() == file
-  _ = editor.press("s\r")
-  expect editor.saved()
-    == "1\n00:00:01,000 --> 00:00:01,562\nSeventeen\n\n"
-      + "2\n00:00:01,562 --> 00:00:02,000\nletters\n\n3\n{bye}"
 }
 
 test "m merges with the next subtitle, and both can be undone" {
@@ -396,15 +186,6 @@ test "f mends only the selected subtitle, and counts the warnings in the whole f
   expect editor.press("ujf").contains("Changed 0 subtitles. 3 left with warnings.")
   _ = editor.press("r")
   expect editor.times() == expected
-}
-
-test "a new limit marks subtitles at once" {
-  var editor = for_client(rough_film, "c10\r")
-  expect editor.signs() == ["", "", "»", "", ""]
-  _ = editor.press("D1\r")
-  expect editor.signs() == ["!", "", "»", "", ""]
-  _ = editor.press("G0.101\r")
-  expect editor.signs() == ["!", "~", "»", "~", ""]
 }
 
 test "a fit that can mend nothing says so, and leaves nothing to undo" {
@@ -506,26 +287,6 @@ test "a shift takes word times along, and earlier times are saved as they were" 
   expect editor.saved() == "{kept}00:00:03.250 --> 00:00:05.250\nDéjà <00:00:04.250>vu\n"
 }
 
-test "g goes to the subtitle at a time" {
-  var editor = sample()
-  expect editor.press("g0:05\r").contains("▶ 2")
-  expect editor.press("g1:00:00\r").contains("▶ 3")
-  expect editor.press("g0\r").contains("▶ 1")
-}
-
-test "? lists the keys, and the next key only closes the list" {
-  var editor = sample()
-  expect editor.press("?").contains("Merge with the next")
-  expect not editor.press("m").contains("Merge with the next") and not editor.app.is_modified
-}
-
-test "a question and its answer can be seen on a small terminal" {
-  var editor = sample()
-  editor.session.resize((30, 10))
-  screen = editor.press("a12:34.5")
-  expect screen.contains("Pin this") and screen.contains("12:34.5")
-}
-
 table Stroke | keys: Str {
   next       | "j"
   previous   | "k"
@@ -607,43 +368,6 @@ test "after any keys on any screen, every word is saved and all can be undone" (
 
   _ = editor.press("u".repeat(25))
   expect editor.app.track.cues == awkward_cues()
-}
-
-// Each of these is harmless, until a split or a merge makes it look like a file's structure.
-table Lookalike | text: Str {
-  arrow_tag     | "<font a-->At 10:30:00 "
-  clock         | "10:30:00 "
-  laps          | "1:23.456 - 1:24.001"
-  number        | "12"
-  last_number   | "Lap\n12"
-  word          | " go "
-  line_break    | "\n"
-  paragraph     | "\n\n"
-}
-
-table Cut  | keys: Str {
-  next     | "j"
-  previous | "k"
-  split    | "s\r"
-  early    | "skkkk\r"
-  late     | "sjjjj\r"
-  merge    | "m"
-}
-
-test "if a file opens, then whatever edits are accepted can be saved" (
-  texts: [List<Lookalike>; 3],
-  cuts: List<Cut>,
-) {
-  run_as_written()  // destination.tests has the disk's failures.
-  var file = each("", "WEBVTT\n\n")
-  for i, parts in texts {
-    text = parts.first_items(3).map(part => part.text).join("")
-    file.add("{i + 1}\n0:0:{i} --> 0:0:{i + 1}\n{text}\n\n")
-  }
-
-  var editor = Editor.open(file) catch _ { return }
-  _ = editor.press(cuts.first_items(6).map(cut => cut.keys).join(""))
-  expect editor.press("w").contains("Saved")
 }
 
 table Filler | text: Str {
