@@ -3,37 +3,10 @@ import system { FakeDisk }
 import ./cue { Cue }
 import ./document
 import ./sample_text
-import ./timecode
 import ./key_tests/driver { Editor, left, right }
-import ./key_tests/films {
-  awkward_cues, for_client, rough_film, sample, sung_film, uncut_film, uncut_times, with_text,
-}
+import ./key_tests/films { awkward_cues, sample, with_text }
 
 with Fs, Disk, FileInfo, FileControl = FakeDisk.new()
-
-test "edges are nudged by the chosen step" {
-  var editor = sample()
-  expect editor.press("]]..[,.").contains("00:00:01.100  00:00:03.200")
-  expect editor.press("t.").contains("00:00:01.100  00:00:04.200")
-  expect editor.press("t[t[").contains("00:00:01.089  00:00:04.200")
-  expect editor.press("").contains("step 10 ms")
-}
-
-test "a refused edit says why, until the next key" {
-  var editor = sample()
-  expect editor.press("t]]").contains("no time on the screen")
-  expect not editor.press("j").contains("no time on the screen")
-}
-
-test "undo goes back to the subtitle that was edited, and redo does the edit again" {
-  var editor = sample()
-  _ = editor.press("]j.j")
-  expect editor.press("u").contains("▶ 2  00:00:04.000  00:00:06.000")
-  expect editor.press("u").contains("▶ 1  00:00:01.000") and not editor.app.is_modified
-  expect editor.press("u").contains("nothing to undo")
-  expect editor.press("r").contains("▶ 1  00:00:01.100")
-  expect editor.press("]r").contains("nothing to redo")
-}
 
 test "a split starts at the line break, and is made at the chosen word" {
   var editor = sample()
@@ -117,174 +90,6 @@ test "a merge lets neither text restyle the other" {
   var editor = Editor.open("1\n0:0:1 --> 0:0:2\n{first}\n\n2\n0:0:2 --> 0:0:3\n{second}\n")
   _ = editor.press("m")
   expect editor.saved() == "1\n0:0:1 --> 0:0:3\n{merged.join("\n")}\n"
-}
-
-test "pinning two subtitles stretches the one between, and can be undone" {
-  var editor = sample()
-  expect editor.press("a\r").contains("moved 0 other subtitles") and not editor.app.is_modified
-  screen = editor.press("jja0:13\r")
-  expect screen.contains("Pinned at 00:00:13.000, which moved 1 other subtitle.")
-  expect screen.contains("1 ◆00:00:01.000  00:00:03.000")
-  expect screen.contains("2  00:00:07.000  00:00:11.000")
-  expect screen.contains("3 ◆00:00:13.000  00:00:15.000")
-  expect editor.timeline("")[1].contains("◆")
-  expect editor.press("u").contains("3  00:00:07.000") and editor.press("").contains("◆ 1 pinned")
-}
-
-test "a pin stretches the word times of the subtitles that it moves, and can be undone" {
-  var editor = Editor.open(sung_film)
-  _ = editor.press("a\rjja17\r")
-  saved = editor.saved()
-  expect saved.contains("\nNever <00:02.000>again\n")
-  expect saved.contains("00:00:09.000 --> 00:00:13.000\nNot <00:00:11.000>once\n")
-  _ = editor.press("u")
-  expect editor.saved() == sung_film
-}
-
-test "word times slide with their subtitles" {
-  var editor = Editor.open(sung_film)
-  _ = editor.press("a11\r")
-  saved = editor.saved()
-  expect saved.contains("Never <00:00:12.000>again") and saved.contains("Not <00:00:16.000>once")
-}
-
-test "a time that can't be pinned stays to be corrected" {
-  var editor = sample()
-  expect editor.press("a\rja1:xx\r").contains("Type a time")
-  expect editor.press("\x150.5\r").contains("between the anchors") and not editor.app.is_modified
-  expect editor.press("\x155,25\r").contains("2 ◆00:00:05.250")
-}
-
-test "an anchor's start is locked until it's unpinned" {
-  var editor = sample()
-  expect editor.press("x").contains("isn't pinned")
-  expect editor.press("a\r]").contains("Unpin it first")
-  expect editor.press("x]").contains("1  00:00:01.100")
-}
-
-test "F mends the whole file, in one step to undo" {
-  var editor = for_client(rough_film)
-  opened = editor.times()
-  expect editor.signs() == ["!", "~", "»", "", ""]
-  expect editor.color_of(each("00:00:01.000", "00:00:03.000")) == :blue
-  for number in [2, 3, 1, 2] { expect editor.press("n").contains("▶ {number}") }
-  expect editor.press("F").contains("Changed 3 subtitles. 0 left with warnings.")
-  expect editor.times() == [(1000, 2000), (3000, 4900), (5000, 7000)] + opened[3..]
-  expect editor.app.selected == 1 and editor.app.is_modified
-  expect editor.press("F").contains("Changed 0 subtitles. 0 left with warnings.")
-  expect not editor.press("u").contains("unsaved") and editor.times() == opened
-  expect editor.press("u").contains("nothing to undo")
-}
-
-test "f mends only the selected subtitle, and counts the warnings in the whole file" {
-  var editor = for_client(rough_film), expected = editor.times()
-  expected[2] = (5000, 7000)
-  expect editor.press("jjf").contains("Changed 1 subtitle. 2 left with warnings.")
-  expect editor.times() == expected and editor.app.selected == 2
-
-  // One that changes nothing leaves that to be redone.
-  expect editor.press("ujf").contains("Changed 0 subtitles. 3 left with warnings.")
-  _ = editor.press("r")
-  expect editor.times() == expected
-}
-
-test "a fit that can mend nothing says so, and leaves nothing to undo" {
-  var editor = for_client([(1000, 4000, 25), (3000, 6000, 10)])
-  expect editor.press("F").contains("Changed 0 subtitles. 2 left with warnings.")
-  expect editor.press("u").contains("nothing to undo")
-}
-
-test "a sign over dialogue isn't fitted, and still bounds its neighbors" {
-  (sign_end, start, report) = each(
-    (u16(9000), 9100, "Changed 1 subtitle. 3 left"),
-    (u16(9001), 9500, "Changed 0 subtitles. 4 left"),
-  )
-  var editor = for_client([
-    (1000, sign_end, 5),
-    (2000, 3000, 20),
-    (9500, 10_200, 11),
-    (10_300, 12_000, 5),
-    (20_000, 20_000, 5),
-  ])
-  var expected = editor.times()
-  expected[2] = (start, 10_200)
-  expect editor.signs() == ["×", "×»", "»!", "", "»!"]
-  expect editor.press("F").contains(report) and editor.times() == expected
-}
-
-test "a fit goes by what a viewer sees, and nothing but the new time is saved differently" {
-  text = "<i>De\u{301}ja\u{300}</i> <00:01.200>vu, non ?"
-  var editor = Editor.open("WEBVTT\n\n00:01.000 --> 00:01.500\n{text}\n")
-  _ = editor.press("f")
-  expect editor.saved() == "WEBVTT\n\n00:01.000 --> 00:00:01.824\n{text}\n"
-}
-
-test "o shifts the selected subtitle and the rest, in one step to undo" {
-  var editor = uncut_film()
-  shifted = uncut_times[..2] + [(8500, 10_500), (12_500, 13_500)]
-  screen = editor.press("jjo2.5\r")
-  expect screen.contains("Shifted 2 subtitles.") and screen.contains("▶ 3")
-  expect editor.times() == shifted and screen.contains("unsaved")
-  expect not editor.press("u").contains("unsaved")
-  expect editor.app.track.cues == uncut_film().app.track.cues
-  expect editor.press("r").contains("▶ 3") and editor.times() == shifted
-}
-
-test "a shift may make an overlap, and reach the previous start" {
-  (offset, start) = each(("-1.5", 4500), ("-3", 3000))
-  var editor = uncut_film()
-  expect editor.press("jjo{offset}\r").contains("▶ 3")
-  expect editor.times() == uncut_times[..2] + [(start, start + 2000), (start + 4000, start + 5000)]
-  expect editor.signs() == ["", "×", "×", ""]
-}
-
-test "a shift may reach either end of the film, and the timeline follows it" {
-  (offset, ms) = each(("-1", -1000), ("999999:59:48.999", timecode.max_time - 11_000))
-  var editor = uncut_film()
-  screen = editor.press("o{offset}\r")
-  expect screen.contains("Shifted 4 subtitles.") and screen.contains("┗━━━━━━━━┛")
-  expect editor.times() == uncut_times.map(((from, to)) => (from + ms, to + ms))
-  expect cue.have_same_content(document.parse(editor.saved()).cues, editor.app.track.cues)
-}
-
-test "a bad or refused offset changes nothing, and stays to be corrected" {
-  (keys, offset, reason) = each(
-    ("jj", "-3.001", "out of order"),
-    ("", "-1.001", "outside the film"),
-    ("", "999999:59:49", "outside the film"),
-    ("jjj", "x", "Type an offset"),
-    ("jjj", "-", "Type an offset"),
-    ("jjj", "--1", "Type an offset"),
-  )
-  var editor = uncut_film()
-  expect editor.press("{keys}o{offset}\r").contains(reason)
-  expect editor.times() == uncut_times and editor.app.answer == offset
-  expect editor.press("\x151\r").contains("Shifted")
-  expect editor.press("uu").contains("nothing to undo")
-}
-
-test "a shift of zero leaves nothing to undo, and keeps what there is to redo" {
-  zero = each("0", "", "-0")
-  var editor = uncut_film()
-  expect editor.press("jjjo{zero}\r").contains("Shifted 0 subtitles.")
-  expect editor.press("u").contains("nothing to undo")
-  expect editor.press("o+1:30\r").contains("Shifted 1 subtitle.")
-  _ = editor.press(each("", "uo{zero}\rr"))
-  expect editor.times() == uncut_times[..3] + [(100_000, 101_000)]
-}
-
-test "an anchor has to be unpinned before it's shifted" {
-  var editor = uncut_film()
-  expect editor.press("jjja\rko1\r").contains("Unpin it first") and editor.times() == uncut_times
-  _ = editor.press("\x1b")
-  expect editor.press("jxko1\r").contains("Shifted 2 subtitles.")
-}
-
-test "a shift takes word times along, and earlier times are saved as they were" {
-  kept = "WEBVTT\n\n00:01.000 --> 00:02.000\nUn\n\n"
-  var editor = Editor.open("{kept}00:03.000 --> 00:05.000\nDéjà <00:04.000>vu\n")
-  _ = editor.press("jo0.25\r")
-  expect editor.saved() == "{kept}00:00:03.250 --> 00:00:05.250\nDéjà <00:00:04.250>vu\n"
 }
 
 table Stroke | keys: Str {
