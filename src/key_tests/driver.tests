@@ -16,6 +16,9 @@ pub const left = "\x1b[D"
 pub const right = "\x1b[C"
 pub const end = "\x1b[F"
 
+// A terminal's width or height, for a test that draws one.
+pub type Side = Size where it <= 100
+
 pub data Editor { app: App, session: ui.Session }
 
 // The cues needn't be ones that a file could give. They're saved as SubRip.

@@ -1,10 +1,9 @@
-// These tests type at the editor and read its screen, with no terminal.
+// Splitting a subtitle at a word, and merging two.
 import system { FakeDisk }
-import ./cue { Cue }
-import ./document
-import ./sample_text
-import ./key_tests/driver { Editor, left, right }
-import ./key_tests/films { awkward_cues, sample, with_text }
+import /src/cue { Cue }
+import /src/dividing
+import ./driver { Editor, Side, left, right }
+import ./films { sample, with_text }
 
 with Fs, Disk, FileInfo, FileControl = FakeDisk.new()
 
@@ -16,6 +15,13 @@ test "a split starts at the line break, and is made at the chosen word" {
   _ = editor.press("\r")
   expect editor.app.track.cues[1..3]
     == [Cue(4000, 4737, "<i>Did you</i>"), Cue(4737, 6000, "<i>sleep\nat all?</i>")]
+}
+
+test "a split can be canceled, and one word can't be split" {
+  var editor = Editor([Cue(0, 1000, "Yes, sir.")])
+  _ = editor.press("s\x1b")
+  expect not editor.app.is_modified
+  expect editor.press("sss").contains("needs two words")
 }
 
 test "a split leaves each speaker's dash with the speech" {
@@ -55,18 +61,6 @@ test "SubRip's <br> is shown as a line break, and a split there drops it" {
     == "1\n00:00:01,000 --> 00:00:01,500\nHello\n\n2\n00:00:01,500 --> 00:00:02,100\nfriend\n"
 }
 
-test "the place of a split can be seen in a long speech" {
-  var editor = Editor([Cue(0, 60_000, List.filled_by(1000, i => "word{i.zero_pad(3)}").join(" "))])
-  expect editor.press("s").contains("word499 ┃ word500")
-}
-
-test "a split can be canceled, and one word can't be split" {
-  var editor = Editor([Cue(0, 1000, "Yes, sir.")])
-  _ = editor.press("s\x1b")
-  expect not editor.app.is_modified
-  expect editor.press("sss").contains("needs two words")
-}
-
 test "a split that couldn't be saved is refused at once" {
   // The second half would have this tag's arrow next to the time, like a damaged line of times.
   var editor = Editor([Cue(0, 1000, "<font a-->At 10:30:00")])
@@ -92,87 +86,9 @@ test "a merge lets neither text restyle the other" {
   expect editor.saved() == "1\n0:0:1 --> 0:0:3\n{merged.join("\n")}\n"
 }
 
-table Stroke | keys: Str {
-  next       | "j"
-  previous   | "k"
-  warning    | "n"
-  earlier    | "["
-  later      | "]"
-  shorter    | ","
-  longer     | "."
-  step       | "t"
-  zoom_in    | "+++"
-  zoom_out   | "----"
-  split      | "s\r"
-  split_late | "sjj\r"
-  merge      | "m"
-  pin_here   | "a\r"
-  pin_zero   | "a0\r"
-  pin_early  | "a0.002\r"
-  pin_middle | "a6.5\r"
-  pin_last   | "a999999:59:50\r"
-  unpin      | "x"
-  shift_back | "o-1\r"
-  shift_on   | "o2.5\r"
-  limits     | "D0.833\rG0.083\r"
-  fit        | "f"
-  fit_all    | "F"
-  undo       | "u"
-  redo       | "r"
-  help       | "?"
-}
-
-// Overlapping cues can interleave when they're split, so this ignores the order.
-fn all_words(cues: [Cue]) -> List<Text> {
-  var text = cues.map(cue => copy cue.caption.text).join("\n")
-  for tag in ["<b>", "</b>", "<i>", "</i>"] { text = text.replace(tag, "") }
-  for letter in "出口はこちら".chars { text = text.replace("{letter}", " {letter} ") }
-  sample_text.words_of(text).sorted()
-}
-
-type Side = Size where it <= 100
-
-test "after any keys on any screen, every word is saved and all can be undone" (
-  strokes: List<Stroke>,
-  size: (Side, Side),
-) {
-  run_as_written()  // destination.tests has the disk's failures.
-  var editor = Editor(awkward_cues())
-  editor.session.resize(size)
-  var versions: List<List<Cue>> = [awkward_cues()], position = 0
-  for stroke in strokes.first_items(25) {
-    anchors = editor.app.track.cues.filter(cue => cue.is_anchor and cue != editor.app.cue())
-    _ = editor.press(stroke.keys)
-    _ = editor.press("\x1b")
-    cues = editor.app.track.cues
-    match stroke {
-      :undo => position = max(position - 1, 0)
-      :redo => position = min(position + 1, versions.size - 1)
-      else => {
-        // Only F may move the end of an anchor that isn't selected.
-        expect anchors.all(
-          anchor => cues.any(
-            cue => cue == anchor or (stroke is :fit_all and cue == Cue { ..anchor, end: cue.end })
-          )
-        )
-        if cues != versions[position] {
-          position += 1
-          versions = versions[..position] + [copy cues]
-        }
-      }
-    }
-
-    expect cues == versions[position] and all_words(cues) == all_words(awkward_cues())
-  }
-
-  _ = editor.press("w")
-  saved = document.parse(Fs.files["film.srt"]).cues
-  expect saved.map(cue => (cue.start, cue.end))
-    == versions[position].map(cue => (cue.start, cue.end))
-  expect saved.is_sorted_by(cue => cue.start) and all_words(saved) == all_words(awkward_cues())
-
-  _ = editor.press("u".repeat(25))
-  expect editor.app.track.cues == awkward_cues()
+test "the place of a split can be seen in a long speech" {
+  var editor = Editor([Cue(0, 60_000, List.filled_by(1000, i => "word{i.zero_pad(3)}").join(" "))])
+  expect editor.press("s").contains("word499 ┃ word500")
 }
 
 table Filler | text: Str {
