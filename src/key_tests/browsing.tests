@@ -1,7 +1,7 @@
 // Looking through a film: the list, the timeline and the list of keys.
 import system { FakeDisk }
 import /src/cue { Cue }
-import ./driver { Editor, down, end, up }
+import ./driver { Editor, down, end, f1, home, page_down, page_up, up }
 import ./films { sample }
 
 with Fs, Disk, FileInfo, FileControl = FakeDisk.new()
@@ -23,6 +23,13 @@ test "the selection moves, and stops at the ends" {
   expect editor.press(down).contains("▶ 2")
   expect editor.press("jjj").contains("▶ 3")
   expect editor.press("k{up}{up}").contains("▶ 1")
+}
+
+test "the page keys move ten at a time, and Home goes to the first" {
+  var editor = Editor(List.filled_by(25, i => Cue(i * 1000, i * 1000 + 900, "Hi")))
+  for number in [11, 21, 25] { expect editor.press(page_down).contains("▶ {number} ") }
+  expect editor.press(page_up).contains("▶ 15 ")
+  expect editor.press(home).contains("▶  1 ")
 }
 
 test "a long list scrolls to the selection" {
@@ -59,6 +66,14 @@ test "? lists the keys, and the next key only closes the list" {
   var editor = sample()
   expect editor.press("?").contains("Merge with the next")
   expect not editor.press("m").contains("Merge with the next") and not editor.app.is_modified
+}
+
+test "= does what + does, and F1 what ? does" {
+  (key, usual_key) = each(("=", "+"), (f1, "?"))
+  var editor = sample(), other = sample()
+  at_first = editor.press("")
+  screen = editor.press(key)
+  expect screen == other.press(usual_key) and screen != at_first
 }
 
 test "a question and its answer can be seen on a small terminal" {

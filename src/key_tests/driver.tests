@@ -14,7 +14,11 @@ pub const up = "\x1b[A"
 pub const down = "\x1b[B"
 pub const left = "\x1b[D"
 pub const right = "\x1b[C"
+pub const page_up = "\x1b[5~"
+pub const page_down = "\x1b[6~"
+pub const home = "\x1b[H"
 pub const end = "\x1b[F"
+pub const f1 = "\x1bOP"
 
 // A terminal's width or height, for a test that draws one.
 pub type Side = Size where it <= 100

@@ -72,3 +72,8 @@ pub fn awkward_cues() -> List<Cue> {
     Cue(9000, 9900, "In 1984"),
   ]
 }
+
+const lighthouse_file: [u8] = embed "../../samples/lighthouse.srt"
+
+// The sample that README.md uses.
+pub fn lighthouse() -> Editor { Editor.open(lighthouse_file.utf8_lossy()) }

@@ -1,7 +1,7 @@
 // Fitting subtitles to a client's limits.
 import system { FakeDisk }
 import ./driver { Editor }
-import ./films { for_client, rough_film }
+import ./films { for_client, lighthouse, rough_film }
 
 with Fs, Disk, FileInfo, FileControl = FakeDisk.new()
 
@@ -29,6 +29,14 @@ test "f mends only the selected subtitle, and counts the warnings in the whole f
   expect editor.press("ujf").contains("Changed 0 subtitles. 3 left with warnings.")
   _ = editor.press("r")
   expect editor.times() == expected
+}
+
+test "under the usual limits, F moves three ends in the sample file" {
+  var editor = lighthouse(), expected = editor.times()
+  (expected[1].1, expected[2].1, expected[6].1) = (5917, 8117, 19_295)
+  expect editor.press("D0.833\rG0.083\rF").contains("Changed 3 subtitles. 1 left with warnings.")
+  expect editor.times() == expected
+  expect editor.press("n").contains("▶ 2")
 }
 
 test "a fit that can mend nothing says so, and leaves nothing to undo" {

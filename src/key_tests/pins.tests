@@ -1,5 +1,6 @@
 // Pinning and unpinning.
 import system { FakeDisk }
+import /src/cue { Cue }
 import ./driver { Editor }
 import ./films { sample, sung_film }
 
@@ -15,6 +16,14 @@ test "pinning two subtitles stretches the one between, and can be undone" {
   expect screen.contains("3 ◆00:00:13.000  00:00:15.000")
   expect editor.timeline("")[1].contains("◆")
   expect editor.press("u").contains("3  00:00:07.000") and editor.press("").contains("◆ 1 pinned")
+}
+
+test "a pin's report counts a subtitle of which only the end has moved" {
+  times: List<(Int, Int)> = [(1000, 2000), (3000, 6000), (5000, 7000), (9000, 10_000)]
+  var editor = Editor(times.map(((from, to)) => Cue(from, to, "Hi")))
+  expect editor.press("jja\rja13\r")
+    .contains("Pinned at 00:00:13.000, which moved 1 other subtitle.")
+  expect editor.times() == [(1000, 2000), (3000, 7000), (5000, 7000), (13_000, 14_000)]
 }
 
 test "a time that can't be pinned stays to be corrected" {

@@ -44,6 +44,14 @@ test "a lone time that's dialogue or an identifier doesn't keep an edit from bei
   expect editor.saved() == file.replace(end_time, nudged)
 }
 
+test "a lone time right below dialogue is dialogue, even if times follow it" {
+  above = "1\n00:00:01,000 --> 00:00:02,000\nHi\nthere\n00:00:03,000\n"
+  below = "00:00:03,000 --> 00:00:04,000\nBye\n"
+  var editor = Editor.open(above + below)
+  expect editor.texts() == ["Hi\nthere\n00:00:03,000", "Bye"]
+  expect editor.saved() == "{above}\n{below}"
+}
+
 test "a number with an invisible character beside it isn't taken for dialogue" {
   one = each("1", "\u{200f}1")
   two = each("2", "2\u{a0}", "\u{200f}2", "\u{202b}2\u{202c}", "2\u{200b}")

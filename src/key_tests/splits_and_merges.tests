@@ -30,6 +30,7 @@ test "a split leaves each speaker's dash with the speech" {
     ("- Ready? - Absolutely.", "", "- Ready?", 1762, "- Absolutely."),
     (french, left, "- Tu", 1381, "as la clé ?\n- Non."),
     (french, right, "- Tu as la clé ?", 2455, "- Non."),
+    ("- ♪ La", "", "- ♪", 2200, "La"),
   )
   var editor = with_text(text)
   _ = editor.press("s{arrow.repeat(9)}\r")
@@ -50,6 +51,30 @@ test "both halves of a split stay where the subtitle was placed" {
   expect editor.texts() == [first, second] and editor.times() == [(1000, 2000), (2000, 3000)]
   _ = editor.press("u")
   expect editor.texts() == [text]
+}
+
+test "a code that gives coordinates doesn't come back across the cut" {
+  var editor = with_text(`Hello there{\pos(10,20)}`)
+  _ = editor.press("s\r")
+  expect editor.texts() == ["Hello", `there{\pos(10,20)}`]
+  expect editor.times() == [(1000, 2000), (2000, 3000)]
+}
+
+test "a split repeats a right-to-left mark, and not a left-to-right one" {
+  (text, first, second) = each(
+    ("&rlm;כן לא", "&rlm;כן", "&rlm;לא"),
+    ("\u{2067}כן לא", "\u{2067}כן", "\u{2067}לא"),
+    ("\u{200f}כן לא", "\u{200f}כן", "\u{200f}לא"),
+    ("\u{200e}ab cd", "\u{200e}ab", "cd"),
+  )
+  var editor = with_text(text)
+  _ = editor.press("s\r")
+  expect editor.texts() == [first, second] and editor.times() == [(1000, 2000), (2000, 3000)]
+}
+
+test "a number isn't split at a no-break space between its digits" {
+  var editor = with_text(each("10\u{202f}000", "10\u{2007}000"))
+  expect editor.press("s").contains("A subtitle needs two words to be split.")
 }
 
 test "SubRip's <br> is shown as a line break, and a split there drops it" {
@@ -84,6 +109,14 @@ test "a merge lets neither text restyle the other" {
   var editor = Editor.open("1\n0:0:1 --> 0:0:2\n{first}\n\n2\n0:0:2 --> 0:0:3\n{second}\n")
   _ = editor.press("m")
   expect editor.saved() == "1\n0:0:1 --> 0:0:3\n{merged.join("\n")}\n"
+}
+
+test "a merge keeps the first's settings, and the second's comment and identifier" {
+  first = "00:01.000 --> 00:02.000 line:0\nHi\n"
+  second = "NOTE pun\n\ntwo\n00:03.000 --> 00:04.000 align:start\nBye\n"
+  var editor = Editor.open("WEBVTT\n\n{first}\n{second}")
+  _ = editor.press("m")
+  expect editor.saved() == "WEBVTT\n\nNOTE pun\n\ntwo\n00:01.000 --> 00:04.000 line:0\nHi\nBye\n"
 }
 
 test "the place of a split can be seen in a long speech" {

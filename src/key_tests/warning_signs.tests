@@ -5,7 +5,7 @@ import /src/cue { Cue }
 import /src/timeline
 import /src/warnings { Limits }
 import ./driver { Editor }
-import ./films { escaped_film, for_client, rough_film, sample }
+import ./films { escaped_film, for_client, rough_film, sample, with_text }
 
 with Fs, Disk, FileInfo, FileControl = FakeDisk.new()
 
@@ -47,6 +47,17 @@ test "bad seconds stay to be corrected" {
     .contains("Type seconds")
   expect editor.app.limits == Limits {}
   expect editor.press("\x1510\r").contains("than 10 s")
+}
+
+test "a limit may begin with its decimal mark, unlike an offset, and a speed has one decimal" {
+  (keys, shown) = each(
+    ("c.5", "» 1 over 0.5 c/s"),
+    ("D,5", "! 0 shorter than 0.5 s"),
+    ("c12.50", "Type a speed such as 17 or 12.5."),
+    ("o.5", "Type an offset such as 2.5, +1:30 or -0.04."),
+  )
+  var editor = with_text("Hi")
+  expect editor.press("{keys}\r").contains(shown)
 }
 
 test "a new limit marks subtitles at once" {
