@@ -18,8 +18,16 @@ const film = """
 
   """
 
-fn with_film(scene: fn()) {
-  scenarios.run(main, autostart: false, files: [("film.srt", film), ("notes.txt", "Hi")], scene)
+const nudged_film = film.replace("00:00:01,000", "00:00:01,100")
+
+const web_film = "WEBVTT\n\n00:00:01.000 --> 00:00:02.000\nGood morning.\n"
+
+fn short_film(end: Str) -> Text { "1\n00:00:01,000 --> 00:00:0{end}\nGood morning.\n" }
+
+fn with_files(scene: fn()) {
+  short = short_film("2,000")
+  files = [("film.srt", film), ("a.srt", short[..]), ("notes.txt", "Hi")]
+  scenarios.run(main, autostart: false, files: files.map(x => (x.0, x.1.bytes)), scene)
 }
 
 fn screen(editor: HostProcess) -> Text {
@@ -27,6 +35,8 @@ fn screen(editor: HostProcess) -> Text {
   _ = pane.push(editor.terminal_output().bytes)
   pane.frame(0).text()
 }
+
+fn top_line(editor: HostProcess) -> Text { screen(editor).lines()[0] }
 
 // Types the keys, and waits for the screen to show the text.
 fn press(editor: HostProcess, keys: Str, expected: Str) {
@@ -40,8 +50,28 @@ fn open(arguments: Str = "film.srt") -> HostProcess {
   editor
 }
 
+// Expects the editor to give up though it has a terminal, and returns what it printed there.
+fn refused_start(arguments: Str) -> Text {
+  editor = start_command(arguments, has_terminal: true)
+  expect editor.wait_for_exit(5s) == 1
+  editor.terminal_output()
+}
+
+// Ends the editor by a signal, or else by closing its terminal, and returns what it printed.
+fn interrupt(editor: HostProcess, signal: unix.SignalKind? = none, wait: Duration = 10s) -> Text {
+  if signal is some(kind) { editor.signal(kind) } else { editor.close_input() }
+  expect editor.wait_for_exit(wait) is some(code) and code != 0
+  editor.stderr() + editor.terminal_output()
+}
+
+fn file_names() -> List<Text> {
+  var names = List<Text>()
+  main_host().edit_disk(disk => names = disk.files.keys().sorted())
+  names
+}
+
 test "a file is shown until q is pressed" with scenarios {
-  with_film(() => {
+  with_files(() => {
     editor = open()
     press(editor, "j", "▶ 2")
     editor.type_text("q")
@@ -50,7 +80,7 @@ test "a file is shown until q is pressed" with scenarios {
 }
 
 test "it says why it can't start" with scenarios {
-  with_film(() => {
+  with_files(() => {
     expect run_command("gone.srt")
       == CommandResult { exit_code: 1, stderr: "retime: \"gone.srt\": no such file or folder\n" }
     expect run_command("notes.txt") == CommandResult {
@@ -64,25 +94,20 @@ test "it says why it can't start" with scenarios {
 }
 
 test "it doesn't start if the output is a folder, where no edit could be saved" with scenarios {
-  with_film(() => {
-    editor = start_command("film.srt -o .", has_terminal: true)
-    expect editor.wait_for_exit(5s) == 1
-    expect (editor.stderr() + editor.terminal_output()).contains("Name a file with -o")
+  with_files(() => {
+    expect refused_start("film.srt -o .").contains("Name a file with -o")
   })
 }
 
 test "it doesn't start if the folder to save in doesn't exist" with scenarios {
-  with_film(() => {
-    editor = start_command("film.srt -o nope/b.srt", has_terminal: true)
-    expect editor.wait_for_exit(5s) == 1
-    expect editor.terminal_output().contains("can't save to nope/b.srt: its folder doesn't exist")
+  with_files(() => {
+    printed = refused_start("film.srt -o nope/b.srt")
+    expect printed.contains("can't save to nope/b.srt: its folder doesn't exist")
   })
 }
 
-const nudged_film = film.replace("00:00:01,000", "00:00:01,100")
-
 test "an edit is saved, and nothing else changes" with scenarios {
-  with_film(() => {
+  with_files(() => {
     editor = open()
     press(editor, "]" + each("w", "\x13"), "Saved 2 subtitles.")
     expect read_file("film.srt") == nudged_film
@@ -92,7 +117,7 @@ test "an edit is saved, and nothing else changes" with scenarios {
 }
 
 test "--output leaves the original alone, and asks before it replaces another file" with scenarios {
-  with_film(() => {
+  with_files(() => {
     press(open("film.srt -o new.srt"), "]w", "Saved")
     expect read_file("film.srt") == film and read_file("new.srt") == nudged_film
     press(open("film.srt -o notes.txt"), "w", "Replace them?")
@@ -101,7 +126,7 @@ test "--output leaves the original alone, and asks before it replaces another fi
 }
 
 test "words corrected in another program aren't overwritten without a yes" with scenarios {
-  with_film(() => {
+  with_files(() => {
     editor = open()
     corrected = film.replace("morning", "evening")
     write_file("film.srt", corrected)
@@ -114,7 +139,7 @@ test "words corrected in another program aren't overwritten without a yes" with 
 }
 
 test "when two editors save at once, one of them is asked" with scenarios {
-  with_film(() => {
+  with_files(() => {
     editors = [open(), open()]
     editors[0].type_text("]w")
     editors[1].type_text(".w")
@@ -127,7 +152,7 @@ test "when two editors save at once, one of them is asked" with scenarios {
 }
 
 test "a save that fails keeps the file, and the editor stays open" with scenarios {
-  with_film(() => {
+  with_files(() => {
     editor = open()
     main_host().edit_disk(disk => disk.free_bytes = 0)
     press(editor, "]qy", "Not saved")
@@ -137,19 +162,8 @@ test "a save that fails keeps the file, and the editor stays open" with scenario
   })
 }
 
-fn short_film(end: Str) -> Text { "1\n00:00:01,000 --> 00:00:0{end}\nGood morning.\n" }
-
-fn with_short_film(scene: fn()) {
-  with_film(() => {
-    write_file("a.srt", short_film("2,000"))
-    scene()
-  })
-}
-
-fn top_line(editor: HostProcess) -> Text { screen(editor).lines()[0] }
-
 test "W saves under another name, and w saves there from then on" with scenarios {
-  with_short_film(() => {
+  with_files(() => {
     editor = open("a.srt")
     press(editor, ".Wb.srt\r", "Saved")
     expect read_file("b.srt") == short_film("2,100") and top_line(editor).starts_with(" b.srt ")
@@ -162,7 +176,7 @@ test "W saves under another name, and w saves there from then on" with scenarios
 }
 
 test "a W that fails or is declined changes nothing" with scenarios {
-  with_short_film(() => {
+  with_files(() => {
     editor = open("a.srt")
     press(editor, ".Wnope/b.srt\r", "Not saved to nope/b.srt: its folder doesn't exist.")
     press(editor, "W.\r", "it isn't a file")
@@ -178,7 +192,7 @@ test "a W that fails or is declined changes nothing" with scenarios {
 }
 
 test "W asks about any other file, whatever is in it, and replaces it after a yes" with scenarios {
-  with_short_film(() => {
+  with_files(() => {
     contents = each("", "Hi", short_film("2,000"), short_film("2,100"))
     write_file("b.srt", contents)
     editor = open("a.srt")
@@ -192,7 +206,7 @@ test "W asks about any other file, whatever is in it, and replaces it after a ye
 }
 
 test "W asks about the present file only if another program has changed it" with scenarios {
-  with_short_film(() => {
+  with_files(() => {
     editor = open("a.srt")
     name = each("a.srt", "./a.srt")
     press(editor, ".W{name}\r", "Saved")
@@ -203,7 +217,7 @@ test "W asks about the present file only if another program has changed it" with
 }
 
 test "W keeps the format and the encoding, under a name that promises no format" with scenarios {
-  with_film(() => {
+  with_files(() => {
     encoding = Encoding { charset: :utf16_big, line_ending: "\r\n" }
     write_file("wide.srt", encoding.encode(film))
     press(open("wide.srt"), "]Wf.txt\r", "Saved")
@@ -211,10 +225,8 @@ test "W keeps the format and the encoding, under a name that promises no format"
   })
 }
 
-const web_film = "WEBVTT\n\n00:00:01.000 --> 00:00:02.000\nGood morning.\n"
-
 test "W refuses the other format's extension, and changes nothing" with scenarios {
-  with_short_film(() => {
+  with_files(() => {
     (name, contents) = (each("f.vtt", "f.VTT"), each(none, "Hi"))
     if contents is some(text) { write_file("./{name}", text) }
     editor = open("a.srt")
@@ -226,15 +238,15 @@ test "W refuses the other format's extension, and changes nothing" with scenario
 }
 
 test "it doesn't start if the output has the other format's extension" with scenarios {
-  with_short_film(() => {
-    editor = start_command("a.srt -o f.vtt", has_terminal: true)
-    expect editor.wait_for_exit(5s) == 1 and read_file("f.vtt") is none
-    expect editor.terminal_output().contains("can't save to f.vtt: the editor doesn't convert")
+  with_files(() => {
+    printed = refused_start("a.srt -o f.vtt")
+    expect read_file("f.vtt") is none
+    expect printed.contains("can't save to f.vtt: the editor doesn't convert")
   })
 }
 
 test "a file that came with the other format's extension is saved and rescued" with scenarios {
-  with_film(() => {
+  with_files(() => {
     write_file("a.srt", web_film)
     editor = open("a.srt")
     press(editor, ".w", "Saved")
@@ -262,7 +274,7 @@ table Suffix | text: Str  | promised: Format? {
 type Route = option | key | key_after_option
 
 test "a name may promise the wrong format only if the opened file's did" with scenarios {
-  with_film(() => {
+  with_files(() => {
     (format, contents) = each((Format.subrip, film), (Format.webvtt, web_film))
     (opened, chosen) = (each(Suffix.srt, :mixed_vtt, :txt), each(Suffix.all))
     (source, name) = ("a{opened.text}", "f{chosen.text}")
@@ -289,7 +301,7 @@ test "a name may promise the wrong format only if the opened file's did" with sc
 }
 
 test "when two editors take one new name at once, one of them is asked" with scenarios {
-  with_film(() => {
+  with_files(() => {
     editors = [open(), open()]
     editors[0].type_text("]Wb.srt\r")
     editors[1].type_text(".Wb.srt\r")
@@ -301,21 +313,8 @@ test "when two editors take one new name at once, one of them is asked" with sce
   })
 }
 
-// Ends the editor by a signal, or else by closing its terminal, and returns what it printed.
-fn interrupt(editor: HostProcess, signal: unix.SignalKind? = none, wait: Duration = 10s) -> Text {
-  if signal is some(kind) { editor.signal(kind) } else { editor.close_input() }
-  expect editor.wait_for_exit(wait) is some(code) and code != 0
-  editor.stderr() + editor.terminal_output()
-}
-
-fn file_names() -> List<Text> {
-  var names = List<Text>()
-  main_host().edit_disk(disk => names = disk.files.keys().sorted())
-  names
-}
-
 test "each interruption rescues the edits to a new file, and says where" with scenarios {
-  with_short_film(() => {
+  with_files(() => {
     first = open("a.srt")
     press(first, ".", "02.100")
     expect interrupt(first).contains("a.rescued.srt")
@@ -329,7 +328,7 @@ test "each interruption rescues the edits to a new file, and says where" with sc
 }
 
 test "edits are rescued while a question is being asked" with scenarios {
-  with_film(() => {
+  with_files(() => {
     editor = open()
     (keys, shown) = each(("q", "Save before"), ("Wb", "Save as"), ("s", "Split"), ("?", "Keys"))
     press(editor, "]" + keys, shown)
@@ -339,7 +338,7 @@ test "edits are rescued while a question is being asked" with scenarios {
 }
 
 test "nothing is rescued if there's no unsaved edit" with scenarios {
-  with_film(() => {
+  with_files(() => {
     names = file_names()
     editor = open()
     (keys, shown) = each(("j", "▶ 2"), ("]uj", "▶ 2"), ("]w", "Saved"))
@@ -350,7 +349,7 @@ test "nothing is rescued if there's no unsaved edit" with scenarios {
 }
 
 test "quitting by a key rescues nothing" with scenarios {
-  with_film(() => {
+  with_files(() => {
     names = file_names()
     editor = open()
     editor.type_text("]" + each("q", "\x03") + each("n", "y"))
@@ -359,7 +358,7 @@ test "quitting by a key rescues nothing" with scenarios {
 }
 
 test "a rescue is beside the place to save, even after W" with scenarios {
-  with_film(() => {
+  with_files(() => {
     write_file("done/other.srt", "")
     (arguments, keys) = each(("film.srt -o done/b.srt", "w"), ("film.srt", "Wdone/b.srt\r"))
     editor = open(arguments)
@@ -371,7 +370,7 @@ test "a rescue is beside the place to save, even after W" with scenarios {
 }
 
 test "a rescue that can't be written leaves the file alone, and says so" with scenarios {
-  with_film(() => {
+  with_files(() => {
     editor = open()
     press(editor, "]", "unsaved")
     main_host().edit_disk(disk => disk.free_bytes = 0)
@@ -381,7 +380,7 @@ test "a rescue that can't be written leaves the file alone, and says so" with sc
 }
 
 test "a rescue is finished however long it takes" with scenarios {
-  with_film(() => {
+  with_files(() => {
     editor = open()
     press(editor, "]", "unsaved")
     main_host().set_disk_fault(:slow(each(1s, 10s, 1m)))
@@ -392,7 +391,7 @@ test "a rescue is finished however long it takes" with scenarios {
 }
 
 test "when two editors are ended at once, each one's edits are rescued" with scenarios {
-  with_short_film(() => {
+  with_files(() => {
     editors = [open("a.srt"), open("a.srt")]
     press(editors[0], ".", "02.100")
     press(editors[1], "..", "02.200")
@@ -404,14 +403,14 @@ test "when two editors are ended at once, each one's edits are rescued" with sce
 }
 
 test "--cps sets the reading speed" with scenarios {
-  with_film(() => {
+  with_files(() => {
     expect screen(open("film.srt --cps 6.4")).contains("2 over 6.4 c/s")
     expect run_command("film.srt --cps 0").exit_code == 2
   })
 }
 
 test "--least and --gap set the least duration and the least gap" with scenarios {
-  with_film(() => {
+  with_files(() => {
     expect screen(open("film.srt --least 2.5")).contains("! 2 shorter than 2.5 s")
     expect screen(open("film.srt --gap 1.5")).contains("~ 1 closer than 1.5 s")
     option = each("--least", "--gap")
