@@ -159,6 +159,27 @@ data Sung { start: Tick, end: Tick, words: List<(Tick, Part)> }
 
 fn short_tag(time: Int) -> Text { "<00:00.{time.zero_pad(3)}>" }
 
+// The part that's left out is a word time itself.
+fn Sung.timed_words(self) -> List<(Tick, Part)> {
+  @words.first_items(5).filter(((_, part)) => part is not :other)
+}
+
+fn Sung.cue(self, format: Format) -> Cue {
+  text = @timed_words().map(((time, part)) => short_tag(time) + part.text).join("")
+  Cue(@start, @end, text, format: format)
+}
+
+// The text that the cue should have once it has the times of `after`.
+fn Sung.text_when_moved(self, after: Cue, format: Format) -> Text {
+  before = @cue(format)
+  words = @timed_words().map(((time, part)) => {
+    moved = if format is :webvtt { nearest_to_share(time, before, after) } else { time }
+    (if moved == time { short_tag(time) } else { "<00:00:00.{moved.zero_pad(3)}>" }) + part.text
+  })
+
+  words.join("")
+}
+
 // Tries every moment of the moved cue. Of two that are as near, the later wins.
 fn nearest_to_share(time: Int, before: Cue, after: Cue) -> Int {
   if (before.start, before.end) == (after.start, after.end) { return time }
@@ -174,23 +195,13 @@ test "a pin keeps each word time's share of its cue, and changes nothing else in
 ) {
   format = each(Format.all)
   sorted = songs.sorted_by(song => song.start)
-  words = sorted.map(song => song.words.first_items(5).filter(((_, part)) => part is not :other))
-  var track = Track(List.filled_by(3, i => {
-    text = words[i].map(((time, part)) => short_tag(time) + part.text).join("")
-    Cue(sorted[i].start, sorted[i].end, text, format: format)
-  }))
-
+  var track = Track(sorted.map(song => song.cue(format)))
   before = copy track.cues
   anchor = each(0..3)
   track.pin(anchor, before[anchor].start)
   track.pin(each(0..3), target) catch _ { return }
   for i, cue in track.cues {
-    expected = words[i].map(((time, part)) => {
-      moved = if format is :webvtt { nearest_to_share(time, before[i], cue) } else { time }
-      (if moved == time { short_tag(time) } else { "<00:00:00.{moved.zero_pad(3)}>" }) + part.text
-    })
-
-    expect cue.caption.text == expected.join("")
+    expect cue.caption.text == sorted[i].text_when_moved(cue, format)
   }
 }
 
@@ -231,10 +242,7 @@ test "a shift takes word times along as a pin does, and changes nothing else in 
   target: Tick,
 ) {
   format = each(Format.all)
-  words = song.words.first_items(5).filter(((_, part)) => part is not :other)
-  text = words.map(((time, part)) => short_tag(time) + part.text).join("")
-  before = Cue(song.start, song.end, text, format: format)
-  var track = Track([before])
+  var track = Track([song.cue(format)])
   offset = target - song.start
   if song.end + offset < 0 {
     expect track.shift(0, offset) fails :outside_film
@@ -242,10 +250,6 @@ test "a shift takes word times along as a pin does, and changes nothing else in 
   }
 
   track.shift(0, offset)
-  expected = words.map(((time, part)) => {
-    moved = if format is :webvtt { nearest_to_share(time, before, track.cues[0]) } else { time }
-    (if moved == time { short_tag(time) } else { "<00:00:00.{moved.zero_pad(3)}>" }) + part.text
-  })
-
-  expect track.cues == [Cue(target, song.end + offset, expected.join(""), format: format)]
+  text = song.text_when_moved(track.cues[0], format)
+  expect track.cues == [Cue(target, song.end + offset, text, format: format)]
 }
