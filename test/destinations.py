@@ -1,7 +1,8 @@
 #!/usr/bin/env python3
 # Names each kind of thing that a path can lead to as the place to save. The editor has to save an
 # edit there, or else refuse to start, before there's any work to lose.
-import fcntl, os, pty, select, struct, termios
+import os
+from terminal import Editor, redraw, shows
 
 film = b"1\n00:00:01,000 --> 00:00:03,000\nHello\n"
 
@@ -11,31 +12,15 @@ def outcome(arguments):
     with open("film.srt", "wb") as file:
         file.write(film)
 
-    child, terminal = pty.fork()
-    if child == 0:
-        fcntl.ioctl(0, termios.TIOCSWINSZ, struct.pack("HHHH", 24, 80, 0, 0))
-        command = f'exec "$PROGRAM" {arguments}'
-        os.execvpe("bash", ["bash", "-c", command], {**os.environ, "TERM": "xterm"})
+    editor = Editor(arguments)
+    output = editor.read_until("Start")
+    if not shows(output, "Start"):
+        return "refused" if editor.exit_code() == 1 and shows(output, "with -o") else "lost"
 
-    output, has_typed = b"", False
-    while b"Saved" not in output and b"Not" not in output:
-        assert select.select([terminal], [], [], 60)[0], f"{arguments} hangs"
-        try:
-            chunk = os.read(terminal, 65536)
-        except OSError:  # Linux reports the end of a terminal's output as an error.
-            chunk = b""
-        if not chunk:
-            break
-        output += chunk
-        if b"Start" in output and not has_typed:
-            os.write(terminal, b"]w\x0c")  # Ctrl-L asks for the whole screen.
-            has_typed = True
-
-    os.close(terminal)
-    code = os.waitstatus_to_exitcode(os.waitpid(child, 0)[1])
-    if b"Saved" in output:
-        return "saved"
-    return "refused" if not has_typed and code == 1 and b"with -o" in output else "lost"
+    editor.type("]w" + redraw)
+    output = editor.read_until("Saved", "Not")
+    editor.close()
+    return "saved" if shows(output, "Saved") else "lost"
 
 
 os.mkdir("folder")

@@ -1,9 +1,11 @@
 #!/usr/bin/env python3
 # Runs each kind of edit through the built program on a file some thirty times the size of a film's,
 # and checks what's saved against arithmetic done here.
-import fcntl, os, pty, re, select, signal, struct, sys, termios, time
+import signal, sys, time
+from terminal import Editor
 
 count = int(sys.argv[1]) if len(sys.argv) > 1 else 50_000
+client_limits = "--cps 50 --least 0.833 --gap 0.083"
 
 
 def stamp(ms):
@@ -26,15 +28,17 @@ def song(delay):
     return ("WEBVTT\n" + "".join(cues).replace(",", ".")).encode()
 
 
-def press(keys, expected):
-    began = time.monotonic()
-    # Only the cells that change are sent, so Ctrl-L asks for the whole screen.
-    os.write(terminal, keys.encode() + b"\x0c")
-    output = b""
-    while expected.encode() not in re.sub(rb"\x1b\[[0-9;?]*[a-zA-Z]", b"", output):
-        assert select.select([terminal], [], [], 60)[0], f"{keys!r} didn't show {expected!r}"
-        output += os.read(terminal, 65536)
-    print(f"{time.monotonic() - began:6.2f} s  {keys[:30]!r}")
+class TimedEditor(Editor):
+    def press(self, keys, expected):
+        began = time.monotonic()
+        super().press(keys, expected)
+        print(f"{time.monotonic() - began:6.2f} s  {keys[:30]!r}")
+
+
+def open_file(name, contents, options=""):
+    with open(name, "wb") as file:
+        file.write(contents)
+    return TimedEditor.open(f"{name} {options}", LANG="C.UTF-8")
 
 
 def saved(name="film.srt"):
@@ -42,90 +46,81 @@ def saved(name="film.srt"):
         return file.read()
 
 
-def start_editor(name, contents, options=()):
-    with open(name, "wb") as file:
-        file.write(contents)
+def stretch_edit_and_undo():
+    times = [(i * 3000, i * 3000 + 2000) for i in range(count)]
+    editor = open_file("film.srt", film(times))
+    editor.press("n", "no warnings")
+    editor.press("-" * 12 + "a\r", "which moved 0 ")
 
-    child, terminal = pty.fork()
-    if child == 0:
-        fcntl.ioctl(0, termios.TIOCSWINSZ, struct.pack("HHHH", 24, 80, 0, 0))
-        arguments = ["retime", name, *options]
-        os.execve(os.environ["PROGRAM"], arguments, {"TERM": "xterm", "LANG": "C.UTF-8"})
+    # Pinning the last subtitle at twice its time doubles every time between the two anchors.
+    last = times[-1][0] * 2
+    editor.press(f"\x1b[Fa{stamp(last)}\r", f"which moved {count - 2:,} ")
+    editor.press("w", "Saved")
+    between = [(start * 2, end * 2) for start, end in times[1:-1]]
+    assert saved() == film([times[0]] + between + [(last, last + 2000)])
 
-    output = b""
-    while b"Start" not in output:  # Keys that are typed before it starts would be read as a line.
-        output += os.read(terminal, 65536)
-    return child, terminal
+    editor.press("kk" + "]" * 20 + "s\rmm" + "u" * 25 + "u", "nothing to undo")
+    editor.press("w", "Saved")
+    assert saved() == film(times)
 
-
-def exit_code():
-    try:
-        while os.read(terminal, 65536):
-            pass
-    except OSError:  # Linux reports the end of a terminal's output as an error.
-        pass
-    return os.waitstatus_to_exitcode(os.waitpid(child, 0)[1])
+    editor.type("q")
+    assert editor.exit_code() == 0
 
 
-times = [(i * 3000, i * 3000 + 2000) for i in range(count)]
-child, terminal = start_editor("film.srt", film(times))
-press("n", "no warnings")
-press("-" * 12 + "a\r", "which moved 0 ")
+def pin_word_times_and_rescue():
+    """A pin takes every word time along. That's saved under another name, and a second is rescued."""
+    editor = open_file("song.vtt", song(0))
+    editor.press("a10\r", f"which moved {count - 1:,} ")
+    editor.press("Wlater.vtt\r", "Saved")
+    editor.press("a20\r", "Pinned at 00:00:20")
+    editor.send_signal(signal.SIGTERM)
+    assert editor.exit_code() == -signal.SIGTERM
+    for name, delay in [("song.vtt", 0), ("later.vtt", 10_000), ("later.rescued.vtt", 20_000)]:
+        assert saved(name) == song(delay), name
 
-# Pinning the last subtitle at twice its time doubles every time between the two anchors.
-last = times[-1][0] * 2
-press(f"\x1b[Fa{stamp(last)}\r", f"which moved {count - 2:,} ")
-press("w", "Saved")
-between = [(start * 2, end * 2) for start, end in times[1:-1]]
-assert saved() == film([times[0]] + between + [(last, last + 2000)])
 
-press("kk" + "]" * 20 + "s\rmm" + "u" * 25 + "u", "nothing to undo")
-press("w", "Saved")
-assert saved() == film(times)
+def shift_word_times():
+    """A shift takes every word time along. The first here is refused only at the very last end."""
+    editor = open_file("song.vtt", song(0))
+    editor.press(f"o{stamp(1_000_000 * 3_600_000 - (count * 3000 - 1000))}\r", "outside the film")
+    editor.press("\x151:30\r", f"Shifted {count:,} subtitles.")
+    editor.press("o-2.5\r", "00:01:27.500")
+    editor.press("w", "Saved")
+    assert saved("song.vtt") == song(87_500)
+    editor.press("uuu", "nothing to undo")
+    editor.type("qy")
+    assert editor.exit_code() == 0 and saved("song.vtt") == song(0)
 
-os.write(terminal, b"q")
-assert exit_code() == 0
 
-# A pin takes every word time along. That's saved under another name, and a second pin is rescued.
-child, terminal = start_editor("song.vtt", song(0))
-press("a10\r", f"which moved {count - 1:,} ")
-press("Wlater.vtt\r", "Saved")
-press("a20\r", "Pinned at 00:00:20")
-os.kill(child, signal.SIGTERM)
-assert exit_code() == -signal.SIGTERM
-for name, delay in [("song.vtt", 0), ("later.vtt", 10_000), ("later.rescued.vtt", 20_000)]:
-    assert saved(name) == song(delay), name
+def fit_brief_subtitles():
+    """Every subtitle is too brief, and the first of each pair has to move both of its edges."""
+    starts = [500 + i // 2 * 3000 + i % 2 * 800 for i in range(count)]
+    times = [(start, start + 500) for start in starts]
+    fitted = [
+        (start, start + 833) if i % 2 or i == count - 1 else (start - 116, start + 717)
+        for i, start in enumerate(starts)
+    ]
+    editor = open_file("film.srt", film(times), client_limits)
+    editor.press("F", f"Changed {count:,} subtitles. 0 left")
+    editor.press("w", "Saved")
+    assert saved() == film(fitted)
+    editor.press("F", "Changed 0 subtitles. 0 left")
+    editor.press("u\x1b[Ff", f"Changed 1 subtitle. {count - 1:,} left")
+    editor.type("qn")
+    assert editor.exit_code() == 0
 
-# So does a shift. The first one here is refused only at the very last end.
-child, terminal = start_editor("song.vtt", song(0))
-press(f"o{stamp(1_000_000 * 3_600_000 - (count * 3000 - 1000))}\r", "outside the film")
-press("\x151:30\r", f"Shifted {count:,} subtitles.")
-press("o-2.5\r", "00:01:27.500")
-press("w", "Saved")
-assert saved("song.vtt") == song(87_500)
-press("uuu", "nothing to undo")
-os.write(terminal, b"qy")
-assert exit_code() == 0 and saved("song.vtt") == song(0)
 
-# Every subtitle is too brief, and the first of each pair has to move both of its edges.
-limits = ["--cps", "50", "--least", "0.833", "--gap", "0.083"]
-starts = [500 + i // 2 * 3000 + i % 2 * 800 for i in range(count)]
-times = [(start, start + 500) for start in starts]
-fitted = [
-    (start, start + 833) if i % 2 or i == count - 1 else (start - 116, start + 717)
-    for i, start in enumerate(starts)
-]
-child, terminal = start_editor("film.srt", film(times), limits)
-press("F", f"Changed {count:,} subtitles. 0 left")
-press("w", "Saved")
-assert saved() == film(fitted)
-press("F", "Changed 0 subtitles. 0 left")
-press("u\x1b[Ff", f"Changed 1 subtitle. {count - 1:,} left")
-os.write(terminal, b"qn")
-assert exit_code() == 0
+def fit_overlapping_subtitles():
+    """Each overlaps all the others and covers none, so comparing such pairs would take very long."""
+    times = [(i, i + count + 1000) for i in range(count)]
+    editor = open_file("film.srt", film(times), client_limits)
+    editor.press("F", f"Changed 0 subtitles. {count:,} left")
+    editor.type("q")
+    assert editor.exit_code() == 0
 
-# Each overlaps all the others and covers none, so comparing those that overlap would take very long.
-child, terminal = start_editor("film.srt", film((i, i + count + 1000) for i in range(count)), limits)
-press("F", f"Changed 0 subtitles. {count:,} left")
-os.write(terminal, b"q")
-assert exit_code() == 0
+
+stretch_edit_and_undo()
+pin_word_times_and_rescue()
+shift_word_times()
+fit_brief_subtitles()
+fit_overlapping_subtitles()
