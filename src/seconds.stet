@@ -1,4 +1,5 @@
 // The short lengths of time in a client's rules, which are written in seconds.
+import ./decimals
 import ./timecode { second }
 
 type Milliseconds = Int where 0 <= it <= 10 * second
@@ -20,8 +21,5 @@ pub Seconds is FromText {
 }
 
 pub fn parse(text: Str) -> Seconds? {
-  (whole, fraction) = text.cut_in(ascii_set(".,"))
-  decimals = fraction else "0"
-  if text.is_empty() or decimals.size is not 1..=3 { return none }
-  Seconds { ms: try Milliseconds.of(try "{whole}{decimals.pad_end(3, '0')}".parse_digits(10)) }
+  Seconds { ms: try Milliseconds.of(try decimals.parse(text, 3)) }
 }

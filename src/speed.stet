@@ -1,5 +1,6 @@
 // Reading speeds, in characters a second.
 import ./cue { Cue }
+import ./decimals
 import ./timecode
 
 type Tenths = Int where 1 <= it <= 9999
@@ -20,10 +21,7 @@ pub Limit is FromText {
 }
 
 pub fn parse_limit(text: Str) -> Limit? {
-  (whole, fraction) = text.cut_in(ascii_set(".,"))
-  tenth = fraction else "0"
-  if tenth.size != 1 { return none }
-  Limit { tenths: try Tenths.of(try "{whole}{tenth}".parse_digits(10)) }
+  Limit { tenths: try Tenths.of(try decimals.parse(text, 1)) }
 }
 
 pub fn is_too_fast(cue: Cue, limit: Limit) -> Bool {
