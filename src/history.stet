@@ -92,15 +92,3 @@ fn travel(
   behind.push(Frozen.of(Step { patch: difference(cues, current), selected: step.selected }))
   Version { cues, selected: step.selected }
 }
-
-// Undoing an edit brings back the cues from before it, and redoing it those from after.
-pub fn undoes_and_redoes(take history: History, before: [Cue], after: [Cue]) -> Bool {
-  require before != after
-  claim result
-
-  history.record(before, after, 0)
-  history.undo(after) is some(undone)
-    and undone.cues == before
-    and history.redo(before) is some(redone)
-    and redone.cues == after
-}

@@ -37,11 +37,9 @@ pub fn parse_offset(text: Str) -> Offset? {
 }
 
 fn parse_fraction(digits: Str) -> Time? {
-  if not is_number(digits) { return none }
+  if digits.is_empty() or not digits.bytes.all(byte => byte.is_digit()) { return none }
   Time.of(try digits.first_bytes(3).pad_end(3, '0').parse_digits(10))
 }
-
-pub fn is_number(text: Str) -> Bool { not text.is_empty() and text.bytes.all(b => b.is_digit()) }
 
 // Writes a time in full, as in 01:02:03.450.
 pub fn format(time: Time, decimal_mark: Str = ".") -> Text {
