@@ -94,16 +94,6 @@ pub fn Track.pin(edit self, index: Size, target: Time) {
   @cues = cues
 }
 
-// Only word times may change, and only in a WebVTT cue that has moved.
-spec fn keeps_text(before: Cue, after: Cue) -> Bool {
-  if before.caption.format is :subrip or (before.start == after.start and before.end == after.end) {
-    return after.caption == before.caption
-  }
-
-  after.caption.format is :webvtt
-    and markup.untimed(after.caption.text) == markup.untimed(before.caption.text)
-}
-
 spec fn is_beyond(cue: Cue, i: Int, anchor: Cue, a: Int, pinned: Int) -> Bool {
   (i < a < pinned and cue.end <= anchor.start) or (pinned < a < i and cue.end >= anchor.start)
 }
@@ -246,24 +236,7 @@ fn stretched(cue: Cue, plan: Stretch) -> Cue {
     max(plan.apply(cue.end), 0)  // A stray end at 0:00 mustn't stop the film from sliding earlier.
   }
 
-  moved_to(cue, Span {
-    start: Time.of(start) else fail Refusal.outside_film,
-    end: Time.of(end) else fail Refusal.outside_film,
-  })
-}
-
-// A WebVTT cue takes its word times along.
-fn moved_to(cue: Cue, span: Span) -> Cue {
-  claim result == Cue { ..cue, start: span.start, end: span.end, caption: result.caption }
-  claim keeps_text(cue, result)
-
-  var moved = Cue { ..cue, start: span.start, end: span.end }
-  before = Span { start: cue.start, end: cue.end }
-  if cue.caption.format is :webvtt and span != before and word_times.could_be_in(cue.caption.text) {
-    moved.caption = Caption.new(word_times.retimed(cue.caption.text, before, span), :webvtt)
-  }
-
-  moved
+  moved_to(cue, start, end)
 }
 
 // The cue stays where it is, but may be stretched from now on.

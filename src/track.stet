@@ -1,5 +1,5 @@
 // The subtitles of a film, in order, and the edits that can be made to them.
-part anchors
+part anchors, moving
 
 import ./cue { Caption, Cue, Edge, Source }
 import ./dividing { Halves }
@@ -114,10 +114,7 @@ pub fn Track.shift(edit self, first: Size, offset: Offset) {
   for i in first..cues.size {
     invariant every j in first..i { is_shifted(@cues[j], cues[j], offset) }
 
-    cues[i] = moved_to(cues[i], Span {
-      start: Time.of(cues[i].start + offset) else fail Refusal.outside_film,
-      end: Time.of(cues[i].end + offset) else fail Refusal.outside_film,
-    })
+    cues[i] = moved_to(cues[i], cues[i].start + offset, cues[i].end + offset)
   }
 
   if first > 0 and cues[first].start < cues[first - 1].start { fail Refusal.out_of_order }
