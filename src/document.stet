@@ -6,6 +6,7 @@ import ./cue { Cue, Source }
 import ./encoding { Encoding }
 import ./file_format { Format }
 import ./markup
+import ./text_lines { blank_text_has_no_lines, lines_add_up, lines_of }
 import ./timing_line
 
 // All that a file has apart from its cues.

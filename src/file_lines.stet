@@ -21,12 +21,6 @@ spec fn lines_of_block(block: Block) -> [[u8]] {
     + lines_of(block.cue.caption.text)
 }
 
-pub spec fn lines_of(text: [u8]) -> [[u8]] { text.parts('\n').filter(line => not is_blank(line)) }
-
-spec fn is_blank(text: [u8]) -> Bool {
-  is_utf8(text) and every code in utf8_chars(text) { is_blank_char(code) }
-}
-
 // Each line of the text is somewhere in the document, and the document has no others.
 spec fn is_read_from(document: Document, text: [u8]) -> Bool {
   any blocks: Blocks {

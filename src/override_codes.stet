@@ -1,9 +1,9 @@
 // The codes in a tag such as {\an8\i1}, and how a merge or a split keeps them with their text.
 part proofs/override_codes
 
-import ./document
 import ./file_format { Format }
 import ./markup { Piece, seen }
+import ./text_lines
 
 // Such as \b700, whose name is "b" and whose value is "700".
 data Code { source: Str, name: Str, value: Str }
@@ -121,7 +121,7 @@ pub fn without_positions(text: Str, format: Format) -> Text {
 
 // The lines that a viewer sees, apart from blank ones.
 pub spec fn lines_seen(text: [u8], format: Format) -> [[u8]] {
-  document.lines_of(seen(text, format))
+  text_lines.lines_of(seen(text, format))
 }
 
 fn line_without_positions(line: Str, format: Format) -> Text {

@@ -1,11 +1,7 @@
-// How a text's lines add up as it's cut and joined.
+// How a file's lines add up as it's cut and joined.
 part of document
 
 spec fn lines_in(parts: [Str]) -> [[u8]] { parts.flat_map(part => lines_of(part)) }
-
-pub proof fn lines_add_up(above: [u8], below: [u8]) {
-  claim lines_of(above + "\n" + below) == lines_of(above) + lines_of(below)
-}
 
 proof fn joining_keeps_lines(parts: [Str]) {
   claim lines_of(parts.join("\n")) == lines_in(parts)
@@ -21,19 +17,6 @@ proof fn splitting_keeps_lines(text: Str, lines: [Str]) {
   claim lines_of(text) == lines_in(lines)
 
   joining_keeps_lines(lines)
-}
-
-pub proof fn blank_text_has_no_lines(text: [u8]) {
-  require is_blank(text)
-  claim lines_of(text).is_empty()
-  decreases text.size
-
-  if text.find_where(byte => byte == '\n') is some(at) {
-    (above, below) = (text[..at], text[at + 1..])
-    utf8_chars_cut(text, at)
-    blank_text_has_no_lines(above)
-    blank_text_has_no_lines(below)
-  }
 }
 
 proof fn blank_lines_can_go(lines: [Str]) {

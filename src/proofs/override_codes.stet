@@ -22,7 +22,7 @@ pub proof fn lines_add_up(above: [u8], below: [u8], format: Format) {
     == lines_seen(above, format) + lines_seen(below, format)
 
   markup.lines_are_seen_alone(above, below, format)
-  document.lines_add_up(seen(above, format), seen(below, format))
+  text_lines.lines_add_up(seen(above, format), seen(below, format))
 }
 
 proof fn joining_keeps_lines(texts: [Text], format: Format) {
@@ -44,6 +44,6 @@ proof fn blank_text_shows_no_line(text: Str, format: Format) {
     }
 
     markup.plain_text_is_seen(text, [], format)
-    document.blank_text_has_no_lines(text)
+    text_lines.blank_text_has_no_lines(text)
   }
 }
