@@ -14,7 +14,7 @@ pub type Layout {
   pub readonly format: Format,
   encoding: Encoding,
   head: Text,           // what's above the first cue, such as WebVTT's header and styles
-  numbers: List<Text>,  // SubRip's number for each cue, which is empty if it had none
+  numbers: List<Text>,  // each SubRip cue's number, or "" if it had none. WebVTT has no entries
   tail: Text,           // what's after the last cue's text
 }
   claim @tail.is_empty() or @tail[0] == '\n'

@@ -23,13 +23,15 @@ spec fn lines_of_block(block: Block) -> [[u8]] {
 
 // Each line of the text is somewhere in the document, and the document has no others.
 spec fn is_read_from(document: Document, text: [u8]) -> Bool {
+  layout = document.layout
   any blocks: Blocks {
-    has_lines(text, document.layout, blocks.all)
-      and blocks.all.size == document.cues.size == document.layout.numbers.size
+    has_lines(text, layout, blocks.all)
+      and blocks.all.size == document.cues.size
+      and layout.numbers.size == (if layout.format is :subrip { document.cues.size } else { 0 })
       and every i, block in blocks.all {
         block.cue == document.cues[i]
-          and block.label == document.layout.numbers[i].bytes
-          and is_read(block, document.layout.format)
+          and (layout.format is :webvtt or block.label == layout.numbers[i].bytes)
+          and is_read(block, layout.format)
       }
   }
 }

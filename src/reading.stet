@@ -1,4 +1,5 @@
-// Finds the cues and the layout in a file's bytes.
+// Finds the cues and the layout in a file's bytes. A cue's label is the line that names it, above
+// its times. That's a number in SubRip, and an identifier in WebVTT.
 part of document
 
 pub type ReadError = not_unicode | no_subtitles | bad_timing(line_number: Int)
@@ -47,7 +48,7 @@ fn parse_text(text: Str, take file_encoding: Encoding) -> Document {
   first_row = timing_rows.first() else fail ReadError.no_subtitles
 
   (head, first_label) =
-    cut_label(format, lines[..first_row], none, line_above(lines, timing_rows.get(1)))
+    cut_label(format, lines[..first_row], none, possible_label(lines, timing_rows.get(1)))
   var cues = List<Cue>(), labels: List<Text> = [first_label], notes = "", tail = ""
   spec var blocks: List<Block> = []
   for position, row in timing_rows {
@@ -71,7 +72,7 @@ fn parse_text(text: Str, take file_encoding: Encoding) -> Document {
 
     var body = lines[row + 1..]
     if timing_rows.get(position + 1) is some(next_row) {
-      next = line_above(lines, timing_rows.get(position + 2))
+      next = possible_label(lines, timing_rows.get(position + 2))
       (above_label, label) = cut_label(format, lines[row + 1..next_row], labels[position], next)
       body = above_label
       labels.push(label)
@@ -96,7 +97,9 @@ fn parse_text(text: Str, take file_encoding: Encoding) -> Document {
 
   proof splitting_keeps_lines(text, lines)
 
-  layout = Layout { format, encoding: file_encoding, head: paragraph(head), numbers: labels, tail }
+  // A number belongs to a place in the file, while an identifier goes wherever its cue does.
+  numbers: List<Text> = if format is :subrip { labels } else { [] }
+  layout = Layout { format, encoding: file_encoding, head: paragraph(head), numbers, tail }
   prove has_lines(text, layout, Blocks { all: blocks }.all)
   Document { layout, cues }
 }
@@ -104,17 +107,20 @@ fn parse_text(text: Str, take file_encoding: Encoding) -> Document {
 // True if this row is where a cue's times belong, and not its text, its identifier or a comment.
 // A save's tidying must never make this true of a line, or the file wouldn't read back.
 fn expects_times(format: Format, lines: [Str], row: Size) -> Bool {
-  label = lines.get(row - 1) else return true
+  above = lines.get(row - 1) else return true
   is_identifier =
-    format is :webvtt and label.is_empty() and timing_line.is_timing(lines.get(row + 1) else "")
-  if is_identifier or timing_line.is_timing(label) { return false }
-  if starts_block(format, lines, row) { return true }
+    format is :webvtt and above.is_empty() and timing_line.is_timing(lines.get(row + 1) else "")
+  if is_identifier or timing_line.is_timing(above) { return false }
 
-  match format {
-    :webvtt => starts_block(format, lines, row - 1) and not label.starts_with("NOTE")
-    :subrip => starts_block(format, lines, row - 1)
-      or (number_in(label) is not none and not timing_line.is_timing(lines[row - 2]))
+  // Times are a block's first line, or its second, below a label.
+  if starts_block(format, lines, row) { return true }
+  if starts_block(format, lines, row - 1) {
+    return format is :subrip or not above.starts_with("NOTE")
   }
+
+  // SubRip may lack the blank line above a number, but a number right below times is dialogue.
+  // There's a row - 2, since the file's first line always starts a block, and row - 1 doesn't.
+  format is :subrip and number_in(above) is not none and not timing_line.is_timing(lines[row - 2])
 }
 
 // True if this row is at the top of the file, or below blank lines. In WebVTT one of those has to
@@ -124,8 +130,8 @@ fn starts_block(format: Format, lines: [Str], row: Size) -> Bool {
   gap.size == row or gap.any(line => format is :subrip or line.is_empty())
 }
 
-// Takes a cue's number or identifier off the end of the lines above its times. `previous` is that
-// of the cue before, if there is one, and `next` is what may be that of the cue after.
+// Takes a cue's label off the end of the lines above its times. `previous` is that of the cue
+// before, if there is one, and `next` is what may be that of the cue after.
 fn cut_label(format: Format, lines: [Str], previous: Str?, next: Str) -> ([Str], Str) {
   from lines
   claim lines_in(lines) == lines_in(result.0) + lines_of(result.1)
@@ -147,7 +153,7 @@ fn cut_label(format: Format, lines: [Str], previous: Str?, next: Str) -> ([Str],
 }
 
 // Returns the last line that isn't blank above these times, if there are any.
-fn line_above(lines: [Str], timing_row: Int?) -> Str {
+fn possible_label(lines: [Str], timing_row: Int?) -> Str {
   from lines
 
   lines[..timing_row else 0].last_where(line => not line.is_blank()) else ""
