@@ -13,6 +13,7 @@ import ./timecode
 import ./track { Refusal, Track, is_in_order }
 import ./viewport { Viewport }
 import ./warnings { Limits, Warning }
+import ./word_breaks
 
 // How far one key moves an edge.
 pub table Step | ms: i32 | label: Str | next: Step {
@@ -196,13 +197,14 @@ pub fn App.nudge(edit self, edge: Edge, direction: Direction) {
 
 // Starts choosing a word to split at, and offers a line break, or else the word nearest the middle.
 pub fn App.begin_split(edit self) {
-  word = dividing.best_word(@cue().caption.text, @format())
+  word = word_breaks.best_word(@cue().caption.text, @format())
     else return @complain("A subtitle needs two words to be split.")
   @mode = :splitting(word)
 }
 
 pub fn App.choose_word(edit self, word: Int) {
-  @mode = :splitting(word.clamp(0, dividing.word_starts(@cue().caption.text, @format()).size - 1))
+  @mode =
+    :splitting(word.clamp(0, word_breaks.word_starts(@cue().caption.text, @format()).size - 1))
 }
 
 pub fn App.halves(self, word: Size) -> Halves {

@@ -1,5 +1,6 @@
 import ./dividing
 import ./track { Track }
+import ./word_breaks
 
 fn times_and_texts(file: Str) -> List<(Int, Int, Text)> {
   parse(file).cues.map(cue => (Int(cue.start), Int(cue.end), copy cue.caption.text))
@@ -224,7 +225,7 @@ test "a jumbled file can be saved after any splits and merges" (
       :split(cue, word) => {
         index = cue % track.cues.size
         text = copy track.cues[index].caption.text
-        starts = dividing.word_starts(text, opened.layout.format)
+        starts = word_breaks.word_starts(text, opened.layout.format)
         if starts.is_empty() { continue }
         _ = track.split(
           index,

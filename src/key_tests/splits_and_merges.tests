@@ -1,7 +1,7 @@
 // Splitting a subtitle at a word, and merging two.
 import system { FakeDisk }
 import /src/cue { Cue }
-import /src/dividing
+import /src/word_breaks
 import ./driver { Editor, Side, left, right }
 import ./films { sample, with_text }
 
@@ -145,7 +145,7 @@ test "the words on both sides of a split are on the screen, however long the tex
   var editor = Editor([Cue(0, 1000, text)])
   editor.session.resize((40 + size.0, 12 + size.1))
   editor.app.choose_word(
-    dividing.word_starts(text, :subrip).find(lead.size) else panic("it's a word")
+    word_breaks.word_starts(text, :subrip).find(lead.size) else panic("it's a word")
   )
   expect editor.press("").words().list().join(" ").contains("left ┃ right")
 }
