@@ -1,9 +1,10 @@
-// Divides a subtitle's text at a word, and joins two texts, keeping each word's style.
+// Divides a subtitle's text at a word, keeping each word's style.
 part proofs/dividing
 
 import ./file_format { Format }
 import ./markup { Piece, seen }
-import ./override_codes { lines_seen }
+import ./open_styles { closed, lasting_styles }
+import ./override_codes
 import ./word_breaks { word_starts }
 
 // The two texts that a split would make.
@@ -79,32 +80,6 @@ pub fn divide(text: Str, offset: Size, format: Format) -> Halves {
   Halves { first: placed, second: mark + second }
 }
 
-// The second text goes on a new line, in the first's position, after ending any style such as <i>
-// or {\i1} that the first left on.
-pub fn join(first: Str, second: Str, format: Format) -> Text {
-  claim is_joined(first, second, result, format)
-
-  ended = override_codes.switched_off(first, format)
-  below = override_codes.without_positions(second, format)
-  if first.is_empty() { return below }
-  if below.is_empty() { return ended }
-  above = closed(ended, lasting_styles(markup.pieces(first, format), format), format)
-  proof markup.lines_are_seen_alone(above, below, format)
-  proof override_codes.lines_add_up(above, below, format)
-  "{above}\n{below}"
-}
-
-// A viewer sees all of both texts, and a line break keeps their words apart. Only a blank line may
-// be lost, along with a position.
-pub spec fn is_joined(first: [u8], second: [u8], joined: [u8], format: Format) -> Bool {
-  if second.contains("\\an") {
-    return lines_seen(joined, format) == lines_seen(first, format) + lines_seen(second, format)
-  }
-
-  between: [u8] = if first.is_empty() or second.is_empty() { [] } else { ['\n'] }
-  seen(joined, format) == seen(first, format) + between + seen(second, format)
-}
-
 // Returns the position of the last piece that's neither a tag nor a space. A line that has only
 // zero-width characters is passed over too, since a reader drops a blank line at the end of a text.
 fn end_of_words(pieces: [Piece]) -> Int {
@@ -132,47 +107,6 @@ fn sources(pieces: [Piece]) -> Text {
   var text = ""
   for piece in pieces { text.add(piece.source) }
   text
-}
-
-// Returns the tags that still apply after these pieces.
-fn lasting_styles(pieces: [Piece], format: Format) -> List<Piece> {
-  proved require every piece in pieces { markup.is_well_formed(piece, format) }
-  claim markup.are_tags(result, format)
-
-  var open = List<Piece>()
-  for piece in pieces {
-    match piece.kind {
-      :opening(_) | :override => open.push(piece)
-      :closing(name) => {
-        if open.find_last_where(tag => tag.kind == :opening(name)) is some(at) {
-          _ = open.remove(at)
-        }
-
-        // WebVTT lets the last </rt> be left out.
-        if name == "ruby" { open.retain(tag => tag.kind is not :opening("rt")) }
-      }
-      :character(_) | :reference(_) | :spacing(_) | :time | :other_tag => {}
-    }
-  }
-
-  open
-}
-
-// Returns the text with a closing tag for each of the styles that has one.
-fn closed(text: Str, styles: [Piece], format: Format) -> Text {
-  proved require markup.are_tags(styles, format)
-  claim seen(result, format) == seen(text, format)
-
-  var whole = copy text
-  for _, style in reverse styles {
-    if style.kind is :opening(name) {
-      proof markup.closing_tag_is_not_seen(name, format)
-      proof markup.sealed_text_is_seen_alone(whole, "</" + name.bytes + ">", format)
-      whole.add("</{name}>")
-    }
-  }
-
-  whole
 }
 
 // A right-to-left line often starts with an invisible mark, without which players put its

@@ -1,3 +1,5 @@
+import ./joining { join }
+import ./sample_codes { Styled, play, styled_text }
 import ./sample_text { Part, seen_of, text_of, words_of }
 
 // Returns the halves at each place to split, with a | between them.
@@ -46,30 +48,6 @@ test "words aren't swallowed by a tag that a split would finish" {
   expect all_splits("<i><oh.\n\{\\>}</i>no", format) == ["<i><oh.</i>|<i>\{\\>}</i>no"]
 }
 
-test "joining puts each text on its own line, in its own style" {
-  format = each(Format.all)
-  expect join("<i>a</i>", "b", format) == "<i>a</i>\nb"
-  expect join("<v Ann>a", "b", format) == "<v Ann>a</v>\nb"
-  expect join("", "b", format) == "b" and join("a", "", format) == "a"
-}
-
-test "joining leaves other codes as they're written" {
-  other = each(`{\a6}b`, `{\pos(1,2)\t(0,9,\an8\i1)}b`, `{y:i}b`, `{\}b`, `b\an8\i1`)
-  expect join(other, other, each(Format.all)) == "{other}\n{other}"
-}
-
-test "a position that's dropped leaves no blank line" {
-  format = each(Format.all)
-  expect join("a", each("\{\\an8} \nb", "b\n\{\\an8}"), format) == "a\nb"
-  expect join("a", `{\an8}`, format) == "a" and join("", `{\an8}b`, format) == "b"
-}
-
-test "words aren't swallowed by markup that a dropped position would finish" {
-  (left, right) = each(("<", "Help me>"), ("R&", "amp;"), (`Yes\`, "No"), (`{`, `\oh}`))
-  expect join("a", "{left}\{\\an8}{right}", :subrip) == "a\n{left}\{\\}{right}"
-  expect join("a", `<Help {\an8<}me>`, :subrip) == "a\n" + `<Help {\an8<}me>`
-}
-
 fn has_letters(text: Str) -> Bool {
   Part.all.any(part => part.length > 0 and seen_of(text).contains(part.seen))
 }
@@ -83,12 +61,6 @@ test "no word is lost, cut in two or run into another" (parts: List<Part>) {
     expect words_of(first) + words_of(second) == words_of(text)
     expect words_of(join(first, second, format)) == words_of(text)
   }
-}
-
-test "any two texts are joined with all of their words" (first: List<Part>, second: List<Part>) {
-  format = each(Format.all)
-  expect words_of(join(text_of(first), text_of(second), format))
-    == words_of(text_of(first)) + words_of(text_of(second))
 }
 
 // SubRip's other ways to write a character.
@@ -122,89 +94,6 @@ test "however a line break or a no-break space is written, it's shown, counted a
   expect markup.visible_length(text, :subrip) == markup.visible_length(plain, :subrip)
   expect all_splits(text, :subrip).map(split => plainly(split)) == all_splits(plain, :subrip)
   expect word_breaks.best_word(text, :subrip) == word_breaks.best_word(plain, :subrip)
-}
-
-// What a player does at each code. Several only begin like a style or a position.
-table Override | text: Str        | starts: Str | ends: Str {
-  italic       | `i1`             | "i"         | ""
-  upright      | `i0`             | ""          | "i"
-  bold         | `b1`             | "b"         | ""
-  heavy        | `b700`           | "b"         | ""
-  light        | `b0`             | ""          | "b"
-  underlined   | `u1 `            | "u"         | ""
-  no_underline | `u0`             | ""          | "u"
-  struck       | `s1`             | "s"         | ""
-  unstruck     | `s0`             | ""          | "s"
-  usual_slant  | `i`              | ""          | "i"
-  reset        | `r`              | ""          | "ibus"
-  named_reset  | `rDefault`       | ""          | "ibus"
-  top          | `an8`            | ""          | ""
-  corner       | `an1`            | ""          | ""
-  border       | `bord1`          | ""          | ""
-  shadow       | `shad0`          | ""          | ""
-  clip         | `iclip(0,0,1,1)` | ""          | ""
-  faint        | `alpha&H80&`     | ""          | ""
-}
-
-type Styled = word | space | line_break | braces(Override, List<Override>)
-
-// As in a file, no line is blank.
-fn styled_text(items: [Styled]) -> Text {
-  var text = ""
-  for item in items.first_items(8) {
-    text.add(match item {
-      :word => "x"
-      :space => " "
-      :line_break => "\n"
-      :braces(code, more) => {
-        codes = [code] + more.first_items(3)
-        "\{{codes.map(each => "\\{each.text}").join("")}}"
-      }
-    })
-  }
-
-  text.lines().filter(line => not line.is_blank()).join("\n")
-}
-
-// The styles that each word is shown in, the positions that are asked for, and all the other codes.
-data Played {
-  styles: List<Set<u8>> = [],
-  positions: List<Override> = [],
-  others: List<Override> = [],
-}
-
-fn play(text: Str) -> Played {
-  var played = Played {}, styles = Set<u8>()
-  for run in text.split('}') {
-    (words, codes) = run.cut('{')
-    for _ in 0..words.count("x") { played.styles.push(styles) }
-    for source in (codes else continue).trim_prefix("\\").split('\\') {
-      code = Override.all.first_where(known => known.text == source) else panic("a broken code")
-      styles.retain(style => not code.ends.has(style))
-      styles.extend(code.starts.bytes)
-      if code is :top | :corner { played.positions.push(code) } else { played.others.push(code) }
-    }
-  }
-
-  played
-}
-
-test "after a merge each word has the styles that it had, in the first text's position" (
-  above: List<Styled>,
-  below: List<Styled>,
-) {
-  (first, second) = (styled_text(above), styled_text(below))
-  joined = join(first, second, each(Format.all))
-  (upper, lower, both) = (play(first), play(second), play(joined))
-  expect both.styles == upper.styles + lower.styles and both.positions == upper.positions
-
-  // The only new codes are one for each style that was left on.
-  left_on = play("{first}x").styles[upper.styles.size]
-  expect both.others.size == upper.others.size + left_on.size + lower.others.size
-  expect joined.starts_with(first) and both.others.last_items(lower.others.size) == lower.others
-
-  // A player would take a blank line for the end of the subtitle.
-  expect joined.is_empty() or joined.split('\n').all(line => not line.is_blank())
 }
 
 test "after a split each word has the styles that it had, in the position that it had" (

@@ -3,6 +3,7 @@ part anchors, moving
 
 import ./cue { Caption, Cue, Edge, Source }
 import ./dividing { Halves }
+import ./joining
 import ./markup
 import ./stretch { Stretch }
 import ./timecode { Offset, Time }
@@ -206,7 +207,7 @@ pub fn Track.merge(edit self, index: Size) {
   claim fails == (index == (old @cues).size - 1 or (old @cues)[index + 1].is_anchor)
   claim if fails { @cues == old @cues }
   claim if succeeds {
-    @cues[index].caption.text == dividing.join(
+    @cues[index].caption.text == joining.join(
       (old @cues)[index].caption.text,
       (old @cues)[index + 1].caption.text,
       @cues[index].caption.format,
@@ -228,7 +229,7 @@ pub fn Track.merge(edit self, index: Size) {
   @cues[index] = Cue {
     ..first,
     end: max(first.end, second.end),
-    caption: Caption.new(dividing.join(first.caption.text, second.caption.text, format), format),
+    caption: Caption.new(joining.join(first.caption.text, second.caption.text, format), format),
     source: Frozen.of(first.source.value.merged_with(second.source.value, second.end > first.end)),
   }
 
@@ -240,7 +241,7 @@ spec fn is_merged(first: Cue, second: Cue, merged: Cue) -> Bool {
     and merged.end == max(first.end, second.end)
     and merged.is_anchor == first.is_anchor
     and merged.caption.format == first.caption.format
-    and dividing.is_joined(
+    and joining.is_joined(
       first.caption.text, second.caption.text, merged.caption.text, merged.caption.format,
     )
     and merged.source.start == first.source.start
