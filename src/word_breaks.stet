@@ -1,4 +1,6 @@
-// Finds the words at which a subtitle's text may be split.
+// Finds the words at which a subtitle's text may be split. `may_split_before` has the rule.
+part speakers_dash
+
 import unicode
 import ./file_format { Format }
 import ./markup
@@ -55,71 +57,85 @@ pub fn best_word(text: Str, format: Format) -> Size? {
 data Place { letters_before: Int, starts_line: Bool }
 
 fn visible_word_starts(text: Str) -> List<Int> {
-  var starts = List<Int>(), offset = 0, last_ink: Char? = none, gap: Gap = :nothing
-  var speech: Speech = :line_start
-  for grapheme in unicode.graphemes(text) {
-    char = grapheme.chars.first() else panic("a grapheme is never empty")
-    if char == '\n' {
-      gap = :line_break
-    } else if is_breaking_space(char) {
-      if gap is not :line_break { gap = :space }
-    } else {
-      // A word may begin with an invisible mark, which has to stay with it.
-      has_ink = markup.has_ink(grapheme)
-      leads_word =
-        has_ink or (gap is :space | :line_break and markup.has_ink(text[offset..].cut('\n').0))
-      is_held = speech is :awaiting_word
-        or (gap is :space and holds_together(text[..offset], text[offset..]))
-      could_start = leads_word and not is_held
-      if could_start and last_ink is some(previous) and starts_word(previous, gap, char) {
-        starts.push(offset)
-      }
+  graphemes = graphemes_of(text)
+  held = held_by_dashes(graphemes)
+  first_letter =
+    graphemes.find_where(grapheme => grapheme.has_ink and not grapheme.is_gap()) else return []
 
-      if has_ink { last_ink = char }
-      gap = if has_ink or gap is :nothing { :nothing } else { :leading_mark }
-    }
-
-    speech = speech_after(speech, sign_of(char, grapheme))
-    offset += grapheme.size
+  var starts = List<Int>()
+  for at in first_letter + 1..graphemes.size {
+    next = graphemes[at]
+    if may_split_before(next, graphemes[..at], held[at], text) { starts.push(next.offset) }
   }
 
   starts
 }
 
-// What's between two characters.
-type Gap = nothing | space | line_break | leading_mark
+// A split may go after a line break or a space, or between letters in a script that has no spaces.
+// It never parts a word from a speaker's dash, its punctuation or an invisible mark in front of it.
+fn may_split_before(next: Grapheme, earlier: [Grapheme], is_held_by_dash: Bool, text: Str) -> Bool {
+  if next.is_gap() or is_held_by_dash { return false }
 
-// How far a line has got, for keeping a speaker's dash with its word. That's a dash which begins a
-// line, or a later one between spaces on such a line.
-type Speech = line_start | no_speaker | awaiting_word | in_word | after_space | after_spaced_dash
-
-table speech_after(speech: Speech, next: Sign) -> Speech {
-  _                          | :line_break     => :line_start
-  _                          | :invisible      => speech
-  :line_start                | :space          => :line_start
-  :line_start                | :dash           => :awaiting_word
-  :line_start or :no_speaker | _               => :no_speaker
-  :awaiting_word             | :space or :dash => :awaiting_word
-  :after_spaced_dash         | :space          => :awaiting_word
-  :after_space               | :dash           => :after_spaced_dash
-  _                          | :space          => :after_space
-  _                          | _               => :in_word
+  (before, after) = (text[..next.offset], text[next.offset..])
+  match gap_at_end(earlier) {
+    :line_break => leads_word(next, after)
+    :space => leads_word(next, after) and not holds_together(before, after)
+    :nothing => next.has_ink
+      and touching_letter(earlier) is some(previous)
+      and splits_without_space(previous, next.char)
+  }
 }
 
-type Sign = line_break | space | dash | invisible | other
+// A character with its accents. `char` and `kind` are those of the character itself. Even a space
+// has ink if it carries a visible mark.
+data Grapheme { offset: Size, char: Char, kind: Kind, has_ink: Bool }
 
-// `char` is the grapheme's first.
-fn sign_of(char: Char, grapheme: Str) -> Sign {
+type Kind = line_break | space | no_break_space | dash | invisible | other
+
+fn graphemes_of(text: Str) -> List<Grapheme> {
+  var graphemes = List<Grapheme>(), offset: Size = 0
+  for source in unicode.graphemes(text) {
+    char = source.chars.first() else panic("a grapheme is never empty")
+    has_ink = markup.has_ink(source)
+    graphemes.push(Grapheme { offset, char, kind: kind_of(char, has_ink), has_ink })
+    offset += source.size
+  }
+
+  graphemes
+}
+
+fn kind_of(char: Char, has_ink: Bool) -> Kind {
   if char == '\n' { return :line_break }
-  if char.is_space() or is_breaking_space(char) { return :space }
+  if char is '\u{a0}' | '\u{2007}' | '\u{202f}' { return :no_break_space }
+  if char.is_space() or char == '\u{200b}' { return :space }
   if is_dash(char) { return :dash }
-  if markup.has_ink(grapheme) { :other } else { :invisible }
+  if has_ink { :other } else { :invisible }
 }
 
 fn is_dash(char: Char) -> Bool { char is '-' | '–' | '—' }
 
-fn is_breaking_space(char: Char) -> Bool {
-  char == '\u{200b}' or (char.is_space() and char is not ('\u{a0}' | '\u{2007}' | '\u{202f}'))
+fn Grapheme.is_gap(self) -> Bool { @kind is :line_break | :space }
+
+// What's between two words. A line break outranks any spaces beside it.
+type Gap = nothing | space | line_break
+
+fn gap_at_end(graphemes: [Grapheme]) -> Gap {
+  if graphemes.last_where(grapheme => grapheme.kind is not :space)?.kind is :line_break {
+    return :line_break
+  }
+
+  if graphemes.last()?.kind is :space { :space } else { :nothing }
+}
+
+// An invisible mark begins the next word on its line, if there is one. `rest` starts with `first`.
+fn leads_word(first: Grapheme, rest: Str) -> Bool {
+  first.has_ink or markup.has_ink(rest.cut('\n').0)
+}
+
+// Returns the last character that has ink, unless there's a gap after it.
+fn touching_letter(graphemes: [Grapheme]) -> Char? {
+  last = try graphemes.last_where(grapheme => grapheme.has_ink or grapheme.is_gap())
+  if last.is_gap() { none } else { last.char }
 }
 
 // French sets punctuation off from its word by a space. German's »quotes« face the other way and
@@ -146,16 +162,12 @@ fn could_end_quote(text: Str) -> Bool {
 }
 
 // Punctuation stays with its word.
-fn starts_word(previous: Char, gap: Gap, next: Char) -> Bool {
-  match gap {
-    :line_break | :space => true
-    :leading_mark => false  // The word began at the mark.
-    :nothing => (needs_no_space_after(previous) or is_unspaced(next))
-      and unicode.category(previous) is not (:open_punctuation | :initial_punctuation)
-      and unicode.category(next) is :other_letter | :uppercase_letter | :lowercase_letter
-        | :decimal_number | :open_punctuation | :initial_punctuation
-      and not "ぁぃぅぇぉっゃゅょァィゥェォッャュョ".contains("{next}")  // These end a syllable.
-  }
+fn splits_without_space(previous: Char, next: Char) -> Bool {
+  (needs_no_space_after(previous) or is_unspaced(next))
+    and unicode.category(previous) is not (:open_punctuation | :initial_punctuation)
+    and unicode.category(next) is :other_letter | :uppercase_letter | :lowercase_letter
+      | :decimal_number | :open_punctuation | :initial_punctuation
+    and not "ぁぃぅぇぉっゃゅょァィゥェォッャュョ".contains("{next}")  // These end a syllable.
 }
 
 // Nothing marks where a word ends in these scripts, so the translator may choose any letter.

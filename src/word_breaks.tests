@@ -28,6 +28,12 @@ test "a direction mark stays with its word, even after a script that needs no sp
   expect all_splits("字\n\u{202b}לא", format) == ["字|\u{202b}לא"]
 }
 
+test "a vowel sign is a word on a no-break space, and not on a plain one" {
+  format = each(Format.all)
+  expect word_starts(" \u{93e} a", format).is_empty()
+  expect all_splits("\u{a0}\u{93e} a", format) == ["\u{a0}\u{93e}|a"]
+}
+
 test "punctuation stays with its word" {
   format = each(Format.all)
   expect all_splits("« Oui ? » ¿Qué?", format) == ["« Oui ? »|¿Qué?"]
