@@ -5,6 +5,7 @@ import ./file_format { Format }
 import ./markup { Piece, seen }
 import ./open_styles { closed, lasting_styles }
 import ./override_codes
+import ./text_lines { is_blank_text }
 import ./word_breaks { word_starts }
 
 // The two texts that a split would make.
@@ -27,12 +28,7 @@ pub spec fn is_divided(text: [u8], first: [u8], second: [u8], format: Format) ->
 }
 
 spec fn is_without_end_spaces(shorter: [u8], text: [u8]) -> Bool {
-  shorter.is_prefix_of(text) and is_spaces(text[shorter.size..])
-}
-
-// These include the zero-width ones.
-spec fn is_spaces(text: [u8]) -> Bool {
-  is_utf8(text) and every code in utf8_chars(text) { is_blank_char(code) }
+  shorter.is_prefix_of(text) and is_blank_text(text[shorter.size..])
 }
 
 spec fn has_only_gained_a_mark(longer: [u8], text: [u8], format: Format) -> Bool {
@@ -84,20 +80,23 @@ pub fn divide(text: Str, offset: Size, format: Format) -> Halves {
 // zero-width characters is passed over too, since a reader drops a blank line at the end of a text.
 fn end_of_words(pieces: [Piece]) -> Int {
   claim 0 <= result < pieces.size
-  claim every piece in pieces[result + 1..] { piece.is_tag() or is_blank(piece) }
+  claim every piece in pieces[result + 1..] { piece.is_tag() or is_whitespace_or_zero_width(piece) }
 
-  last = pieces.find_last_where(piece => not piece.is_tag() and not is_blank(piece))
-    else panic("there's a word before each word start")
+  last = pieces.find_last_where(
+    piece => not piece.is_tag() and not is_whitespace_or_zero_width(piece)
+  ) else panic("there's a word before each word start")
   after = pieces[last + 1..]
   line = after[..after.find_where(piece => piece.is_line_break()) else after.size]
-  last + 1 + (line.find_last_where(piece => not piece.is_tag() and not is_space(piece)) else -1)
+  last
+    + 1
+    + (line.find_last_where(piece => not piece.is_tag() and not is_whitespace(piece)) else -1)
 }
 
-fn is_blank(piece: Piece) -> Bool {
+fn is_whitespace_or_zero_width(piece: Piece) -> Bool {
   piece.kind is :spacing(_) or (piece.kind is :character(_) and piece.source.is_blank())
 }
 
-fn is_space(piece: Piece) -> Bool {
+fn is_whitespace(piece: Piece) -> Bool {
   piece.kind is :character(char) | :spacing(char) and char.is_space()
 }
 

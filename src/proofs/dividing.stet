@@ -21,7 +21,7 @@ proof fn mark_is_seen_alone(mark: [u8], text: [u8], format: Format) {
 }
 
 spec fn is_tag_or_space(piece: Piece, format: Format) -> Bool {
-  markup.is_well_formed(piece, format) and (piece.is_tag() or is_blank(piece))
+  markup.is_well_formed(piece, format) and (piece.is_tag() or is_whitespace_or_zero_width(piece))
 }
 
 proof fn end_spaces_can_go(pieces: [Piece], kept: Int, format: Format) {
@@ -40,7 +40,7 @@ proof fn end_spaces_can_go(pieces: [Piece], kept: Int, format: Format) {
 
 proof fn only_spaces_are_seen(pieces: [Piece], format: Format) {
   require every piece in pieces { is_tag_or_space(piece, format) }
-  claim is_spaces(markup.seen_in(pieces))
+  claim is_blank_text(markup.seen_in(pieces))
 
   if pieces.last() is some(last) {
     before = pieces[..pieces.size - 1]

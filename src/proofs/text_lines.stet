@@ -6,7 +6,7 @@ pub proof fn lines_add_up(above: [u8], below: [u8]) {
 }
 
 pub proof fn blank_text_has_no_lines(text: [u8]) {
-  require is_blank(text)
+  require is_blank_text(text)
   claim lines_of(text).is_empty()
   decreases text.size
 
