@@ -173,14 +173,20 @@ pub fn App.submit(edit self, question: Question) {
       gap = seconds.parse(answer) else return @complain(seconds_hint)
       @set_limits(Limits { ..@limits, gap })
     }
-    :pin_time => @pin(timecode.parse(answer) else return @complain(time_hint))
-    :offset => @shift(timecode.parse_offset(answer) else return @complain(offset_hint))
+    :pin_time => {
+      time = timecode.parse(answer) else return @complain(time_hint)
+      @pin(time) catch refusal { return @complain(refusal.message) }
+    }
+    :offset => {
+      offset = timecode.parse_offset(answer) else return @complain(offset_hint)
+      @shift(offset) catch refusal { return @complain(refusal.message) }
+    }
     :time_to_show => @go_to_time(timecode.parse(answer) else return @complain(time_hint))
-    :file_name if answer.is_empty() => @complain("Type the name of a file.")
+    :file_name if answer.is_empty() => return @complain("Type the name of a file.")
     :file_name => return @save(Saving { new_name: answer })
   }
 
-  if not @has_problem() { @mode = :browsing }
+  @mode = :browsing
 }
 
 fn App.set_limits(edit self, limits: Limits) {
@@ -192,7 +198,7 @@ pub fn App.nudge(edit self, edge: Edge, direction: Direction) {
   index = @selected
   delta = if direction is :later { @step.ms } else { -@step.ms }
   @viewport.follow(edge)
-  @change((edit track) => track.nudge(index, edge, delta))
+  @change_or_complain((edit track) => track.nudge(index, edge, delta))
 }
 
 // Starts choosing a word to split at, and offers a line break, or else the word nearest the middle.
@@ -223,19 +229,18 @@ pub fn App.split(edit self, word: Size) {
 
   (index, halves) = (@selected, @halves(word))
   @mode = :browsing
-  @change((edit track) => { _ = track.split(index, halves) })
+  @change_or_complain((edit track) => { _ = track.split(index, halves) })
 }
 
 pub fn App.merge(edit self) {
   index = @selected
-  @change((edit track) => track.merge(index))
+  @change_or_complain((edit track) => track.merge(index))
 }
 
 fn App.pin(edit self, time: timecode.Time) {
   index = @selected
   before = copy @track.cues
   @change((edit track) => track.pin(index, time))
-  if @has_problem() { return }
 
   var moved = 0
   for i, cue in @track.cues {
@@ -250,13 +255,12 @@ fn App.pin(edit self, time: timecode.Time) {
 pub fn App.unpin(edit self) {
   if not @cue().is_anchor { return @complain("This subtitle isn't pinned.") }
   index = @selected
-  @change((edit track) => track.unpin(index))
+  @change_or_complain((edit track) => track.unpin(index))
 }
 
 fn App.shift(edit self, offset: timecode.Offset) {
   index = @selected
   @change((edit track) => track.shift(index, offset))
-  if @has_problem() { return }
 
   count = if offset == 0 { 0 } else { @track.cues.size - index }
   @notice = Notice { text: "Shifted {count.with_noun("subtitle", "subtitles")}." }
@@ -274,7 +278,7 @@ fn App.fit(edit self, first: Size, end: Size) {
 
   limits = @limits
   before = copy @track.cues
-  @change((edit track) => track = fitting.fit(track, first, end, limits))
+  @change_or_complain((edit track) => track = fitting.fit(track, first, end, limits))
 
   var count = 0
   for i, cue in @track.cues {
@@ -286,6 +290,10 @@ fn App.fit(edit self, first: Size, end: Size) {
   @notice = Notice { text: "Changed {changed}. {left} left with warnings." }
 }
 
+fn App.change_or_complain(edit self, make: fn(edit Track) fails Refusal) {
+  @change(make) catch refusal { @complain(refusal.message) }
+}
+
 // Every edit goes through here.
 fn App.change(edit self, make: fn(edit Track) fails Refusal) {
   claim if @track.cues == old @track.cues {
@@ -295,11 +303,11 @@ fn App.change(edit self, make: fn(edit Track) fails Refusal) {
   }
 
   var changed = copy @track
-  make(edit changed) catch refusal { return @complain(refusal.message) }
+  make(edit changed)
 
   // Only a split or a merge rearranges text. Finding out at the next save would be too late.
   if changed.cues.size != @track.cues.size and not @destination.can_hold(changed.cues) {
-    return @complain("That couldn't be saved, since some of the text would be read as times.")
+    fail Refusal.unsavable
   }
 
   @history.record(@track.cues, changed.cues, @selected)
@@ -381,6 +389,3 @@ pub fn App.quit(edit self) {
 }
 
 fn App.complain(edit self, text: Str) { @notice = Notice { text, is_problem: true } }
-
-// True if what was asked for by this key has been refused.
-fn App.has_problem(self) -> Bool { @notice?.is_problem else false }

@@ -38,6 +38,7 @@ pub table Refusal    | message: Str {
   is_pinned          | "That would move an anchor from where it's pinned. Unpin it first, with x."
   past_anchor        | "An anchor has to start between the anchors on either side of it."
   starts_with_anchor | "This starts together with an anchor. Move one of them first."
+  unsavable          | "That couldn't be saved, since some of the text would be read as times."
 }
 
 // Moves one edge of one cue.
