@@ -242,11 +242,7 @@ fn App.pin(edit self, time: timecode.Time) {
   before = copy @track.cues
   @change((edit track) => track.pin(index, time))
 
-  var moved = 0
-  for i, cue in @track.cues {
-    if i != index and (cue.start, cue.end) != (before[i].start, before[i].end) { moved += 1 }
-  }
-
+  moved = count_retimed(before, @track.cues, apart_from: index)
   others = moved.with_noun("other subtitle", "other subtitles")
   @notice = Notice { text: "Pinned at {timecode.format(time)}, which moved {others}." }
   @select(index)
@@ -280,14 +276,19 @@ fn App.fit(edit self, first: Size, end: Size) {
   before = copy @track.cues
   @change_or_complain((edit track) => track = fitting.fit(track, first, end, limits))
 
-  var count = 0
-  for i, cue in @track.cues {
-    if (cue.start, cue.end) != (before[i].start, before[i].end) { count += 1 }
-  }
-
-  changed = count.with_noun("subtitle", "subtitles")
+  changed = count_retimed(before, @track.cues).with_noun("subtitle", "subtitles")
   left = @warnings.count(warning => warning.is_raised()).with_commas()
   @notice = Notice { text: "Changed {changed}. {left} left with warnings." }
+}
+
+// Counts the cues whose start or end has moved.
+fn count_retimed(before: [Cue], after: [Cue], apart_from: Int? = none) -> Int {
+  var count = 0
+  for i, cue in after {
+    if apart_from != i and (cue.start, cue.end) != (before[i].start, before[i].end) { count += 1 }
+  }
+
+  count
 }
 
 fn App.change_or_complain(edit self, make: fn(edit Track) fails Refusal) {
@@ -310,9 +311,9 @@ fn App.change(edit self, make: fn(edit Track) fails Refusal) {
     fail Refusal.unsavable
   }
 
-  @history.record(@track.cues, changed.cues, @selected)
-  @track = changed
-  (@warnings, @is_modified) = review(@track, @limits, @saved.value)
+  var history = copy @history
+  history.record(@track.cues, changed.cues, @selected)
+  @put_in_place(changed, history)
 }
 
 pub fn App.undo(edit self) {
@@ -323,9 +324,9 @@ pub fn App.undo(edit self) {
       and @later() == (old self).later() + [(old self).track.cues[..]]
   }
 
-  version = @history.undo(@track.cues) else return @complain("There's nothing to undo.")
-  @track = Track(version.cues)
-  (@warnings, @is_modified) = review(@track, @limits, @saved.value)
+  var history = copy @history
+  version = history.undo(@track.cues) else return @complain("There's nothing to undo.")
+  @put_in_place(Track(version.cues), history)
   @select(version.selected)
 }
 
@@ -337,15 +338,21 @@ pub fn App.redo(edit self) {
       and @earlier() == (old self).earlier() + [(old self).track.cues[..]]
   }
 
-  version = @history.redo(@track.cues) else return @complain("There's nothing to redo.")
-  @track = Track(version.cues)
-  (@warnings, @is_modified) = review(@track, @limits, @saved.value)
+  var history = copy @history
+  version = history.redo(@track.cues) else return @complain("There's nothing to redo.")
+  @put_in_place(Track(version.cues), history)
   @select(version.selected)
 }
 
-// Returns the track's warnings, and whether it has anything to save.
-fn review(track: Track, limits: Limits, saved: [Cue]) -> (List<Warning>, Bool) {
-  (warnings.find(track, limits), not cue.have_same_content(track.cues, saved))
+// Brings all that depends on the track up to date. The history is replaced along with it, since its
+// steps only make sense from that track.
+fn App.put_in_place(edit self, take track: Track, take history: History) {
+  proved require every version in history.earlier(track.cues) { is_in_order(version) }
+  proved require every version in history.later(track.cues) { is_in_order(version) }
+
+  (@track, @history) = (track, history)
+  @warnings = warnings.find(@track, @limits)
+  @is_modified = not cue.have_same_content(@track.cues, @saved.value)
 }
 
 pub fn App.save(edit self, saving: Saving = Saving {}, overwrite: Bool = false) {
