@@ -311,9 +311,7 @@ fn App.change(edit self, make: fn(edit Track) fails Refusal) {
     fail Refusal.unsavable
   }
 
-  var history = copy @history
-  history.record(@track.cues, changed.cues, @selected)
-  @put_in_place(changed, history)
+  _ = @put_in_place(:edited(changed))
 }
 
 pub fn App.undo(edit self) {
@@ -324,10 +322,8 @@ pub fn App.undo(edit self) {
       and @later() == (old self).later() + [(old self).track.cues[..]]
   }
 
-  var history = copy @history
-  version = history.undo(@track.cues) else return @complain("There's nothing to undo.")
-  @put_in_place(Track(version.cues), history)
-  @select(version.selected)
+  index = @put_in_place(:undone) else return @complain("There's nothing to undo.")
+  @select(index)
 }
 
 pub fn App.redo(edit self) {
@@ -338,22 +334,31 @@ pub fn App.redo(edit self) {
       and @earlier() == (old self).earlier() + [(old self).track.cues[..]]
   }
 
-  var history = copy @history
-  version = history.redo(@track.cues) else return @complain("There's nothing to redo.")
-  @put_in_place(Track(version.cues), history)
-  @select(version.selected)
+  index = @put_in_place(:redone) else return @complain("There's nothing to redo.")
+  @select(index)
 }
 
-// Brings all that depends on the track up to date. The history is replaced along with it, since its
-// steps only make sense from that track.
-fn App.put_in_place(edit self, take track: Track, take history: History) {
-  proved require every version in history.earlier(track.cues) { is_in_order(version) }
-  proved require every version in history.later(track.cues) { is_in_order(version) }
+type NextTrack = edited(Track) | undone | redone
 
-  (@track, @history) = (track, history)
+// Replaces the track, and brings the history and all else that depends on it up to date. Returns
+// the index of the cue that the edit was made at, or none if there's nothing to undo or redo.
+fn App.put_in_place(edit self, take next: NextTrack) -> Size? {
+  (track, index) = match take next {
+    :edited(changed) => {
+      @history.record(@track.cues, changed.cues, @selected)
+      (changed, @selected)
+    }
+    :undone => restored(try @history.undo(@track.cues))
+    :redone => restored(try @history.redo(@track.cues))
+  }
+
+  @track = track
   @warnings = warnings.find(@track, @limits)
   @is_modified = not cue.have_same_content(@track.cues, @saved.value)
+  index
 }
+
+fn restored(take version: Version) -> (Track, Size) { (Track(version.cues), version.selected) }
 
 pub fn App.save(edit self, saving: Saving = Saving {}, overwrite: Bool = false) {
   // A save that fails loses no edit, and doesn't end the editor.
