@@ -136,13 +136,16 @@ and none says that the editor can't crash. `stet prove --list-claims` prints the
   too fast just when its count of characters is over the limit for its time.
 - It's too brief just when it lasts less than a least duration that's on, and too close just when a
   later one starts at its end or less than the gap after.
-- Tags, separately stored accents, invisible marks and line breaks never add to the count. Styling that
-  the editor doesn't know as a tag, such as `{f:Arial}` or a tag broken over two lines, counts as text.
-  Which characters are accents, and what `&eacute;` means, come from the libraries' tables.
+- Tags don't change the count. Styling that the editor doesn't know as a tag, such as `{f:Arial}` or a
+  tag broken over two lines, counts as text.
+- The count is never more than the letters and spaces that a viewer sees, leaving out separately stored
+  accents, invisible marks and line breaks. Which characters are accents, and what `&eacute;` means,
+  come from the libraries' tables.
 
 **Words and files**
-- A split or a merge keeps every word that's shown, in order, and a merge puts its texts on separate
-  lines. A pin or a shift changes no text except inside WebVTT's tags that are shaped like a time.
+- A split or a merge keeps all the text that's shown, in order, apart from blank space. A merge puts
+  its texts on separate lines.
+- A pin or a shift changes no text except inside WebVTT's tags that are shaped like a time.
 - Once a file is decoded, reading it keeps every line that isn't blank, whole and in order. Saving
   writes every such line of its texts, identifiers, comments and header.
 - A time that you didn't change is saved with the spelling that was noted when the file was opened,
@@ -163,12 +166,14 @@ refused if it fails the same check. A merge also checks that dropping an `\an` c
 - A split goes between words, and parts none from its ruby reading or a speaker's dash. Splits and
   merges keep styles and positions, within the limits above.
 - Word times are found and rewritten when their subtitle moves. Only their arithmetic is proved.
-- Files are decoded and encoded correctly, and so are their times and SubRip's numbers. Dialogue is told
-  from numbers, settings, comments and damaged times.
+- Files are decoded and encoded correctly, and so are their times and SubRip's numbers. Each time's
+  spelling is noted as it stood. Dialogue is told from numbers, settings, comments and damaged times.
 - A file that opens can be saved, and a tidy one that wasn't edited is saved byte for byte. A crash or a
   failing disk leaves the old file or the new one.
-- You're asked before a save replaces another file or another program's changes. The editor doesn't
-  start if the place to save isn't a file or has no folder, and refuses the other format's extension.
+- The editor tells whether two names are the same file, and asks before a save replaces another file
+  or another program's changes.
+- It doesn't start if the place to save isn't a file or has no folder, and refuses the other format's
+  extension.
 - A closed terminal or a signal rescues unsaved edits, under the names given above.
 - The editor handles a file of 50,000 subtitles, and a subtitle of 20,000 words.
 
