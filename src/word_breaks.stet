@@ -76,10 +76,10 @@ fn visible_word_starts(text: Str) -> List<Int> {
 fn may_split_before(next: Grapheme, earlier: [Grapheme], is_held_by_dash: Bool, text: Str) -> Bool {
   if next.is_gap() or is_held_by_dash { return false }
 
-  (before, after) = (text[..next.offset], text[next.offset..])
   match gap_at_end(earlier) {
-    :line_break => leads_word(next, after)
-    :space => leads_word(next, after) and not holds_together(before, after)
+    :line_break => leads_word(next, text)
+    :space =>
+      leads_word(next, text) and not holds_together(text[..next.offset], text[next.offset..])
     :nothing => next.has_ink
       and touching_letter(earlier) is some(previous)
       and splits_without_space(previous, next.char)
@@ -127,9 +127,9 @@ fn gap_at_end(graphemes: [Grapheme]) -> Gap {
   if graphemes.last()?.kind is :space { :space } else { :nothing }
 }
 
-// An invisible mark begins the next word on its line, if there is one. `rest` starts with `first`.
-fn leads_word(first: Grapheme, rest: Str) -> Bool {
-  first.has_ink or markup.has_ink(rest.cut('\n').0)
+// An invisible mark begins the next word on its line, if there is one.
+fn leads_word(first: Grapheme, text: Str) -> Bool {
+  first.has_ink or markup.has_ink(text[first.offset..].cut('\n').0)
 }
 
 // Returns the last character that has ink, unless there's a gap after it.
